@@ -1,0 +1,59 @@
+// How the two plans of the house relate. Everything has one true cell, and the strips that are
+// tucked decide whether that's found inside or from the garden.
+import ./grid { Axis, Cell, Coordinate, Direction, Line, Strip }
+import ./pleats { Pleats }
+
+pub data Folds { columns: Pleats = Pleats(), rows: Pleats = Pleats() }
+
+// The outside is the garden and all the tucked strips.
+pub type Side = inside | outside
+
+// A position as it's paced out by someone on that side. Spots that differ by one are neighbors.
+pub data Spot { side: Side, x: Int, y: Int }
+
+pub fn Spot.shifted(self, across: Int, down: Int) -> Spot {
+  Spot { side: @side, x: @x + across, y: @y + down }
+}
+
+pub fn Folds.along(self, axis: Axis) -> read Pleats {
+  match axis {
+    :column => @columns
+    :row => @rows
+  }
+}
+
+pub fn Folds.is_tucked(self, strip: Strip) -> Bool { @along(strip.axis).is_tucked(strip.line) }
+
+pub fn Folds.is_inside(self, cell: Cell) -> Bool {
+  cell.is_in_house() and not @columns.is_tucked(cell.column) and not @rows.is_tucked(cell.row)
+}
+
+pub fn Folds.spot_of(self, cell: Cell) -> Spot {
+  if not @is_inside(cell) { return Spot { side: :outside, x: cell.column, y: cell.row } }
+  Spot { side: :inside, x: @columns.position_of(cell.column), y: @rows.position_of(cell.row) }
+}
+
+pub fn Folds.cell_at(self, spot: Spot) -> Cell? {
+  // The two plans agree. Each cell has one spot, and no other cell is found there.
+  claim every cell: Cell { (result == cell) == (@spot_of(cell) == spot) }
+
+  if spot.side == :inside {
+    return Cell { column: try @columns.line_at(spot.x), row: try @rows.line_at(spot.y) }
+  }
+
+  cell = Cell { column: try Coordinate.of(spot.x), row: try Coordinate.of(spot.y) }
+  if @is_inside(cell) { none } else { cell }
+}
+
+// The next cell on the same side. From inside, that's straight across any tucked strips.
+pub fn Folds.neighbor(self, cell: Cell, direction: Direction) -> Cell? {
+  @cell_at(@spot_of(cell).shifted(direction.across, direction.down))
+}
+
+// Tucks an open strip, or restores a tucked one. It's none if the house would be too small.
+pub fn Folds.toggled(self, strip: Strip) -> Folds? {
+  match strip.axis {
+    :column => Folds { columns: try @columns.toggled(strip.line), rows: @rows }
+    :row => Folds { columns: @columns, rows: try @rows.toggled(strip.line) }
+  }
+}

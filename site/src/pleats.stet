@@ -1,0 +1,62 @@
+// Which of the house's columns are tucked away, or which of its rows, and where that puts the rest.
+import ./grid { Line, paces }
+
+// The house never measures less than this from inside.
+pub const fewest_paces = 6
+
+pub type Pleats { is_open: [Bool; paces] = [true; paces] }
+  claim open_before(@is_open, paces) >= fewest_paces
+
+pub fn Pleats.new() -> Pleats {
+  claim every line: Line { not result.is_tucked(line) }
+
+  Pleats {}
+}
+
+fn open_before(is_open: [Bool; paces], end: Int) -> Int {
+  require 0 <= end <= paces
+
+  is_open[..end].count(it => it)
+}
+
+pub fn Pleats.is_tucked(self, line: Line) -> Bool { not @is_open[line] }
+
+// How many paces the house measures from inside.
+pub fn Pleats.extent(self) -> Int {
+  claim fewest_paces <= result <= paces
+
+  open_before(@is_open, paces)
+}
+
+// How far a line is from the first wall, measured inside. For a tucked line, that's its seam.
+pub fn Pleats.position_of(self, line: Line) -> Int { open_before(@is_open, line) }
+
+// The line that's found at this position inside.
+pub fn Pleats.line_at(self, position: Int) -> Line? {
+  claim every line: Line {
+    (result == line) == (not @is_tucked(line) and @position_of(line) == position)
+  }
+
+  claim (result is not none) == (0 <= position < @extent())
+
+  for line in 0..paces {
+    if @is_open[line] and @position_of(line) == position { return line }
+  }
+
+  none
+}
+
+// Tucks an open line, or restores a tucked one. It's none if the house would be too small.
+pub fn Pleats.toggled(self, line: Line) -> Pleats? {
+  claim (result is none) == (not @is_tucked(line) and @extent() == fewest_paces)
+  claim if result is some(after) {
+    every other: Line {
+      (after.is_tucked(other) != @is_tucked(other)) == (other == line)
+    }
+  }
+
+  if @is_open[line] and @extent() == fewest_paces { return none }
+  var is_open = @is_open
+  is_open[line] = not is_open[line]
+  Pleats { is_open }
+}
