@@ -1,4 +1,4 @@
-fn cell(name: Str) -> Cell { Cell.parse(name) else panic("no cell is named {name}") }
+import ./samples { cell }
 
 fn tucking(labels: Str) -> Folds? {
   var folds = Folds {}

@@ -1,0 +1,101 @@
+// Pieces of furniture, and what it means for one to be whole.
+import ./folds { Folds }
+import ./grid { Cell, Direction, Line, Strip }
+
+pub table Kind | length: Line | depth: Line {
+  piano        | 2            | 2
+  dining_table | 2            | 2
+  bed          | 3            | 2
+  sofa         | 3            | 1
+  bench        | 2            | 1
+  trunk        | 2            | 1
+  armchair     | 1            | 1
+  fern         | 1            | 1
+  cat          | 1            | 1
+}
+
+pub fn Kind.noun(self) -> Text { @name.replace("_", " ") }
+
+// One square pace of a piece. `across` and `down` say which, from the piece's north-west corner.
+pub data Part { across: Line, down: Line, cell: Cell }
+
+// Each part has its own true cell, since a piece that stands across a seam has tucked strips
+// between its parts. A piece that's turned has its length from north to south.
+pub data Piece { kind: Kind, is_turned: Bool, parts: List<Part> }
+
+// Reads a list such as "piano@C3 sofa@F6|", which gives each piece's north-west corner in a house
+// that has nothing tucked. A "|" marks a piece that's turned.
+pub fn parse(list: Str) -> List<Piece>? {
+  var pieces = List<Piece>()
+  for word in list.words() {
+    (name, some(place)) = word.cut('@') else return none
+    (corner, mark) = place.cut('|')
+    pieces.push(try placed(try Kind.from_name(name), try Cell.parse(corner), mark is not none))
+  }
+
+  pieces
+}
+
+fn placed(kind: Kind, corner: Cell, is_turned: Bool) -> Piece? {
+  (width, height) = if is_turned { (kind.depth, kind.length) } else { (kind.length, kind.depth) }
+  var parts = List<Part>()
+  for down in 0..height {
+    for across in 0..width {
+      column = try Line.of(corner.column + across)
+      row = try Line.of(corner.row + down)
+      parts.push(Part { across, down, cell: Cell { column, row } })
+    }
+  }
+
+  Piece { kind, is_turned, parts }
+}
+
+pub fn Piece.covers(self, cell: Cell) -> Bool { @parts.any(part => part.cell == cell) }
+
+pub fn Piece.overlaps(self, other: Piece) -> Bool { @parts.any(part => other.covers(part.cell)) }
+
+// Whether all of the piece is on one side, and in its proper shape to someone who's there.
+pub fn Piece.is_whole(self, folds: Folds) -> Bool {
+  @parts.all(a => @parts.all(b => {
+    folds.spot_of(b.cell) == folds.spot_of(a.cell).shifted(b.across - a.across, b.down - a.down)
+  }))
+}
+
+// Whether the strip runs through the piece. One that lies wholly within the strip isn't crossed.
+pub fn Piece.is_crossed_by(self, strip: Strip) -> Bool {
+  @parts.any(a => @parts.any(b => {
+    (first, last) = (a.cell.line(strip.axis), b.cell.line(strip.axis))
+    first < last and first <= strip.line <= last
+  }))
+}
+
+// The piece after one pace, whatever is in its way. It's none if its side has no such place.
+pub fn Piece.moved(self, folds: Folds, direction: Direction) -> Piece? {
+  claim (result is none) == @parts.any(part => folds.neighbor(part.cell, direction) is none)
+  claim if result is some(after) { after.is_one_pace_from(self, folds, direction) }
+  claim if result is some(after) and @is_whole(folds) { after.is_whole(folds) }
+
+  var parts = List<Part>()
+  for part in @parts {
+    parts.push(Part { ..part, cell: try folds.neighbor(part.cell, direction) })
+  }
+
+  Piece { kind: @kind, is_turned: @is_turned, parts }
+}
+
+pub spec fn Piece.is_one_pace_from(
+  self,
+  before: Piece,
+  folds: Folds,
+  direction: Direction,
+) -> Bool {
+  @kind == before.kind
+    and @is_turned == before.is_turned
+    and @parts.size == before.parts.size
+    and every i, part in @parts {
+      was = before.parts[i]
+      (part.across, part.down) == (was.across, was.down)
+        and folds.spot_of(part.cell)
+          == folds.spot_of(was.cell).shifted(direction.across, direction.down)
+    }
+}

@@ -1,0 +1,109 @@
+// A house with its furniture and the person who's moving it. Other files can change one only by
+// the functions here, so the claims on House hold whatever the page does.
+import ./floor_plan { FloorPlan, windows_of }
+import ./folds { Folds }
+import ./furniture { Piece }
+import ./grid { Cell, Direction, Strip }
+
+pub type House {
+  pub readonly plan: FloorPlan,
+  pub readonly folds: Folds,
+  pub readonly pieces: List<Piece>,
+  pub readonly mover: Cell,
+}
+  // No piece is ever broken, or half inside and half tucked away.
+  claim every piece in @pieces { piece.is_whole(@folds) }
+  // Nothing is ever in a wall, and no furniture is in the garden.
+  claim every piece in @pieces { stands_on_floor(piece, @plan) }
+  claim @plan.is_floor(@mover) or not @mover.is_in_house()
+  // No two things are ever in the same place.
+  claim are_apart(@pieces)
+  claim every piece in @pieces { not piece.covers(@mover) }
+  // Every strip that can be tucked has a window that opens on floor.
+  claim every cord in @plan.cords { has_window(cord, @plan) }
+
+// Why a cord won't move. Pieces are given by their index.
+pub type Snag = no_cord | too_small | furniture(List<Int>)
+
+fn stands_on_floor(piece: Piece, plan: FloorPlan) -> Bool {
+  piece.parts.all(part => plan.is_floor(part.cell))
+}
+
+fn are_apart(pieces: [Piece]) -> Bool {
+  every i, a in pieces {
+    every j, b in pieces { i == j or not a.overlaps(b) }
+  }
+}
+
+fn has_window(strip: Strip, plan: FloorPlan) -> Bool {
+  windows_of(strip).any(window => plan.is_floor(window.sill))
+}
+
+// A house with nothing tucked. It's none if the arrangement breaks one of the rules.
+pub fn House.furnished(plan: FloorPlan, pieces: List<Piece>, mover: Cell) -> House? {
+  folds = Folds {}
+  is_sound = pieces.all(piece => piece.is_whole(folds) and stands_on_floor(piece, plan))
+    and are_apart(pieces)
+    and plan.is_floor(mover)
+    and not pieces.any(piece => piece.covers(mover))
+    and plan.cords.all(cord => has_window(cord, plan))
+  if is_sound { House { plan, folds, pieces, mover } } else { none }
+}
+
+// A strip that holds a whole piece can still break it, by taking it to the other side while it
+// lies across a tucked strip that runs the other way.
+fn prevents(piece: Piece, strip: Strip, after: Folds) -> Bool {
+  piece.is_crossed_by(strip) or not piece.is_whole(after)
+}
+
+// What would stop this strip from being tucked or restored, if anything.
+pub fn House.snag(self, strip: Strip) -> Snag? {
+  // The pieces that are named are all of those that prevent it, and no others.
+  claim if result is some(:furniture(named)) {
+    not named.is_empty() and @folds.toggled(strip) is some(after) and every i: Int {
+      named.has(i) == (0 <= i < @pieces.size and prevents(@pieces[i], strip, after))
+    }
+  }
+
+  claim (result is none)
+    == (@plan.cords.has(strip)
+      and @folds.toggled(strip) is some(after)
+      and every piece in @pieces { not prevents(piece, strip, after) })
+
+  if not @plan.cords.has(strip) { return Snag.no_cord }
+  after = @folds.toggled(strip) else return Snag.too_small
+  var named = List<Int>()
+  for i, piece in @pieces {
+    if prevents(piece, strip, after) { named.push(i) }
+  }
+
+  if named.is_empty() { none } else { Snag.furniture(named) }
+}
+
+// Tucks a strip that's open, or restores one that's tucked.
+pub fn House.pull(edit self, strip: Strip) {
+  claim succeeds == (old @snag(strip) is none)
+  claim if fails { identical(self, old self) }
+
+  // That strip changes sides, and no other does.
+  claim if succeeds {
+    every other: Strip {
+      (@folds.is_tucked(other) != old @folds.is_tucked(other)) == (other == strip)
+    }
+  }
+
+  // A strip keeps its contents: everything stays in its true cell.
+  claim identical(self, House { ..old self, folds: @folds })
+
+  // It never goes through a piece. Each is wholly before it, wholly in it or wholly beyond it.
+  claim if succeeds {
+    every piece in @pieces {
+      piece.parts.all(part => part.cell.line(strip.axis) < strip.line)
+        or piece.parts.all(part => part.cell.line(strip.axis) == strip.line)
+        or piece.parts.all(part => part.cell.line(strip.axis) > strip.line)
+    }
+  }
+
+  if @snag(strip) is some(snag) { fail snag }
+  @folds = @folds.toggled(strip) else panic("a cord with no snag can be pulled")
+}
