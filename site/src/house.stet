@@ -1,9 +1,10 @@
 // A house with its furniture and the person who's moving it. Other files can change one only by
 // the functions here, so the claims on House hold whatever the page does.
-import ./floor_plan { FloorPlan, windows_of }
+import ./floor_plan { FloorPlan, Room, windows_of }
 import ./folds { Folds }
 import ./furniture { Piece }
-import ./grid { Cell, Direction, Strip }
+import ./grid { Cell, Direction, Strip, paces }
+import ./walking
 
 pub type House {
   pub readonly plan: FloorPlan,
@@ -107,3 +108,70 @@ pub fn House.pull(edit self, strip: Strip) {
   if @snag(strip) is some(snag) { fail snag }
   @folds = @folds.toggled(strip) else panic("a cord with no snag can be pulled")
 }
+
+// Why the mover can't take a step. `stuck` has the piece that won't move.
+pub type Bump = wall | stuck(Int)
+
+pub fn House.piece_at(self, cell: Cell) -> Size? { @pieces.find_where(piece => piece.covers(cell)) }
+
+// Where a piece would be after one push. It's none if anything is in its way, or it's the cat.
+pub fn House.pushed(self, index: Size, direction: Direction) -> Piece? {
+  require index < @pieces.size
+
+  if @pieces[index].kind == :cat { return none }
+  moved = try @pieces[index].moved(@folds, direction)
+  for i, other in @pieces {
+    if i != index and moved.overlaps(other) { return none }
+  }
+
+  if stands_on_floor(moved, @plan) { moved } else { none }
+}
+
+// Takes one step, and returns the index of the piece that it pushed, if any.
+pub fn House.step(edit self, direction: Direction) -> Size? {
+  claim if fails { identical(self, old self) }
+  claim identical(self, House { ..old self, pieces: @pieces, mover: @mover })
+  claim if succeeds {
+    walking.step_from(@plan, @folds, old @mover, direction) == @mover
+      and result == (old self).piece_at(@mover)
+  }
+
+  // The piece that's pushed goes one pace, on its own side, and no other piece moves.
+  claim @pieces.size == old @pieces.size
+  claim if succeeds {
+    every i, piece in @pieces {
+      if result == i {
+        piece.is_one_pace_from(old @pieces[i], @folds, direction)
+      } else {
+        piece == old @pieces[i]
+      }
+    }
+  }
+
+  to = walking.step_from(@plan, @folds, @mover, direction) else fail Bump.wall
+  found = @piece_at(to)
+  if found is some(index) {
+    moved = @pushed(index, direction) else fail Bump.stuck(index)
+
+    // No rectangle does this, but nothing in Piece rules out another shape.
+    if moved.covers(to) { fail Bump.stuck(index) }
+    @pieces[index] = moved
+  }
+
+  @mover = to
+  found
+}
+
+pub fn House.is_piano_in_parlor(self) -> Bool {
+  @pieces.any(
+    piece => piece.kind == :piano
+      and piece.parts.all(part => @plan.room_at(part.cell) == Room.parlor)
+  )
+}
+
+pub fn House.tucked_count(self) -> Int {
+  2 * paces - @folds.columns.extent() - @folds.rows.extent()
+}
+
+// The job is done when the piano is in the parlor, and no room is missing.
+pub fn House.is_finished(self) -> Bool { @is_piano_in_parlor() and @tucked_count() == 0 }

@@ -1,4 +1,4 @@
-import ./samples { bare_house, cell, strip }
+import ./samples { bare_house, cell, cells_of, play, strip }
 
 test "a strip takes what's in it, and gives it back in the same place" {
   var house = bare_house("piano@A1 bench@D5", mover: "H5")
@@ -39,4 +39,58 @@ test "a house that breaks a rule can't be built" {
   expect samples.try_house("piano@A1", walls: "B2") is none
   expect samples.try_house("", walls: "C1 C12") is none
   expect samples.try_house("", walls: "C1") is not none
+}
+
+test "a piano is pushed straight across a seam, and stops it from being restored on the way" {
+  var house = bare_house("piano@B1", mover: "A1", walls: "D1 D2 E1 E2")
+  expect house.step(:east) fails Bump.stuck(0)
+  play(edit house, "D E e")
+  expect cells_of(house, 0) == "C1 F1 C2 F2"
+  expect house.snag(strip("D")) == Snag.furniture([0])
+  expect house.snag(strip("E")) == Snag.furniture([0])
+  play(edit house, "e D E")
+  expect cells_of(house, 0) == "F1 G1 F2 G2" and house.mover == cell("C1")
+}
+
+test "one piece can't push another, and the cat can't be pushed at all" {
+  var house = bare_house("armchair@C2 fern@D2 cat@B3", mover: "B2")
+  expect house.step(:east) fails Bump.stuck(0)
+  expect house.step(:south) fails Bump.stuck(2)
+}
+
+test "a tucked piece is pushed from the garden, and comes back where it was left" {
+  var house = bare_house("bench@K11", mover: "F12")
+  play(edit house, "11 s eeeeeee nn www")
+  expect cells_of(house, 0) == "H11 I11"
+  play(edit house, "11")
+  expect house.folds.is_inside(house.mover) and house.mover == cell("J11")
+}
+
+test "a window is shut until its strip is tucked, and furniture can't leave by it" {
+  var house = bare_house("armchair@A2", mover: "A3")
+  expect house.step(:west) fails Bump.wall
+  play(edit house, "3 w e 3 en 2")
+  expect house.step(:west) fails Bump.stuck(0)
+}
+
+test "the front door opens on the last row that's inside" {
+  var house = bare_house("", mover: "F11")
+  play(edit house, "12 s")
+  expect house.mover == house.plan.doorstep()
+  play(edit house, "n")
+  expect house.mover == cell("F11")
+}
+
+test "a strip can't be restored while a piece in it is half in another tucked strip" {
+  var house = bare_house("bench@B5", mover: "A5")
+  play(edit house, "5 D e")
+  expect cells_of(house, 0) == "C5 D5"
+  expect house.snag(strip("5")) == Snag.furniture([0])
+}
+
+test "a strip can't be tucked while a piece in it lies across a seam" {
+  var house = bare_house("bench@B5", mover: "A5")
+  play(edit house, "D e")
+  expect cells_of(house, 0) == "C5 E5"
+  expect house.snag(strip("5")) == Snag.furniture([0])
 }

@@ -3,6 +3,7 @@ import ./floor_plan { FloorPlan }
 import ./furniture { Piece }
 import ./grid { Cell, Strip, paces }
 import ./house { House }
+import ./moves
 
 const all_cords = "A B C D E F G H I J K L 1 2 3 4 5 6 7 8 9 10 11 12"
 
@@ -32,4 +33,13 @@ pub fn bare_house(
   cords: Str = all_cords,
 ) -> House {
   try_house(pieces, mover: mover, walls: walls, cords: cords) else panic("the sample breaks a rule")
+}
+
+pub fn play(edit house: House, list: Str) {
+  for move in moves.parse(list) else panic("can't read {list}") { moves.make(edit house, move) }
+}
+
+// The true cells of a piece, as in "C1 D1".
+pub fn cells_of(house: House, index: Int) -> Text {
+  house.pieces[index].parts.map(part => part.cell.name()).join(" ")
 }
