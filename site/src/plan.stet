@@ -1,0 +1,30 @@
+// One of the two plans. Both are this view of the same House, with a different Layout.
+import ./draw/floors { Floors, Roof, RoomNames, Rulers }
+import ./folds { Side }
+import ./layout { Layout, margin, view_width }
+import ./play
+
+pub view Plan(side: Side) {
+  live layout = Layout { folds: play.house.folds, side }
+
+  <figure class="plan plan-{side.name}">
+    <figcaption>
+      <h3>
+        if side == :inside { "Inside" } else { "From the garden" }
+      </h3>
+      <p>"{@layout.paces_along(:column)} × {@layout.paces_along(:row)} paces"</p>
+    </figcaption>
+    <div class="sheet">
+      <svg
+        viewBox="-{margin} -{margin} {view_width} {view_width}"
+        role="img"
+        aria-label="The {side.name} plan"
+      >
+        <Floors plan={play.house.plan} layout={@layout}/>
+        if side == :outside { <Roof plan={play.house.plan} layout={@layout}/> }
+        <RoomNames plan={play.house.plan} layout={@layout} avoided={play.start.pieces}/>
+        <Rulers layout={@layout}/>
+      </svg>
+    </div>
+  </figure>
+}

@@ -1,0 +1,109 @@
+/* The two plans. They have the same colors in light and dark, as a painted board would. */
+
+.textures {
+  position: absolute;
+  width: 0;
+  height: 0;
+}
+
+.plan {
+  --pace-time: 420ms;
+  margin: 0;
+  min-width: 0;
+}
+
+.plan figcaption {
+  display: flex;
+  align-items: baseline;
+  justify-content: space-between;
+  margin: 0;
+  padding: 0 0.4rem 0.2rem;
+}
+
+.plan figcaption h3 {
+  color: var(--foreground);
+  font-size: 1rem;
+}
+
+.plan figcaption p {
+  font: italic 1rem var(--serif);
+}
+
+.sheet {
+  position: relative;
+  overflow: hidden;
+  border-radius: 0.7rem;
+  box-shadow: 0 0.3rem 1rem rgb(40 25 10 / 0.25);
+  user-select: none;
+}
+
+.plan-inside .sheet {
+  background: radial-gradient(#37395e, #21223b);
+}
+
+.plan-outside .sheet {
+  background: #4f7d4e;
+}
+
+.sheet > svg {
+  display: block;
+  width: 100%;
+}
+
+.sheet text {
+  font-family: var(--serif);
+  text-anchor: middle;
+  dominant-baseline: central;
+}
+
+.placed,
+.fading,
+.room-name,
+.ruler {
+  transition: transform var(--pace-time) ease-in-out, opacity var(--pace-time);
+}
+
+.gone {
+  opacity: 0;
+}
+
+.outer-wall {
+  fill: #6b534d;
+}
+
+.roof {
+  fill: url(#texture-roof);
+  opacity: 0.58;
+}
+
+.room-name {
+  fill: #4a3527;
+  font-size: 16px;
+  font-style: italic;
+  font-weight: 600;
+}
+
+.room-name.in-parlor,
+.room-name.in-library,
+.plan-outside .room-name {
+  fill: #fff6e0;
+}
+
+.room-name.in-parlor {
+  font-size: 21px;
+}
+
+.ruler {
+  fill: #b4b5d6;
+  font-size: 14px;
+}
+
+.plan-outside .ruler {
+  fill: #eef5dc;
+}
+
+@media (prefers-reduced-motion: reduce) {
+  .plan * {
+    transition: none !important;
+  }
+}
