@@ -1,9 +1,10 @@
 import ./draw/textures { Textures }
+import ./keys
 import ./plan { Plan }
 import ./play
 
 view Page() {
-  <div class="page">
+  <div class="page" on.keydown={keys.press(event)}>
     <Textures/>
     <header class="masthead">
       <h1>"The House With Missing Rooms"</h1>

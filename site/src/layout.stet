@@ -1,6 +1,7 @@
 // Where each plan draws each cell, in the units of its SVG. Both plans draw the same House, and
 // this is all that differs between them.
 import ./folds { Folds, Side, Spot }
+import ./furniture { Piece }
 import ./grid { Axis, Cell, Coordinate, Strip, paces }
 
 pub const pace = 40
@@ -79,4 +80,17 @@ pub fn Layout.cell_under(self, x: Int, y: Int) -> Cell? {
 pub proof fn shown_cells_are_full_size(layout: Layout, cell: Cell) {
   claim layout.shows(cell)
     == (layout.cell_frame(cell).width == pace and layout.cell_frame(cell).height == pace)
+}
+
+// The smallest frame round all of a piece.
+pub fn Layout.piece_frame(self, piece: Piece) -> Frame? {
+  first = @cell_frame((try piece.parts.first()).cell)
+  last = @cell_frame((try piece.parts.last()).cell)
+  Frame { ..first, width: last.x + last.width - first.x, height: last.y + last.height - first.y }
+}
+
+// The frame round a piece whose parts this plan shows apart.
+pub fn Layout.gap_in(self, piece: Piece) -> Frame? {
+  around = try @piece_frame(piece)
+  if around.width * around.height > piece.parts.size * pace * pace { around } else { none }
 }

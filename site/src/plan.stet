@@ -1,4 +1,5 @@
 // One of the two plans. Both are this view of the same House, with a different Layout.
+import ./draw/contents { Furniture, Mover }
 import ./draw/floors { Floors, Roof, RoomNames, Rulers }
 import ./folds { Side }
 import ./layout { Layout, margin, view_width }
@@ -24,6 +25,8 @@ pub view Plan(side: Side) {
         if side == :outside { <Roof plan={play.house.plan} layout={@layout}/> }
         <RoomNames plan={play.house.plan} layout={@layout} avoided={play.start.pieces}/>
         <Rulers layout={@layout}/>
+        for i, piece in play.house.pieces key i { <Furniture piece={piece} layout={@layout}/> }
+        <Mover cell={play.house.mover} facing={play.facing} layout={@layout}/>
       </svg>
     </div>
   </figure>

@@ -102,6 +102,18 @@
   fill: #eef5dc;
 }
 
+.artwork {
+  stroke: #2b1f20;
+  stroke-width: 1.2;
+}
+
+.stretch {
+  fill: rgb(255 246 224 / 0.12);
+  stroke: #fff6e0;
+  stroke-width: 1.6;
+  stroke-dasharray: 5 4;
+}
+
 @media (prefers-reduced-motion: reduce) {
   .plan * {
     transition: none !important;
