@@ -1,5 +1,6 @@
 @import "stet/look";
 @import "./styles/plans.css";
+@import "./styles/cords.css";
 
 @palette { color: #9c3540; gray: warm }
 
@@ -54,4 +55,13 @@ h3 {
   display: grid;
   grid-template-columns: 1fr 1fr;
   gap: 1.25rem;
+}
+
+.notice {
+  font: 1.1rem var(--serif);
+}
+
+.notice.refusal {
+  color: light-dark(#b01c0e, #ff9585);
+  font-weight: 600;
 }

@@ -18,6 +18,9 @@ view Page() {
         <Plan side={:inside}/>
         <Plan side={:outside}/>
       </div>
+      <p class="notice" class.refusal={play.notice.is_refusal()} role="status">
+        {play.notice.sentence(play.house)}
+      </p>
     </main>
   </div>
 }

@@ -1,9 +1,9 @@
 // What the keyboard does.
 import widgets/shortcuts { Command }
-import ./grid { Direction }
+import ./grid { Direction, Strip, paces }
 import ./play
 
-type Order = step(Direction)
+type Order = step(Direction) | pull(Strip)
 
 const commands: List<Command<Order>> = [
   Command { id: :step(:north), label: "Step north", keys: "up" },
@@ -12,11 +12,25 @@ const commands: List<Command<Order>> = [
   Command { id: :step(:east), label: "Step east", keys: "right" },
 ]
 
+// The twelve keys along the top of the keyboard stand for the twelve rows.
+const row_keys = "1234567890-="
+
+const cord_commands: List<Command<Order>> = List.filled_by(2 * paces, i => {
+  strip = Strip { axis: if i < paces { :column } else { :row }, line: i % paces }
+  keys = match strip.axis {
+    :column => strip.label().lower_ascii()
+    :row => row_keys[strip.line..strip.line + 1]
+  }
+
+  Command { id: Order.pull(strip), label: "Pull the cord on {strip.name()}", keys }
+})
+
 var listener = shortcuts.Listener()
 
 pub fn press(event: KeyEvent) {
-  order = @listener.press(event, commands) else return
+  order = @listener.press(event, commands + cord_commands) else return
   match order {
     :step(direction) => play.step(direction)
+    :pull(strip) => if not event.repeat { play.pull(strip) }
   }
 }

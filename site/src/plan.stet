@@ -1,4 +1,6 @@
 // One of the two plans. Both are this view of the same House, with a different Layout.
+import ./cords { Strings, Tassels }
+import ./draw/marks { Culprit, Seams, StripMark }
 import ./draw/contents { Furniture, Mover }
 import ./draw/floors { Floors, Roof, RoomNames, Rulers }
 import ./folds { Side }
@@ -21,13 +23,27 @@ pub view Plan(side: Side) {
         role="img"
         aria-label="The {side.name} plan"
       >
+        if side == :inside { <Strings layout={@layout}/> }
         <Floors plan={play.house.plan} layout={@layout}/>
         if side == :outside { <Roof plan={play.house.plan} layout={@layout}/> }
+        <Seams cords={play.house.plan.cords} layout={@layout}/>
+        if play.marked_strip is some(strip) {
+          <StripMark
+            key={strip.label()}
+            strip={strip}
+            layout={@layout}
+            is_refused={play.house.snag(strip) is not none}
+          />
+        }
         <RoomNames plan={play.house.plan} layout={@layout} avoided={play.start.pieces}/>
         <Rulers layout={@layout}/>
         for i, piece in play.house.pieces key i { <Furniture piece={piece} layout={@layout}/> }
         <Mover cell={play.house.mover} facing={play.facing} layout={@layout}/>
+        for index in play.culprits {
+          <Culprit piece={play.house.pieces[index]} layout={@layout}/>
+        }
       </svg>
+      if side == :inside { <Tassels/> }
     </div>
   </figure>
 }

@@ -14,7 +14,7 @@ pub fn play(tab: BrowserTab, list: Str) {
   for move in moves.parse(list) else panic("can't read {list}") {
     match move {
       :step(direction) => tab.press(key_for(direction))
-      :pull(strip) => tab.click(css(".cord", text: strip.label()))
+      :pull(strip) => tab.click(css(".cord[aria-label$=' {strip.name()}']"))
     }
   }
 }

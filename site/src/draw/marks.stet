@@ -1,0 +1,48 @@
+// What's drawn over a plan to explain it: seams, the strip in question, and pieces in the way.
+import ../furniture { Piece }
+import ../grid { Strip }
+import ../layout { Frame, Layout, pace }
+import ./placed { Placed }
+
+// From inside, a tucked strip is a line of stitches. From the garden, it has them along both edges.
+pub view Seams(cords: [Strip], layout: Layout) {
+  for strip in cords key strip.label() {
+    <path
+      class="seam"
+      class.gone={not layout.folds.is_tucked(strip)}
+      d={edges(strip, layout.strip_frame(strip))}
+    />
+  }
+}
+
+fn edges(strip: Strip, frame: Frame) -> Text {
+  match strip.axis {
+    :column =>
+      "M{frame.x} {frame.y}v{frame.height}M{frame.x + frame.width} {frame.y}v{frame.height}"
+    :row => "M{frame.x} {frame.y}h{frame.width}M{frame.x} {frame.y + frame.height}h{frame.width}"
+  }
+}
+
+pub view StripMark(strip: Strip, layout: Layout, is_refused: Bool) {
+  <Placed frame={layout.strip_frame(strip).grown(3)} class="strip-mark" class.refused={is_refused}>
+    <rect width={pace} height={pace}/>
+  </Placed>
+}
+
+// A piece that this plan doesn't show isn't marked on it.
+pub view Culprit(piece: Piece, layout: Layout) {
+  frame = layout.piece_frame(piece) else return
+
+  if not piece.parts.all(part => layout.shows(part.cell)) { return }
+
+  noun = piece.kind.noun()
+  tag_width = 18 + 8 * noun.size
+
+  <g class="culprit">
+    <rect class="ring" x={frame.x} y={frame.y} width={frame.width} height={frame.height} rx="7"/>
+    <g transform="translate({frame.x + frame.width / 2} {frame.y - 12})">
+      <rect class="tag" x={-tag_width / 2} y="-11" width={tag_width} height="22" rx="11"/>
+      <text>{noun}</text>
+    </g>
+  </g>
+}

@@ -1,0 +1,70 @@
+// What the page says about the latest move, and which pieces it points to.
+import ./furniture { Piece }
+import ./grid { Strip }
+import ./house { House, Snag }
+
+pub type Notice = quiet | pulled(Strip) | snagged(Strip, Snag) | stuck(Int)
+
+pub fn Notice.is_refusal(self) -> Bool { self is :snagged(_, _) | :stuck(_) }
+
+// The indexes of the pieces that stopped the move.
+pub fn Notice.culprits(self) -> List<Int> {
+  match self {
+    :snagged(_, :furniture(indexes)) => indexes
+    :stuck(index) => [index]
+    else => []
+  }
+}
+
+// The house is as it was left by the move, or by its refusal.
+pub fn Notice.sentence(self, house: House) -> Text {
+  match self {
+    :quiet => whereabouts(house)
+    :pulled(strip) => describe_pull(strip, house)
+    :snagged(strip, snag) => describe_snag(strip, snag, house)
+    :stuck(index) if house.pieces[index].kind == :cat => "The cat will not be moved."
+    :stuck(index) => "The {house.pieces[index].kind.noun()} has no room to go that way."
+  }
+}
+
+fn whereabouts(house: House) -> Text {
+  if not house.mover.is_in_house() { return "You're in the garden." }
+  if house.folds.is_inside(house.mover) { return "You're inside, at {house.mover.name()}." }
+  "You're in a tucked strip, at {house.mover.name()}. It shows only from the garden."
+}
+
+fn describe_pull(strip: Strip, house: House) -> Text {
+  if not house.folds.is_tucked(strip) { return "You restore {strip.name()}." }
+
+  var contents = house.pieces
+    .filter(piece => piece.parts.all(part => strip.has(part.cell)))
+    .map(piece => "the {piece.kind.noun()}")
+  if strip.has(house.mover) { contents.push("you") }
+  if contents.is_empty() { return "You tuck {strip.name()} away." }
+  "You tuck {strip.name()} away, with {listed(contents)} in it."
+}
+
+fn describe_snag(strip: Strip, snag: Snag, house: House) -> Text {
+  match snag {
+    :no_cord => "There's no cord on {strip.name()}."
+    :too_small =>
+      "The house can't be less than six paces across. Restore another {strip.axis.name} first."
+    :furniture(indexes) => {
+      verb = if house.folds.is_tucked(strip) { "restore" } else { "tuck" }
+      pieces = listed(indexes.map(index => identify(house.pieces[index])))
+      "You can't {verb} {strip.name()}. It would cut {pieces} in two."
+    }
+  }
+}
+
+fn identify(piece: Piece) -> Text { "the {piece.kind.noun()} at {piece.parts[0].cell.name()}" }
+
+fn listed(names: [Text]) -> Text {
+  match names {
+    [] => ""
+    [only] => only
+    else => "{names[..names.size - 1].join(", ")} and {names[names.size - 1]}"
+  }
+}
+
+expect listed(["a", "b", "c"]) == "a, b and c"
