@@ -1,6 +1,7 @@
 @import "stet/look";
 @import "./styles/plans.css";
 @import "./styles/cords.css";
+@import "./styles/garden.css";
 
 @palette { color: #9c3540; gray: warm }
 

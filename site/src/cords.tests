@@ -65,3 +65,15 @@ test "the key of a strip that has no cord says so" {
   tab.press("0")
   expect tab.texts(role(:status)) == ["There's no cord on row 10."]
 }
+
+test "a strip's window opens when it's tucked, and there's none where it ends in a wall" {
+  tab = open_tab("/")
+  expect tab.count(css(".window")) == 1 and tab.count(css(".window.open")) == 0
+  play(tab, "ssseee ssse ssss e n")
+  expect tab.texts(role(:status)) == ["You're in the garden."]
+  expect paces_to(tab, "outside", ".mover") == (6.0, 12.0) and mover_on(tab, "inside") == "hidden"
+
+  play(tab, "G n")
+  expect tab.attribute(css(".window.open"), "data-sill") == "G12"
+  expect mover_on(tab, "outside") == "G12"
+}

@@ -1,5 +1,6 @@
 // One of the two plans. Both are this view of the same House, with a different Layout.
 import ./cords { Strings, Tassels }
+import ./draw/garden { Footprint, FrontDoor, Garden, Windows }
 import ./draw/marks { Culprit, Seams, StripMark }
 import ./draw/contents { Furniture, Mover }
 import ./draw/floors { Floors, Roof, RoomNames, Rulers }
@@ -23,9 +24,18 @@ pub view Plan(side: Side) {
         role="img"
         aria-label="The {side.name} plan"
       >
-        if side == :inside { <Strings layout={@layout}/> }
+        if side == :inside {
+          <Footprint/>
+          <Strings layout={@layout}/>
+        } else {
+          <Garden/>
+        }
         <Floors plan={play.house.plan} layout={@layout}/>
-        if side == :outside { <Roof plan={play.house.plan} layout={@layout}/> }
+        <FrontDoor plan={play.house.plan} layout={@layout}/>
+        if side == :outside {
+          <Roof plan={play.house.plan} layout={@layout}/>
+          <Windows plan={play.house.plan} layout={@layout}/>
+        }
         <Seams cords={play.house.plan.cords} layout={@layout}/>
         if play.marked_strip is some(strip) {
           <StripMark

@@ -73,7 +73,7 @@
 
 .roof {
   fill: url(#texture-roof);
-  opacity: 0.58;
+  opacity: 0.5;
 }
 
 .room-name {

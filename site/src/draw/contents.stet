@@ -3,7 +3,7 @@ import ../furniture { Part, Piece }
 import ../grid { Cell, Direction }
 import ../layout { Layout, pace }
 import ./artwork { Artwork, MoverArtwork }
-import ./placed { Placed }
+import ./placed { Placed, degrees }
 
 // A piece is drawn in squares, each in its own cell. So one that stands across a seam is whole on
 // the inside plan, and is spread apart on the outside one.
@@ -42,13 +42,6 @@ view Slice(piece: Piece, part: Part) {
       <Artwork kind={piece.kind}/>
     </g>
   </svg>
-}
-
-table degrees(facing: Direction) -> Int {
-  :south => 0
-  :west  => 90
-  :north => 180
-  :east  => 270
 }
 
 pub view Mover(cell: Cell, facing: Direction, layout: Layout) {

@@ -1,3 +1,4 @@
+import ../grid { Direction }
 import ../layout { Frame, pace }
 
 // Fits a drawing that's one pace square into a frame. Everything that moves is placed by this, so
@@ -12,4 +13,12 @@ pub view Placed(frame: Frame, children: view(), ...g) {
   >
     children()
   </g>
+}
+
+// How far to turn something that's drawn facing south.
+pub table degrees(facing: Direction) -> Int {
+  :south => 0
+  :west  => 90
+  :north => 180
+  :east  => 270
 }
