@@ -1,17 +1,26 @@
 // What the page says about the latest move, and which pieces it points to.
 import ./furniture { Piece }
-import ./grid { Strip }
+import ./grid { Cell, Strip }
 import ./house { House, Snag }
 
-pub type Notice = quiet | pulled(Strip) | snagged(Strip, Snag) | stuck(Int)
+pub type Notice =
+  | quiet
+  | pulled(Strip)
+  | snagged(Strip, Snag)
+  | stuck(Int)
+  | out_of_reach(Int)
+  | no_way(Cell)
+  | how_to_push(Int)
 
-pub fn Notice.is_refusal(self) -> Bool { self is :snagged(_, _) | :stuck(_) }
+pub fn Notice.is_refusal(self) -> Bool {
+  self is :snagged(_, _) | :stuck(_) | :out_of_reach(_) | :no_way(_)
+}
 
 // The indexes of the pieces that stopped the move.
 pub fn Notice.culprits(self) -> List<Int> {
   match self {
     :snagged(_, :furniture(indexes)) => indexes
-    :stuck(index) => [index]
+    :stuck(index) | :out_of_reach(index) => [index]
     else => []
   }
 }
@@ -22,8 +31,14 @@ pub fn Notice.sentence(self, house: House) -> Text {
     :quiet => whereabouts(house)
     :pulled(strip) => describe_pull(strip, house)
     :snagged(strip, snag) => describe_snag(strip, snag, house)
-    :stuck(index) if house.pieces[index].kind == :cat => "The cat will not be moved."
+    :stuck(index) | :how_to_push(index) if house.pieces[index].kind == :cat =>
+      "The cat will not be moved."
     :stuck(index) => "The {house.pieces[index].kind.noun()} has no room to go that way."
+    :out_of_reach(index) =>
+      "You can't get behind the {house.pieces[index].kind.noun()} to push it that way."
+    :no_way(cell) => "You can't walk to {cell.name()} from here."
+    :how_to_push(index) =>
+      "Drag the {house.pieces[index].kind.noun()} the way that you want it pushed."
   }
 }
 

@@ -1,17 +1,18 @@
 // One of the two plans. Both are this view of the same House, with a different Layout.
 import ./cords { Strings, Tassels }
 import ./draw/garden { Footprint, FrontDoor, Garden, Windows }
-import ./draw/marks { Culprit, Seams, StripMark }
+import ./draw/marks { Culprit, Goal, Seams, StripMark }
 import ./draw/contents { Furniture, Mover }
 import ./draw/floors { Floors, Roof, RoomNames, Rulers }
 import ./folds { Side }
 import ./layout { Layout, margin, view_width }
 import ./play
+import ./pointer
 
 pub view Plan(side: Side) {
   live layout = Layout { folds: play.house.folds, side }
 
-  <figure class="plan plan-{side.name}">
+  <figure class="plan plan-{side.name}" class.folding={play.is_folding}>
     <figcaption>
       <h3>
         if side == :inside { "Inside" } else { "From the garden" }
@@ -23,6 +24,10 @@ pub view Plan(side: Side) {
         viewBox="-{margin} -{margin} {view_width} {view_width}"
         role="img"
         aria-label="The {side.name} plan"
+        on.pointerdown={pointer.go_down(event, @layout)}
+        on.pointermove={pointer.move(event, @layout)}
+        on.pointerup={pointer.let_go(event)}
+        on.pointercancel={pointer.cancel(event)}
       >
         if side == :inside {
           <Footprint/>
@@ -48,6 +53,9 @@ pub view Plan(side: Side) {
         <RoomNames plan={play.house.plan} layout={@layout} avoided={play.start.pieces}/>
         <Rulers layout={@layout}/>
         for i, piece in play.house.pieces key i { <Furniture piece={piece} layout={@layout}/> }
+        if play.errand is some(:walk(goal) | :drag(_, goal)) {
+          <Goal cell={goal} layout={@layout}/>
+        }
         <Mover cell={play.house.mover} facing={play.facing} layout={@layout}/>
         for index in play.culprits {
           <Culprit piece={play.house.pieces[index]} layout={@layout}/>

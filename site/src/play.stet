@@ -1,4 +1,5 @@
 // The game that's being played.
+import ./errands { Errand }
 import ./grid { Direction, Strip }
 import ./house { House }
 import ./notice { Notice }
@@ -8,6 +9,12 @@ data Game { house: House, facing: Direction = :south, pulls: Int = 0 }
 
 var game = Game { house: puzzles[0].house() }
 pub var notice = Notice.quiet
+
+// What the pointer has asked for, while the mover is on the way.
+pub var errand: Errand? = none
+
+// Whether the latest change was to the folds, which are drawn more slowly than a step is.
+pub var is_folding = false
 
 // The strip whose cord the pointer or the focus is on.
 pub var considered: Strip? = none
@@ -33,21 +40,66 @@ pub fn consider(strip: Strip?) {
 }
 
 pub fn step(direction: Direction) {
+  halt()
+  _ = take_step(direction)
+}
+
+// Returns true if it pushed something.
+fn take_step(direction: Direction) -> Bool {
+  @is_folding = false
   @game.facing = direction
   @notice = :quiet
   @considered = none
-  _ = @game.house.step(direction) catch bump {
+  pushed = @game.house.step(direction) catch bump {
     if bump is :stuck(index) { @notice = :stuck(index) }
-    return
+    return false
   }
+
+  pushed is not none
 }
 
 pub fn pull(strip: Strip) {
+  halt()
   @game.house.pull(strip) catch snag {
     @notice = :snagged(strip, snag)
     return
   }
 
   @game.pulls += 1
+  @is_folding = true
   @notice = :pulled(strip)
+}
+
+// A click on a piece pushes it if the mover is beside it.
+pub fn nudge(piece: Size) {
+  halt()
+  if errands.step_into(@house, piece) is some(direction) {
+    step(direction)
+  } else {
+    @notice = :how_to_push(piece)
+  }
+}
+
+pub fn send(errand: Errand) {
+  @errand = errand
+  run_errand()
+}
+
+pub fn halt() {
+  run_errand.stop()
+  @errand = none
+}
+
+// Each step is worked out afresh, since a drag changes its goal as it goes.
+action run_errand() {
+  skip if running
+
+  while @errand is some(errand) and errand.next_step(@house) is some(direction) {
+    has_pushed = take_step(direction)
+    await sleep(if has_pushed { 130ms } else { 55ms })
+  }
+
+  if @errand.take() is some(errand) and errand.shortfall(@house) is some(reason) {
+    @notice = reason
+  }
 }

@@ -55,3 +55,25 @@ pub fn paces_to(tab: BrowserTab, side: Str, selector: Str) -> (F64, F64) {
   place = placement(tab, ".plan-{side} {selector}")
   (place[0] / 40.0, place[1] / 40.0)
 }
+
+// The middle of a square of the floor, in its plan's units.
+pub fn point_of(tab: BrowserTab, side: Str, cell: Str) -> (F64, F64) {
+  (across, down) = paces_to(tab, side, "[data-cell={cell}]")
+  (across * 40.0 + 20.0, down * 40.0 + 20.0)
+}
+
+pub fn point_at(tab: BrowserTab, side: Str, cell: Str) {
+  (x, y) = point_of(tab, side, cell)
+  tab.point_at(css(".plan-{side} .sheet > svg"), x, y)
+}
+
+// Presses on one square and lets go on another, and then gives the mover time to get there.
+pub fn drag(tab: BrowserTab, side: Str, from: Str, to: Str) {
+  point_at(tab, side, from)
+  tab.pointer_down()
+  point_at(tab, side, to)
+  tab.pointer_up()
+  wait(5s)
+}
+
+pub fn click(tab: BrowserTab, side: Str, cell: Str) { drag(tab, side, cell, cell) }

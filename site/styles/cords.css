@@ -3,7 +3,7 @@
 .string,
 .seam {
   fill: none;
-  transition: d var(--pace-time) ease-in-out, opacity var(--pace-time), stroke var(--pace-time);
+  transition: d var(--pace-time) var(--easing), opacity var(--pace-time), stroke var(--pace-time);
 }
 
 .string {

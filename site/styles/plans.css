@@ -7,9 +7,15 @@
 }
 
 .plan {
-  --pace-time: 420ms;
+  --pace-time: 110ms;
+  --easing: linear;
   margin: 0;
   min-width: 0;
+}
+
+.plan.folding {
+  --pace-time: 450ms;
+  --easing: ease-in-out;
 }
 
 .plan figcaption {
@@ -60,7 +66,7 @@
 .fading,
 .room-name,
 .ruler {
-  transition: transform var(--pace-time) ease-in-out, opacity var(--pace-time);
+  transition: transform var(--pace-time) var(--easing), opacity var(--pace-time);
 }
 
 .gone {
@@ -105,6 +111,27 @@
 .artwork {
   stroke: #2b1f20;
   stroke-width: 1.2;
+}
+
+/* A finger drags a piece, and scrolls the page from anywhere else. Chromium ignores touch-action on
+   an element that's inline, as those in an SVG are. */
+.piece {
+  display: block;
+  cursor: grab;
+  touch-action: none;
+  pointer-events: all;
+}
+
+.goal {
+  fill: rgb(47 111 214 / 0.6);
+  stroke: white;
+  stroke-width: 2.5;
+}
+
+.stretch,
+.culprit,
+.goal {
+  pointer-events: none;
 }
 
 .stretch {

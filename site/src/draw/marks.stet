@@ -1,6 +1,6 @@
 // What's drawn over a plan to explain it: seams, the strip in question, and pieces in the way.
 import ../furniture { Piece }
-import ../grid { Strip }
+import ../grid { Cell, Strip }
 import ../layout { Frame, Layout, pace }
 import ./placed { Placed }
 
@@ -27,6 +27,10 @@ pub view StripMark(strip: Strip, layout: Layout, is_refused: Bool) {
   <Placed frame={layout.strip_frame(strip).grown(3)} class="strip-mark" class.refused={is_refused}>
     <rect width={pace} height={pace}/>
   </Placed>
+}
+
+pub view Goal(cell: Cell, layout: Layout) {
+  <Placed frame={layout.cell_frame(cell)} class="goal"><circle cx="20" cy="20" r="9"/></Placed>
 }
 
 // A piece that this plan doesn't show isn't marked on it.

@@ -1,0 +1,48 @@
+// What a mouse or a finger does on a plan. A click walks, and a drag pushes.
+import ./errands { Grip }
+import ./grid { Cell }
+import ./layout { Layout, margin, view_width }
+import ./play
+
+data Press { pointer: Int, cell: Cell, grip: Grip?, has_moved: Bool = false }
+
+var press: Press? = none
+
+fn cell_under(event: PointerEvent, layout: Layout) -> Cell? {
+  scale = F64(view_width) / event.width
+  x = try (event.x * scale).floor().to_int()
+  y = try (event.y * scale).floor().to_int()
+  layout.cell_under(x - margin, y - margin)
+}
+
+pub fn go_down(event: PointerEvent, layout: Layout) {
+  // A second finger is ignored.
+  if event.button != 0 or (@press is some(held) and held.pointer != event.id) { return }
+  @press = cell_under(event, layout)
+    .map(cell => Press { pointer: event.id, cell, grip: errands.grip_at(play.house, cell) })
+}
+
+pub fn move(event: PointerEvent, layout: Layout) {
+  cell = cell_under(event, layout) else return
+  if edit @press is some(held) and held.pointer == event.id and held.cell != cell {
+    held.cell = cell
+    held.has_moved = true
+    if held.grip is some(grip) { play.send(:drag(grip, cell)) }
+  }
+}
+
+pub fn let_go(event: PointerEvent) {
+  if @press?.pointer != event.id { return }
+  held = @press.take() else return
+  match held.grip {
+    none => play.send(:walk(held.cell))
+    some(grip) => if not held.has_moved { play.nudge(grip.piece) }
+  }
+}
+
+// The browser has taken the gesture over, so the player no longer means what it asked for.
+pub fn cancel(event: PointerEvent) {
+  if @press?.pointer != event.id { return }
+  @press = none
+  play.halt()
+}

@@ -1,0 +1,69 @@
+import test_tabs { css, open_blank_tab, open_tab, role, wait }
+import ./reading { click, drag, mover_on, piece_on, point_at, point_of }
+
+with test_tabs
+
+test "a click on either plan walks to the square that's drawn there" {
+  tab = open_tab("/")
+  tab.click("Tuck column G")
+  wait(1s)
+  click(tab, "inside", "K6")
+  expect mover_on(tab, "outside") == "K6"
+  click(tab, "outside", "G9")
+  expect mover_on(tab, "outside") == "G9" and mover_on(tab, "inside") == "hidden"
+  click(tab, "outside", "G6")
+  expect tab.texts(role(:status)) == ["You can't walk to G6 from here."]
+}
+
+test "a drag pushes the piano until it's stuck, and across the seam once there is one" {
+  tab = open_tab("/")
+  drag(tab, "inside", "D3", "I3")
+  expect piece_on(tab, "inside", "piano") == "E3 F3 E4 F4"
+  expect tab.texts(role(:status)) == ["The piano has no room to go that way."]
+  tab.click("Tuck column G")
+  drag(tab, "outside", "E4", "I4")
+  expect piece_on(tab, "inside", "piano") == "I3 J3 I4 J4"
+}
+
+test "a click on a piece pushes it only if the mover is beside it" {
+  tab = open_tab("/")
+  click(tab, "inside", "D3")
+  expect tab.texts(role(:status)) == ["Drag the piano the way that you want it pushed."]
+  click(tab, "inside", "D2")
+  click(tab, "inside", "E4")
+  expect piece_on(tab, "inside", "piano") == "D4 E4 D5 E5"
+}
+
+test "a piece in a corner can't be dragged out of it" {
+  tab = open_tab("/")
+  drag(tab, "inside", "A1", "C1")
+  expect tab.texts(role(:status)) == ["You can't get behind the fern to push it that way."]
+}
+
+test "a key stops a walk where it has got to" {
+  tab = open_tab("/")
+  point_at(tab, "inside", "L10")
+  tab.pointer_down()
+  tab.pointer_up()
+  expect tab.count(css(".goal")) == 2
+  tab.press("g")
+  stopped_at = mover_on(tab, "outside")
+  wait(5s)
+  expect mover_on(tab, "outside") == stopped_at and stopped_at != "L10"
+  expect tab.count(css(".goal")) == 0
+}
+
+test "a finger drags a piece without scrolling the page" {
+  tab = open_blank_tab()
+  tab.add_touch_screen()
+  tab.resize(390, 600)
+  tab.visit("/")
+  sheet = css(".plan-inside .sheet > svg")
+  (x, y) = point_of(tab, "inside", "D4")
+  (_, goal_y) = point_of(tab, "inside", "D2")
+  tab.finger_down(sheet, x, y)
+  tab.finger_move(sheet, x, goal_y)
+  tab.finger_up()
+  wait(5s)
+  expect piece_on(tab, "inside", "piano") == "D1 E1 D2 E2"
+}
