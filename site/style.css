@@ -48,8 +48,63 @@ h3 {
   font-weight: 600;
 }
 
+.bar {
+  display: flex;
+  align-items: center;
+  justify-content: space-between;
+  gap: 0.5rem 1.5rem;
+  padding-block: 0.55rem;
+}
+
+.brief {
+  gap: 0;
+}
+
 .brief h2 {
-  font-size: 1.2rem;
+  color: var(--primary-text);
+  font-size: 1.35rem;
+}
+
+.brief p {
+  margin: 0;
+  color: var(--foreground);
+  font: 1.05rem / 1.3 var(--serif);
+}
+
+.tally,
+.tools {
+  display: flex;
+  flex: none;
+  align-items: center;
+}
+
+.goals {
+  margin: 0;
+  padding: 0;
+  list-style: none;
+}
+
+.goals li {
+  display: flex;
+  align-items: center;
+  gap: 0.4rem;
+  margin: 0;
+}
+
+.goals .met {
+  color: light-dark(#246b3a, #8fd6a0);
+}
+
+.pulls {
+  display: grid;
+  min-width: 5.8rem;
+  margin: 0 0 0 1rem;
+  border-inline-start: 1px solid var(--border);
+  text-align: end;
+}
+
+.pulls strong {
+  font: 600 1.25rem var(--serif);
 }
 
 .plans {
@@ -59,6 +114,7 @@ h3 {
 }
 
 .notice {
+  margin: 0;
   font: 1.1rem var(--serif);
 }
 

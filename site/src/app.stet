@@ -1,3 +1,4 @@
+import icons { Icon }
 import ./draw/textures { Textures }
 import ./keys
 import ./plan { Plan }
@@ -10,17 +11,60 @@ view Page() {
       <h1>"The House With Missing Rooms"</h1>
     </header>
     <main>
-      <hgroup class="brief">
-        <h2>{play.puzzle.title}</h2>
-        <p>{play.puzzle.brief}</p>
-      </hgroup>
+      <div class="bar">
+        <hgroup class="brief">
+          <h2>{play.puzzle.title}</h2>
+          <p>{play.puzzle.brief}</p>
+        </hgroup>
+        <Tally/>
+      </div>
       <div class="plans">
         <Plan side={:inside}/>
         <Plan side={:outside}/>
       </div>
-      <p class="notice" class.refusal={play.notice.is_refusal()} role="status">
-        {play.notice.sentence(play.house)}
-      </p>
+      <div class="bar controls">
+        <p class="notice" class.refusal={play.notice.is_refusal()} role="status">
+          {play.notice.sentence(play.house)}
+        </p>
+        <Tools/>
+      </div>
     </main>
+  </div>
+}
+
+view Tally() {
+  <div class="tally">
+    <ul class="goals" aria-label="To finish">
+      <Goal is_met={play.house.is_piano_in_parlor()}>"Piano in the parlor"</Goal>
+      <Goal is_met={play.house.tucked_count() == 0}>"Every strip restored"</Goal>
+    </ul>
+    <p class="pulls">
+      <strong>{play.pulls.with_noun("pull", "pulls")}</strong>
+      <small>"par {play.puzzle.par()}"</small>
+    </p>
+  </div>
+}
+
+view Goal(is_met: Bool, children: view()) {
+  <li class.met={is_met}>
+    <Icon name={if is_met { icons.circle_check } else { icons.circle }}/>
+    children()
+    <span class="sr-only">
+      if is_met { "(done)" } else { "(not yet)" }
+    </span>
+  </li>
+}
+
+view Tools() {
+  <div class="tools">
+    <button class="ghost" disabled={not play.can_undo} on.click={play.undo()}>
+      <Icon name={icons.undo_2}/>"Undo"
+    </button>
+    <button class="ghost" disabled={not play.can_redo} on.click={play.redo()}>
+      <Icon name={icons.redo_2}/>"Redo"
+    </button>
+    <button class="ghost" disabled={not play.can_start_over} on.click={play.start_over()}>
+      <Icon name={icons.rotate_ccw}/>"Start over"
+    </button>
   </div>
 }

@@ -1,5 +1,5 @@
-import test_tabs { css, open_tab }
-import ./reading { mover_on, paces_to, piece_on, play }
+import test_tabs { css, open_tab, role, wait }
+import ./reading { mover_on, paces_to, piece_on, play, point_at }
 
 with test_tabs
 
@@ -23,4 +23,50 @@ test "the arrow keys walk and push, on both plans" {
 
   play(tab, "enwws")
   expect mover_on(tab, "inside") == "B3"
+}
+
+test "the tally counts pulls that work, and ticks each goal only while it's met" {
+  tab = open_tab("/")
+  expect tab.texts(css(".pulls > *")) == ["0 pulls", "par 2"]
+  expect tab.texts(css(".goals .met")) == ["Every strip restored (done)"]
+  play(tab, "ee G e G")
+  expect tab.texts(css(".pulls strong")) == ["1 pull"] and tab.count(css(".goals .met")) == 0
+  play(tab, "e")
+  expect tab.texts(css(".goals .met")) == ["Piano in the parlor (done)"]
+}
+
+test "Undo takes back one push or pull at a time, and Redo makes it again" {
+  tab = open_tab("/")
+  expect tab.is_disabled("Undo") and tab.is_disabled("Redo") and tab.is_disabled("Start over")
+  play(tab, "ee G e G ww")
+  tab.click("Undo")
+  expect piece_on(tab, "inside", "piano") == "E3 F3 E4 F4" and mover_on(tab, "inside") == "D3"
+  tab.press("z")
+  expect tab.texts(css(".pulls strong")) == ["0 pulls"] and tab.is_visible("Tuck column G")
+  tab.press("y")
+  tab.click("Redo")
+  expect piece_on(tab, "inside", "piano") == "F3 H3 F4 H4" and tab.is_disabled("Redo")
+}
+
+test "starting over can be undone, even if it's done twice" {
+  tab = open_tab("/")
+  play(tab, "ee G")
+  tab.click("Start over")
+  tab.press("r")
+  expect piece_on(tab, "inside", "piano") == "D3 E3 D4 E4" and tab.is_visible("0 pulls")
+  tab.press("z")
+  expect piece_on(tab, "inside", "piano") == "E3 F3 E4 F4" and tab.is_visible("1 pull")
+}
+
+test "Undo stops a drag that's still playing out" {
+  tab = open_tab("/")
+  play(tab, "e G")
+  point_at(tab, "outside", "D3")
+  tab.pointer_down()
+  point_at(tab, "outside", "J3")
+  tab.pointer_up()
+  tab.press("z")
+  wait(3s)
+  expect piece_on(tab, "inside", "piano") == "D3 E3 D4 E4"
+  expect tab.texts(role(:status)) == ["You're inside, at C3."]
 }

@@ -3,13 +3,22 @@ import widgets/shortcuts { Command }
 import ./grid { Direction, Strip, paces }
 import ./play
 
-type Order = step(Direction) | pull(Strip)
+type Order = step(Direction) | pull(Strip) | undo | redo | start_over
 
 const commands: List<Command<Order>> = [
   Command { id: :step(:north), label: "Step north", keys: "up" },
   Command { id: :step(:south), label: "Step south", keys: "down" },
   Command { id: :step(:west), label: "Step west", keys: "left" },
   Command { id: :step(:east), label: "Step east", keys: "right" },
+  Command { id: :undo, label: "Undo", keys: "z" },
+  Command { id: :redo, label: "Redo", keys: "y" },
+  Command { id: :start_over, label: "Start over", keys: "r" },
+]
+
+// These work for those who expect them, and aren't listed.
+const other_commands: List<Command<Order>> = [
+  Command { id: :undo, label: "Undo", keys: "mod+z" },
+  Command { id: :redo, label: "Redo", keys: "mod+shift+z" },
 ]
 
 // The twelve keys along the top of the keyboard stand for the twelve rows.
@@ -28,9 +37,12 @@ const cord_commands: List<Command<Order>> = List.filled_by(2 * paces, i => {
 var listener = shortcuts.Listener()
 
 pub fn press(event: KeyEvent) {
-  order = @listener.press(event, commands + cord_commands) else return
+  order = @listener.press(event, commands + other_commands + cord_commands) else return
   match order {
     :step(direction) => play.step(direction)
     :pull(strip) => if not event.repeat { play.pull(strip) }
+    :undo => play.undo()
+    :redo => play.redo()
+    :start_over => play.start_over()
   }
 }

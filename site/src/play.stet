@@ -1,4 +1,5 @@
 // The game that's being played.
+import extra/undo { History }
 import ./errands { Errand }
 import ./grid { Direction, Strip }
 import ./house { House }
@@ -8,6 +9,10 @@ import ./street { puzzles }
 data Game { house: House, facing: Direction = :south, pulls: Int = 0 }
 
 var game = Game { house: puzzles[0].house() }
+
+// Each push and each pull is one step of this. A walk isn't, since it can always be walked back.
+var history = History<Game>.new()
+
 pub var notice = Notice.quiet
 
 // What the pointer has asked for, while the mover is on the way.
@@ -24,6 +29,9 @@ pub live start = @puzzle.house()
 pub live house = @game.house
 pub live facing = @game.facing
 pub live pulls = @game.pulls
+pub live can_undo = @history.can_undo()
+pub live can_redo = @history.can_redo()
+pub live can_start_over = @house != @start or @pulls > 0
 
 // The strip to pick out on both plans, and the pieces that are in the way. A refusal comes first,
 // since the plans have to match the sentence that explains it.
@@ -50,24 +58,51 @@ fn take_step(direction: Direction) -> Bool {
   @game.facing = direction
   @notice = :quiet
   @considered = none
+  before = copy @game
   pushed = @game.house.step(direction) catch bump {
     if bump is :stuck(index) { @notice = :stuck(index) }
     return false
   }
 
+  if pushed is not none { @history.record(before) }
   pushed is not none
 }
 
 pub fn pull(strip: Strip) {
   halt()
+  before = copy @game
   @game.house.pull(strip) catch snag {
     @notice = :snagged(strip, snag)
     return
   }
 
   @game.pulls += 1
+  @history.record(before)
   @is_folding = true
   @notice = :pulled(strip)
+}
+
+pub fn undo() {
+  clear_for_jump()
+  @history.undo(edit @game)
+}
+
+pub fn redo() {
+  clear_for_jump()
+  @history.redo(edit @game)
+}
+
+// This can be undone too, so it needs no warning.
+pub fn start_over() {
+  clear_for_jump()
+  if @can_start_over { @history.record(replace(edit @game, Game { house: @start })) }
+}
+
+// The errand and the notice were about the house as it was, so they go when it's replaced.
+fn clear_for_jump() {
+  halt()
+  @notice = :quiet
+  @is_folding = true
 }
 
 // A click on a piece pushes it if the mover is beside it.
