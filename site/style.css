@@ -2,6 +2,7 @@
 @import "./styles/plans.css";
 @import "./styles/cords.css";
 @import "./styles/garden.css";
+@import "./styles/houses.css";
 
 @palette { color: #9c3540; gray: warm }
 
@@ -108,6 +109,7 @@ h3 {
 }
 
 .plans {
+  position: relative;
   display: grid;
   grid-template-columns: 1fr 1fr;
   gap: 1.25rem;

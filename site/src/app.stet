@@ -1,5 +1,7 @@
 import icons { Icon }
+import widgets/tooltips { Tooltips }
 import ./draw/textures { Textures }
+import ./houses { Finish, Street }
 import ./keys
 import ./plan { Plan }
 import ./play
@@ -9,6 +11,7 @@ view Page() {
     <Textures/>
     <header class="masthead">
       <h1>"The House With Missing Rooms"</h1>
+      <Street/>
     </header>
     <main>
       <div class="bar">
@@ -18,9 +21,10 @@ view Page() {
         </hgroup>
         <Tally/>
       </div>
-      <div class="plans">
+      <div class="plans" key={play.index}>
         <Plan side={:inside}/>
         <Plan side={:outside}/>
+        if play.house.is_finished() { <Finish/> }
       </div>
       <div class="bar controls">
         <p class="notice" class.refusal={play.notice.is_refusal()} role="status">
@@ -29,6 +33,7 @@ view Page() {
         <Tools/>
       </div>
     </main>
+    <Tooltips/>
   </div>
 }
 

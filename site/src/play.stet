@@ -4,11 +4,13 @@ import ./errands { Errand }
 import ./grid { Direction, Strip }
 import ./house { House }
 import ./notice { Notice }
+import ./progress
 import ./street { puzzles }
 
 data Game { house: House, facing: Direction = :south, pulls: Int = 0 }
 
-var game = Game { house: puzzles[0].house() }
+pub var index = progress.last_opened()
+var game = Game { house: puzzles[@index].house() }
 
 // Each push and each pull is one step of this. A walk isn't, since it can always be walked back.
 var history = History<Game>.new()
@@ -24,7 +26,7 @@ pub var is_folding = false
 // The strip whose cord the pointer or the focus is on.
 pub var considered: Strip? = none
 
-pub live puzzle = puzzles[0]
+pub live puzzle = puzzles[@index]
 pub live start = @puzzle.house()
 pub live house = @game.house
 pub live facing = @game.facing
@@ -64,7 +66,7 @@ fn take_step(direction: Direction) -> Bool {
     return false
   }
 
-  if pushed is not none { @history.record(before) }
+  if pushed is not none { record(before) }
   pushed is not none
 }
 
@@ -77,9 +79,24 @@ pub fn pull(strip: Strip) {
   }
 
   @game.pulls += 1
-  @history.record(before)
+  record(before)
   @is_folding = true
   @notice = :pulled(strip)
+}
+
+fn record(before: Game) {
+  @history.record(before)
+  if @house.is_finished() { progress.note_finished(@puzzle, @pulls) }
+}
+
+pub fn open(chosen: Size) {
+  if chosen == @index { return }
+  clear_for_jump()
+  @index = chosen
+  @game = Game { house: @start }
+  @history.clear()
+  @considered = none
+  progress.note_opened(@puzzle)
 }
 
 pub fn undo() {

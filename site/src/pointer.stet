@@ -8,6 +8,13 @@ data Press { pointer: Int, cell: Cell, grip: Grip?, has_moved: Bool = false }
 
 var press: Press? = none
 
+// A grip means nothing in another house.
+task forget_press {
+  restart on play.index
+
+  @press = none
+}
+
 fn cell_under(event: PointerEvent, layout: Layout) -> Cell? {
   scale = F64(view_width) / event.width
   x = try (event.x * scale).floor().to_int()

@@ -1,0 +1,65 @@
+// Going from house to house: the row of them along the top, and the card that a finished one shows.
+import icons { Icon }
+import ./play
+import ./progress
+import ./puzzle { Puzzle }
+import ./street { puzzles }
+
+pub view Street() {
+  <nav class="street" aria-label="Houses">
+    for index, puzzle in puzzles key puzzle.id { <Cottage index={index} puzzle={puzzle}/> }
+  </nav>
+}
+
+// A finished house has its lights on, and one that was finished in par has a gilded roof.
+view Cottage(index: Size, puzzle: Puzzle) {
+  live best = progress.best(puzzle)
+  live label = match @best {
+    some(pulls) => "{puzzle.title}, finished in {pulls} pulls"
+    none => puzzle.title
+  }
+
+  <button
+    class="cottage plain"
+    class.lit={@best is not none}
+    class.gilded={@best is some(pulls) and pulls <= puzzle.par()}
+    aria-label={@label}
+    aria-current={if index == play.index { "true" } else { "false" }}
+    data-tip={@label}
+    on.click={play.open(index)}
+  >
+    <svg viewBox="0 0 32 34" aria-hidden="true">
+      <path class="front" d="M5 14h22v18H5Z"/>
+      <path class="gable" d="M1.5 14 16 2l6 5V3h4v7.3l4.5 3.7Z"/>
+      <text x="16" y="28">{index + 1}</text>
+    </svg>
+  </button>
+}
+
+fn verdict(pulls: Int, par: Int) -> Text {
+  if pulls < par { return "{pulls} pulls, which beats the par of {par}!" }
+  if pulls == par {
+    "{pulls} pulls, which is par."
+  } else {
+    "{pulls} pulls. It can be done in {par}."
+  }
+}
+
+pub view Finish() {
+  live unfinished = puzzles.find_where(puzzle => progress.best(puzzle) is none)
+  live next = if play.index + 1 < puzzles.size { play.index + 1 } else { @unfinished }
+
+  <section class="finish" aria-label="Finished">
+    <h3>"The piano is home"</h3>
+    <p>{verdict(play.pulls, play.puzzle.par())}</p>
+    if @unfinished is none { <p>"Every house on the street has its music."</p> }
+    <div class="row">
+      <button on.click={play.start_over()}>"Play it again"</button>
+      if @next is some(index) {
+        <button class="primary" autofocus on.click={play.open(index)}>
+          "Next house"<Icon name={icons.arrow_right}/>
+        </button>
+      }
+    </div>
+  </section>
+}

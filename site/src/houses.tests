@@ -1,0 +1,72 @@
+import test_tabs { css, open_tab, wait }
+import ./reading { piece_on, play, point_at }
+
+with test_tabs
+
+test "a house is finished only once its strips are restored, and Enter goes on to the next" {
+  tab = open_tab("/")
+  play(tab, "ee G ee")
+  expect not tab.is_visible("The piano is home")
+  play(tab, "G")
+  expect tab.is_visible("The piano is home") and tab.is_visible("2 pulls, which is par.")
+  tab.press("enter")
+  expect tab.texts(css("h2")) == ["The Missing Library"]
+  expect tab.texts(css(".pulls > *")) == ["0 pulls", "par 6"] and tab.is_disabled("Undo")
+}
+
+test "the best score is kept over a worse one, and over a reload" {
+  tab = open_tab("/")
+  play(tab, "G G ee G ee G")
+  expect tab.is_visible("4 pulls. It can be done in 2.")
+  expect tab.count(css(".cottage.lit")) == 1 and tab.count(css(".cottage.gilded")) == 0
+  tab.click("Play it again")
+  play(tab, "ee G ee G")
+  play(tab, "G G")
+  tab.click("Two Doors Make One")
+
+  tab.reload()
+  expect tab.texts(css("h2")) == ["Two Doors Make One"]
+  expect tab.attribute(css(".cottage.gilded"), "aria-label")
+    == "The Narrow Door, finished in 2 pulls"
+}
+
+test "choosing the house that's open loses nothing, and nor does another tab's choice" {
+  tab = open_tab("/")
+  play(tab, "ee G")
+  tab.click("The Narrow Door")
+  open_tab("/").click("The Garden Window")
+  expect tab.texts(css("h2")) == ["The Narrow Door"] and tab.is_visible("1 pull")
+}
+
+test "a saved house that no longer exists gives way to the first" {
+  tab = open_tab("/")
+  tab.store(:local, "missing-rooms", `{"last_opened":"gone","fewest_pulls":{"gone":3}}`)
+  tab.reload()
+  expect tab.texts(css("h2")) == ["The Narrow Door"] and tab.count(css(".cottage.lit")) == 0
+}
+
+test "a piece that's held when the house changes is let go" {
+  tab = open_tab("/")
+  play(tab, "ee G ee G")
+  point_at(tab, "inside", "H3")
+  tab.pointer_down()
+  tab.focus("Next house")
+  tab.press("enter")
+  point_at(tab, "inside", "D2")
+  wait(3s)
+  expect piece_on(tab, "inside", "piano") == "B2 C2 B3 C3"
+}
+
+test "every house can be finished in par, and the last one says so" {
+  set_time_limit(3m)
+  tab = open_tab("/")
+  for index, puzzle in puzzles {
+    expect not tab.is_visible("Every house on the street has its music.")
+    play(tab, puzzle.solution)
+    expect tab.count(css(".cottage.gilded")) == index + 1
+    if index + 1 < puzzles.size { tab.click("Next house") }
+  }
+
+  expect tab.is_visible("Every house on the street has its music.")
+  expect not tab.is_visible("Next house")
+}

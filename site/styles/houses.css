@@ -1,0 +1,96 @@
+/* The row of houses, and the card that a finished one shows. */
+
+.street {
+  display: flex;
+  gap: 0.15rem;
+}
+
+.cottage {
+  width: 2.15rem;
+  padding: 0 0.1rem 0.1rem;
+  border-bottom: 3px solid transparent;
+  border-radius: 0;
+  cursor: pointer;
+}
+
+.cottage[aria-current="true"] {
+  border-bottom-color: var(--primary-text);
+  background: none;
+}
+
+.cottage svg {
+  display: block;
+  width: 100%;
+  height: auto;
+  stroke: light-dark(#4a3a3c, #a99b98);
+  stroke-width: 1.2;
+  stroke-linejoin: round;
+}
+
+.cottage .front {
+  fill: light-dark(#fffaf0, #35303a);
+}
+
+.cottage .gable {
+  fill: #8490ad;
+}
+
+.cottage text {
+  fill: var(--foreground);
+  stroke: none;
+  font: 700 15px var(--serif);
+  text-anchor: middle;
+}
+
+.cottage.lit .front {
+  fill: #ffe39a;
+}
+
+.cottage.lit text {
+  fill: #2b1f20;
+}
+
+.cottage.gilded .gable {
+  fill: #e0a020;
+}
+
+/* It covers the outside plan, and leaves the piano to be seen on the inside one. */
+.finish {
+  position: absolute;
+  top: 50%;
+  left: 75.4%;
+  display: grid;
+  gap: 0.5rem;
+  width: min(23rem, 44%);
+  padding: 1.6rem 1rem;
+  border-radius: 0.5rem;
+  outline: 3px double #b98a2e;
+  outline-offset: -9px;
+  background: var(--paper);
+  box-shadow: 0 1rem 3rem rgb(0 0 0 / 0.5);
+  text-align: center;
+  translate: -50% -50%;
+  animation: arrive 500ms 350ms backwards;
+}
+
+.finish h3 {
+  color: var(--primary-text);
+  font-size: 1.8rem;
+  font-style: italic;
+}
+
+.finish p {
+  margin: 0;
+  font: 1.1rem var(--serif);
+}
+
+.finish .row {
+  justify-content: center;
+  margin-top: 0.5rem;
+}
+
+@keyframes arrive {
+  from {
+    opacity: 0;
+  }
+}
