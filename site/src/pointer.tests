@@ -58,7 +58,7 @@ test "a finger drags a piece without scrolling the page" {
   tab.add_touch_screen()
   tab.resize(390, 600)
   tab.visit("/")
-  sheet = css(".plan-inside .sheet > svg")
+  sheet = css(".plan-inside .contents")
   (x, y) = point_of(tab, "inside", "D4")
   (_, goal_y) = point_of(tab, "inside", "D2")
   tab.finger_down(sheet, x, y)

@@ -64,7 +64,7 @@ pub fn point_of(tab: BrowserTab, side: Str, cell: Str) -> (F64, F64) {
 
 pub fn point_at(tab: BrowserTab, side: Str, cell: Str) {
   (x, y) = point_of(tab, side, cell)
-  tab.point_at(css(".plan-{side} .sheet > svg"), x, y)
+  tab.point_at(css(".plan-{side} .contents"), x, y)
 }
 
 // Presses on one square and lets go on another, and then gives the mover time to get there.

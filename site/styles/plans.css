@@ -54,6 +54,12 @@
 .sheet > svg {
   display: block;
   width: 100%;
+  will-change: transform;
+}
+
+.sheet > .contents {
+  position: absolute;
+  inset: 0;
 }
 
 .sheet text {
