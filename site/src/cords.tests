@@ -1,5 +1,5 @@
 import test_tabs { css, open_tab, role }
-import ./reading { mover_on, paces_to, piece_on, play }
+import ./reading { drag, mover_on, paces_to, piece_on, play }
 
 with test_tabs
 
@@ -76,4 +76,48 @@ test "a strip's window opens when it's tucked, and there's none where it ends in
   play(tab, "G n")
   expect tab.attribute(css(".window.open"), "data-sill") == "G12"
   expect mover_on(tab, "outside") == "G12"
+}
+
+test "the house shrinks to six paces each way, and no further" {
+  tab = open_tab("/")
+  tab.click("Six Paces")
+  play(tab, "D E F G H I 4 5 6 7 8 9")
+  expect tab.texts(css("figcaption p")) == ["6 × 6 paces", "12 × 12 paces"]
+  expect paces_to(tab, "inside", "[data-cell=A1]") == (3.0, 3.0)
+  expect paces_to(tab, "inside", "[data-cell=L12]") == (8.0, 8.0)
+  expect tab.texts(css(".plan-inside .room-name")) == ["Parlor", "Music room", "Kitchen", "Bath"]
+
+  play(tab, "J")
+  expect tab.texts(role(:status))
+    == ["The house can't be less than six paces across. Restore another column first."]
+  expect tab.texts(css(".pulls strong")) == ["12 pulls"]
+}
+
+test "every piece that's in a strip's way is named, and none that lies within it" {
+  tab = open_tab("/")
+  tab.click("Six Paces")
+  play(tab, "B")
+  expect tab.texts(role(:status))
+    == ["You can't tuck column B. It would cut the piano at B2 and the bench at A7 in two."]
+  expect tab.texts(css(".plan-inside .culprit")) == ["piano", "bench"]
+  play(tab, "A")
+  expect tab.texts(css(".plan-inside .culprit")) == ["bench"]
+}
+
+test "a piece that's tucked away is pushed from a window, and comes back where it was left" {
+  tab = open_tab("/")
+  tab.click("The Trunk in the Wall")
+  play(tab, "9")
+  expect tab.texts(role(:status)) == ["You tuck row 9 away, with the trunk in it."]
+  expect piece_on(tab, "inside", "trunk") == "hidden hidden"
+  expect piece_on(tab, "outside", "trunk") == "C9 D9"
+
+  play(tab, "D")
+  expect tab.count(css(".plan-inside .culprit")) == 0
+  expect tab.texts(css(".plan-outside .culprit")) == ["trunk"]
+
+  drag(tab, "outside", "C9", "E9")
+  play(tab, "9")
+  expect piece_on(tab, "inside", "trunk") == "E9 F9"
+    and piece_on(tab, "outside", "trunk") == "E9 F9"
 }

@@ -64,6 +64,7 @@ test "every house can be finished in par, and the last one says so" {
     expect not tab.is_visible("Every house on the street has its music.")
     play(tab, puzzle.solution)
     expect tab.count(css(".cottage.gilded")) == index + 1
+    expect not tab.bounding_box(css(".finish")).overlaps(tab.bounding_box(css(".plan-inside")))
     if index + 1 < puzzles.size { tab.click("Next house") }
   }
 

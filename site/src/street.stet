@@ -152,4 +152,79 @@ pub const puzzles: List<Puzzle> = [
     mover: "A1",
     solution: "sssssseeeeeees 9 sssswwwwwwwwnnnneeeewwwwsssseeeeeeeennnnnwww D wwwnnnneeee I ee I D 9",
   },
+  Puzzle {
+    id: "no-door",
+    title: "The Room With No Door",
+    brief: "Somebody built the music room round the piano, and then left a sofa in the bedroom doorway.",
+    hint: "Row 8 and column I will free the piano. First get behind the sofa, by the east window of row 1.",
+    drawing: """
+      ccc#bbbb#www
+      ccchbbbbhwww
+      ccc######www
+      ccc#mmmm####
+      #h##mmmm#ddd
+      hhh#mmmm#ddd
+      hhh#mmmm#ddd
+      hhh######ddd
+      hhh#hhhh##h#
+      hhhhhhhh#ppp
+      hhh#hhhh#ppF
+      hhhhhhhhhppp
+      """,
+    door: "B",
+    cords: "I K 1 8",
+    furniture: "piano@G6 sofa@I2 cat@E2 fern@A1 fern@C1 fern@A4 bench@A6| armchair@L12",
+    mover: "B10",
+    solution: "sseeeeeeeennenne 8 ennnnnnn 1 w 1 swwwene K neesssssssswwn K wnn I wwssswsee I 8",
+  },
+  Puzzle {
+    id: "long-way",
+    title: "The Long Way Round",
+    brief: "The parlor is in the far corner. Before each push, ask how you'll get behind the piano for the next.",
+    hint: "The piano goes south, then west, and then north through the library. Ride column H through the wall to reach it.",
+    drawing: """
+      ppFp#dddhddd
+      pppp#ddd#ddd
+      pppp#ddd#ddd
+      h#########h#
+      cc#lllll#hhh
+      cc#lllllhhhh
+      cc#==l==#h#h
+      cchhhhhh#mmm
+      cc#hhhhh#mmm
+      ###hh####mmm
+      kkhhhhm#mmmm
+      kk#hhhm#mmmm
+      """,
+    door: "D",
+    cords: "E F H 4 7",
+    furniture: "piano@J8 sofa@A11 cat@J6 dining_table@K1 fern@A5 fern@B9 armchair@A1",
+    mover: "D11",
+    solution: "eee H eeneenn 7 nwsssesswwwww F swwnennnennnww 4 nwwssse F eeseennn H en E ww E 7 4",
+  },
+  Puzzle {
+    id: "six-paces",
+    title: "Six Paces",
+    brief: "Every strip has a cord, but no more than six can be tucked each way. Aim for par, or see how small the house will go.",
+    hint: "Four cords are enough: D, G, I and 4. Push the sofa out of the way while it's tucked.",
+    drawing: """
+      mmm#bbbb#www
+      mmm#bbbbhwww
+      mmm#bbbb#www
+      h###h#####h#
+      dddhhhhhhhhh
+      ddd#hh##l===
+      ddd#hh#lllll
+      h###hh#lllll
+      kkk#hh#####h
+      kkk#hhhc#ppp
+      kkk#hh#c#ppF
+      kkkhhhhchppp
+      """,
+    door: "F",
+    cords: "A B C D E F G H I J K L 1 2 3 4 5 6 7 8 9 10 11 12",
+    furniture: "piano@B2 cat@K7 sofa@H10| bench@A7 trunk@K1 armchair@A12 fern@L3 fern@L12",
+    mover: "A1",
+    solution: "s D eenee 4 sssss G es I eeesswwwwwwnwwnneeesswseee I G D 4",
+  },
 ]
