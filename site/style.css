@@ -124,3 +124,23 @@ h3 {
   color: light-dark(#b01c0e, #ff9585);
   font-weight: 600;
 }
+
+.advice {
+  width: 36rem;
+}
+
+.advice h2 {
+  color: var(--primary-text);
+  font-size: 1.5rem;
+  outline: none;
+}
+
+.advice > :is(p:not(.muted), ul) {
+  font: 1.08rem / 1.4 var(--serif);
+}
+
+.advice .shortcuts {
+  display: block;
+  columns: 2;
+  column-gap: 2rem;
+}

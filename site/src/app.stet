@@ -1,6 +1,7 @@
 import icons { Icon }
 import widgets/tooltips { Tooltips }
 import ./draw/textures { Textures }
+import ./help { HintDialog, RulesDialog }
 import ./houses { Finish, Street }
 import ./keys
 import ./plan { Plan }
@@ -12,6 +13,7 @@ view Page() {
     <header class="masthead">
       <h1>"The House With Missing Rooms"</h1>
       <Street/>
+      <Options/>
     </header>
     <main>
       <div class="bar">
@@ -60,7 +62,18 @@ view Goal(is_met: Bool, children: view()) {
   </li>
 }
 
+view Options() {
+  var shows_rules = false
+
+  <div class="tools">
+    <button class="ghost" on.click={@shows_rules = true}><Icon name={icons.book_open}/>"How to play"</button>
+  </div>
+  if @shows_rules { <RulesDialog on.close={@shows_rules = false}/> }
+}
+
 view Tools() {
+  var shows_hint = false
+
   <div class="tools">
     <button class="ghost" disabled={not play.can_undo} on.click={play.undo()}>
       <Icon name={icons.undo_2}/>"Undo"
@@ -71,5 +84,7 @@ view Tools() {
     <button class="ghost" disabled={not play.can_start_over} on.click={play.start_over()}>
       <Icon name={icons.rotate_ccw}/>"Start over"
     </button>
+    <button class="ghost" on.click={@shows_hint = true}><Icon name={icons.lightbulb}/>"Hint"</button>
   </div>
+  if @shows_hint { <HintDialog on.close={@shows_hint = false}/> }
 }

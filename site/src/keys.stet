@@ -5,7 +5,7 @@ import ./play
 
 type Order = step(Direction) | pull(Strip) | undo | redo | start_over
 
-const commands: List<Command<Order>> = [
+pub const commands: List<Command<Order>> = [
   Command { id: :step(:north), label: "Step north", keys: "up" },
   Command { id: :step(:south), label: "Step south", keys: "down" },
   Command { id: :step(:west), label: "Step west", keys: "left" },

@@ -5,6 +5,8 @@ import ./house { House, Snag }
 
 pub type Notice =
   | quiet
+  | welcome
+  | showing
   | pulled(Strip)
   | snagged(Strip, Snag)
   | stuck(Int)
@@ -29,6 +31,8 @@ pub fn Notice.culprits(self) -> List<Int> {
 pub fn Notice.sentence(self, house: House) -> Text {
   match self {
     :quiet => whereabouts(house)
+    :welcome => "Click a tassel to pull its cord. Walk with the arrow keys or a click, and drag furniture to push it."
+    :showing => "Here's one way to do it. Make any move to take over."
     :pulled(strip) => describe_pull(strip, house)
     :snagged(strip, snag) => describe_snag(strip, snag, house)
     :stuck(index) | :how_to_push(index) if house.pieces[index].kind == :cat =>

@@ -3,11 +3,18 @@ import extra/undo { History }
 import ./errands { Errand }
 import ./grid { Direction, Strip }
 import ./house { House }
+import ./moves
 import ./notice { Notice }
 import ./progress
 import ./street { puzzles }
 
-data Game { house: House, facing: Direction = :south, pulls: Int = 0 }
+data Game {
+  house: House,
+  facing: Direction = :south,
+  pulls: Int = 0,
+  // A game that began as a showing of the solution isn't scored.
+  was_shown: Bool = false,
+}
 
 pub var index = progress.last_opened()
 var game = Game { house: puzzles[@index].house() }
@@ -15,7 +22,7 @@ var game = Game { house: puzzles[@index].house() }
 // Each push and each pull is one step of this. A walk isn't, since it can always be walked back.
 var history = History<Game>.new()
 
-pub var notice = Notice.quiet
+pub var notice = Notice.welcome
 
 // What the pointer has asked for, while the mover is on the way.
 pub var errand: Errand? = none
@@ -31,9 +38,10 @@ pub live start = @puzzle.house()
 pub live house = @game.house
 pub live facing = @game.facing
 pub live pulls = @game.pulls
+pub live was_shown = @game.was_shown
 pub live can_undo = @history.can_undo()
 pub live can_redo = @history.can_redo()
-pub live can_start_over = @house != @start or @pulls > 0
+pub live can_start_over = @house != @start or @pulls > 0 or @was_shown
 
 // The strip to pick out on both plans, and the pieces that are in the way. A refusal comes first,
 // since the plans have to match the sentence that explains it.
@@ -86,7 +94,7 @@ pub fn pull(strip: Strip) {
 
 fn record(before: Game) {
   @history.record(before)
-  if @house.is_finished() { progress.note_finished(@puzzle, @pulls) }
+  if @house.is_finished() and not @was_shown { progress.note_finished(@puzzle, @pulls) }
 }
 
 pub fn open(chosen: Size) {
@@ -96,6 +104,7 @@ pub fn open(chosen: Size) {
   @game = Game { house: @start }
   @history.clear()
   @considered = none
+  @notice = :welcome
   progress.note_opened(@puzzle)
 }
 
@@ -133,12 +142,15 @@ pub fn nudge(piece: Size) {
 }
 
 pub fn send(errand: Errand) {
+  play_solution.stop()
+  @notice = :quiet
   @errand = errand
   run_errand()
 }
 
 pub fn halt() {
   run_errand.stop()
+  play_solution.stop()
   @errand = none
 }
 
@@ -154,4 +166,29 @@ action run_errand() {
   if @errand.take() is some(errand) and errand.shortfall(@house) is some(reason) {
     @notice = reason
   }
+}
+
+// The whole showing is one step of the history, so that one Undo brings the player's game back.
+pub fn show_solution() {
+  clear_for_jump()
+  before = replace(edit @game, Game { house: @start, was_shown: true })
+  @history.record(before)
+  @notice = :showing
+  play_solution()
+}
+
+action play_solution() {
+  restart if running
+
+  for move in @puzzle.moves() {
+    await sleep(if @is_folding or move is :pull(_) { 700ms } else { 150ms })
+    @is_folding = move is :pull(_)
+    moves.make(edit @game.house, move) catch _ { panic("the solution has a move that's refused") }
+    match move {
+      :step(direction) => @game.facing = direction
+      :pull(_) => @game.pulls += 1
+    }
+  }
+
+  @notice = :quiet
 }

@@ -1,0 +1,51 @@
+import test_tabs { css, open_tab, role, wait }
+import ./reading { piece_on, play }
+
+with test_tabs
+
+test "the keys do nothing to the game while the rules are open" {
+  tab = open_tab("/")
+  tab.click("How to play")
+  tab.press("g")
+  tab.click("Got it")
+  expect tab.is_visible("0 pulls")
+  tab.press("g")
+  expect tab.is_visible("1 pull")
+}
+
+test "a solution that's shown isn't scored, and one Undo brings the player's game back" {
+  tab = open_tab("/")
+  play(tab, "ee G")
+  tab.click("Hint")
+  expect tab.has_text(role(:dialog), "Pull cord G")
+  tab.click("Show me")
+  wait(5s)
+  expect tab.is_visible("That was with help, so it isn't scored.")
+  expect tab.count(css(".cottage.lit")) == 0
+  tab.click("Undo")
+  expect piece_on(tab, "inside", "piano") == "E3 F3 E4 F4" and tab.is_visible("1 pull")
+}
+
+test "a move takes over from a showing, and only starting over scores again" {
+  tab = open_tab("/")
+  tab.click("Hint")
+  tab.click("Show me")
+  expect tab.texts(role(:status)) == ["Here's one way to do it. Make any move to take over."]
+  play(tab, "e")
+  wait(5s)
+  expect tab.is_visible("0 pulls")
+  play(tab, "e G ee G")
+  expect tab.is_visible("The piano is home") and tab.count(css(".cottage.lit")) == 0
+  tab.click("Play it again")
+  play(tab, "ee G ee G")
+  expect tab.count(css(".cottage.lit")) == 1
+}
+
+test "a showing stops when another house is opened" {
+  tab = open_tab("/")
+  tab.click("Hint")
+  tab.click("Show me")
+  tab.click("Six Paces")
+  wait(5s)
+  expect tab.is_visible("0 pulls") and piece_on(tab, "inside", "piano") == "B2 C2 B3 C3"
+}
