@@ -66,7 +66,9 @@ view Options() {
   var shows_rules = false
 
   <div class="tools">
-    <button class="ghost" on.click={@shows_rules = true}><Icon name={icons.book_open}/>"How to play"</button>
+    <button class="ghost" aria-label="How to play" on.click={@shows_rules = true}>
+      <Icon name={icons.book_open}/><span class="wide-only">"How to play"</span>
+    </button>
   </div>
   if @shows_rules { <RulesDialog on.close={@shows_rules = false}/> }
 }
@@ -84,7 +86,9 @@ view Tools() {
     <button class="ghost" disabled={not play.can_start_over} on.click={play.start_over()}>
       <Icon name={icons.rotate_ccw}/>"Start over"
     </button>
-    <button class="ghost" on.click={@shows_hint = true}><Icon name={icons.lightbulb}/>"Hint"</button>
+    <button class="ghost" on.click={@shows_hint = true}>
+      <Icon name={icons.lightbulb}/>"Hint"
+    </button>
   </div>
   if @shows_hint { <HintDialog on.close={@shows_hint = false}/> }
 }

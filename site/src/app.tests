@@ -70,3 +70,17 @@ test "Undo stops a drag that's still playing out" {
   expect piece_on(tab, "inside", "piano") == "D3 E3 D4 E4"
   expect tab.texts(role(:status)) == ["You're inside, at C3."]
 }
+
+test "the plans sit side by side on a laptop, and the page fits a phone" {
+  tab = open_tab("/")
+  tab.click("Six Paces")
+  tab.resize(1366, 768)
+  inside = tab.bounding_box(css(".plan-inside"))
+  outside = tab.bounding_box(css(".plan-outside"))
+  expect inside.y == outside.y and not inside.overlaps(outside)
+  expect tab.bounding_box(role(:status)).y < 740.0
+
+  tab.resize(360, 700)
+  expect not tab.overflows_horizontally(css("html"))
+  expect tab.bounding_box(role(:status)).y < 660.0
+}

@@ -51,7 +51,13 @@ pub view Finish() {
 
   <section class="finish" aria-label="Finished">
     <h3>"The piano is home"</h3>
-    <p>if play.was_shown { "That was with help, so it isn't scored." } else { {verdict(play.pulls, play.puzzle.par())} }</p>
+    <p>
+      if play.was_shown {
+        "That was with help, so it isn't scored."
+      } else {
+        {verdict(play.pulls, play.puzzle.par())}
+      }
+    </p>
     if @unfinished is none { <p>"Every house on the street has its music."</p> }
     <div class="row">
       <button on.click={play.start_over()}>"Play it again"</button>

@@ -46,7 +46,7 @@ view Ground(plan: FloorPlan, layout: Layout) {
       <Windows plan={plan} layout={layout}/>
     }
     <Seams cords={plan.cords} layout={layout}/>
-    <RoomNames plan={plan} layout={layout} avoided={play.start.pieces}/>
+    <RoomNames start={play.start} layout={layout}/>
     <Rulers layout={layout}/>
   </svg>
 }

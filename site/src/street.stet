@@ -205,7 +205,7 @@ pub const puzzles: List<Puzzle> = [
   Puzzle {
     id: "six-paces",
     title: "Six Paces",
-    brief: "Every strip has a cord, but no more than six can be tucked each way. Aim for par, or see how small the house will go.",
+    brief: "Every strip has a cord. Aim for par, or just see how small the house will go.",
     hint: "Four cords are enough: D, G, I and 4. Push the sofa out of the way while it's tucked.",
     drawing: """
       mmm#bbbb#www
@@ -224,7 +224,7 @@ pub const puzzles: List<Puzzle> = [
     door: "F",
     cords: "A B C D E F G H I J K L 1 2 3 4 5 6 7 8 9 10 11 12",
     furniture: "piano@B2 cat@K7 sofa@H10| bench@A7 trunk@K1 armchair@A12 fern@L3 fern@L12",
-    mover: "A1",
-    solution: "s D eenee 4 sssss G es I eeesswwwwwwnwwnneeesswseee I G D 4",
+    mover: "A2",
+    solution: "D eenee 4 sssss G es I eeesswwwwwwnwwnneeesswseee I G D 4",
   },
 ]

@@ -37,6 +37,26 @@
   cursor: pointer;
 }
 
+/* The fringe can be pressed too. */
+.cord::before {
+  content: "";
+  position: absolute;
+  inset: 0 0 -45%;
+}
+
+.cord.on-row::before {
+  inset: 0 0 0 -45%;
+}
+
+.cord.beckoning {
+  animation: beckon 1.8s infinite;
+}
+
+@keyframes beckon {
+  from { box-shadow: 0 0 0 0 var(--gold) }
+  to { box-shadow: 0 0 0 0.9rem transparent }
+}
+
 .cord:focus-visible {
   outline: 2px solid white;
   outline-offset: -2px;

@@ -74,6 +74,7 @@
 }
 
 .finish h3 {
+  margin: 0;
   color: var(--primary-text);
   font-size: 1.8rem;
   font-style: italic;

@@ -99,6 +99,10 @@
 .room-name.in-library,
 .plan-outside .room-name {
   fill: #fff6e0;
+  stroke: rgb(43 31 32 / 0.55);
+  stroke-width: 3;
+  stroke-linejoin: round;
+  paint-order: stroke;
 }
 
 .room-name.in-parlor {
@@ -148,7 +152,8 @@
 }
 
 @media (prefers-reduced-motion: reduce) {
-  .plan * {
+  .plans * {
+    animation: none !important;
     transition: none !important;
   }
 }

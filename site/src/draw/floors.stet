@@ -1,7 +1,7 @@
 // The rooms and walls of a plan.
 import ../floor_plan { FloorPlan, Tile }
-import ../furniture { Piece }
 import ../grid { Cell, Strip, paces }
+import ../house { House }
 import ../layout { Layout, full_width, pace }
 import ../room_labels
 import ./placed { Placed }
@@ -54,8 +54,8 @@ pub view Roof(plan: FloorPlan, layout: Layout) {
   <rect class="roof" width={full_width} height={full_width} mask="url(#roof-mask)"/>
 }
 
-pub view RoomNames(plan: FloorPlan, layout: Layout, avoided: [Piece]) {
-  for label in room_labels.labels(plan, layout, avoided) {
+pub view RoomNames(start: House, layout: Layout) {
+  for label in room_labels.labels(start, layout) {
     <text
       class="room-name in-{label.room.name}"
       style.transform="translate({label.x}px, {label.y}px)"
