@@ -49,7 +49,7 @@ view Tassel(strip: Strip) {
     style.left="{percent(@point.0)}%"
     style.top="{percent(@point.1)}%"
     aria-label={if @is_tucked { "Restore {strip.name()}" } else { "Tuck {strip.name()}" }}
-    on.click={play.pull(strip)}
+    on.click={play.make(:pull(strip))}
     on.pointerenter={play.consider(strip)}
     on.pointerleave={play.consider(none)}
     on.focus={play.consider(strip)}

@@ -39,8 +39,8 @@ var listener = shortcuts.Listener()
 pub fn press(event: KeyEvent) {
   order = @listener.press(event, commands + other_commands + cord_commands) else return
   match order {
-    :step(direction) => play.step(direction)
-    :pull(strip) => if not event.repeat { play.pull(strip) }
+    :step(direction) => play.make(:step(direction))
+    :pull(strip) => if not event.repeat { play.make(:pull(strip)) }
     :undo => play.undo()
     :redo => play.redo()
     :start_over => play.start_over()

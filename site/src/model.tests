@@ -98,7 +98,7 @@ test "the house agrees with the plain model, move after move" (seed: u32) {
     }
 
     var is_allowed = true
-    moves.make(edit house, move) catch _ { is_allowed = false }
+    samples.make(edit house, move) catch _ { is_allowed = false }
     expect is_allowed == (expected is not none)
     if expected is some(after) { model = after }
     expect owners_in(house) == model.owners

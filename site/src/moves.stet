@@ -1,6 +1,5 @@
 // What a player can do, and a short way to write it down.
 import ./grid { Direction, Strip }
-import ./house { House }
 
 pub type Move = step(Direction) | pull(Strip)
 
@@ -20,11 +19,4 @@ pub fn parse(list: Str) -> List<Move>? {
   }
 
   moves
-}
-
-pub fn make(edit house: House, move: Move) {
-  match move {
-    :step(direction) => _ = house.step(direction)
-    :pull(strip) => house.pull(strip)
-  }
 }

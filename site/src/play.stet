@@ -1,23 +1,16 @@
 // The game that's being played.
 import extra/undo { History }
 import ./errands { Errand }
-import ./grid { Direction, Strip }
-import ./house { House }
-import ./moves
+import ./game { Game, Outcome }
+import ./grid { Strip }
+import ./house { Bump, Snag }
+import ./moves { Move }
 import ./notice { Notice }
 import ./progress
 import ./street { puzzles }
 
-data Game {
-  house: House,
-  facing: Direction = :south,
-  pulls: Int = 0,
-  // A game that began as a showing of the solution isn't scored.
-  was_shown: Bool = false,
-}
-
 pub var index = progress.last_opened()
-var game = Game { house: puzzles[@index].house() }
+var current = Game { house: puzzles[@index].house() }
 
 // Each push and each pull is one step of this. A walk isn't, since it can always be walked back.
 var history = History<Game>.new()
@@ -35,10 +28,10 @@ pub var considered: Strip? = none
 
 pub live puzzle = puzzles[@index]
 pub live start = @puzzle.house()
-pub live house = @game.house
-pub live facing = @game.facing
-pub live pulls = @game.pulls
-pub live was_shown = @game.was_shown
+pub live house = @current.house
+pub live facing = @current.facing
+pub live pulls = @current.pulls
+pub live was_shown = @current.was_shown
 pub live can_undo = @history.can_undo()
 pub live can_redo = @history.can_redo()
 pub live can_start_over = @house != @start or @pulls > 0 or @was_shown
@@ -57,39 +50,35 @@ pub fn consider(strip: Strip?) {
   if strip is not none and @notice.is_refusal() and @marked_strip != strip { @notice = :quiet }
 }
 
-pub fn step(direction: Direction) {
+// A move of the player's own, which takes over from anything that's playing out.
+pub fn make(move: Move) {
   halt()
-  _ = take_step(direction)
+  _ = attempt(move)
 }
 
-// Returns true if it pushed something.
-fn take_step(direction: Direction) -> Bool {
-  @is_folding = false
-  @game.facing = direction
-  @notice = :quiet
-  @considered = none
-  before = copy @game
-  pushed = @game.house.step(direction) catch bump {
-    if bump is :stuck(index) { @notice = :stuck(index) }
-    return false
+// It's none if the move is refused, and then the notice says why.
+fn attempt(move: Move) -> Outcome? {
+  if move is :step(_) { @considered = none }
+  before = copy @current
+  outcome = perform(move) catch refusal {
+    @notice = match (move, refusal) {
+      (:pull(strip), Snag(snag)) => :snagged(strip, snag)
+      (_, Bump(:stuck(piece))) => :stuck(piece)
+      else => :quiet
+    }
+
+    return none
   }
 
-  if pushed is not none { record(before) }
-  pushed is not none
+  @notice = if move is :pull(strip) { :pulled(strip) } else { :quiet }
+  if outcome != :walked { record(before) }
+  outcome
 }
 
-pub fn pull(strip: Strip) {
-  halt()
-  before = copy @game
-  @game.house.pull(strip) catch snag {
-    @notice = :snagged(strip, snag)
-    return
-  }
-
-  @game.pulls += 1
-  record(before)
-  @is_folding = true
-  @notice = :pulled(strip)
+fn perform(move: Move) -> Outcome {
+  outcome = @current.make(move)
+  @is_folding = move is :pull(_)
+  outcome
 }
 
 fn record(before: Game) {
@@ -101,7 +90,7 @@ pub fn open(chosen: Size) {
   if chosen == @index { return }
   clear_for_jump()
   @index = chosen
-  @game = Game { house: @start }
+  @current = Game { house: @start }
   @history.clear()
   @considered = none
   @notice = :welcome
@@ -110,18 +99,20 @@ pub fn open(chosen: Size) {
 
 pub fn undo() {
   clear_for_jump()
-  @history.undo(edit @game)
+  @history.undo(edit @current)
 }
 
 pub fn redo() {
   clear_for_jump()
-  @history.redo(edit @game)
+  @history.redo(edit @current)
 }
 
 // This can be undone too, so it needs no warning.
 pub fn start_over() {
   clear_for_jump()
-  if @can_start_over { @history.record(replace(edit @game, Game { house: @start })) }
+  if @can_start_over {
+    @history.record(replace(edit @current, Game { house: @start }))
+  }
 }
 
 // The errand and the notice were about the house as it was, so they go when it's replaced.
@@ -135,7 +126,7 @@ fn clear_for_jump() {
 pub fn nudge(piece: Size) {
   halt()
   if errands.step_into(@house, piece) is some(direction) {
-    step(direction)
+    make(:step(direction))
   } else {
     @notice = :how_to_push(piece)
   }
@@ -159,8 +150,8 @@ action run_errand() {
   skip if running
 
   while @errand is some(errand) and errand.next_step(@house) is some(direction) {
-    has_pushed = take_step(direction)
-    await sleep(if has_pushed { 130ms } else { 55ms })
+    outcome = attempt(:step(direction))
+    await sleep(if outcome is some(:pushed(_)) { 130ms } else { 55ms })
   }
 
   if @errand.take() is some(errand) and errand.shortfall(@house) is some(reason) {
@@ -171,7 +162,7 @@ action run_errand() {
 // The whole showing is one step of the history, so that one Undo brings the player's game back.
 pub fn show_solution() {
   clear_for_jump()
-  before = replace(edit @game, Game { house: @start, was_shown: true })
+  before = replace(edit @current, Game { house: @start, was_shown: true })
   @history.record(before)
   @notice = :showing
   play_solution()
@@ -182,12 +173,7 @@ action play_solution() {
 
   for move in @puzzle.moves() {
     await sleep(if @is_folding or move is :pull(_) { 700ms } else { 150ms })
-    @is_folding = move is :pull(_)
-    moves.make(edit @game.house, move) catch _ { panic("the solution has a move that's refused") }
-    match move {
-      :step(direction) => @game.facing = direction
-      :pull(_) => @game.pulls += 1
-    }
+    _ = perform(move) catch _ { panic("the solution has a move that's refused") }
   }
 
   @notice = :quiet

@@ -47,9 +47,9 @@ pub fn let_go(event: PointerEvent) {
   }
 }
 
-// The browser has taken the gesture over, so the player no longer means what it asked for.
+// The browser has taken the gesture over, as it does to scroll. A drag stops, and a walk
+// or a showing that was already under way goes on.
 pub fn cancel(event: PointerEvent) {
   if @press?.pointer != event.id { return }
-  @press = none
-  play.halt()
+  if @press.take() is some(held) and held.grip is not none and held.has_moved { play.halt() }
 }

@@ -67,3 +67,19 @@ test "a finger drags a piece without scrolling the page" {
   wait(5s)
   expect piece_on(tab, "inside", "piano") == "D1 E1 D2 E2"
 }
+
+test "a finger that scrolls the page neither walks nor stops a showing" {
+  tab = open_blank_tab()
+  tab.add_touch_screen()
+  tab.resize(390, 600)
+  tab.visit("/")
+  tab.click("Hint")
+  tab.click("Show me")
+  sheet = css(".plan-inside .contents")
+  (x, y) = point_of(tab, "inside", "D6")
+  tab.finger_down(sheet, x, y)
+  tab.finger_move(sheet, x, y - 160.0)
+  tab.finger_up()
+  wait(5s)
+  expect tab.is_visible("The piano is home") and mover_on(tab, "inside") == "F3"
+}

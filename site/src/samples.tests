@@ -1,9 +1,10 @@
 // Houses for the tests to work in.
 import ./floor_plan { FloorPlan }
 import ./furniture { Piece }
+import ./game { Game }
 import ./grid { Cell, Strip, paces }
 import ./house { House }
-import ./moves
+import ./moves { Move }
 
 const all_cords = "A B C D E F G H I J K L 1 2 3 4 5 6 7 8 9 10 11 12"
 
@@ -35,8 +36,14 @@ pub fn bare_house(
   try_house(pieces, mover: mover, walls: walls, cords: cords) else panic("the sample breaks a rule")
 }
 
+pub fn make(edit house: House, move: Move) {
+  var attempt = Game { house }
+  _ = attempt.make(move)
+  house = attempt.house
+}
+
 pub fn play(edit house: House, list: Str) {
-  for move in moves.parse(list) else panic("can't read {list}") { moves.make(edit house, move) }
+  for move in moves.parse(list) else panic("can't read {list}") { make(edit house, move) }
 }
 
 // The true cells of a piece, as in "C1 D1".

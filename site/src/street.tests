@@ -1,11 +1,11 @@
-import ./moves
+import ./samples
 
 test "every house is finished by its solution's last move, and not before" {
   for puzzle in puzzles {
     var house = puzzle.house()
     for move in puzzle.moves() {
       expect not house.is_finished()
-      moves.make(edit house, move) catch _ { panic("{puzzle.id} refuses a move of its solution") }
+      samples.make(edit house, move) catch _ { panic("{puzzle.id} refuses a move of its solution") }
     }
 
     expect house.is_finished()
