@@ -6,6 +6,7 @@ import ./houses { Finish, Street }
 import ./keys
 import ./plan { Plan }
 import ./play
+import ./sound
 
 view Page() {
   <div class="page" on.keydown={keys.press(event)}>
@@ -68,6 +69,15 @@ view Options() {
   <div class="tools">
     <button class="ghost" aria-label="How to play" on.click={@shows_rules = true}>
       <Icon name={icons.book_open}/><span class="wide-only">"How to play"</span>
+    </button>
+    <button
+      class="ghost icon"
+      aria-label="Sound"
+      aria-pressed={sound.is_on}
+      data-tip={if sound.is_on { "Turn the sound off" } else { "Turn the sound on" }}
+      on.click={sound.toggle()}
+    >
+      <Icon name={if sound.is_on { icons.volume_2 } else { icons.volume_x }}/>
     </button>
   </div>
   if @shows_rules { <RulesDialog on.close={@shows_rules = false}/> }

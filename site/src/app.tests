@@ -84,3 +84,13 @@ test "the plans sit side by side on a laptop, and the page fits a phone" {
   expect not tab.overflows_horizontally(css("html"))
   expect tab.bounding_box(role(:status)).y < 660.0
 }
+
+test "the sound stays off after a reload, and the game goes on without it" {
+  tab = open_tab("/")
+  expect tab.attribute("Sound", "aria-pressed") == "true"
+  tab.click("Sound")
+  tab.reload()
+  expect tab.attribute("Sound", "aria-pressed") == "false"
+  play(tab, "ee G ee G")
+  expect tab.is_visible("The piano is home")
+}

@@ -6,9 +6,10 @@ with test_tabs
 test "a house is finished only once its strips are restored, and Enter goes on to the next" {
   tab = open_tab("/")
   play(tab, "ee G ee")
-  expect not tab.is_visible("The piano is home")
+  expect not tab.is_visible("The piano is home") and tab.count(css(".music")) == 0
   play(tab, "G")
   expect tab.is_visible("The piano is home") and tab.is_visible("2 pulls, which is par.")
+  expect tab.count(css(".music")) == 2
   tab.press("enter")
   expect tab.texts(css("h2")) == ["The Missing Library"]
   expect tab.texts(css(".pulls > *")) == ["0 pulls", "par 6"] and tab.is_disabled("Undo")

@@ -3,7 +3,7 @@ import ./cords { Strings, Tassels }
 import ./draw/contents { Furniture, Mover }
 import ./draw/floors { Floors, Roof, RoomNames, Rulers }
 import ./draw/garden { Footprint, FrontDoor, Garden, Windows }
-import ./draw/marks { Culprit, Goal, Seams, StripMark }
+import ./draw/marks { Culprit, Goal, Music, Seams, StripMark }
 import ./floor_plan { FloorPlan }
 import ./folds { Side }
 import ./layout { Layout, margin, view_width }
@@ -73,6 +73,10 @@ view Contents(layout: Layout) {
     for i, piece in play.house.pieces key i { <Furniture piece={piece} layout={layout}/> }
     if play.errand is some(:walk(goal) | :drag(_, goal)) { <Goal cell={goal} layout={layout}/> }
     <Mover cell={play.house.mover} facing={play.facing} layout={layout}/>
+    if play.house.is_finished()
+        and play.house.pieces.first_where(it => it.kind == :piano) is some(piano) {
+      <Music piano={piano} layout={layout}/>
+    }
     for index in play.culprits {
       <Culprit piece={play.house.pieces[index]} layout={layout}/>
     }

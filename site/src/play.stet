@@ -7,6 +7,7 @@ import ./house { Bump, Snag }
 import ./moves { Move }
 import ./notice { Notice }
 import ./progress
+import ./sound
 import ./street { puzzles }
 
 pub var index = progress.last_opened()
@@ -67,6 +68,7 @@ fn attempt(move: Move) -> Outcome? {
       else => :quiet
     }
 
+    if move is :pull(_) { sound.refusal() }
     return none
   }
 
@@ -76,8 +78,11 @@ fn attempt(move: Move) -> Outcome? {
 }
 
 fn perform(move: Move) -> Outcome {
+  was_finished = @house.is_finished()
   outcome = @current.make(move)
   @is_folding = move is :pull(_)
+  sound.accompany(outcome)
+  if @house.is_finished() and not was_finished { sound.fanfare() }
   outcome
 }
 

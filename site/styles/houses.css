@@ -90,6 +90,20 @@
   margin-top: 0.5rem;
 }
 
+.note {
+  fill: #ffe39a;
+  stroke: #2b1f20;
+  stroke-width: 0.8;
+  opacity: 0;
+  pointer-events: none;
+  animation: drift 2.6s ease-out infinite;
+}
+
+@keyframes drift {
+  20%, 60% { opacity: 1 }
+  to { translate: 10px -85px }
+}
+
 @keyframes arrive {
   from {
     opacity: 0;

@@ -52,6 +52,10 @@
   align-items: center;
 }
 
+.tools [aria-pressed="true"]:not(:hover) {
+  background: none;
+}
+
 .goals {
   margin: 0;
   padding: 0;

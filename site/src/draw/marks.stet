@@ -50,3 +50,20 @@ pub view Culprit(piece: Piece, layout: Layout) {
     </g>
   </g>
 }
+
+// Notes that drift up from the piano once it's home.
+pub view Music(piano: Piece, layout: Layout) {
+  frame = layout.piece_frame(piano) else return
+
+  <g class="music" transform="translate({frame.x} {frame.y + pace})">
+    for i in 0..5 {
+      <g transform="translate({8 + i * 29 % 64})">
+        <path
+          class="note"
+          style.animation-delay="{i * 520}ms"
+          d="M0 0V-19l13-3V-3a5 4 -20 1 1-2.5-3.5V-16.5l-8 2V0A5 4 -20 1 1 0-3.5Z"
+        />
+      </g>
+    }
+  </g>
+}
