@@ -181,7 +181,7 @@ pub const puzzles: List<Puzzle> = [
     id: "long-way",
     title: "The Long Way Round",
     brief: "The parlor is in the far corner. Before each push, ask how you'll get behind the piano for the next.",
-    hint: "The piano goes south, then west, and then north through the library. Ride column H through the wall to reach it.",
+    hint: "Tuck column H to reach the piano. It goes south, west, and then north through the library. You'll need a window on the way.",
     drawing: """
       ppFp#dddhddd
       pppp#ddd#ddd
@@ -206,7 +206,7 @@ pub const puzzles: List<Puzzle> = [
     id: "six-paces",
     title: "Six Paces",
     brief: "Every strip has a cord. Aim for par, or just see how small the house will go.",
-    hint: "Four cords are enough: D, G, I and 4. Push the sofa out of the way while it's tucked.",
+    hint: "Four cords are enough: D, G, I and 4. Go round by the parlor, and push the sofa into the kitchen.",
     drawing: """
       mmm#bbbb#www
       mmm#bbbbhwww

@@ -94,14 +94,15 @@
   fill: #ffe39a;
   stroke: #2b1f20;
   stroke-width: 0.8;
-  opacity: 0;
+  translate: 0 -30px;
   pointer-events: none;
-  animation: drift 2.6s ease-out infinite;
+  animation: drift 2.6s ease-out infinite backwards;
 }
 
 @keyframes drift {
+  from { opacity: 0; translate: 0 0 }
   20%, 60% { opacity: 1 }
-  to { translate: 10px -85px }
+  to { opacity: 0; translate: 10px -70px }
 }
 
 @keyframes arrive {

@@ -57,7 +57,7 @@ pub view Music(piano: Piece, layout: Layout) {
 
   <g class="music" transform="translate({frame.x} {frame.y + pace})">
     for i in 0..5 {
-      <g transform="translate({8 + i * 29 % 64})">
+      <g transform="translate({8 + i * 29 % 64} {-i * 17 % 40})">
         <path
           class="note"
           style.animation-delay="{i * 520}ms"
