@@ -47,6 +47,10 @@ pub fn Folds.cell_at(self, spot: Spot) -> Cell? {
 
 // The next cell on the same side. From inside, that's straight across any tucked strips.
 pub fn Folds.neighbor(self, cell: Cell, direction: Direction) -> Cell? {
+  claim if @is_inside(cell) and result is some(next) {
+    @is_inside(next) and @are_facing(cell, next, direction)
+  }
+
   @cell_at(@spot_of(cell).shifted(direction.across, direction.down))
 }
 
@@ -56,4 +60,20 @@ pub fn Folds.toggled(self, strip: Strip) -> Folds? {
     :column => Folds { columns: try @columns.toggled(strip.line), rows: @rows }
     :row => Folds { columns: @columns, rows: try @rows.toggled(strip.line) }
   }
+}
+
+// Whether `next` lies straight ahead of `cell`, with nothing but tucked strips between them.
+spec fn Folds.are_facing(self, cell: Cell, next: Cell, direction: Direction) -> Bool {
+  (axis, other_axis) = if direction.down == 0 {
+    (Axis.column, Axis.row)
+  } else {
+    (Axis.row, Axis.column)
+  }
+
+  (from, to) = (cell.line(axis), next.line(axis))
+  cell.line(other_axis) == next.line(other_axis)
+    and (if direction.across + direction.down > 0 { from < to } else { to < from })
+    and every line: Line {
+      if min(from, to) < line < max(from, to) { @along(axis).is_tucked(line) }
+    }
 }

@@ -3,7 +3,7 @@
 import ./floor_plan { FloorPlan, Room, windows_of }
 import ./folds { Folds }
 import ./furniture { Piece }
-import ./grid { Cell, Direction, Strip, paces }
+import ./grid { Cell, Direction, Line, Strip, paces }
 import ./walking
 
 pub type House {
@@ -57,6 +57,16 @@ fn prevents(piece: Piece, strip: Strip, after: Folds) -> Bool {
   piece.is_crossed_by(strip) or not piece.is_whole(after)
 }
 
+spec fn is_clear_of(piece: Piece, strip: Strip) -> Bool {
+  piece.parts.all(part => part.cell.line(strip.axis) < strip.line)
+    or piece.parts.all(part => part.cell.line(strip.axis) > strip.line)
+}
+
+proof fn clear_pieces_prevent_nothing(piece: Piece, strip: Strip, before: Folds, after: Folds) {
+  require piece.is_whole(before) and before.toggled(strip) == after
+  claim if is_clear_of(piece, strip) { not prevents(piece, strip, after) }
+}
+
 // What would stop this strip from being tucked or restored, if anything.
 pub fn House.snag(self, strip: Strip) -> Snag? {
   // The pieces that are named are all of those that prevent it, and no others.
@@ -71,10 +81,16 @@ pub fn House.snag(self, strip: Strip) -> Snag? {
       and @folds.toggled(strip) is some(after)
       and every piece in @pieces { not prevents(piece, strip, after) })
 
+  // A piece that's wholly to one side of the strip is never blamed.
+  claim if result is some(:furniture(named)) {
+    every i in named { not is_clear_of(@pieces[i], strip) }
+  }
+
   if not @plan.cords.has(strip) { return Snag.no_cord }
   after = @folds.toggled(strip) else return Snag.too_small
   var named = List<Int>()
   for i, piece in @pieces {
+    proof clear_pieces_prevent_nothing(piece, strip, @folds, after)
     if prevents(piece, strip, after) { named.push(i) }
   }
 
@@ -117,6 +133,12 @@ pub fn House.piece_at(self, cell: Cell) -> Size? { @pieces.find_where(piece => p
 // Where a piece would be after one push. It's none if anything is in its way, or it's the cat.
 pub fn House.pushed(self, index: Size, direction: Direction) -> Piece? {
   require index < @pieces.size
+  claim (result is not none)
+    == (@pieces[index].kind != :cat and @pieces[index].parts.all(part => {
+      @folds.neighbor(part.cell, direction) is some(next)
+        and @plan.is_floor(next)
+        and every i, other in @pieces { i == index or not other.covers(next) }
+    }))
 
   if @pieces[index].kind == :cat { return none }
   moved = try @pieces[index].moved(@folds, direction)
@@ -170,6 +192,10 @@ pub fn House.is_piano_in_parlor(self) -> Bool {
 }
 
 pub fn House.tucked_count(self) -> Int {
+  claim (result == 0) == every line: Line {
+    not @folds.columns.is_tucked(line) and not @folds.rows.is_tucked(line)
+  }
+
   2 * paces - @folds.columns.extent() - @folds.rows.extent()
 }
 

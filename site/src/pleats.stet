@@ -24,6 +24,7 @@ pub fn Pleats.is_tucked(self, line: Line) -> Bool { not @is_open[line] }
 // How many paces the house measures from inside.
 pub fn Pleats.extent(self) -> Int {
   claim fewest_paces <= result <= paces
+  claim (result == paces) == every line: Line { not @is_tucked(line) }
 
   open_before(@is_open, paces)
 }
@@ -52,6 +53,14 @@ pub fn Pleats.toggled(self, line: Line) -> Pleats? {
   claim if result is some(after) {
     every other: Line {
       (after.is_tucked(other) != @is_tucked(other)) == (other == line)
+    }
+  }
+
+  // The lines beyond it all move by one pace, and those before it stay where they are.
+  claim if result is some(after) {
+    every other: Line {
+      shift = if other <= line { 0 } else if @is_tucked(line) { 1 } else { -1 }
+      after.position_of(other) == @position_of(other) + shift
     }
   }
 
