@@ -1,7 +1,7 @@
 // Plays on the page, and reads back from its drawings where things are.
 import test_tabs { BrowserTab, css, wait }
 import ./grid { Direction }
-import ./moves
+import ./moves { Move }
 
 table key_for(direction: Direction) -> Str {
   :north => "up"
@@ -10,13 +10,15 @@ table key_for(direction: Direction) -> Str {
   :east  => "right"
 }
 
-pub fn play(tab: BrowserTab, list: Str) {
-  for move in moves.parse(list) else panic("can't read {list}") {
-    match move {
-      :step(direction) => tab.press(key_for(direction))
-      :pull(strip) => tab.click(css(".cord[aria-label$=' {strip.name()}']"))
-    }
+pub fn make(tab: BrowserTab, move: Move) {
+  match move {
+    :step(direction) => tab.press(key_for(direction))
+    :pull(strip) => tab.click(css(".cord[aria-label$=' {strip.name()}']"))
   }
+}
+
+pub fn play(tab: BrowserTab, list: Str) {
+  for move in moves.parse(list) else panic("can't read {list}") { make(tab, move) }
 }
 
 // The style's transform is "translate(Xpx, Ypx) scale(W, H)".
