@@ -100,7 +100,7 @@ pub view FrontDoor(plan: FloorPlan, layout: Layout) {
   live wall = layout.span_of(:row, paces).start
 
   <g
-    class="placed"
+    class="placed front-door"
     class.gone={layout.folds.columns.is_tucked(plan.door)}
     style.transform="translate({@column.start}px, {@wall}px)"
   >
