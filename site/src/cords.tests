@@ -1,4 +1,4 @@
-import test_tabs { css, open_tab, role, wait }
+import test_tabs { css, open_tab, role }
 import ./reading { drag, mover_on, paces_to, piece_on, play }
 
 with test_tabs
@@ -125,8 +125,7 @@ test "a piece that's tucked away is pushed from a window, and comes back where i
 test "a key that's held down pulls its cord only once" {
   tab = open_tab("/")
   tab.key_down("g")
-  tab.key_down("g")
-  wait(1s)
+  tab.key_repeat("g")
   tab.key_up("g")
   expect tab.texts(css(".pulls strong")) == ["1 pull"]
 }
