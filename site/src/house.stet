@@ -140,6 +140,13 @@ pub fn House.pushed(self, index: Size, direction: Direction) -> Piece? {
         and every i, other in @pieces { i == index or not other.covers(next) }
     }))
 
+  claim if result is some(moved) { moved.is_one_pace_from(@pieces[index], @folds, direction) }
+  claim if result is some(moved) {
+    every i, other in @pieces {
+      i == index or not (moved.overlaps(other) or other.overlaps(moved))
+    }
+  }
+
   if @pieces[index].kind == :cat { return none }
   moved = try @pieces[index].moved(@folds, direction)
   for i, other in @pieces {
