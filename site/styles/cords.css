@@ -48,13 +48,18 @@
   inset: 0 0 0 -45%;
 }
 
-.cord.beckoning {
+.cord.beckoning::after {
+  content: "";
+  position: absolute;
+  inset: 10%;
+  border: 2px solid var(--gold);
+  border-radius: 50%;
+  pointer-events: none;
   animation: beckon 1.8s infinite;
 }
 
 @keyframes beckon {
-  from { box-shadow: 0 0 0 0 var(--gold) }
-  to { box-shadow: 0 0 0 0.9rem transparent }
+  to { opacity: 0; transform: scale(2.2) }
 }
 
 .cord:focus-visible {

@@ -96,7 +96,7 @@
   stroke-width: 0.8;
   translate: 0 -30px;
   pointer-events: none;
-  animation: drift 2.6s ease-out infinite backwards;
+  animation: drift 2.6s ease-out infinite;
 }
 
 @keyframes drift {

@@ -60,7 +60,7 @@ pub view Music(piano: Piece, layout: Layout) {
       <g transform="translate({8 + i * 29 % 64} {-i * 17 % 40})">
         <path
           class="note"
-          style.animation-delay="{i * 520}ms"
+          style.animation-delay="{-i * 520}ms"
           d="M0 0V-19l13-3V-3a5 4 -20 1 1-2.5-3.5V-16.5l-8 2V0A5 4 -20 1 1 0-3.5Z"
         />
       </g>
