@@ -28,7 +28,7 @@ These are proved for every house and every sequence of moves.
 - **A tucked strip keeps its contents.** A pull changes whether that one strip is tucked, and nothing else. The furniture and the mover stay on their true squares.
 - **Both plans agree.** Each thing has one true position, which both plans are drawn from. Each plan's layout gives every square that it shows a full-size place of its own, and a point in that place leads back to that square. The inside plan leaves out just the garden and what's tucked. That the SVG follows the layout is only tested.
 - **No strip is tucked or restored through furniture.** A pull works only if every piece is wholly before the strip, wholly in it or wholly beyond it. No piece is ever out of shape, or half inside and half tucked away.
-- **A refusal lists the right pieces.** It lists each one that the pull would cross or break, and never one that lies wholly to one side. Otherwise a pull is refused only if there's no cord, or the house would be too small. The sentence and the red rings that show this are only tested.
+- **A refusal lists the right pieces.** It lists each one that the pull would cross or break, and never one that lies wholly to one side. A refusal gives one reason, the first of these that applies: the strip has no cord, the house would be less than six paces across, or furniture is in the way. So a seventh column is refused for its size even if it would also cut the piano, and no piece is named until another column is restored. The sentence and the red rings that show this are only tested.
 - **The inside measures from six to twelve paces** each way.
 - **Rooms meet across a seam.** From inside, a square's neighbor is straight ahead, with only tucked strips between. A push moves one piece by one such pace.
 - **Tucked strips can be reached from the garden.** Every strip with a cord has a window that opens on floor, and a step from the garden leads through it while the strip is tucked. Walls and furniture in the strip still block the way.

@@ -93,6 +93,18 @@ test "the house shrinks to six paces each way, and no further" {
   expect tab.texts(css(".pulls strong")) == ["12 pulls"]
 }
 
+test "a pull that's both too small and through furniture gives the size as its reason" {
+  tab = open_tab("/")
+  tab.click("Six Paces")
+  play(tab, "D E F G H I B")
+  expect tab.texts(role(:status))
+    == ["The house can't be less than six paces across. Restore another column first."]
+  expect tab.count(css(".culprit")) == 0
+
+  play(tab, "I B")
+  expect tab.texts(css(".plan-inside .culprit")) == ["piano", "bench"]
+}
+
 test "every piece that's in a strip's way is named, and none that lies within it" {
   tab = open_tab("/")
   tab.click("Six Paces")

@@ -69,6 +69,16 @@ proof fn clear_pieces_prevent_nothing(piece: Piece, strip: Strip, before: Folds,
 
 // What would stop this strip from being tucked or restored, if anything.
 pub fn House.snag(self, strip: Strip) -> Snag? {
+  // A missing cord is reported first, then the size of the house, and then the furniture.
+  spec has_cord = @plan.cords.has(strip)
+  spec is_too_small = not @folds.is_tucked(strip) and @folds.along(strip.axis).extent() == 6
+  claim (result is some(:no_cord)) == not has_cord
+  claim (result is some(:too_small)) == (has_cord and is_too_small)
+  claim (result is some(:furniture(_)))
+    == (has_cord
+      and @folds.toggled(strip) is some(after)
+      and any piece in @pieces { prevents(piece, strip, after) })
+
   // The pieces that are named are all of those that prevent it, and no others.
   claim if result is some(:furniture(named)) {
     not named.is_empty() and @folds.toggled(strip) is some(after) and every i: Int {

@@ -29,6 +29,21 @@ test "a seventh strip in one direction is refused" {
   expect house.pull(strip("G")) fails Snag.too_small
 }
 
+test "a refusal names all the pieces in the way, however many there are" {
+  var house = bare_house("bench@C1 sofa@B2 trunk@D3 piano@C4 fern@D6 bed@B7 dining_table@D9")
+  expect house.pull(strip("D")) fails Snag.furniture([0, 1, 2, 3, 5, 6])
+}
+
+test "a missing cord is reported first, then the size of the house, and then the furniture" {
+  var house = bare_house("piano@A1", cords: "B D E F G H I")
+  play(edit house, "D E F G H I")
+  expect house.pull(strip("A")) fails Snag.no_cord
+  expect house.pull(strip("B")) fails Snag.too_small
+  play(edit house, "I")
+  expect house.pull(strip("A")) fails Snag.no_cord
+  expect house.pull(strip("B")) fails Snag.furniture([0])
+}
+
 test "only a strip with a cord can be pulled" {
   expect bare_house("", cords: "C").snag(strip("3")) == Snag.no_cord
 }
