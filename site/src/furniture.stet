@@ -21,7 +21,20 @@ pub data Part { across: Line, down: Line, cell: Cell }
 
 // Each part has its own true cell, since a piece that stands across a seam has tucked strips
 // between its parts. A piece that's turned has its length from north to south.
-pub data Piece { kind: Kind, is_turned: Bool, parts: List<Part> }
+pub type Piece {
+  pub readonly kind: Kind,
+  pub readonly is_turned: Bool,
+  pub readonly parts: List<Part>,
+}
+  // It's a full rectangle of its kind's size, with its parts in reading order.
+  claim @parts.size == @width() * @height()
+  claim every i, part in @parts {
+    part.across < @width() and part.down < @height() and part.down * @width() + part.across == i
+  }
+
+fn Piece.width(self) -> Line { if @is_turned { @kind.depth } else { @kind.length } }
+
+fn Piece.height(self) -> Line { if @is_turned { @kind.length } else { @kind.depth } }
 
 // Reads a list such as "piano@C3 sofa@F6|", which gives each piece's north-west corner in a house
 // that has nothing tucked. A "|" marks a piece that's turned.

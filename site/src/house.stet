@@ -6,6 +6,8 @@ import ./furniture { Piece }
 import ./grid { Cell, Direction, Line, Strip, paces }
 import ./walking
 
+part proofs/house
+
 pub type House {
   pub readonly plan: FloorPlan,
   pub readonly folds: Folds,
@@ -42,6 +44,11 @@ fn has_window(strip: Strip, plan: FloorPlan) -> Bool {
 
 // A house with nothing tucked. It's none if the arrangement breaks one of the rules.
 pub fn House.furnished(plan: FloorPlan, pieces: List<Piece>, mover: Cell) -> House? {
+  claim if result is some(house) {
+    (house.plan, house.pieces, house.mover) == (plan, pieces, mover)
+      and every strip: Strip { not house.folds.is_tucked(strip) }
+  }
+
   folds = Folds {}
   is_sound = pieces.all(piece => piece.is_whole(folds) and stands_on_floor(piece, plan))
     and are_apart(pieces)

@@ -48,6 +48,15 @@ test "only a strip with a cord can be pulled" {
   expect bare_house("", cords: "C").snag(strip("3")) == Snag.no_cord
 }
 
+test "each kind of piece takes up its own squares, whichever way it's turned" {
+  house = bare_house("piano@A1 dining_table@C1 bed@E1 bed@H1| sofa@A4 sofa@D4| bench@E4 trunk@G4|")
+  expect List.filled_by(house.pieces.size, index => cells_of(house, index)) == [
+    "A1 B1 A2 B2", "C1 D1 C2 D2", "E1 F1 G1 E2 F2 G2", "H1 I1 H2 I2 H3 I3",
+    "A4 B4 C4", "D4 D5 D6", "E4 F4", "G4 G5",
+  ]
+  expect samples.try_house("piano@L1") is none and samples.try_house("sofa@A11|") is none
+}
+
 test "a house that breaks a rule can't be built" {
   expect samples.try_house("piano@A1 armchair@B2") is none
   expect samples.try_house("piano@K11", mover: "L12") is none
