@@ -3,7 +3,8 @@
 import ./floor_plan { FloorPlan, Room, windows_of }
 import ./folds { Folds }
 import ./furniture { Piece }
-import ./grid { Cell, Direction, Line, Strip, paces }
+import ./grid { Axis, Cell, Direction, Line, Strip, paces }
+import ./pleats
 import ./walking
 
 part proofs/house
@@ -69,9 +70,28 @@ spec fn is_clear_of(piece: Piece, strip: Strip) -> Bool {
     or piece.parts.all(part => part.cell.line(strip.axis) > strip.line)
 }
 
-proof fn clear_pieces_prevent_nothing(piece: Piece, strip: Strip, before: Folds, after: Folds) {
-  require piece.is_whole(before) and before.toggled(strip) == after
-  claim if is_clear_of(piece, strip) { not prevents(piece, strip, after) }
+spec fn is_within(piece: Piece, strip: Strip) -> Bool {
+  piece.parts.all(part => part.cell.line(strip.axis) == strip.line)
+}
+
+// Whether some of the columns from one end of the piece to the other are tucked and some aren't,
+// or some of the rows.
+spec fn spans_a_seam(piece: Piece, folds: Folds, axis: Axis) -> Bool {
+  first = piece.parts[0].cell.line(axis)
+  last = piece.parts[piece.parts.size - 1].cell.line(axis)
+  any line: Line {
+    0 <= first < line <= last
+      and folds.along(axis).is_tucked(line) != folds.along(axis).is_tucked(first)
+  }
+}
+
+// This is the rule as a player would put it, and shares nothing with `prevents`.
+spec fn is_in_the_way(piece: Piece, strip: Strip, folds: Folds) -> Bool {
+  if is_within(piece, strip) {
+    spans_a_seam(piece, folds, strip.axis.other())
+  } else {
+    not is_clear_of(piece, strip)
+  }
 }
 
 // What would stop this strip from being tucked or restored, if anything.
@@ -103,11 +123,18 @@ pub fn House.snag(self, strip: Strip) -> Snag? {
     every i in named { not is_clear_of(@pieces[i], strip) }
   }
 
+  // It never lets off a piece that's in the way, or blames one that could go along with the strip.
+  claim if has_cord and not is_too_small {
+    every i, piece in @pieces {
+      is_in_the_way(piece, strip, @folds) == (result is some(:furniture(named)) and named.has(i))
+    }
+  }
+
   if not @plan.cords.has(strip) { return Snag.no_cord }
   after = @folds.toggled(strip) else return Snag.too_small
   var named = List<Int>()
   for i, piece in @pieces {
-    proof clear_pieces_prevent_nothing(piece, strip, @folds, after)
+    proof just_pieces_in_the_way_prevent(piece, strip, @folds, after)
     if prevents(piece, strip, after) { named.push(i) }
   }
 

@@ -32,6 +32,12 @@ pub fn Pleats.extent(self) -> Int {
 // How far a line is from the first wall, measured inside. For a tucked line, that's its seam.
 pub fn Pleats.position_of(self, line: Line) -> Int { open_before(@is_open, line) }
 
+pub proof fn tucked_lines_take_no_room(pleats: Pleats, from: Line, to: Line) {
+  require from <= to
+  claim (pleats.position_of(to) - pleats.position_of(from) == to - from)
+    == every line: Line { if from <= line < to { not pleats.is_tucked(line) } }
+}
+
 // The line that's found at this position inside.
 pub fn Pleats.line_at(self, position: Int) -> Line? {
   claim every line: Line {

@@ -36,3 +36,80 @@ pub proof fn no_piece_is_broken(house: House) {
     }
   }
 }
+
+proof fn just_pieces_in_the_way_prevent(piece: Piece, strip: Strip, before: Folds, after: Folds) {
+  require piece.is_whole(before) and before.toggled(strip) == after
+  require piece.parts.all(part => part.cell.is_in_house())
+  claim prevents(piece, strip, after) == is_in_the_way(piece, strip, before)
+
+  prove if is_clear_of(piece, strip) { not prevents(piece, strip, after) }
+
+  if is_within(piece, strip) {
+    if spans_a_seam(piece, before, strip.axis.other()) {
+      a_seam_breaks_a_piece(piece, strip, before, after)
+    } else {
+      only_a_seam_breaks_a_piece(piece, strip, before, after)
+    }
+  }
+}
+
+// A piece that fits in a strip is a single file of parts, which are in order along it.
+proof fn lies_in_single_file(piece: Piece, strip: Strip, folds: Folds) {
+  require piece.is_whole(folds) and piece.parts.all(part => strip.has(part.cell))
+  claim 1 <= piece.parts.size <= 3
+  claim every i, part in piece.parts {
+    (part.across, part.down) == if strip.axis == :row { (i, 0) } else { (0, i) }
+  }
+}
+
+proof fn a_seam_breaks_a_piece(piece: Piece, strip: Strip, before: Folds, after: Folds) {
+  require piece.is_whole(before) and before.toggled(strip) == after
+  require piece.parts.all(part => strip.has(part.cell))
+  require spans_a_seam(piece, before, strip.axis.other())
+  claim not piece.is_whole(after)
+
+  axis = strip.axis.other()
+  (first, last) = (piece.parts[0].cell, piece.parts[piece.parts.size - 1].cell)
+  lies_in_single_file(piece, strip, before)
+  pleats.tucked_lines_take_no_room(before.along(axis), first.line(axis), last.line(axis))
+  if before.is_inside(first) {
+    // Tucking it would leave a gap in it, where the seam was.
+    prove last.line(axis) - first.line(axis) > piece.parts.size - 1
+  } else {
+    // Restoring it would bring only some of its parts inside.
+    prove every i, part in piece.parts { part.cell.line(axis) == first.line(axis) + i }
+    prove every line: Line {
+      if first.line(axis) <= line <= last.line(axis) {
+        piece.parts[line - first.line(axis)].cell.line(axis) == line
+      }
+    }
+
+    prove any part in piece.parts { after.is_inside(part.cell) != after.is_inside(first) } by {
+      cases piece.parts.size
+    }
+  }
+}
+
+proof fn only_a_seam_breaks_a_piece(piece: Piece, strip: Strip, before: Folds, after: Folds) {
+  require piece.is_whole(before) and before.toggled(strip) == after
+  require piece.parts.all(part => strip.has(part.cell))
+  require not spans_a_seam(piece, before, strip.axis.other())
+  claim piece.is_whole(after)
+
+  axis = strip.axis.other()
+  lines = before.along(axis)
+  first = piece.parts[0].cell.line(axis)
+  last = piece.parts[piece.parts.size - 1].cell.line(axis)
+  lies_in_single_file(piece, strip, before)
+  prove every part in piece.parts { first <= part.cell.line(axis) <= last }
+  prove every part in piece.parts {
+    lines.is_tucked(part.cell.line(axis)) == lines.is_tucked(first)
+  }
+
+  prove every part in piece.parts {
+    line = part.cell.line(axis)
+    lines.is_tucked(first) or lines.position_of(line) - lines.position_of(first) == line - first
+  } by {
+    pleats.tucked_lines_take_no_room(lines, first, part.cell.line(axis))
+  }
+}
