@@ -28,6 +28,16 @@ pub data FloorPlan {
 pub data Window { garden: Cell, sill: Cell, inward: Direction }
 
 pub fn windows_of(strip: Strip) -> [Window; 2] {
+  // There's one at each end of the strip, and each faces along it.
+  claim result[0].sill != result[1].sill
+  claim every window in result {
+    strip.has(window.sill)
+      and not window.garden.is_in_house()
+      and window.garden.line(strip.axis) == strip.line
+      and window.sill.column == window.garden.column + window.inward.across
+      and window.sill.row == window.garden.row + window.inward.down
+  }
+
   line = strip.line
   match strip.axis {
     :column => [

@@ -51,7 +51,36 @@ pub fn Folds.neighbor(self, cell: Cell, direction: Direction) -> Cell? {
     @is_inside(next) and @are_facing(cell, next, direction)
   }
 
+  // Rooms always meet across a seam, and from the garden nothing is skipped.
+  claim every next: Cell {
+    (result == next)
+      == if @is_inside(cell) {
+        @is_inside(next) and @are_facing(cell, next, direction)
+      } else {
+        not @is_inside(next) and are_touching(cell, next, direction)
+      }
+  }
+
+  prove every next: Cell {
+    if @is_inside(cell) and @is_inside(next) and @are_facing(cell, next, direction) {
+      @spot_of(next) == @spot_of(cell).shifted(direction.across, direction.down)
+    }
+  } by {
+    facing_cells_meet(self, cell, next, direction)
+  }
+
   @cell_at(@spot_of(cell).shifted(direction.across, direction.down))
+}
+
+proof fn facing_cells_meet(folds: Folds, cell: Cell, next: Cell, direction: Direction) {
+  require folds.is_inside(cell)
+    and folds.is_inside(next)
+    and folds.are_facing(cell, next, direction)
+  claim folds.spot_of(next) == folds.spot_of(cell).shifted(direction.across, direction.down)
+
+  axis = if direction.down == 0 { Axis.column } else { Axis.row }
+  (from, to) = (cell.line(axis), next.line(axis))
+  pleats.lines_meet_across_a_seam(folds.along(axis), min(from, to), max(from, to))
 }
 
 // Tucks an open strip, or restores a tucked one. It's none if the house would be too small.
@@ -62,8 +91,12 @@ pub fn Folds.toggled(self, strip: Strip) -> Folds? {
   }
 }
 
+pub spec fn are_touching(cell: Cell, next: Cell, direction: Direction) -> Bool {
+  next.column == cell.column + direction.across and next.row == cell.row + direction.down
+}
+
 // Whether `next` lies straight ahead of `cell`, with nothing but tucked strips between them.
-spec fn Folds.are_facing(self, cell: Cell, next: Cell, direction: Direction) -> Bool {
+pub spec fn Folds.are_facing(self, cell: Cell, next: Cell, direction: Direction) -> Bool {
   (axis, other_axis) = if direction.down == 0 {
     (Axis.column, Axis.row)
   } else {

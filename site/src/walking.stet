@@ -1,10 +1,31 @@
 // Where a step leads, through rooms, seams, windows and the front door. Furniture is left out here.
 import ./floor_plan { FloorPlan, windows_of }
-import ./folds { Folds, Spot }
-import ./grid { Cell, Direction, Strip }
+import ./folds { Folds, Spot, are_touching }
+import ./grid { Axis, Cell, Direction, Strip }
+
+// Whether the two cells are one step apart, if neither is a wall.
+spec fn leads_to(plan: FloorPlan, folds: Folds, from: Cell, direction: Direction, to: Cell) -> Bool {
+  // Inside, a step goes straight over what's tucked, and the doorstep counts as one more square.
+  if folds.is_inside(from) or folds.is_inside(to) {
+    doorstep = Cell { column: plan.door, row: 12 }
+    return folds.are_facing(from, to, direction)
+      and [from, to].all(cell => folds.is_inside(cell) or cell == doorstep)
+  }
+
+  // Outside, it goes to the very next square, and through the wall only at a tucked strip's end.
+  axis = if direction.across == 0 { Axis.column } else { Axis.row }
+  are_touching(from, to, direction)
+    and (from.is_in_house() == to.is_in_house() or folds.along(axis).is_tucked(from.line(axis)))
+}
 
 // It's none if a wall or the hedge is in the way.
 pub fn step_from(plan: FloorPlan, folds: Folds, from: Cell, direction: Direction) -> Cell? {
+  // Every step that the rules allow is taken, and no other.
+  claim every to: Cell {
+    (result == to)
+      == (leads_to(plan, folds, from, direction, to) and (plan.is_floor(to) or not to.is_in_house()))
+  }
+
   claim if result is some(to) { plan.is_floor(to) or not to.is_in_house() }
 
   // The front door is the only way between inside and outside.
@@ -47,6 +68,14 @@ fn past_windows(folds: Folds, from: Cell, direction: Direction) -> Cell? {
   }
 
   if is_open { to } else { none }
+}
+
+// A window is no use unless the mover can get round to it, whatever is tucked.
+pub proof fn the_garden_path_is_never_blocked(plan: FloorPlan, folds: Folds, from: Cell, to: Cell) {
+  require not from.is_in_house() and not to.is_in_house()
+  claim every direction: Direction {
+    if are_touching(from, to, direction) { step_from(plan, folds, from, direction) == to }
+  }
 }
 
 pub proof fn windows_open_on_tucked_strips(plan: FloorPlan, folds: Folds, strip: Strip) {
