@@ -1,7 +1,7 @@
 // One attempt at a house. It's a plain value, so Undo keeps copies of it.
 import ./furniture { Kind }
 import ./grid { Direction }
-import ./house { House }
+import ./house { House, Snag }
 import ./moves { Move }
 
 pub data Game {
@@ -14,10 +14,36 @@ pub data Game {
 
 pub type Outcome = walked | pushed(Kind) | tucked | restored
 
+// What a move means, which is only for stating the claims on `make`.
+fn house_after(take house: House, move: Move) -> House {
+  match move {
+    :step(direction) => _ = house.step(direction)
+    :pull(strip) => house.pull(strip)
+  }
+
+  house
+}
+
 // It fails with a Bump or a Snag. The mover still turns to face a step that's refused.
 pub fn Game.make(edit self, move: Move) -> Outcome {
   claim @pulls == old @pulls + Int(succeeds and move is :pull(_))
   claim if fails { identical(@house, old @house) }
+
+  // It's taken just when the house allows it, and leaves the house as that step or pull would.
+  claim succeeds == (house_after(old @house, move) returns _)
+  claim if succeeds { identical(@house, house_after(old @house, move)) }
+  claim if move is :pull(strip) and fails Snag(snag) { @house.snag(strip) == snag }
+
+  // The page records a move for Undo, and looks for a score, unless it's told that it was a walk.
+  claim if succeeds {
+    match move {
+      :step(_) => match (old @house).piece_at(@house.mover) {
+        some(index) => result == :pushed(@house.pieces[index].kind)
+        none => result == :walked
+      }
+      :pull(strip) => result == if old @house.folds.is_tucked(strip) { :restored } else { :tucked }
+    }
+  }
 
   match move {
     :step(direction) => {

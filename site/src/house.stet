@@ -172,7 +172,13 @@ pub fn House.pull(edit self, strip: Strip) {
 // Why the mover can't take a step. `stuck` has the piece that won't move.
 pub type Bump = wall | stuck(Int)
 
-pub fn House.piece_at(self, cell: Cell) -> Size? { @pieces.find_where(piece => piece.covers(cell)) }
+pub fn House.piece_at(self, cell: Cell) -> Size? {
+  claim every i: Size {
+    (result == i) == (i < @pieces.size and @pieces[i].covers(cell))
+  }
+
+  @pieces.find_where(piece => piece.covers(cell))
+}
 
 // Where a piece would be after one push. It's none if anything is in its way, or it's the cat.
 pub fn House.pushed(self, index: Size, direction: Direction) -> Piece? {
@@ -202,6 +208,16 @@ pub fn House.pushed(self, index: Size, direction: Direction) -> Piece? {
 
 // Takes one step, and returns the index of the piece that it pushed, if any.
 pub fn House.step(edit self, direction: Direction) -> Size? {
+  // A step is refused only for a wall, or for a piece that can't be pushed that way.
+  spec ahead = walking.step_from(old @plan, old @folds, old @mover, direction)
+  claim (fails Bump.wall) == (ahead is none)
+  claim succeeds
+    == (ahead is some(to) and every i, piece in old @pieces {
+      if piece.covers(to) { (old self).pushed(i, direction) is not none }
+    })
+
+  claim if fails Bump.stuck(index) { ahead is some(to) and @piece_at(to) == index }
+
   claim if fails { identical(self, old self) }
   claim identical(self, House { ..old self, pieces: @pieces, mover: @mover })
   claim if succeeds {
@@ -225,9 +241,7 @@ pub fn House.step(edit self, direction: Direction) -> Size? {
   found = @piece_at(to)
   if found is some(index) {
     moved = @pushed(index, direction) else fail Bump.stuck(index)
-
-    // No rectangle does this, but nothing in Piece rules out another shape.
-    if moved.covers(to) { fail Bump.stuck(index) }
+    proof a_push_makes_room(self, index, direction, to, moved)
     @pieces[index] = moved
   }
 

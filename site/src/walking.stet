@@ -70,6 +70,14 @@ fn past_windows(folds: Folds, from: Cell, direction: Direction) -> Cell? {
   if is_open { to } else { none }
 }
 
+// If a step leads into a square of the house, no other cell is one pace behind that square.
+pub proof fn one_way_in(plan: FloorPlan, folds: Folds, from: Cell, other: Cell, direction: Direction) {
+  require other.is_in_house() and other != from
+  claim if step_from(plan, folds, from, direction) is some(to) and to.is_in_house() {
+    folds.spot_of(to) != folds.spot_of(other).shifted(direction.across, direction.down)
+  }
+}
+
 // A window is no use unless the mover can get round to it, whatever is tucked.
 pub proof fn the_garden_path_is_never_blocked(plan: FloorPlan, folds: Folds, from: Cell, to: Cell) {
   require not from.is_in_house() and not to.is_in_house()

@@ -113,3 +113,21 @@ proof fn only_a_seam_breaks_a_piece(piece: Piece, strip: Strip, before: Folds, a
     pleats.tucked_lines_take_no_room(lines, first, part.cell.line(axis))
   }
 }
+
+// Only a part that stood where the mover stands could land where the mover is going.
+proof fn a_push_makes_room(
+  house: House,
+  index: Size,
+  direction: Direction,
+  to: Cell,
+  moved: Piece,
+) {
+  require walking.step_from(house.plan, house.folds, house.mover, direction) == to
+  require index < house.pieces.size and house.pieces[index].covers(to)
+  require moved.is_one_pace_from(house.pieces[index], house.folds, direction)
+  claim not moved.covers(to)
+
+  prove every i, part in house.pieces[index].parts { moved.parts[i].cell != to } by {
+    walking.one_way_in(house.plan, house.folds, house.mover, part.cell, direction)
+  }
+}
