@@ -250,6 +250,13 @@ pub fn House.step(edit self, direction: Direction) -> Size? {
 }
 
 pub fn House.is_piano_in_parlor(self) -> Bool {
+  // All four of its squares have to be on the parlor's floor.
+  claim result == any piece in @pieces {
+    piece.kind == :piano and piece.parts.size == 4 and every part in piece.parts {
+      @plan.tiles[part.cell.row * paces + part.cell.column] == :floor(:parlor)
+    }
+  }
+
   @pieces.any(
     piece => piece.kind == :piano
       and piece.parts.all(part => @plan.room_at(part.cell) == Room.parlor)
@@ -265,4 +272,16 @@ pub fn House.tucked_count(self) -> Int {
 }
 
 // The job is done when the piano is in the parlor, and no room is missing.
-pub fn House.is_finished(self) -> Bool { @is_piano_in_parlor() and @tucked_count() == 0 }
+pub fn House.is_finished(self) -> Bool {
+  claim result
+    == (@is_piano_in_parlor() and every line: Line {
+      not @folds.columns.is_tucked(line) and not @folds.rows.is_tucked(line)
+    })
+
+  // No room of a finished house is missing from the inside.
+  claim if result {
+    every cell: Cell { @folds.is_inside(cell) == cell.is_in_house() }
+  }
+
+  @is_piano_in_parlor() and @tucked_count() == 0
+}

@@ -118,3 +118,19 @@ test "a strip can't be tucked while a piece in it lies across a seam" {
   expect cells_of(house, 0) == "C5 E5"
   expect house.snag(strip("5")) == Snag.furniture([0])
 }
+
+test "a house is finished only with the whole piano in the parlor, and no row or column tucked" {
+  var house = bare_house("piano@B1 bench@E2", mover: "A1", parlor: "D1 E1 F1 G1 D2 E2 F2 G2")
+  play(edit house, "e")
+  expect not house.is_piano_in_parlor() and not house.is_finished()
+
+  house = bare_house("piano@C1", mover: "B1", parlor: "D1 E1 D2 E2")
+  play(edit house, "L 12 e")
+  expect house.is_piano_in_parlor() and not house.is_finished()
+  play(edit house, "L")
+  expect not house.is_finished()
+  play(edit house, "12")
+  expect house.is_finished()
+  play(edit house, "e")
+  expect not house.is_finished()
+}

@@ -17,11 +17,16 @@ pub fn try_house(
   pieces: Str,
   mover: Str = "L12",
   walls: Str = "",
+  parlor: Str = "",
   cords: Str = all_cords,
 ) -> House? {
   var plan = try FloorPlan.parse("hhhhhhhhhhhh\n".repeat(paces), "F", cords)
   for wall in walls.words() {
     plan.tiles[cell(wall).row * paces + cell(wall).column] = :wall
+  }
+
+  for square in parlor.words() {
+    plan.tiles[cell(square).row * paces + cell(square).column] = :floor(:parlor)
   }
 
   House.furnished(plan, try furniture.parse(pieces), cell(mover))
@@ -31,9 +36,10 @@ pub fn bare_house(
   pieces: Str,
   mover: Str = "L12",
   walls: Str = "",
+  parlor: Str = "",
   cords: Str = all_cords,
 ) -> House {
-  try_house(pieces, mover: mover, walls: walls, cords: cords) else panic("the sample breaks a rule")
+  try_house(pieces, mover: mover, walls: walls, parlor: parlor, cords: cords) else panic("the sample breaks a rule")
 }
 
 pub fn make(edit house: House, move: Move) {
