@@ -6,7 +6,11 @@ import ./houses { Finish, Street }
 import ./keys
 import ./plan { Plan }
 import ./play
+import ./progress
 import ./sound
+
+// Nothing writes to the browser's storage behind the back of the rules for scores.
+claim never uses Storage.set except [progress.note_game, progress.note_opened, sound.toggle]
 
 view Page() {
   <div class="page" on.keydown={keys.press(event)}>

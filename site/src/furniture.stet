@@ -32,9 +32,13 @@ pub type Piece {
     part.across < @width() and part.down < @height() and part.down * @width() + part.across == i
   }
 
-fn Piece.width(self) -> Line { if @is_turned { @kind.depth } else { @kind.length } }
+fn Piece.width(self) -> Line {
+  if @is_turned { @kind.depth } else { @kind.length }
+}
 
-fn Piece.height(self) -> Line { if @is_turned { @kind.length } else { @kind.depth } }
+fn Piece.height(self) -> Line {
+  if @is_turned { @kind.length } else { @kind.depth }
+}
 
 // Reads a list such as "piano@C3 sofa@F6|", which gives each piece's north-west corner in a house
 // that has nothing tucked. A "|" marks a piece that's turned.

@@ -4,12 +4,26 @@ import ./grid { Direction }
 import ./house { House, Snag }
 import ./moves { Move }
 
-pub data Game {
-  house: House,
-  facing: Direction = :south,
-  pulls: Int = 0,
+pub type Game {
+  pub readonly house: House,
+  pub readonly facing: Direction = :south,
+  pub readonly pulls: Int = 0,
   // A game that began as a showing of the solution isn't scored.
-  was_shown: Bool = false,
+  pub readonly was_shown: Bool = false,
+}
+  // Nothing that's done in a game can hide a showing, or take a pull off its count.
+  claim every method { @was_shown == old @was_shown and @pulls >= old @pulls }
+
+pub fn Game.new(take house: House) -> Game {
+  claim identical(result.house, house) and result.pulls == 0 and not result.was_shown
+
+  Game { house }
+}
+
+pub fn Game.showing(take house: House) -> Game {
+  claim identical(result.house, house) and result.pulls == 0 and result.was_shown
+
+  Game { house, was_shown: true }
 }
 
 pub type Outcome = walked | pushed(Kind) | tucked | restored

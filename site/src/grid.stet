@@ -22,7 +22,9 @@ pub data Cell { column: Coordinate, row: Coordinate }
 
 pub type Axis = column | row
 
-pub spec fn Axis.other(self) -> Axis { if self == :column { :row } else { :column } }
+pub spec fn Axis.other(self) -> Axis {
+  if self == :column { :row } else { :column }
+}
 
 // A full row or column of the floor plan.
 pub data Strip { axis: Axis, line: Line }

@@ -41,6 +41,30 @@ test "a move takes over from a showing, and only starting over scores again" {
   expect tab.count(css(".cottage.lit")) == 1
 }
 
+test "a showing never betters a score, even if it's taken over by way of Undo and Redo" {
+  tab = open_tab("/")
+  play(tab, "G G G G ee G ee G")
+  saved = tab.stored(:local, "missing-rooms")
+  expect tab.attribute(css(".cottage.lit"), "aria-label") == "The Narrow Door, finished in 6 pulls"
+
+  tab.click("Hint")
+  tab.click("Show me")
+  wait(5s)
+  for key in ["z", "y", "r", "z"] { tab.press(key) }
+  play(tab, "G G")
+  expect tab.is_visible("4 pulls") and tab.is_visible("That was with help, so it isn't scored.")
+  expect tab.stored(:local, "missing-rooms") == saved
+}
+
+test "Undo stops a showing, which doesn't go on to finish the player's own game" {
+  tab = open_tab("/")
+  tab.click("Hint")
+  tab.click("Show me")
+  tab.press("z")
+  wait(5s)
+  expect piece_on(tab, "inside", "piano") == "D3 E3 D4 E4" and tab.is_visible("0 pulls")
+}
+
 test "a showing stops when another house is opened" {
   tab = open_tab("/")
   tab.click("Hint")

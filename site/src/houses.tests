@@ -39,6 +39,36 @@ test "choosing the house that's open loses nothing, and nor does another tab's c
   expect tab.texts(css("h2")) == ["The Narrow Door"] and tab.is_visible("1 pull")
 }
 
+test "two tabs that play at once keep each other's scores, and the better of two for one house" {
+  (first, second, third) = (open_tab("/"), open_tab("/"), open_tab("/"))
+  third.click("The Missing Library")
+  play(first, "ee G ee")
+  play(second, "G G ee G ee")
+  play(third, "wss 5 8 ss 6 nnnnwssss 8 6")
+  play(first, "G")
+  play(third, "5")
+  play(second, "G")
+  for tab in [first, second, third] {
+    expect tab.count(css(".cottage.lit")) == 2
+    expect tab.is_visible("The Narrow Door, finished in 2 pulls")
+    expect tab.is_visible("The Missing Library, finished in 6 pulls")
+  }
+}
+
+test "scores that were saved on an earlier visit are read, and bettered one at a time" {
+  tab = open_tab("/")
+  tab.store(
+    :local,
+    "missing-rooms",
+    `{"last_opened":"sofa","fewest_pulls":{"narrow-door":8,"sofa":4}}`,
+  )
+  tab.reload()
+  tab.click("The Narrow Door, finished in 8 pulls")
+  play(tab, "ee G ee G")
+  expect tab.stored(:local, "missing-rooms")
+    == `{"last_opened":"narrow-door","fewest_pulls":{"narrow-door":2,"sofa":4}}`
+}
+
 test "a saved house that no longer exists gives way to the first" {
   tab = open_tab("/")
   tab.store(:local, "missing-rooms", `{"last_opened":"gone","fewest_pulls":{"gone":3}}`)

@@ -11,7 +11,7 @@ import ./sound
 import ./street { puzzles }
 
 pub var index = progress.last_opened()
-var current = Game { house: puzzles[@index].house() }
+var current = Game(puzzles[@index].house())
 
 // Each push and each pull is one step of this. A walk isn't, since it can always be walked back.
 var history = History<Game>.new()
@@ -88,14 +88,14 @@ fn perform(move: Move) -> Outcome {
 
 fn record(before: Game) {
   @history.record(before)
-  if @house.is_finished() and not @was_shown { progress.note_finished(@puzzle, @pulls) }
+  if @house.is_finished() { progress.note_game(@puzzle, @current) }
 }
 
 pub fn open(chosen: Size) {
   if chosen == @index { return }
   clear_for_jump()
   @index = chosen
-  @current = Game { house: @start }
+  @current = Game(@start)
   @history.clear()
   @considered = none
   @notice = :welcome
@@ -115,9 +115,7 @@ pub fn redo() {
 // This can be undone too, so it needs no warning.
 pub fn start_over() {
   clear_for_jump()
-  if @can_start_over {
-    @history.record(replace(edit @current, Game { house: @start }))
-  }
+  if @can_start_over { @history.record(replace(edit @current, Game(@start))) }
 }
 
 // The errand and the notice were about the house as it was, so they go when it's replaced.
@@ -167,11 +165,13 @@ action run_errand() {
 // The whole showing is one step of the history, so that one Undo brings the player's game back.
 pub fn show_solution() {
   clear_for_jump()
-  before = replace(edit @current, Game { house: @start, was_shown: true })
+  before = replace(edit @current, Game.showing(@start))
   @history.record(before)
   @notice = :showing
   play_solution()
 }
+
+tested claim if play_solution.running { @was_shown }
 
 action play_solution() {
   restart if running

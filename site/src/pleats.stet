@@ -34,14 +34,16 @@ pub fn Pleats.position_of(self, line: Line) -> Int { open_before(@is_open, line)
 
 pub proof fn tucked_lines_take_no_room(pleats: Pleats, from: Line, to: Line) {
   require from <= to
-  claim (pleats.position_of(to) - pleats.position_of(from) == to - from)
-    == every line: Line { if from <= line < to { not pleats.is_tucked(line) } }
+  claim (pleats.position_of(to) - pleats.position_of(from) == to - from) == every line: Line {
+    if from <= line < to { not pleats.is_tucked(line) }
+  }
 }
 
 pub proof fn lines_meet_across_a_seam(pleats: Pleats, from: Line, to: Line) {
   require from < to and not pleats.is_tucked(from)
-  claim (pleats.position_of(to) == pleats.position_of(from) + 1)
-    == every line: Line { if from < line < to { pleats.is_tucked(line) } }
+  claim (pleats.position_of(to) == pleats.position_of(from) + 1) == every line: Line {
+    if from < line < to { pleats.is_tucked(line) }
+  }
 }
 
 // The line that's found at this position inside.

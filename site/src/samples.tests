@@ -39,11 +39,12 @@ pub fn bare_house(
   parlor: Str = "",
   cords: Str = all_cords,
 ) -> House {
-  try_house(pieces, mover: mover, walls: walls, parlor: parlor, cords: cords) else panic("the sample breaks a rule")
+  try_house(pieces, mover: mover, walls: walls, parlor: parlor, cords: cords)
+    else panic("the sample breaks a rule")
 }
 
 pub fn make(edit house: House, move: Move) {
-  var attempt = Game { house }
+  var attempt = Game(house)
   _ = attempt.make(move)
   house = attempt.house
 }

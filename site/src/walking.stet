@@ -4,7 +4,13 @@ import ./folds { Folds, Spot, are_touching }
 import ./grid { Axis, Cell, Direction, Strip }
 
 // Whether the two cells are one step apart, if neither is a wall.
-spec fn leads_to(plan: FloorPlan, folds: Folds, from: Cell, direction: Direction, to: Cell) -> Bool {
+spec fn leads_to(
+  plan: FloorPlan,
+  folds: Folds,
+  from: Cell,
+  direction: Direction,
+  to: Cell,
+) -> Bool {
   // Inside, a step goes straight over what's tucked, and the doorstep counts as one more square.
   if folds.is_inside(from) or folds.is_inside(to) {
     doorstep = Cell { column: plan.door, row: 12 }
@@ -23,7 +29,8 @@ pub fn step_from(plan: FloorPlan, folds: Folds, from: Cell, direction: Direction
   // Every step that the rules allow is taken, and no other.
   claim every to: Cell {
     (result == to)
-      == (leads_to(plan, folds, from, direction, to) and (plan.is_floor(to) or not to.is_in_house()))
+      == (leads_to(plan, folds, from, direction, to)
+        and (plan.is_floor(to) or not to.is_in_house()))
   }
 
   claim if result is some(to) { plan.is_floor(to) or not to.is_in_house() }
@@ -71,7 +78,13 @@ fn past_windows(folds: Folds, from: Cell, direction: Direction) -> Cell? {
 }
 
 // If a step leads into a square of the house, no other cell is one pace behind that square.
-pub proof fn one_way_in(plan: FloorPlan, folds: Folds, from: Cell, other: Cell, direction: Direction) {
+pub proof fn one_way_in(
+  plan: FloorPlan,
+  folds: Folds,
+  from: Cell,
+  other: Cell,
+  direction: Direction,
+) {
   require other.is_in_house() and other != from
   claim if step_from(plan, folds, from, direction) is some(to) and to.is_in_house() {
     folds.spot_of(to) != folds.spot_of(other).shifted(direction.across, direction.down)

@@ -1,0 +1,46 @@
+// What's remembered between visits: the fewest pulls for each house, and the house last opened.
+import json { Json }
+import ./game { Game }
+
+// Other files can change the scores only by the functions here.
+pub type Progress { pub readonly last_opened: Text = "", fewest_pulls: Map<Text, Int> = Map() }
+  // A best score is never lost, and never gets worse.
+  claim every method {
+    every id: Text {
+      if old @best(id) is some(was) { @best(id) is some(now) and now <= was }
+    }
+  }
+
+pub Progress is Json
+
+pub fn Progress.new() -> Progress {
+  claim every id: Text { result.best(id) is none }
+
+  Progress {}
+}
+
+pub fn Progress.best(self, id: Str) -> Int? { @fewest_pulls.get(id) }
+
+pub fn Progress.note_opened(edit self, id: Str) {
+  claim identical(self, Progress { ..old self, last_opened: id })
+
+  @last_opened = id
+}
+
+// `id` is that of the puzzle that the game is an attempt at.
+pub fn Progress.note_game(edit self, id: Str, game: Game) {
+  // A solution that was shown is never scored, and nor is a house that isn't finished.
+  claim if game.was_shown or not game.house.is_finished() { identical(self, old self) }
+
+  // Any other game is the new best, unless an earlier one took fewer pulls.
+  claim if game.house.is_finished() and not game.was_shown {
+    @best(id) == if old @best(id) is some(best) and best < game.pulls { best } else { game.pulls }
+  }
+
+  claim every other: Text { other == id or @best(other) == old @best(other) }
+  claim @last_opened == old @last_opened
+
+  if game.was_shown or not game.house.is_finished() { return }
+  edit fewest = @fewest_pulls.get_or_insert(id, game.pulls)
+  fewest = min(fewest, game.pulls)
+}
