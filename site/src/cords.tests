@@ -51,6 +51,17 @@ test "resting on a cord shows its strip and what's in the way, before it's pulle
   expect tab.count(css(".strip-mark")) == 0 and tab.count(css(".culprit")) == 0
 }
 
+test "resting on a cord rings what's in its way, and not the piece that stopped the last step" {
+  tab = open_tab("/")
+  tab.click("Six Paces")
+  play(tab, "e")
+  expect tab.texts(role(:status)) == ["The piano has no room to go that way."]
+  expect tab.texts(css(".plan-inside .culprit")) == ["piano"]
+  tab.hover("Tuck column A")
+  expect tab.texts(css(".plan-inside .culprit")) == ["bench"]
+  expect tab.texts(role(:status)) == ["You're inside, at A2."]
+}
+
 test "a mover who's tucked away shows only from the garden" {
   tab = open_tab("/")
   play(tab, "ssseeeee G")

@@ -18,13 +18,37 @@ pub fn Notice.is_refusal(self) -> Bool {
   self is :snagged(_, _) | :stuck(_) | :out_of_reach(_) | :no_way(_)
 }
 
-// The indexes of the pieces that stopped the move.
-pub fn Notice.culprits(self) -> List<Int> {
+// The strip to pick out on both plans, where `considered` is the one whose cord the player is on.
+// A refusal comes first, since the plans have to match the sentence that explains it.
+pub fn Notice.marked_strip(self, considered: Strip?) -> Strip? {
   match self {
-    :snagged(_, :furniture(indexes)) => indexes
-    :stuck(index) | :out_of_reach(index) => [index]
-    else => []
+    :snagged(strip, _) => strip
+    else => if @is_refusal() { none } else { considered }
   }
+}
+
+// The indexes of the pieces to ring in red.
+pub fn Notice.culprits(self, house: House, considered: Strip?) -> List<Int> {
+  // After a pull is refused, they're the pieces that it was refused for.
+  claim if self is :snagged(strip, _) { result == in_the_way(house, strip) }
+  claim if self is :stuck(index) | :out_of_reach(index) { result == [index] }
+  claim if not @is_refusal() {
+    result == if considered is some(strip) { in_the_way(house, strip) } else { [] }
+  }
+
+  // While a strip is picked out, no ring is left over from something else.
+  claim if @marked_strip(considered) is some(strip) {
+    every i: Int {
+      result.has(i) == (house.snag(strip) is some(:furniture(named)) and named.has(i))
+    }
+  }
+
+  if self is :stuck(index) | :out_of_reach(index) { return [index] }
+  if @marked_strip(considered) is some(strip) { in_the_way(house, strip) } else { [] }
+}
+
+fn in_the_way(house: House, strip: Strip) -> List<Int> {
+  if house.snag(strip) is some(:furniture(indexes)) { indexes } else { [] }
 }
 
 // The house is as it was left by the move, or by its refusal.

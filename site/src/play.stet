@@ -37,14 +37,8 @@ pub live can_undo = @history.can_undo()
 pub live can_redo = @history.can_redo()
 pub live can_start_over = @house != @start or @pulls > 0 or @was_shown
 
-// The strip to pick out on both plans, and the pieces that are in the way. A refusal comes first,
-// since the plans have to match the sentence that explains it.
-pub live marked_strip = if @notice is :snagged(strip, _) { strip } else { @considered }
-pub live culprits = if @notice.is_refusal() { @notice.culprits() } else { in_the_way(@considered) }
-
-fn in_the_way(strip: Strip?) -> List<Int> {
-  if strip is some(it) and @house.snag(it) is some(:furniture(indexes)) { indexes } else { [] }
-}
+pub live marked_strip = @notice.marked_strip(@considered)
+pub live culprits = @notice.culprits(@house, @considered)
 
 pub fn consider(strip: Strip?) {
   @considered = strip
