@@ -2,7 +2,7 @@
 // this is all that differs between them.
 import ./folds { Folds, Side, Spot }
 import ./furniture { Piece }
-import ./grid { Axis, Cell, Coordinate, Strip, paces }
+import ./grid { Axis, Cell, Coordinate, Direction, Strip, paces }
 
 pub const pace = 40
 pub const full_width = paces * pace
@@ -16,6 +16,13 @@ pub data Frame { x: Int, y: Int, width: Int, height: Int }
 pub data Layout { folds: Folds, side: Side }
 
 pub fn Frame.has(self, x: Int, y: Int) -> Bool { @x <= x < @x + @width and @y <= y < @y + @height }
+
+pub spec fn Frame.encloses(self, inner: Frame) -> Bool {
+  @x <= inner.x
+    and @y <= inner.y
+    and inner.x + inner.width <= @x + @width
+    and inner.y + inner.height <= @y + @height
+}
 
 pub fn Frame.grown(self, by: Int) -> Frame {
   Frame { x: @x - by, y: @y - by, width: @width + 2 * by, height: @height + 2 * by }
@@ -82,15 +89,64 @@ pub proof fn shown_cells_are_full_size(layout: Layout, cell: Cell) {
     == (layout.cell_frame(cell).width == pace and layout.cell_frame(cell).height == pace)
 }
 
+pub proof fn the_outside_plan_never_moves(folds: Folds, cell: Cell) {
+  spec layout = Layout { folds, side: :outside }
+  claim layout.shows(cell)
+  claim layout.cell_frame(cell)
+    == Frame { x: cell.column * pace, y: cell.row * pace, width: pace, height: pace }
+}
+
+pub proof fn the_inside_plan_closes_up(folds: Folds, cell: Cell, next: Cell, direction: Direction) {
+  spec layout = Layout { folds, side: :inside }
+  spec (here, there) = (layout.cell_frame(cell), layout.cell_frame(next))
+
+  // It leaves out just the garden and what's tucked.
+  claim layout.shows(cell)
+    == (0 <= cell.column < paces and 0 <= cell.row < paces and not folds.is_tucked(Strip { axis: :column, line: cell.column })
+      and not folds.is_tucked(Strip { axis: :row, line: cell.row }))
+
+  // Squares that are one step apart are drawn side by side, and the right way round.
+  claim if layout.shows(cell) and folds.neighbor(cell, direction) == next {
+    there.x == here.x + direction.across * pace and there.y == here.y + direction.down * pace
+  }
+}
+
+pub proof fn a_strip_is_drawn_over_its_own_squares(layout: Layout, strip: Strip, cell: Cell) {
+  claim if layout.shows(cell) {
+    layout.strip_frame(strip).encloses(layout.cell_frame(cell)) == strip.has(cell)
+  }
+}
+
 // The smallest frame round all of a piece.
-pub fn Layout.piece_frame(self, piece: Piece) -> Frame? {
-  first = @cell_frame((try piece.parts.first()).cell)
-  last = @cell_frame((try piece.parts.last()).cell)
+pub fn Layout.piece_frame(self, piece: Piece) -> Frame {
+  first = @cell_frame(piece.parts[0].cell)
+  last = @cell_frame(piece.parts[piece.parts.size - 1].cell)
   Frame { ..first, width: last.x + last.width - first.x, height: last.y + last.height - first.y }
+}
+
+// Where to ring a piece that's in the way. It's none if this plan doesn't show the piece.
+pub fn Layout.ring_round(self, piece: Piece) -> Frame? {
+  claim if @side == :outside { result is not none }
+  claim if piece.is_whole(@folds) {
+    every part in piece.parts { @shows(part.cell) == (result is not none) }
+  }
+
+  // It goes round every square of the piece, and no smaller frame would.
+  claim if piece.is_whole(@folds) and result is some(ring) {
+    every part in piece.parts { ring.encloses(@cell_frame(part.cell)) }
+  }
+
+  claim if result is some(ring) {
+    every other: Frame {
+      if piece.parts.all(part => other.encloses(@cell_frame(part.cell))) { other.encloses(ring) }
+    }
+  }
+
+  if piece.parts.all(part => @shows(part.cell)) { @piece_frame(piece) } else { none }
 }
 
 // The frame round a piece whose parts this plan shows apart.
 pub fn Layout.gap_in(self, piece: Piece) -> Frame? {
-  around = try @piece_frame(piece)
+  around = @piece_frame(piece)
   if around.width * around.height > piece.parts.size * pace * pace { around } else { none }
 }

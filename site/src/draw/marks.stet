@@ -35,10 +35,7 @@ pub view Goal(cell: Cell, layout: Layout) {
 
 // A piece that this plan doesn't show isn't marked on it.
 pub view Culprit(piece: Piece, layout: Layout) {
-  frame = layout.piece_frame(piece) else return
-
-  if not piece.parts.all(part => layout.shows(part.cell)) { return }
-
+  frame = layout.ring_round(piece) else return
   noun = piece.kind.noun()
   tag_width = 18 + 8 * noun.size
 
@@ -53,7 +50,7 @@ pub view Culprit(piece: Piece, layout: Layout) {
 
 // Notes that drift up from the piano once it's home.
 pub view Music(piano: Piece, layout: Layout) {
-  frame = layout.piece_frame(piano) else return
+  frame = layout.piece_frame(piano)
 
   <g class="music" transform="translate({frame.x} {frame.y + pace})">
     for i in 0..5 {
