@@ -134,9 +134,10 @@ pub fn begin(tab: BrowserTab, title: Str, house: House) {
 
 // Makes a move on the page and in `house`, and compares them. Returns the pieces that stopped it.
 pub fn make(tab: BrowserTab, edit house: House, move: Move) -> ignorable List<Int> {
-  var culprits = List<Int>()
+  var culprits = List<Int>(), is_refused = false
   reading.make(tab, move)
   samples.make(edit house, move) catch refusal {
+    is_refused = true
     match refusal {
       Snag(:furniture(indexes)) => culprits = indexes
       Bump(:stuck(index)) => culprits = [index]
@@ -149,8 +150,7 @@ pub fn make(tab: BrowserTab, edit house: House, move: Move) -> ignorable List<In
     survey.check_contents()
     survey.check_rings(culprits)
     if move is :pull(strip) {
-      survey.check_floors()
-      survey.check_mark(strip)
+      if is_refused { survey.check_mark(strip) } else { survey.check_floors() }
     }
   }
 
