@@ -1,6 +1,7 @@
 // Reads back the parts of the drawings that a player steers by. A pace is 40 units.
-import test_tabs { css, open_tab }
+import test_tabs { BrowserTab, css, open_tab }
 import ./reading { paces_to, play }
+import ./street { puzzles }
 
 with test_tabs
 
@@ -55,4 +56,71 @@ test "each square has the floor of its own room" {
     cell => tab.attribute(css(".plan-inside [data-cell={cell}] rect"), "fill") else ""
   )
   expect fills == ["parlor", "shelves", "wall", "music"].map(name => "url(#texture-{name})")
+}
+
+table texture_of(letter: u8) -> Str {
+  'p'  => "parlor"
+  'm'  => "music"
+  'h'  => "hall"
+  'l'  => "library"
+  'k'  => "kitchen"
+  'd'  => "dining"
+  'b'  => "bedroom"
+  'w'  => "bath"
+  'c'  => "conservatory"
+  '='  => "shelves"
+  'F'  => "hearth"
+  else => "wall"
+}
+
+// Each selector has to match something, since none can match twice.
+fn expect_each(tab: BrowserTab, side: Str, selectors: [Text]) {
+  expect tab.count(css(selectors.map(it => ".plan-{side} {it}").join(", "))) == selectors.size
+}
+
+test "every house is drawn as it's written, with its own floors and furniture" {
+  tab = open_tab("/")
+  for puzzle in puzzles {
+    tab.click(puzzle.title)
+    var squares = List<Text>(), pieces = List<Text>()
+    for row, line in puzzle.drawing.lines() {
+      for column, letter in line.bytes {
+        name = "{Char('A' + u8(column))}{row + 1}"
+        squares.push("[data-cell={name}] rect[fill='url(#texture-{texture_of(letter)})']")
+      }
+    }
+
+    for index, word in puzzle.furniture.words().list() {
+      pieces.push(".piece:nth-of-type({index + 1})[data-kind={word.cut('@').0}]")
+    }
+
+    for side in ["inside", "outside"] {
+      expect_each(tab, side, squares)
+      expect_each(tab, side, pieces)
+    }
+  }
+}
+
+test "every house has a window at each end of a corded strip that's floor, and nowhere else" {
+  tab = open_tab("/")
+  for puzzle in puzzles {
+    tab.click(puzzle.title)
+    lines = puzzle.drawing.lines()
+    var windows = List<Text>()
+    for cord in puzzle.house().plan.cords {
+      ends = match cord.axis {
+        :column => [(Int(cord.line), 0, 0), (Int(cord.line), 11, 180)]
+        :row => [(0, Int(cord.line), 270), (11, Int(cord.line), 90)]
+      }
+
+      for (column, row, degrees) in ends {
+        if lines[row][column] is '#' | '=' | 'F' { continue }
+        place = "translate({40 * column + 20} {40 * row + 20}) rotate({degrees})"
+        windows.push(".window[transform='{place}']")
+      }
+    }
+
+    expect_each(tab, "outside", windows)
+    expect tab.count(css(".window")) == windows.size
+  }
 }

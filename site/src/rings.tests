@@ -24,6 +24,12 @@ test "a ring is round each piece that a column or a row would cut" {
   expect ringed_after("Six Paces", "11") == ["sofa"]
 }
 
+test "three pieces in the way get a ring each" {
+  // The trunk is pushed from a window, and then across two seams into column B.
+  expect ringed_after("Six Paces", "n 1 wn eeeeeeeeeeeee sw 1 I D wwwwww B")
+    == ["piano", "bench", "trunk"]
+}
+
 test "a ring follows its piece on a plan that has shrunk" {
   expect ringed_after("Six Paces", "D E F G 1 4 5 K") == ["trunk"]
 }

@@ -1,0 +1,19 @@
+import ./samples { bare_house, play, strip }
+
+fn refusal(house: House, label: Str) -> Text {
+  snag = house.snag(strip(label)) else panic("{label} can be pulled")
+  Notice.snagged(strip(label), snag).sentence(house)
+}
+
+test "a refusal's sentence names each piece in the way, and where it is" {
+  house = bare_house("fern@A5 dining_table@B4 sofa@E5| bench@G5 bench@J4|")
+  expect refusal(house, "5")
+    == "You can't tuck row 5. It would cut the dining table at B4, the sofa at E5 and the bench at J4 in two."
+}
+
+test "a seventh row is refused by asking for a row to be restored" {
+  var house = bare_house("piano@A7")
+  play(edit house, "1 2 3 4 5 6")
+  expect refusal(house, "7")
+    == "The house can't be less than six paces across. Restore another row first."
+}
