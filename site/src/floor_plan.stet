@@ -61,7 +61,15 @@ pub fn FloorPlan.room_at(self, cell: Cell) -> Room? {
   if @tile_at(cell.column, cell.row) is :floor(room) { room } else { none }
 }
 
-pub fn FloorPlan.is_floor(self, cell: Cell) -> Bool { @room_at(cell) is not none }
+pub fn FloorPlan.is_floor(self, cell: Cell) -> Bool {
+  // The claims about steps and pushes rest on this, so no floor may be mistaken for a wall.
+  claim result
+    == (0 <= cell.column < paces
+      and 0 <= cell.row < paces
+      and @tiles[cell.row * paces + cell.column] is :floor(_))
+
+  @room_at(cell) is not none
+}
 
 // The cell of the garden that's just outside the front door.
 pub fn FloorPlan.doorstep(self) -> Cell { at(@door, paces) }

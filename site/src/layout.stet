@@ -101,10 +101,11 @@ pub proof fn the_inside_plan_closes_up(folds: Folds, cell: Cell, next: Cell, dir
   spec (here, there) = (layout.cell_frame(cell), layout.cell_frame(next))
 
   // It leaves out just the garden and what's tucked.
-  claim layout.shows(cell) == (min(cell.column, cell.row) >= 0
-    and max(cell.column, cell.row) < paces
-    and not folds.columns.is_tucked(cell.column)
-    and not folds.rows.is_tucked(cell.row))
+  claim layout.shows(cell)
+    == (min(cell.column, cell.row) >= 0
+      and max(cell.column, cell.row) < paces
+      and not folds.columns.is_tucked(cell.column)
+      and not folds.rows.is_tucked(cell.row))
 
   // Squares that are one step apart are drawn side by side, and the right way round.
   claim if layout.shows(cell) and folds.neighbor(cell, direction) == next {
