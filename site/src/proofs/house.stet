@@ -102,10 +102,8 @@ proof fn only_a_seam_breaks_a_piece(piece: Piece, strip: Strip, before: Folds, a
   last = piece.parts[piece.parts.size - 1].cell.line(axis)
   lies_in_single_file(piece, strip, before)
   prove every part in piece.parts { first <= part.cell.line(axis) <= last }
-  prove every part in piece.parts {
-    lines.is_tucked(part.cell.line(axis)) == lines.is_tucked(first)
-  }
 
+  // With no seam under it, the piece is all tucked away, or the same length on both plans.
   prove every part in piece.parts {
     line = part.cell.line(axis)
     lines.is_tucked(first) or lines.position_of(line) - lines.position_of(first) == line - first
