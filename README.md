@@ -23,22 +23,31 @@ Each house has a hint, and can show a solution, which isn't scored. Par is the n
 
 ## The rules, and what's proved
 
-These are proved for every house and every sequence of moves.
+These are proved for every house and every sequence of moves. The proofs stop at the edge of the page: none says what a view draws, or which move a key or a click asks for.
 
 - **A tucked strip keeps its contents.** A pull changes whether that one strip is tucked, and nothing else. The furniture and the mover stay on their true squares.
-- **Both plans agree.** Each thing has one true position, which both plans are drawn from. Each plan's layout gives every square that it shows a full-size place of its own, and a point in that place leads back to that square. The inside plan leaves out just the garden and what's tucked. That the SVG follows the layout is only tested.
-- **No strip is tucked or restored through furniture.** A pull works only if every piece is wholly before the strip, wholly in it or wholly beyond it. No piece is ever out of shape, or half inside and half tucked away.
-- **A refusal lists the right pieces.** It lists each one that the pull would cross or break, and never one that lies wholly to one side. A refusal gives one reason, the first of these that applies: the strip has no cord, the house would be less than six paces across, or furniture is in the way. So a seventh column is refused for its size even if it would also cut the piano, and no piece is named until another column is restored. The sentence and the red rings that show this are only tested.
+- **Both plans agree.** Each thing has one true position. Each plan's layout gives every square that it shows a full-size place of its own, and a point in that place leads back to that square. The outside layout never moves. The inside one leaves out just the garden and what's tucked, and puts squares that are a step apart side by side. That the SVG follows the layout is only tested.
+- **No strip is tucked or restored through furniture.** A pull works only if every piece is wholly before the strip, wholly in it or wholly beyond it. Every piece is a full rectangle, and none is ever out of shape, or half inside and half tucked away.
+- **A refused pull gives one reason, the first of these that applies:** the strip has no cord, the house would be less than six paces across, or furniture is in the way. If none applies, the pull works. So a seventh column is refused for its size even if it would also cut the piano, and no piece is named until another column is restored.
+- **A refusal for furniture lists the right pieces.** They're all those that the strip runs through, and those within it that lie across a seam running the other way, and no others. The same pieces are chosen to be ringed, after the refusal or while the player rests on that cord. A ring's frame is the smallest that holds its piece, on each plan that shows the piece, and the outside one always does. Drawing the rings there, and the sentence, are only tested.
 - **The inside measures from six to twelve paces** each way.
-- **Rooms meet across a seam.** From inside, a square's neighbor is straight ahead, with only tucked strips between. A push moves one piece by one such pace.
-- **Tucked strips can be reached from the garden.** Every strip with a cord has a window that opens on floor, and a step from the garden leads through it while the strip is tucked. Walls and furniture in the strip still block the way.
+- **Rooms meet across a seam.** From inside, a square's neighbor is the next one straight ahead that isn't tucked.
+- **Every step and push that the rules allow is taken,** and no other. The mover steps to a neighboring square that isn't a wall, or through the front door or an open window. A piece that's there moves one pace, unless it's the cat or lacks clear floor on its own side for every square, and no other piece moves. `Game.make`, which the page calls, succeeds just when that step or pull would, and leaves the same house.
+- **Tucked strips can be reached from the garden.** The garden path is never blocked. Every strip with a cord has a window that opens on floor, and a step from the garden leads through it while the strip is tucked. Walls and furniture in the strip still block the way.
 - **Nothing is ever in a wall, or on the same square as something else,** and a move that's refused leaves the house as it was.
+- **A house is finished** just when all four squares of a piano are on the parlor's floor, and no row or column is tucked.
+- **A best score never gets worse, and never comes from a game that's marked as shown.** A game's score is its number of pulls that worked. When a finished game is noted, it becomes that house's best unless an earlier one took fewer, and no other house's score changes. No move takes the mark off a game. It's only tested that the page marks a showing, notes each finish under the right house, and saves the result. The compiler checks that nothing writes to the browser's storage but the two functions that save progress, and the sound switch.
+
+A house's starting arrangement is checked against these rules at run time, whenever it's opened.
 
 These are only tested:
 
-- That a step is taken whenever it should be, and where the front door leads. A second, plain version of the rules is compared with the real ones over random games.
-- That every house can be finished in par, both by the rules and on the page.
-- Everything that's drawn or said, and the mouse, touch, keys, Undo, hints and saved scores. Nothing checks how the sound sounds, or how the animation looks.
+- That each of the nine houses has one piano, and can be finished in par, both by the rules and on the page.
+- That both plans draw everything on its true square. The browser measures every piece, the mover and every red ring after each move, and every floor square after each pull. It does so in all nine houses, through each one's solution and a random game. A picture is measured to the nearest half pace, and a ring or a floor square to a twentieth.
+- Everything else that's drawn or said, and the mouse, touch, keys, Undo and hints. After every event in a page test, a showing that's under way has to be marked as one.
+- That scores outlast a reload, and that several tabs keep each other's. One can still be lost if two tabs save within a few milliseconds, and saved scores that can't be read are set aside.
+
+A second, plain version of the rules is also compared with the real ones over random games. Nothing checks how the sound sounds, or how the pictures and the animation look.
 
 ## What was decided where the brief is silent
 
@@ -46,6 +55,7 @@ These are only tested:
 - Cords can be pulled from anywhere, and a strip takes the mover along like anything else.
 - A tucked strip is still twelve paces long, and opens into any tucked strip that it crosses or touches. So a pull is also refused if it would break a piece that lies across a strip running the other way.
 - A strip has no window at an end that's a wall. Furniture never leaves the house.
+- Resting on a cord clears the last refusal, unless it was that cord's, so that the rings are always about the strip that's picked out.
 - In a narrow window the plans are stacked.
 
 ## The code
@@ -55,7 +65,8 @@ It's all in site/src.
 | Files | What they have |
 |-|-|
 | grid, pleats, folds | Squares and strips, and how inside and outside relate |
-| floor_plan, furniture, walking, house, game | The rules, with their claims |
+| floor_plan, furniture, walking, house, game, scores | The rules, with their claims |
+| proofs/ | The house's rules restated without their helpers, and the lemmas for its claims |
 | puzzle, moves, street | The nine houses, and the notation that they're written in |
 | layout, room_labels, errands, notice | Plain functions for where things are drawn, what a click or a drag asks for, and what's said |
 | play, progress, keys, pointer, sound | The page's state and input |
