@@ -26,6 +26,19 @@ test "a solution that's shown isn't scored, and one Undo brings the player's gam
   expect piece_on(tab, "inside", "piano") == "E3 F3 E4 F4" and tab.is_visible("1 pull")
 }
 
+test "one Undo brings the player's game back after the solution has been watched twice" {
+  tab = open_tab("/")
+  play(tab, "ee G")
+  for _ in 0..2 {
+    tab.click("Hint")
+    tab.click("Show me")
+    wait(5s)
+  }
+
+  tab.click("Undo")
+  expect piece_on(tab, "inside", "piano") == "E3 F3 E4 F4" and tab.is_visible("1 pull")
+}
+
 test "a move takes over from a showing, and only starting over scores again" {
   tab = open_tab("/")
   tab.click("Hint")
