@@ -1,0 +1,67 @@
+// Whatever a player has done, they can look at something else and come back to it.
+import random
+import test_tabs { BrowserTab, css, open_tab, wait }
+import ./reading { mover_on, piece_on }
+
+with test_tabs
+
+// Each game takes seconds in Chromium, so these tests draw only this many.
+const games = 12
+
+// These are done in the first house, where the mover starts due west of the piano.
+type Doing = step_east | pull | undo | redo | start_over | show
+
+fn perform(tab: BrowserTab, doing: Doing) {
+  match doing {
+    :step_east => tab.press("right")
+    :pull => tab.press("g")
+    :undo => tab.press("z")
+    :redo => tab.press("y")
+    :start_over => tab.press("r")
+    :show => show(tab, 1s)
+  }
+}
+
+fn show(tab: BrowserTab, time: Duration) {
+  tab.click("Hint")
+  tab.click("Show me")
+  wait(time)
+}
+
+// It ends with a move of the player's own, so the game is theirs even if it began as a showing.
+fn play_first_house(edit rng: random.Rng) -> BrowserTab {
+  tab = open_tab("/")
+  for _ in 0..rng.below(9) { perform(tab, Doing.all[rng.below(Doing.all.size)]) }
+  tab.press("g")
+  if tab.count(css(".notice.refusal")) > 0 { tab.press("right") }
+  tab
+}
+
+fn game_on(tab: BrowserTab) -> List<Text> {
+  [piece_on(tab, "outside", "piano"), mover_on(tab, "outside")]
+    + tab.texts(css(".pulls strong, figcaption p"))
+}
+
+type Watching = glance | to_the_end | walk_off | undo_and_redo
+
+fn watch(tab: BrowserTab, edit rng: random.Rng) {
+  show(tab, 0s)
+  for _ in 0..rng.below(5) {
+    match Watching.all[rng.below(Watching.all.size)] {
+      :glance => show(tab, 400ms)
+      :to_the_end => show(tab, 3s)
+      :walk_off => tab.press("up")
+      :undo_and_redo => for key in ["z", "y"] { tab.press(key) }
+    }
+  }
+}
+
+test "one Undo brings any game back, however the solution was watched" {
+  set_time_limit(5m)
+  var rng = random.new(u64(each(0..games)))
+  tab = play_first_house(edit rng)
+  own = game_on(tab)
+  watch(tab, edit rng)
+  tab.click("Undo")
+  expect game_on(tab) == own
+}
