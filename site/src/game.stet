@@ -10,7 +10,10 @@ pub type Game {
   pub readonly pulls: Int = 0,
   // A game that began as a showing of the solution isn't scored.
   pub readonly was_shown: Bool = false,
+  // Whether it's only a showing so far, with no push or pull of the player's own in it.
+  pub readonly is_showing: Bool = false,
 }
+  claim if @is_showing { @was_shown }
   // Nothing that's done in a game can hide a showing, or take a pull off its count.
   claim every method { @was_shown == old @was_shown and @pulls >= old @pulls }
 
@@ -21,9 +24,15 @@ pub fn Game.new(take house: House) -> Game {
 }
 
 pub fn Game.showing(take house: House) -> Game {
-  claim identical(result.house, house) and result.pulls == 0 and result.was_shown
+  claim identical(result.house, house) and result.pulls == 0 and result.is_showing
 
-  Game { house, was_shown: true }
+  Game { house, was_shown: true, is_showing: true }
+}
+
+pub fn Game.take_over(edit self) {
+  claim identical(self, Game { ..old self, is_showing: false })
+
+  @is_showing = false
 }
 
 pub type Outcome = walked | pushed(Kind) | tucked | restored

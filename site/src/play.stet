@@ -81,6 +81,7 @@ fn perform(move: Move) -> Outcome {
 }
 
 fn record(before: Game) {
+  @current.take_over()
   @history.record(before)
   if @house.is_finished() { progress.note_game(@puzzle, @current) }
 }
@@ -156,11 +157,11 @@ action run_errand() {
   }
 }
 
-// The whole showing is one step of the history, so that one Undo brings the player's game back.
+// Showings in a row are one step of the history, so that one Undo brings the player's game back.
 pub fn show_solution() {
   clear_for_jump()
   before = replace(edit @current, Game.showing(@start))
-  @history.record(before)
+  if not before.is_showing { @history.record(before) }
   @notice = :showing
   play_solution()
 }
