@@ -39,6 +39,16 @@ test "choosing the house that's open loses nothing, and nor does another tab's c
   expect tab.texts(css("h2")) == ["The Narrow Door"] and tab.is_visible("1 pull")
 }
 
+test "a look at another house doesn't lose the game in this one" {
+  tab = open_tab("/")
+  play(tab, "ee G")
+  tab.click("Six Paces")
+  tab.click("The Narrow Door")
+  expect piece_on(tab, "inside", "piano") == "E3 F3 E4 F4" and tab.is_visible("1 pull")
+  play(tab, "ee G")
+  expect tab.is_visible("The Narrow Door, finished in 2 pulls")
+}
+
 test "two tabs that play at once keep each other's scores, and the better of two for one house" {
   (first, second, third) = (open_tab("/"), open_tab("/"), open_tab("/"))
   third.click("The Missing Library")
