@@ -65,3 +65,38 @@ test "one Undo brings any game back, however the solution was watched" {
   tab.click("Undo")
   expect game_on(tab) == own
 }
+
+// The game, and then each one that Undo leads back to. It leaves the page as it found it.
+fn trail_on(tab: BrowserTab) -> List<List<Text>> {
+  var trail: List<List<Text>> = [game_on(tab)]
+  while tab.is_enabled("Undo") {
+    tab.press("z")
+    trail.push(game_on(tab))
+  }
+
+  for _ in 1..trail.size { tab.press("y") }
+  trail
+}
+
+fn open_house(tab: BrowserTab, number: Int) { tab.click(css(".cottage:nth-child({number})")) }
+
+test "each house keeps the player's game, and all that can be undone, while others are open" {
+  set_time_limit(5m)
+  var rng = random.new(u64(each(0..games)))
+  tab = play_first_house(edit rng)
+  first = trail_on(tab)
+
+  // A showing that's left behind mustn't pass for the player's game when they come back.
+  if rng.below(2) == 0 { watch(tab, edit rng) }
+
+  open_house(tab, 9)
+  expect tab.is_visible("0 pulls") and tab.is_disabled("Undo") and tab.is_disabled("Redo")
+  for key in ["d", "right", "4"] { tab.press(key) }
+  last = trail_on(tab)
+
+  open_house(tab, 2 + rng.below(7))
+  open_house(tab, 1)
+  expect trail_on(tab) == first
+  open_house(tab, 9)
+  expect trail_on(tab) == last
+}
