@@ -19,7 +19,7 @@ Push the piano wholly into the parlor, and leave the house with every strip rest
 | Pull a cord | Click its tassel | A to L for columns, and 1 to 9, 0, - and = for rows |
 | Undo, redo or start over | The buttons | Z, Y and R |
 
-Each house has a hint, and can show a solution, which isn't scored. Par is the number of pulls in that solution, and may not be the fewest. The browser remembers your best scores, the house that you're in and the sound switch. A reload starts that house over.
+Each house has a hint, and can show a solution, which isn't scored. Par is the number of pulls in that solution, and may not be the fewest. The browser remembers your best scores, the house that you're in and the sound switch. Each house keeps its game while you look at another, but a reload starts them all over.
 
 ## The rules, and what's proved
 

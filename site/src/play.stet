@@ -16,6 +16,10 @@ var current = Game(puzzles[@index].house())
 // Each push and each pull is one step of this. A walk isn't, since it can always be walked back.
 var history = History<Game>.new()
 
+// The games in the houses that aren't open, by their index.
+data Waiting { game: Game, history: History<Game> }
+var waiting = Map<Size, Waiting>()
+
 pub var notice = Notice.welcome
 
 // What the pointer has asked for, while the mover is on the way.
@@ -89,9 +93,15 @@ fn record(before: Game) {
 pub fn open(chosen: Size) {
   if chosen == @index { return }
   clear_for_jump()
+
+  // On their return, the player would take a showing for their own game, which is the step before.
+  if @current.is_showing { @history.undo(edit @current) }
+  @waiting[@index] = Waiting { game: @current, history: @history }
+
   @index = chosen
-  @current = Game(@start)
-  @history.clear()
+  found = @waiting.swap_remove(chosen) else Waiting { game: Game(@start), history: History.new() }
+  @current = found.game
+  @history = found.history
   @considered = none
   @notice = :welcome
   progress.note_opened(@puzzle)
