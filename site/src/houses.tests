@@ -112,3 +112,23 @@ test "every house can be finished in par, and the last one says so" {
   expect tab.is_visible("Every house on the street has its music.")
   expect not tab.is_visible("Next house")
 }
+
+test "the last house leads to one that's unfinished, but not to itself after a showing" {
+  tab = open_tab("/")
+  scores = puzzles[1..8].map(puzzle => "\"{puzzle.id}\":20").join(",")
+  tab.store(:local, "missing-rooms", "\{\"fewest_pulls\":\{{scores}}}")
+  tab.click("Six Paces")
+  tab.click("Hint")
+  tab.click("Show me")
+  wait(30s)
+  tab.click("Next house")
+  expect tab.texts(css("h2")) == ["The Narrow Door"]
+
+  play(tab, "ee G ee G")
+  tab.click("Six Paces")
+  tab.click("Hint")
+  tab.click("Show me")
+  wait(30s)
+  expect tab.is_visible("Play it again") and not tab.is_visible("Next house")
+  expect not tab.is_visible("Every house on the street has its music.")
+}
