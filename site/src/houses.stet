@@ -46,8 +46,7 @@ fn verdict(pulls: Int, par: Int) -> Text {
 }
 
 pub view Finish() {
-  live unfinished = puzzles.find_where(puzzle => progress.best(puzzle) is none)
-  live next = if play.index + 1 < puzzles.size { play.index + 1 } else { @unfinished }
+  live is_street_finished = puzzles.all(puzzle => progress.best(puzzle) is not none)
 
   <section class="finish" aria-label="Finished">
     <h3>"The piano is home"</h3>
@@ -58,10 +57,10 @@ pub view Finish() {
         {verdict(play.pulls, play.puzzle.par())}
       }
     </p>
-    if @unfinished is none { <p>"Every house on the street has its music."</p> }
+    if @is_street_finished { <p>"Every house on the street has its music."</p> }
     <div class="row">
       <button on.click={play.start_over()}>"Play it again"</button>
-      if @next is some(index) {
+      if progress.next_house(play.index) is some(index) {
         <button class="primary" autofocus on.click={play.open(index)}>
           "Next house"<Icon name={icons.arrow_right}/>
         </button>

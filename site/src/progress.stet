@@ -13,6 +13,8 @@ pub fn last_opened() -> Size {
 
 pub fn best(puzzle: Puzzle) -> Int? { @saved.value.best(puzzle.id) }
 
+pub fn next_house(current: Size) -> Size? { @saved.value.next_house(puzzles, current) }
+
 pub fn note_opened(puzzle: Puzzle) { @saved.change(it => it.note_opened(puzzle.id)) }
 
 pub fn note_game(puzzle: Puzzle, game: Game) { @saved.change(it => it.note_game(puzzle.id, game)) }

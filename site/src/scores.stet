@@ -1,6 +1,7 @@
 // What's remembered between visits: the fewest pulls for each house, and the house last opened.
 import json { Json }
 import ./game { Game }
+import ./puzzle { Puzzle }
 
 // Other files can change the scores only by the functions here.
 pub type Progress { pub readonly last_opened: Text = "", fewest_pulls: Map<Text, Int> = Map() }
@@ -43,4 +44,16 @@ pub fn Progress.note_game(edit self, id: Str, game: Game) {
   if game.was_shown or not game.house.is_finished() { return }
   edit fewest = @fewest_pulls.get_or_insert(id, game.pulls)
   fewest = min(fewest, game.pulls)
+}
+
+// Where "Next house" leads: along the street, and from its end back to one that has no score.
+pub fn Progress.next_house(self, street: [Puzzle], current: Size) -> Size? {
+  require current < street.size
+  claim if result is some(next) { next < street.size and next != current }
+  claim if result is none {
+    every i, puzzle in street { i == current or @best(puzzle.id) is not none }
+  }
+
+  if current + 1 < street.size { return current + 1 }
+  street.find_where(puzzle => @best(puzzle.id) is none)
 }
