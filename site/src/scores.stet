@@ -55,5 +55,5 @@ pub fn Progress.next_house(self, street: [Puzzle], current: Size) -> Size? {
   }
 
   if current + 1 < street.size { return current + 1 }
-  street.find_where(puzzle => @best(puzzle.id) is none)
+  street[..current].find_where(puzzle => @best(puzzle.id) is none)
 }
