@@ -1,5 +1,5 @@
 import test_tabs { css, open_blank_tab, open_tab, role, wait }
-import ./reading { click, drag, mover_on, piece_on, point_at, point_of }
+import ./reading { click, drag, mover_on, piece_on, play, point_at, point_of }
 
 with test_tabs
 
@@ -32,6 +32,17 @@ test "a click on a piece pushes it only if the mover is beside it" {
   click(tab, "inside", "D2")
   click(tab, "inside", "E4")
   expect piece_on(tab, "inside", "piano") == "D4 E4 D5 E5"
+}
+
+test "a drag through the outer wall isn't taken for a click" {
+  tab = open_tab("/")
+  play(tab, "ssee nn een")
+  point_at(tab, "inside", "D1")
+  tab.pointer_down()
+  tab.point_at(css(".plan-inside .contents"), 140.0, -20.0)
+  tab.pointer_up()
+  wait(1s)
+  expect piece_on(tab, "inside", "piano") == "D1 E1 D2 E2"
 }
 
 test "a piece in a corner can't be dragged out of it" {
