@@ -1,5 +1,5 @@
 import test_tabs { css, open_blank_tab, open_tab, role, wait }
-import ./reading { click, drag, mover_on, piece_on, play, point_at, point_of }
+import ./reading { click, drag, mover_on, paces_to, piece_on, play, point_at, point_of }
 
 with test_tabs
 
@@ -43,6 +43,34 @@ test "a drag through the outer wall isn't taken for a click" {
   tab.pointer_up()
   wait(1s)
   expect piece_on(tab, "inside", "piano") == "D1 E1 D2 E2"
+}
+
+test "a drag never pushes a piece any way but toward the pointer, wherever that ends up" {
+  set_time_limit(3m)
+  side = each("inside", "outside")
+  tab = open_tab("/")
+  play(tab, "e")
+  (x, y) = point_of(tab, side, "D3")
+
+  // In paces. To the north, these end in the house, just beyond its wall, and off the sheet.
+  for distance in [2.0, 3.5, 5.5] {
+    for (across, down) in [(0.0, -1.0), (0.0, 1.0), (-1.0, 0.0), (-1.0, -1.0), (1.0, 1.0)] {
+      point_at(tab, side, "D3")
+      tab.pointer_down()
+      tab.point_at(
+        css(".plan-{side} .contents"),
+        x + 40.0 * distance * across,
+        y + 40.0 * distance * down,
+      )
+      tab.pointer_up()
+      wait(2s)
+
+      (column, row) = paces_to(tab, side, "[data-kind=piano] .part:nth-of-type(1)")
+      expect column == 3.0 or (column - 3.0) * across > 0.0
+      expect row == 2.0 or (row - 2.0) * down > 0.0
+      for key in ["r", "right"] { tab.press(key) }
+    }
+  }
 }
 
 test "a piece in a corner can't be dragged out of it" {
