@@ -30,10 +30,12 @@ pub fn go_down(event: PointerEvent, layout: Layout) {
 }
 
 pub fn move(event: PointerEvent, layout: Layout) {
-  cell = cell_under(event, layout) else return
-  if edit @press is some(held) and held.pointer == event.id and held.cell != cell {
-    held.cell = cell
+  under = cell_under(event, layout)
+  if edit @press is some(held) and held.pointer == event.id and under != held.cell {
+    // A pointer that has left the plan has no square to drag to, but it's no longer a click.
     held.has_moved = true
+    cell = under else return
+    held.cell = cell
     if held.grip is some(grip) { play.send(:drag(grip, cell)) }
   }
 }
