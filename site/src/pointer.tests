@@ -73,6 +73,18 @@ test "a drag never pushes a piece any way but toward the pointer, wherever that 
   }
 }
 
+test "a piece that's held when the game starts over is let go" {
+  tab = open_tab("/")
+  play(tab, "ee G")
+  point_at(tab, "inside", "E3")
+  tab.pointer_down()
+  tab.press("r")
+  point_at(tab, "inside", "E4")
+  tab.pointer_up()
+  wait(3s)
+  expect piece_on(tab, "inside", "piano") == "D3 E3 D4 E4"
+}
+
 test "a piece in a corner can't be dragged out of it" {
   tab = open_tab("/")
   drag(tab, "inside", "A1", "C1")
