@@ -85,6 +85,27 @@ test "a piece that's held when the game starts over is let go" {
   expect piece_on(tab, "inside", "piano") == "D3 E3 D4 E4"
 }
 
+test "a press that began before the game was replaced does nothing to the new one" {
+  set_time_limit(3m)
+  key = each("z", "y", "r")
+  tab = open_tab("/")
+
+  // A click on the piano, a drag of it, and a click on the floor.
+  for (from, to) in [("E3", "E3"), ("E3", "E5"), ("B6", "B6")] {
+    tab.reload()
+    play(tab, "ee G e")
+    tab.press("z")
+    point_at(tab, "outside", from)
+    tab.pointer_down()
+    tab.press(key)
+    (piano, mover) = (piece_on(tab, "outside", "piano"), mover_on(tab, "outside"))
+    point_at(tab, "outside", to)
+    tab.pointer_up()
+    wait(2s)
+    expect (piece_on(tab, "outside", "piano"), mover_on(tab, "outside")) == (piano, mover)
+  }
+}
+
 test "a piece in a corner can't be dragged out of it" {
   tab = open_tab("/")
   drag(tab, "inside", "A1", "C1")
