@@ -28,6 +28,9 @@ pub var errand: Errand? = none
 // Whether the latest change was to the folds, which are drawn more slowly than a step is.
 pub var is_folding = false
 
+// How many times the game has been replaced, as it is by Undo or by another house.
+pub var jumps = 0
+
 // The strip whose cord the pointer or the focus is on.
 pub var considered: Strip? = none
 
@@ -128,6 +131,7 @@ fn clear_for_jump() {
   halt()
   @notice = :quiet
   @is_folding = true
+  @jumps += 1
 }
 
 // A click on a piece pushes it if the mover is beside it.

@@ -8,9 +8,9 @@ data Press { pointer: Int, cell: Cell, grip: Grip?, has_moved: Bool = false }
 
 var press: Press? = none
 
-// A grip means nothing in another house.
+// A press was meant for the game as it stood.
 task forget_press {
-  restart on play.index
+  restart on play.jumps
 
   @press = none
 }
