@@ -107,6 +107,9 @@ pub proof fn the_inside_plan_closes_up(folds: Folds, cell: Cell, next: Cell, dir
       and not folds.columns.is_tucked(cell.column)
       and not folds.rows.is_tucked(cell.row))
 
+  // None of it is ever drawn beyond the walls of the full house.
+  claim Frame { x: 0, y: 0, width: 12 * pace, height: 12 * pace }.encloses(here)
+
   // Squares that are one step apart are drawn side by side, and the right way round.
   claim if layout.shows(cell) and folds.neighbor(cell, direction) == next {
     there.x == here.x + direction.across * pace and there.y == here.y + direction.down * pace

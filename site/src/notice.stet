@@ -32,7 +32,7 @@ pub fn Notice.culprits(self, house: House, considered: Strip?) -> List<Int> {
   // After a pull is refused, they're the pieces that it was refused for.
   claim if self is :snagged(strip, _) { result == in_the_way(house, strip) }
   claim if self is :stuck(index) | :out_of_reach(index) { result == [index] }
-  claim if not @is_refusal() {
+  claim if self is not :snagged(_, _) | :stuck(_) | :out_of_reach(_) | :no_way(_) {
     result == if considered is some(strip) { in_the_way(house, strip) } else { [] }
   }
 

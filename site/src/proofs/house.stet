@@ -25,6 +25,16 @@ pub proof fn nothing_is_in_a_wall(house: House) {
   }
 }
 
+pub proof fn every_corded_strip_ends_in_floor(house: House) {
+  spec tiles = house.plan.tiles
+  claim every cord in house.plan.cords {
+    match cord.axis {
+      :column => tiles[cord.line] is :floor(_) or tiles[11 * 12 + cord.line] is :floor(_)
+      :row => tiles[cord.line * 12] is :floor(_) or tiles[cord.line * 12 + 11] is :floor(_)
+    }
+  }
+}
+
 pub proof fn no_piece_is_broken(house: House) {
   claim every piece in house.pieces {
     corner = house.folds.spot_of(piece.parts[0].cell)
