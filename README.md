@@ -8,6 +8,15 @@ It's written in Stet, whose pages are experimental. It has been tried only in Ch
     stet test           # most of the page tests need Chromium
     stet prove
 
+## Questions for the owner
+
+The brief doesn't settle these.
+
+- **Should a game in progress outlast a reload?** Today only scores do, so a phone that discards the tab loses the game. The moves could be saved and replayed, at the cost of a second saved format.
+- **Must all of a tucked strip be reachable from the garden?** Today a window leads only as far as the first wall. In the first house, the doorway at G6 can't be reached while column G is tucked, and nor could anything that's left in it. Opening the walls of a tucked strip would change the puzzles.
+- **Should a seventh strip name the furniture that it would cut?** Today it's refused for the size of the house alone. It could give both reasons.
+- **Should the page say when saved scores can't be read?** Today one bad entry sets all of them aside without a word. The page itself never writes such an entry.
+
 ## How to play
 
 Push the piano wholly into the parlor, and leave the house with every strip restored.
@@ -19,14 +28,14 @@ Push the piano wholly into the parlor, and leave the house with every strip rest
 | Pull a cord | Click its tassel | A to L for columns, and 1 to 9, 0, - and = for rows |
 | Undo, redo or start over | The buttons | Z, Y and R |
 
-Each house has a hint, and can show a solution, which isn't scored. Par is the number of pulls in that solution, and may not be the fewest. The browser remembers your best scores, the house that you're in and the sound switch. Each house keeps its game while you look at another, but a reload starts them all over.
+Each house has a hint, and can show a solution, which isn't scored. One Undo brings your own game back, however many times you've watched. Par is the number of pulls in that solution, and may not be the fewest. The browser remembers your best scores, the house that you're in and the sound switch. Each house keeps its game while you look at another, but a reload starts them all over.
 
 ## The rules, and what's proved
 
 These are proved for every house and every sequence of moves. The proofs stop at the edge of the page: none says what a view draws, or which move a key or a click asks for.
 
 - **A tucked strip keeps its contents.** A pull changes whether that one strip is tucked, and nothing else. The furniture and the mover stay on their true squares.
-- **Both plans agree.** Each thing has one true position. Each plan's layout gives every square that it shows a full-size place of its own, and a point in that place leads back to that square. The outside layout never moves. The inside one leaves out just the garden and what's tucked, and puts squares that are a step apart side by side. That the SVG follows the layout is only tested.
+- **Both plans agree.** Each thing has one true position. Each plan's layout gives every square that it shows a full-size place of its own, and a point in that place leads back to that square. The outside layout never moves. The inside one stays within the full house's walls, leaves out just the garden and what's tucked, and puts squares that are a step apart side by side. That the SVG follows the layout is only tested.
 - **No strip is tucked or restored through furniture.** A pull works only if every piece is wholly before the strip, wholly in it or wholly beyond it. Every piece is a full rectangle, and none is ever out of shape, or half inside and half tucked away.
 - **A refused pull gives one reason, the first of these that applies:** the strip has no cord, the house would be less than six paces across, or furniture is in the way. If none applies, the pull works. So a seventh column is refused for its size even if it would also cut the piano, and no piece is named until another column is restored.
 - **A refusal for furniture lists the right pieces.** They're all those that the strip runs through, and those within it that lie across a seam running the other way, and no others. The same pieces are chosen to be ringed, after the refusal or while the player rests on that cord. A ring's frame is the smallest that holds its piece, on each plan that shows the piece, and the outside one always does. Drawing the rings there, and the sentence, are only tested.
@@ -36,7 +45,8 @@ These are proved for every house and every sequence of moves. The proofs stop at
 - **Tucked strips can be reached from the garden.** The garden path is never blocked. Every strip with a cord has a window that opens on floor, and a step from the garden leads through it while the strip is tucked. Walls and furniture in the strip still block the way.
 - **Nothing is ever in a wall, or on the same square as something else,** and a move that's refused leaves the house as it was.
 - **A house is finished** just when all four squares of a piano are on the parlor's floor, and no row or column is tucked.
-- **A best score never gets worse, and never comes from a game that's marked as shown.** A game's score is its number of pulls that worked. When a finished game is noted, it becomes that house's best unless an earlier one took fewer, and no other house's score changes. No move takes the mark off a game. It's only tested that the page marks a showing, notes each finish under the right house, and saves the result. The compiler checks that nothing writes to the browser's storage but the two functions that save progress, and the sound switch.
+- **A best score never gets worse, and never comes from a game that's marked as shown.** A game's score is its number of pulls that worked, and Undo takes a pull off it by bringing back an earlier game. When a finished game is noted, it becomes that house's best unless an earlier one took fewer, and no other house's score changes. No move takes the mark off a game. It's only tested that the page marks a showing, notes each finish under the right house, and saves the result. The compiler checks that nothing writes to the browser's storage but the two functions that save progress, and the sound switch.
+- **The choice for "Next house" is never the house that's open,** and there's always a choice while another house has no score.
 
 A house's starting arrangement is checked against these rules at run time, whenever it's opened.
 
@@ -45,7 +55,8 @@ These are only tested:
 - That each of the nine houses has one piano, and can be finished in par, both by the rules and on the page.
 - That both plans draw everything on its true square. The browser measures every piece, the mover and every red ring after each move, and every floor square after each pull. It does so in all nine houses, through each one's solution and a random game. A picture is measured to the nearest half pace, and a ring or a floor square to a twentieth.
 - Everything else that's drawn or said, and the mouse, touch, keys, Undo and hints. After every event in a page test, a showing that's under way has to be marked as one.
-- That scores outlast a reload, and that several tabs keep each other's. One can still be lost if two tabs save within a few milliseconds, and saved scores that can't be read are set aside.
+- That the player's game comes back after any number of showings, and with its Undo history after a visit to another house.
+- That scores outlast a reload, and that several tabs keep each other's. One can still be lost if a tab saves before it has heard of another's save, which usually takes a few milliseconds, and saved scores that can't be read are set aside.
 
 A second, plain version of the rules is also compared with the real ones over random games. Nothing checks how the sound sounds, or how the pictures and the animation look.
 
@@ -56,6 +67,8 @@ A second, plain version of the rules is also compared with the real ones over ra
 - A tucked strip is still twelve paces long, and opens into any tucked strip that it crosses or touches. So a pull is also refused if it would break a piece that lies across a strip running the other way.
 - A strip has no window at an end that's a wall. Furniture never leaves the house.
 - Resting on a cord clears the last refusal, unless it was that cord's, so that the rings are always about the strip that's picked out.
+- A house that's left in a showing comes back with the player's own game, and one that's left finished comes back finished.
+- Undo, Redo and Start over let go of whatever the pointer is holding.
 - In a narrow window the plans are stacked.
 
 ## The code
