@@ -8,15 +8,6 @@ It's written in Stet, whose pages are experimental. It has been tried only in Ch
     stet test           # most of the page tests need Chromium
     stet prove
 
-## Questions for the owner
-
-The brief doesn't settle these.
-
-- **Should a game in progress outlast a reload?** Today only scores do, so a phone that discards the tab loses the game. The moves could be saved and replayed, at the cost of a second saved format.
-- **Must all of a tucked strip be reachable from the garden?** Today a window leads only as far as the first wall. In the first house, the doorway at G6 can't be reached while column G is tucked, and nor could anything that's left in it. Opening the walls of a tucked strip would change the puzzles.
-- **Should a seventh strip name the furniture that it would cut?** Today it's refused for the size of the house alone. It could give both reasons.
-- **Should the page say when saved scores can't be read?** Today one bad entry sets all of them aside without a word. The page itself never writes such an entry.
-
 ## How to play
 
 Push the piano wholly into the parlor, and leave the house with every strip restored.
@@ -28,7 +19,15 @@ Push the piano wholly into the parlor, and leave the house with every strip rest
 | Pull a cord | Click its tassel | A to L for columns, and 1 to 9, 0, - and = for rows |
 | Undo, redo or start over | The buttons | Z, Y and R |
 
-Each house has a hint, and can show a solution, which isn't scored. One Undo brings your own game back, however many times you've watched. Par is the number of pulls in that solution, and may not be the fewest. The browser remembers your best scores, the house that you're in and the sound switch. Each house keeps its game while you look at another, but a reload starts them all over.
+Each house has a hint, and can show a solution, which isn't scored. One Undo brings your own game back, however many times you've watched. Par is the number of pulls in that solution, and may not be the fewest. The browser remembers your best scores, the house that you're in and the sound switch.
+
+## What's saved
+
+- After a reload, or on a later visit, every house is as you left it: the strips, the furniture, the mover's square and the count of pulls. Undo and Redo lead where they did, for 100 steps each way.
+- A reload during a showing brings back your own game. A showing that you've taken over comes back unscored, and so does any that Undo or Redo reaches.
+- With several tabs, a house comes back as it was in the tab that last played in it. Looking at a house saves nothing over it. Play in one tab never changes the game on another's screen, or the saved game of another house.
+- A score that can't be read is dropped, and so is a game that can't be read or that breaks the rules of its house. The page says so, and keeps all the rest.
+- If the browser refuses to save, the page says so, and you can play on.
 
 ## The rules, and what's proved
 
@@ -66,6 +65,9 @@ A second, plain version of the rules is also compared with the real ones over ra
 - Cords can be pulled from anywhere, and a strip takes the mover along like anything else.
 - A tucked strip is still twelve paces long, and opens into any tucked strip that it crosses or touches. So a pull is also refused if it would break a piece that lies across a strip running the other way.
 - A strip has no window at an end that's a wall. Furniture never leaves the house.
+- A window leads only as far as the first wall. In the first house, the doorway at G6 can't be reached while column G is tucked.
+- A seventh strip is refused for the size of the house alone, and names no furniture.
+- Two tabs that save scores within a few milliseconds may lose one. Saving games mustn't make that any likelier.
 - Resting on a cord clears the last refusal, unless it was that cord's, so that the rings are always about the strip that's picked out.
 - A house that's left in a showing comes back with the player's own game, and one that's left finished comes back finished.
 - Undo, Redo and Start over let go of whatever the pointer is holding.
