@@ -152,3 +152,12 @@ test "a key that's held down pulls its cord only once" {
   tab.key_up("g")
   expect tab.texts(css(".pulls strong")) == ["1 pull"]
 }
+
+test "Y with nothing to redo leaves a refusal and its rings" {
+  tab = open_tab("/")
+  play(tab, "ee G e G")
+  tab.press("y")
+  expect tab.texts(role(:status))
+    == ["You can't restore column G. It would cut the piano at F3 in two."]
+  expect tab.texts(css(".culprit")) == ["piano", "piano"]
+}

@@ -86,3 +86,13 @@ test "a showing stops when another house is opened" {
   wait(5s)
   expect tab.is_visible("0 pulls") and piece_on(tab, "inside", "piano") == "B2 C2 B3 C3"
 }
+
+test "Y with nothing to redo lets a showing go on to its end" {
+  tab = open_tab("/")
+  tab.click("Hint")
+  tab.click("Show me")
+  wait(1s)
+  tab.press("y")
+  wait(5s)
+  expect tab.is_visible("The piano is home")
+}
