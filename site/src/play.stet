@@ -111,19 +111,22 @@ pub fn open(chosen: Size) {
 }
 
 pub fn undo() {
+  if not @can_undo { return }
   clear_for_jump()
   @history.undo(edit @current)
 }
 
 pub fn redo() {
+  if not @can_redo { return }
   clear_for_jump()
   @history.redo(edit @current)
 }
 
 // This can be undone too, so it needs no warning.
 pub fn start_over() {
+  if not @can_start_over { return }
   clear_for_jump()
-  if @can_start_over { @history.record(replace(edit @current, Game(@start))) }
+  @history.record(replace(edit @current, Game(@start)))
 }
 
 // The errand and the notice were about the house as it was, so they go when it's replaced.
