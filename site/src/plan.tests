@@ -1,5 +1,5 @@
 // Reads back the parts of the drawings that a player steers by. A pace is 40 units.
-import test_tabs { BrowserTab, css, open_tab }
+import test_tabs { BoundingBox, BrowserTab, css, open_tab }
 import ./reading { paces_to, play }
 import ./street { puzzles }
 
@@ -123,4 +123,25 @@ test "every house has a window at each end of a corded strip that's floor, and n
     expect_each(tab, "outside", windows)
     expect tab.count(css(".window")) == windows.size
   }
+}
+
+// The four sides of the dashed outline, each with three pixels to spare on both sides of it.
+fn outline_on(tab: BrowserTab) -> List<BoundingBox> {
+  BoundingBox { x, y, width, height } = tab.bounding_box(css(".footprint"))
+  [x, x + width].map(at => BoundingBox { x: at - 3.0, y, width: 6.0, height })
+    + [y, y + height].map(at => BoundingBox { x, y: at - 3.0, width, height: 6.0 })
+}
+
+fn expect_labels_clear(tab: BrowserTab) {
+  lines = outline_on(tab)
+  for label in tab.bounding_boxes(css(".plan-inside .ruler:not(.gone)")) {
+    expect not lines.any(line => line.overlaps(label))
+  }
+}
+
+test "the dashed outline doesn't run through the numbers while one column is tucked" {
+  tab = open_tab("/")
+  tab.set_reduced_motion(true)
+  play(tab, "G")
+  expect_labels_clear(tab)
 }
