@@ -145,3 +145,23 @@ test "the dashed outline doesn't run through the numbers while one column is tuc
   play(tab, "G")
   expect_labels_clear(tab)
 }
+
+test "at every size, each label is clear of the outline and the house, and in line with its strip" {
+  set_time_limit(3m)
+  tab = open_tab("/")
+  tab.set_reduced_motion(true)
+  tab.click("Six Paces")
+  for cord in "D E F G H I 4 5 6 7 8 9 D E F G H I 4 5 6 7 8 9".words() {
+    play(tab, cord)
+    expect_labels_clear(tab)
+    walls = tab.bounding_box(css(".plan-inside .outer-wall"))
+    labels = tab.bounding_boxes(css(".plan-inside .ruler:not(.gone)"))
+    expect not labels.any(label => label.overlaps(walls))
+
+    corner = tab.bounding_box(css(".plan-inside [data-cell=L12]"))
+    (letter, number) =
+      (css(".plan-inside .ruler", text: "L"), css(".plan-inside .ruler", text: "12"))
+    expect corner.x < tab.bounding_box(letter).x < corner.x + corner.width
+    expect corner.y < tab.bounding_box(number).y < corner.y + corner.height
+  }
+}
