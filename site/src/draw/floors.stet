@@ -1,6 +1,6 @@
 // The rooms and walls of a plan.
 import ../floor_plan { FloorPlan, Tile }
-import ../grid { Cell, Strip, paces }
+import ../grid { Axis, Cell, Strip, paces }
 import ../house { House }
 import ../layout { Layout, full_width, pace }
 import ../room_labels
@@ -65,10 +65,18 @@ pub view RoomNames(start: House, layout: Layout) {
   }
 }
 
+// How far a ruler is beyond the wall at the end of this axis. With one strip tucked, the dashed
+// outline is half a pace out from the wall, so the ruler keeps its place beyond that.
+fn ruler_gap(layout: Layout, axis: Axis) -> Int {
+  if layout.side == :outside { return 60 }
+  if layout.paces_along(axis) == paces - 1 { 24 + pace / 2 } else { 24 }
+}
+
 // The letters along the north wall, and the numbers along the east one.
 pub view Rulers(layout: Layout) {
   live walls = layout.house_frame()
-  live gap = if layout.side == :inside { 24 } else { 60 }
+  live north = @walls.y - ruler_gap(layout, :row)
+  live east = @walls.x + @walls.width + ruler_gap(layout, :column)
 
   for line in 0..paces {
     across = layout.span_of(:column, line)
@@ -76,14 +84,14 @@ pub view Rulers(layout: Layout) {
     <text
       class="ruler"
       class.gone={across.size == 0}
-      style.transform="translate({across.start + across.size / 2}px, {@walls.y - @gap}px)"
+      style.transform="translate({across.start + across.size / 2}px, {@north}px)"
     >
       {Strip { axis: :column, line }.label()}
     </text>
     <text
       class="ruler"
       class.gone={down.size == 0}
-      style.transform="translate({@walls.x + @walls.width + @gap}px, {down.start + down.size / 2}px)"
+      style.transform="translate({@east}px, {down.start + down.size / 2}px)"
     >
       {Strip { axis: :row, line }.label()}
     </text>
