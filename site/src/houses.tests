@@ -1,4 +1,4 @@
-import test_tabs { css, open_tab, wait }
+import test_tabs { BrowserTab, css, open_tab, wait }
 import ./reading { piece_on, play, point_at }
 
 with test_tabs
@@ -131,4 +131,17 @@ test "the last house leads to one that's unfinished, but not to itself after a s
   wait(30s)
   expect tab.is_visible("Play it again") and not tab.is_visible("Next house")
   expect not tab.is_visible("Every house on the street has its music.")
+}
+
+fn expect_piano_uncovered(tab: BrowserTab) {
+  card = tab.bounding_box(css(".finish"))
+  squares = tab.bounding_boxes(css(".plan .piece[data-kind=piano] .artwork"))
+  expect squares.size == 8 and not squares.any(square => square.overlaps(card))
+}
+
+test "the first house's card leaves the piano to be seen on both plans" {
+  tab = open_tab("/")
+  tab.set_reduced_motion(true)
+  play(tab, "ee G ee G")
+  expect_piano_uncovered(tab)
 }
