@@ -1,5 +1,5 @@
 import test_tabs { BrowserTab, css, open_tab, wait }
-import ./reading { piece_on, play, point_at }
+import ./reading { encloses, piece_on, play, point_at }
 
 with test_tabs
 
@@ -106,6 +106,8 @@ test "every house can be finished in par, and the last one says so" {
     play(tab, puzzle.solution)
     expect tab.count(css(".cottage.gilded")) == index + 1
     expect not tab.bounding_box(css(".finish")).overlaps(tab.bounding_box(css(".plan-inside")))
+    wait(1s)
+    expect_piano_uncovered(tab)
     if index + 1 < puzzles.size { tab.click("Next house") }
   }
 
@@ -144,4 +146,26 @@ test "the first house's card leaves the piano to be seen on both plans" {
   tab.set_reduced_motion(true)
   play(tab, "ee G ee G")
   expect_piano_uncovered(tab)
+}
+
+test "wherever the piano ends up, in any window, the card is on a plan and off the piano" {
+  set_time_limit(5m)
+  (width, height) = each((1280, 800), (1280, 580), (760, 900), (390, 700), (360, 640))
+  tab = open_tab("/")
+  tab.set_reduced_motion(true)
+  tab.resize(width, height)
+
+  // With every house scored, the card is as tall as it gets.
+  scores = puzzles.map(puzzle => "\"{puzzle.id}\":20").join(",")
+  tab.store(:local, "missing-rooms", "\{\"fewest_pulls\":\{{scores}}}")
+
+  // The piano's north edge is at rows 3, 4, 5 and 6 of the first house, and then at 9 of the
+  // second.
+  for list in ["ee G ee G", "ssseeeennnnw s", "s", "s", puzzles[1].solution] {
+    if list == puzzles[1].solution { tab.click("Next house") }
+    play(tab, list)
+    expect_piano_uncovered(tab)
+    card = tab.bounding_box(css(".finish"))
+    expect tab.bounding_boxes(css(".sheet")).any(sheet => encloses(sheet, card))
+  }
 }

@@ -1,5 +1,5 @@
 // Plays on the page, and reads back from its drawings where things are.
-import test_tabs { BrowserTab, css, wait }
+import test_tabs { BoundingBox, BrowserTab, css, wait }
 import ./grid { Direction }
 import ./moves { Move }
 
@@ -79,3 +79,11 @@ pub fn drag(tab: BrowserTab, side: Str, from: Str, to: Str) {
 }
 
 pub fn click(tab: BrowserTab, side: Str, cell: Str) { drag(tab, side, cell, cell) }
+
+// It allows half a pixel for rounding.
+pub fn encloses(outer: BoundingBox, inner: BoundingBox) -> Bool {
+  outer.x - 0.5 <= inner.x
+    and outer.y - 0.5 <= inner.y
+    and inner.x + inner.width <= outer.x + outer.width + 0.5
+    and inner.y + inner.height <= outer.y + outer.height + 0.5
+}
