@@ -2,7 +2,7 @@
 // that one never slides out from under the pointer.
 import ./draw/floors { outer_wall }
 import ./grid { Strip }
-import ./layout { Layout, full_width, margin, pace, view_width }
+import ./layout { Layout, full_width, margin, pace, percent }
 import ./play
 
 // A column's tassel hangs below the house, and a row's to its west.
@@ -34,8 +34,6 @@ pub view Strings(layout: Layout) {
 pub view Tassels() {
   for strip in play.house.plan.cords key strip.label() { <Tassel strip={strip}/> }
 }
-
-fn percent(position: Int) -> F64 { F64(position + margin) * 100.0 / F64(view_width) }
 
 view Tassel(strip: Strip) {
   live is_tucked = play.house.folds.is_tucked(strip)

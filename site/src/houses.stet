@@ -1,5 +1,6 @@
 // Going from house to house: the row of them along the top, and the card that a finished one shows.
 import icons { Icon }
+import ./layout { Layout, percent }
 import ./play
 import ./progress
 import ./puzzle { Puzzle }
@@ -45,7 +46,22 @@ fn verdict(pulls: Int, par: Int) -> Text {
   }
 }
 
+// The card goes north or south of the piano, whichever has more room. Nothing is tucked by now, so
+// the piano is in the same place on both plans.
 pub view Finish() {
+  piano = play.house.pieces.first_where(it => it.kind == :piano) else return
+  frame = Layout { folds: play.house.folds, side: :outside }.piece_frame(piano)
+  (to_north, to_south) = (percent(frame.y), 100.0 - percent(frame.y + frame.height))
+  is_north = to_north > to_south
+
+  <div class="overlay">
+    <div class="clearing" class.north={is_north} style.height="{max(to_north, to_south)}%">
+      <Card/>
+    </div>
+  </div>
+}
+
+view Card() {
   live is_street_finished = puzzles.all(puzzle => progress.best(puzzle) is not none)
 
   <section class="finish" aria-label="Finished">

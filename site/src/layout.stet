@@ -11,6 +11,9 @@ pub const full_width = paces * pace
 pub const margin = 76
 pub const view_width = full_width + 2 * margin
 
+// How far across a plan's sheet a position is, or how far down it.
+pub fn percent(position: Int) -> F64 { F64(position + margin) * 100.0 / F64(view_width) }
+
 pub data Span { start: Int, size: Int }
 pub data Frame { x: Int, y: Int, width: Int, height: Int }
 pub data Layout { folds: Folds, side: Side }

@@ -54,14 +54,35 @@
   fill: #e0a020;
 }
 
-/* It covers the outside plan, and leaves the piano to be seen on the inside one. */
-.finish {
+/* This lies over the outside plan's sheet. */
+.overlay {
+  container-type: inline-size;
   position: absolute;
-  top: 50%;
-  left: 75.4%;
+  grid-area: 1 / 2 / 2 / 3;
+  inset: auto 0 0;
+  aspect-ratio: 1;
+  pointer-events: none;
+}
+
+/* The part of the sheet beyond the piano. A card that's too tall spills away from the piano. */
+.clearing {
+  position: absolute;
+  inset: auto 0 0;
+  display: flex;
+  flex-direction: column;
+}
+
+.clearing.north {
+  inset: 0 0 auto;
+  flex-direction: column-reverse;
+}
+
+.finish {
   display: grid;
+  flex: none;
   gap: 0.5rem;
-  width: min(23rem, 44%);
+  width: min(23rem, 92%);
+  margin: auto;
   padding: 1.6rem 1rem;
   border-radius: 0.5rem;
   outline: 3px double #b98a2e;
@@ -69,7 +90,7 @@
   background: var(--paper);
   box-shadow: 0 1rem 3rem rgb(0 0 0 / 0.5);
   text-align: center;
-  translate: -50% -50%;
+  pointer-events: auto;
   animation: arrive 500ms 350ms backwards;
 }
 
@@ -88,6 +109,26 @@
 .finish .row {
   justify-content: center;
   margin-top: 0.5rem;
+}
+
+@container (width < 31rem) {
+  .finish {
+    gap: 0;
+    padding: 0.9rem;
+    outline-offset: -7px;
+  }
+
+  .finish h3 {
+    font-size: 1.3rem;
+  }
+
+  .finish p {
+    font-size: 0.95rem;
+  }
+
+  .finish .row {
+    margin-top: 0.3rem;
+  }
 }
 
 .note {

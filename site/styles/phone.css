@@ -50,9 +50,7 @@
     padding-inline: 0.4rem;
   }
 
-  .finish {
-    top: 38%;
-    left: 50%;
-    width: 90%;
+  .overlay {
+    grid-area: 1 / 1 / 2 / 2;
   }
 }
