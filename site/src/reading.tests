@@ -1,6 +1,6 @@
 // Plays on the page, and reads back from its drawings where things are.
 import test_tabs { BoundingBox, BrowserTab, css, wait }
-import ./grid { Direction }
+import ./grid { Direction, Strip }
 import ./moves { Move }
 
 table key_for(direction: Direction) -> Str {
@@ -19,6 +19,19 @@ pub fn make(tab: BrowserTab, move: Move) {
 
 pub fn play(tab: BrowserTab, list: Str) {
   for move in moves.parse(list) else panic("can't read {list}") { make(tab, move) }
+}
+
+pub fn press_key(tab: BrowserTab, move: Move) {
+  match move {
+    :step(direction) => tab.press(key_for(direction))
+    :pull(Strip { axis: :column, line }) => tab.press("abcdefghijkl"[line..line + 1])
+    :pull(Strip { axis: :row, line }) => tab.press("1234567890-="[line..line + 1])
+  }
+}
+
+// Plays with the keys alone.
+pub fn press(tab: BrowserTab, list: Str) {
+  for move in moves.parse(list) else panic("can't read {list}") { press_key(tab, move) }
 }
 
 // The style's transform is "translate(Xpx, Ypx) scale(W, H)".
