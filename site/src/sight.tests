@@ -1,7 +1,9 @@
 // What's in the window, with no scrolling by the player. These tests pull cords by key, since a
 // test's click scrolls to its target.
-import test_tabs { BoundingBox, BrowserTab, css, open_tab, role }
-import ./reading { encloses, press }
+import random
+import test_tabs { BoundingBox, BrowserTab, css, open_tab, role, wait }
+import ./reading { encloses, press, press_key }
+import ./street { puzzles }
 
 with test_tabs
 
@@ -59,4 +61,66 @@ test "a phone shows the mover on the garden path" {
   press(screen.tab, "sssw")
   expect screen.tab.texts(role(:status)) == ["You're in the garden."]
   expect screen.shows(".plan-outside .mover") and screen.shows_controls()
+}
+
+test "a laptop shows the whole game in every house, and a long sentence moves nothing" {
+  set_time_limit(3m)
+  (width, height) = each((1280, 580), (1366, 600), (1024, 600), (1280, 690), (1366, 768))
+  screen = open_screen(width, height, "The Narrow Door")
+  for puzzle in puzzles {
+    screen.tab.click(puzzle.title)
+    expect screen.shows("h1, .cottage, .brief, .sheet, .cord") and screen.shows_controls()
+  }
+
+  sheets = screen.tab.bounding_boxes(css(".sheet"))
+  press(screen.tab, "n 1 wn eeeeeeeeeeeee sw 1 I D wwwwww B")
+  expect screen.tab.count(css(".plan-outside .culprit")) == 3
+  expect screen.shows(".sheet, .cord") and screen.shows_controls()
+  expect screen.tab.bounding_boxes(css(".sheet")) == sheets
+}
+
+// That's every ringed piece, or else the mover, on one plan or the other.
+fn Screen.shows_what_matters(self) -> Bool {
+  rings = @tab.count(css(".plan-outside .culprit"))
+  (subject, count) = if rings > 0 { (".culprit", rings) } else { (".mover", 1) }
+  @shows_controls() and [".plan-inside", ".plan-outside"].any(plan => {
+    @tab.count(css("{plan} {subject}")) == count and @shows("{plan} {subject}")
+  })
+}
+
+test "a phone shows the ringed pieces, or else the mover, after every move" {
+  set_time_limit(10m)
+  (width, height, index) = each((390, 700, 4), (390, 700, 5), (360, 600, 7), (844, 390, 6))
+  puzzle = puzzles[index]
+  screen = open_screen(width, height, puzzle.title)
+  var rng = random.new(u64(index))
+  for move in puzzle.moves() {
+    press_key(screen.tab, move)
+    expect screen.shows_what_matters()
+  }
+
+  // From the finished house, these also go back, with the page scrolled anywhere.
+  keys = ["up", "down", "left", "right", "z", "z", "z"] + puzzle.cords.lower_ascii().words().list()
+  for _ in 0..25 {
+    screen.tab.scroll_by(css(".notice"), 0.0, F64(rng.below(1200) - 600))
+    screen.tab.press(keys[rng.below(keys.size)])
+    expect screen.shows_what_matters()
+  }
+}
+
+test "a phone follows the mover through a showing, and a return to the house" {
+  set_time_limit(3m)
+  screen = open_screen(390, 700, "The Garden Window")
+  for button in ["Hint", "Show me"] { screen.tab.click(button) }
+  for _ in 0..6 {
+    wait(700ms)
+    expect screen.shows_what_matters()
+  }
+
+  screen.tab.press("r")
+  press(screen.tab, "sssw")
+  for title in ["Six Paces", "The Garden Window"] {
+    screen.tab.click(title)
+    expect screen.shows_what_matters()
+  }
 }
