@@ -1,7 +1,8 @@
 /* The page round the plans. */
 
+/* It stays wide enough for the masthead to be one line, even when the plans are small. */
 .page {
-  max-width: calc(2 * var(--plan-width) + 3.25rem);
+  max-width: max(59.25rem, 2 * var(--plan-width) + 3.25rem);
   margin-inline: auto;
   padding: 0.6rem 1rem 1rem;
 }
@@ -88,8 +89,15 @@
 .plans {
   position: relative;
   display: grid;
-  grid-template-columns: 1fr 1fr;
+  grid-template-columns: repeat(2, minmax(0, var(--plan-width)));
+  justify-content: center;
   gap: 1.25rem;
+}
+
+/* A sentence of two lines takes no more room than the buttons do. */
+.controls {
+  min-height: 3.35rem;
+  padding-block: 0.3rem;
 }
 
 .notice {

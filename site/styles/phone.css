@@ -1,5 +1,15 @@
-/* A narrow window, in which the plans are stacked. */
+/* In a window that may have to scroll, the notice stays in view over whatever is showing. */
+@media (width < 60rem) or (height < 36rem) {
+  .controls {
+    position: sticky;
+    bottom: 0;
+    margin-inline: -1rem;
+    padding-inline: 1rem;
+    background: var(--paper);
+  }
+}
 
+/* A narrow window, in which the plans are stacked. */
 @media (width < 46rem) {
   .masthead {
     column-gap: 0;
@@ -25,19 +35,14 @@
     justify-content: space-between;
   }
 
-  /* The plans are stacked here, so the notice stays in view over whichever is showing. */
   .plans {
     grid-template-columns: 1fr;
     gap: 0.6rem;
   }
 
   .controls {
-    position: sticky;
-    bottom: 0;
     gap: 0.1rem;
-    margin-inline: -1rem;
-    padding: 0.4rem 1rem;
-    background: var(--paper);
+    padding-block: 0.4rem;
   }
 
   .notice {
