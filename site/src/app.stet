@@ -1,6 +1,7 @@
 import icons { Icon }
 import widgets/tooltips { Tooltips }
 import ./draw/textures { Textures }
+import ./follow { Follow }
 import ./help { HintDialog, RulesDialog }
 import ./houses { Finish, Street }
 import ./keys
@@ -40,6 +41,7 @@ view Page() {
         <Tools/>
       </div>
     </main>
+    <Follow/>
     <Tooltips/>
   </div>
 }

@@ -2,6 +2,7 @@
 import icons { Icon }
 import ./layout { Layout, percent }
 import ./play
+import ./pointer
 import ./progress
 import ./puzzle { Puzzle }
 import ./street { puzzles }
@@ -64,6 +65,13 @@ pub view Finish() {
 view Card() {
   live is_street_finished = puzzles.all(puzzle => progress.best(puzzle) is not none)
 
+  // The focus scrolls the page to the card, so it waits for the end of a drag.
+  var is_let_go = not pointer.is_pressed
+  task wait_for_release {
+    await until not pointer.is_pressed
+    @is_let_go = true
+  }
+
   <section class="finish" aria-label="Finished">
     <h3>"The piano is home"</h3>
     <p>
@@ -77,7 +85,7 @@ view Card() {
     <div class="row">
       <button on.click={play.start_over()}>"Play it again"</button>
       if progress.next_house(play.index) is some(index) {
-        <button class="primary" autofocus on.click={play.open(index)}>
+        <button class="primary" autofocus={@is_let_go} on.click={play.open(index)}>
           "Next house"<Icon name={icons.arrow_right}/>
         </button>
       }

@@ -31,6 +31,9 @@ pub var is_folding = false
 // How many times the game has been replaced, as it is by Undo or by another house.
 pub var jumps = 0
 
+// How many moves, refusals and jumps there have been, each of which the player should get to see.
+pub var turns = 0
+
 // The strip whose cord the pointer or the focus is on.
 pub var considered: Strip? = none
 
@@ -79,6 +82,7 @@ fn attempt(move: Move) -> Outcome? {
 }
 
 fn perform(move: Move) -> Outcome {
+  @turns += 1
   was_finished = @house.is_finished()
   outcome = @current.make(move)
   @is_folding = move is :pull(_)
@@ -135,6 +139,7 @@ fn clear_for_jump() {
   @notice = :quiet
   @is_folding = true
   @jumps += 1
+  @turns += 1
 }
 
 // A click on a piece pushes it if the mover is beside it.
@@ -171,6 +176,7 @@ action run_errand() {
 
   if @errand.take() is some(errand) and errand.shortfall(@house) is some(reason) {
     @notice = reason
+    @turns += 1
   }
 }
 

@@ -7,6 +7,7 @@ import ./play
 data Press { pointer: Int, cell: Cell, grip: Grip?, has_moved: Bool = false }
 
 var press: Press? = none
+pub live is_pressed = @press is not none
 
 // A press was meant for the game as it stood.
 task forget_press {

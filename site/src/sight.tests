@@ -2,7 +2,7 @@
 // test's click scrolls to its target.
 import random
 import test_tabs { BoundingBox, BrowserTab, css, open_tab, role, wait }
-import ./reading { encloses, press, press_key }
+import ./reading { encloses, point_at, press, press_key }
 import ./street { puzzles }
 
 with test_tabs
@@ -123,4 +123,42 @@ test "a phone follows the mover through a showing, and a return to the house" {
     screen.tab.click(title)
     expect screen.shows_what_matters()
   }
+}
+
+test "a phone stays where the player has scrolled it, for as long as the mover shows there" {
+  screen = open_screen(390, 700, "The Narrow Door")
+  for distance in [0.0, 1000.0] {
+    screen.tab.scroll_by(css(".notice"), 0.0, distance)
+    before = screen.tab.bounding_box(css(".plans"))
+    press(screen.tab, "e G s G")
+    expect screen.tab.bounding_box(css(".plans")) == before
+  }
+}
+
+test "a phone doesn't scroll under a piece that's held, and catches up once it's let go" {
+  screen = open_screen(390, 700, "The Garden Window")
+  point_at(screen.tab, "inside", "C4")
+  before = screen.tab.bounding_box(css(".plans"))
+  screen.tab.pointer_down()
+  point_at(screen.tab, "inside", "D4")
+  press(screen.tab, "ssssssss")
+  expect screen.tab.texts(role(:status)) == ["You're in the garden."]
+  expect screen.tab.bounding_box(css(".plans")) == before
+  screen.tab.pointer_up()
+  expect screen.shows(".plan-outside .mover")
+}
+
+test "nor does the finishing card scroll a phone until the piece is let go" {
+  screen = open_screen(390, 700, "The Missing Library")
+  press(screen.tab, "wss 5 8 ss 6 nnnnwssss 8 6")
+  screen.tab.scroll_by(css(".notice"), 0.0, 1000.0)
+  point_at(screen.tab, "outside", "B10")
+  before = screen.tab.bounding_box(css(".plans"))
+  screen.tab.pointer_down()
+  press(screen.tab, "5")
+  expect screen.tab.bounding_box(css(".plans")) == before
+  screen.tab.point_at(css(".plan-outside .contents"), -60.0, 380.0)
+  screen.tab.pointer_up()
+  expect screen.tab.is_focused("Next house") and screen.shows_what_matters()
+  expect encloses(screen.window(), screen.tab.bounding_box(css(".finish")))
 }
