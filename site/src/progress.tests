@@ -1,4 +1,6 @@
+import random
 import test_tabs { BrowserTab, css, open_blank_tab }
+import ./reading { play }
 
 with test_tabs
 
@@ -22,4 +24,42 @@ test "one score that can't be read costs no other, and the page says so" {
   expect tab.attribute(css(".cottage.lit"), "aria-label")
     == "Nowhere to Put the Sofa, finished in 4 pulls"
   expect not tab.is_visible(unreadable)
+}
+
+const bad_scores: List<Text> = [`"4"`, "null", "true", "2.5", "-2", "1e999", "[4]", `{"sofa":1}`]
+
+test "whichever parts are damaged, and however, just the sound ones are kept" {
+  set_time_limit(3m)
+  seed = each(0..12)
+  var rng = random.new(u64(seed))
+  var entries = List<Text>(), labels = List<Text>()
+  for puzzle in puzzles {
+    pulls = 2 + rng.below(30)
+    if rng.below(12) < seed {
+      entries.push("\"{puzzle.id}\":{bad_scores[rng.below(bad_scores.size)]}")
+    } else {
+      entries.push("\"{puzzle.id}\":{pulls}")
+      labels.push("{puzzle.title}, finished in {pulls} pulls")
+    }
+  }
+
+  is_house_bad = seed % 3 == 1
+  house = if is_house_bad { "7" } else { `"sofa"` }
+  tab = open_with_scores("\{\"last_opened\":{house},\"fewest_pulls\":\{{entries.join(",")}}}")
+  expect tab.is_visible(unreadable) == (is_house_bad or labels.size < puzzles.size)
+  expect tab.texts(css("h2")) == [puzzles[if is_house_bad { 0 } else { 3 }].title]
+
+  tab.click(css(".cottage:last-child"))
+  tab.reload()
+  expect tab.count(css(".cottage.lit")) == labels.size
+  for label in labels { expect tab.is_visible(label) }
+}
+
+test "a record that has no scores to be read is reported, and new ones are kept" {
+  set_time_limit(3m)
+  tab = open_with_scores(each("", "[]", `{"fewest_pulls":{"sofa":4`, `{"fewest_pulls":[4]}`))
+  expect tab.is_visible(unreadable) and tab.count(css(".cottage.lit")) == 0
+  play(tab, "ee G ee G")
+  tab.reload()
+  expect tab.is_visible("The Narrow Door, finished in 2 pulls") and not tab.is_visible(unreadable)
 }
