@@ -16,7 +16,7 @@
   --alarm: #ff5a47;
 
   /* Each plan is as large as lets the whole game fit in the window. */
-  --plan-width: clamp(20rem, 100dvh - 14.5rem, 50rem);
+  --plan-width: clamp(20rem, 100dvh - 14.5rem - var(--warning-height, 0rem), 50rem);
 }
 
 html,

@@ -11,7 +11,7 @@ import ./progress
 import ./sound
 
 // Nothing writes to the browser's storage behind the back of the rules for scores.
-claim never uses Storage.set except [progress.note_game, progress.note_opened, sound.toggle]
+claim never uses Storage.set except [progress.change_scores, sound.toggle]
 
 view Page() {
   <div class="page" on.keydown={keys.press(event)}>
@@ -34,16 +34,28 @@ view Page() {
         <Plan side={:outside}/>
         if play.house.is_finished() { <Finish/> }
       </div>
-      <div class="bar controls">
-        <p class="notice" class.refusal={play.notice.is_refusal()} role="status">
-          {play.notice.sentence(play.house)}
-        </p>
-        <Tools/>
+      <div class="controls">
+        <Warning/>
+        <div class="bar">
+          <p class="notice" class.refusal={play.notice.is_refusal()} role="status">
+            {play.notice.sentence(play.house)}
+          </p>
+          <Tools/>
+        </div>
       </div>
     </main>
     <Follow/>
     <Tooltips/>
   </div>
+}
+
+view Warning() {
+  if progress.has_dropped {
+    <p class="saving" role="alert">
+      <span>"Some saved progress couldn't be read."</span>
+      <button class="link" on.click={progress.dismiss_dropped()}>"Dismiss"</button>
+    </p>
+  }
 }
 
 view Tally() {

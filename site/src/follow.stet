@@ -57,7 +57,8 @@ fn place_on(side: Side) -> Place? {
 }
 
 fn box_of(selector: Str) -> DOMRect {
-  (document.query_selector(selector) else panic("{selector} isn't drawn")).get_bounding_client_rect()
+  (document.query_selector(selector)
+    else panic("{selector} isn't drawn")).get_bounding_client_rect()
 }
 
 fn band_of(box: DOMRect) -> Band { band(box.top, box.bottom) }

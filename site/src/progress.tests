@@ -63,3 +63,14 @@ test "a record that has no scores to be read is reported, and new ones are kept"
   tab.reload()
   expect tab.is_visible("The Narrow Door, finished in 2 pulls") and not tab.is_visible(unreadable)
 }
+
+test "a score that's damaged while the page is open is reported as it's dropped" {
+  tab = open_with_scores(`{"fewest_pulls":{"sofa":4}}`)
+  tab.store(:local, "missing-rooms", `{"fewest_pulls":{"library":[],"sofa":4}}`)
+  tab.click("Six Paces")
+  expect tab.is_visible(unreadable)
+  expect tab.stored(:local, "missing-rooms")
+    == `{"last_opened":"six-paces","fewest_pulls":{"sofa":4}}`
+  tab.click("Dismiss")
+  expect not tab.is_visible(unreadable)
+}

@@ -12,12 +12,40 @@ pub type Progress { pub readonly last_opened: Text = "", fewest_pulls: Map<Text,
     }
   }
 
-pub Progress is Json
+pub Progress is Json { is_saved = true }
 
 pub fn Progress.new() -> Progress {
   claim every id: Text { result.best(id) is none }
 
   Progress {}
+}
+
+// It's none unless all of the text can be read.
+pub fn Progress.parse(text: Str) -> Progress? {
+  progress = try json.try_decode<Progress>(text)
+  if progress.fewest_pulls.all((_, pulls) => pulls >= 0) { progress } else { none }
+}
+
+// Keeps whatever parts of the text can be read. It's none if that isn't JSON at all.
+pub fn Progress.salvage(text: Str) -> Progress? {
+  if Progress.parse(text) is some(whole) { return whole }
+  options = json.Options { allow_duplicates: true, keep_deeper_raw: true }
+  saved = json.parse_with(text, options) catch _ { return none }
+
+  var progress = Progress { last_opened: saved.at("last_opened").as_text() else "" }
+  for score in saved.at("fewest_pulls").as_object() else json.no_members {
+    if score.value.as_int() is some(pulls) and pulls >= 0 {
+      progress.fewest_pulls[score.name] = pulls
+    }
+  }
+
+  progress
+}
+
+pub proof fn saved_scores_read_back(progress: Progress) {
+  claim if progress.fewest_pulls.all((_, pulls) => pulls >= 0) {
+    Progress.salvage(json.encode(progress)) == progress
+  }
 }
 
 pub fn Progress.best(self, id: Str) -> Int? { @fewest_pulls.get(id) }

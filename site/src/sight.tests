@@ -162,3 +162,13 @@ test "nor does the finishing card scroll a phone until the piece is let go" {
   expect screen.tab.is_focused("Next house") and screen.shows_what_matters()
   expect encloses(screen.window(), screen.tab.bounding_box(css(".finish")))
 }
+
+test "a warning about saved progress is in view, and pushes nothing out of it" {
+  (width, height) = each((1280, 580), (390, 700))
+  screen = open_screen(width, height, "The Narrow Door")
+  screen.tab.store(:local, "missing-rooms", "[]")
+  screen.tab.click("The Long Way Round")
+  expect encloses(screen.window(), screen.tab.bounding_box(role(:alert)))
+  expect screen.shows_what_matters()
+  if width > height { expect screen.shows(".sheet, .cord") }
+}

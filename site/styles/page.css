@@ -95,7 +95,7 @@
 }
 
 /* A sentence of two lines takes no more room than the buttons do. */
-.controls {
+.controls .bar {
   min-height: 3.35rem;
   padding-block: 0.3rem;
 }
@@ -108,6 +108,22 @@
 .notice.refusal {
   color: light-dark(#b01c0e, #ff9585);
   font-weight: 600;
+}
+
+/* The plans give up the room that this takes. */
+.saving {
+  display: flex;
+  flex-wrap: wrap;
+  gap: 0 0.6rem;
+  margin: 0;
+  padding-top: 0.25rem;
+  color: light-dark(#8a4b00, var(--gold));
+  font-size: 0.9rem;
+  line-height: 1.25rem;
+}
+
+:root:has(.saving) {
+  --warning-height: 1.5rem;
 }
 
 .advice {

@@ -40,7 +40,7 @@
     gap: 0.6rem;
   }
 
-  .controls {
+  .controls .bar {
     gap: 0.1rem;
     padding-block: 0.4rem;
   }
