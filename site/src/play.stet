@@ -1,7 +1,6 @@
 // The game that's being played.
-import extra/undo { History }
 import ./errands { Errand }
-import ./game { Game, Outcome }
+import ./game { Outcome }
 import ./grid { Strip }
 import ./house { Bump, Snag }
 import ./moves { Move }
@@ -9,16 +8,13 @@ import ./notice { Notice }
 import ./progress
 import ./sound
 import ./street { puzzles }
+import ./timeline { Timeline }
 
 pub var index = progress.last_opened()
-var current = Game(puzzles[@index].house())
-
-// Each push and each pull is one step of this. A walk isn't, since it can always be walked back.
-var history = History<Game>.new()
+var timeline = Timeline(puzzles[@index].house())
 
 // The games in the houses that aren't open, by their index.
-data Waiting { game: Game, history: History<Game> }
-var waiting = Map<Size, Waiting>()
+var waiting = Map<Size, Timeline>()
 
 pub var notice = Notice.welcome
 
@@ -39,12 +35,13 @@ pub var considered: Strip? = none
 
 pub live puzzle = puzzles[@index]
 pub live start = @puzzle.house()
+live current = @timeline.current()
 pub live house = @current.house
 pub live facing = @current.facing
 pub live pulls = @current.pulls
 pub live was_shown = @current.was_shown
-pub live can_undo = @history.can_undo()
-pub live can_redo = @history.can_redo()
+pub live can_undo = @timeline.can_undo()
+pub live can_redo = @timeline.can_redo()
 pub live can_start_over = @house != @start or @pulls > 0 or @was_shown
 
 pub live marked_strip = @notice.marked_strip(@considered)
@@ -64,8 +61,7 @@ pub fn make(move: Move) {
 // It's none if the move is refused, and then the notice says why.
 fn attempt(move: Move) -> Outcome? {
   if move is :step(_) { @considered = none }
-  before = copy @current
-  outcome = perform(move) catch refusal {
+  outcome = perform(move, is_own: true) catch refusal {
     @notice = match (move, refusal) {
       (:pull(strip), Snag(snag)) => :snagged(strip, snag)
       (_, Bump(:stuck(piece))) => :stuck(piece)
@@ -77,38 +73,28 @@ fn attempt(move: Move) -> Outcome? {
   }
 
   @notice = if move is :pull(strip) { :pulled(strip) } else { :quiet }
-  if outcome != :walked { record(before) }
+  if outcome != :walked and @house.is_finished() { progress.note_game(@puzzle, @current) }
   outcome
 }
 
-fn perform(move: Move) -> Outcome {
+fn perform(move: Move, is_own: Bool) -> Outcome {
   @turns += 1
   was_finished = @house.is_finished()
-  outcome = @current.make(move)
+  outcome = if is_own { @timeline.make(move) } else { @timeline.show(move) }
   @is_folding = move is :pull(_)
   sound.accompany(outcome)
   if @house.is_finished() and not was_finished { sound.fanfare() }
   outcome
 }
 
-fn record(before: Game) {
-  @current.take_over()
-  @history.record(before)
-  if @house.is_finished() { progress.note_game(@puzzle, @current) }
-}
-
 pub fn open(chosen: Size) {
   if chosen == @index { return }
   clear_for_jump()
-
-  // On their return, the player would take a showing for their own game, which is the step before.
-  if @current.is_showing { @history.undo(edit @current) }
-  @waiting[@index] = Waiting { game: @current, history: @history }
+  @timeline.leave_showing()
+  @waiting[@index] = @timeline
 
   @index = chosen
-  found = @waiting.swap_remove(chosen) else Waiting { game: Game(@start), history: History.new() }
-  @current = found.game
-  @history = found.history
+  @timeline = @waiting.swap_remove(chosen) else Timeline(@start)
   @considered = none
   @notice = :welcome
   progress.note_opened(@puzzle)
@@ -117,20 +103,20 @@ pub fn open(chosen: Size) {
 pub fn undo() {
   if not @can_undo { return }
   clear_for_jump()
-  @history.undo(edit @current)
+  @timeline.undo()
 }
 
 pub fn redo() {
   if not @can_redo { return }
   clear_for_jump()
-  @history.redo(edit @current)
+  @timeline.redo()
 }
 
 // This can be undone too, so it needs no warning.
 pub fn start_over() {
   if not @can_start_over { return }
   clear_for_jump()
-  @history.record(replace(edit @current, Game(@start)))
+  @timeline.start_over()
 }
 
 // The errand and the notice were about the house as it was, so they go when it's replaced.
@@ -180,11 +166,9 @@ action run_errand() {
   }
 }
 
-// Showings in a row are one step of the history, so that one Undo brings the player's game back.
 pub fn show_solution() {
   clear_for_jump()
-  before = replace(edit @current, Game.showing(@start))
-  if not before.is_showing { @history.record(before) }
+  @timeline.begin_showing()
   @notice = :showing
   play_solution()
 }
@@ -196,7 +180,7 @@ action play_solution() {
 
   for move in @puzzle.moves() {
     await sleep(if @is_folding or move is :pull(_) { 700ms } else { 150ms })
-    _ = perform(move) catch _ { panic("the solution has a move that's refused") }
+    _ = perform(move, is_own: false) catch _ { panic("the solution has a move that's refused") }
   }
 
   @notice = :quiet

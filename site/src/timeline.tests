@@ -1,0 +1,67 @@
+import extra/undo { History }
+import ./samples { strip }
+import ./street { puzzles }
+
+// These are done in the first house, where the mover starts due west of the piano.
+pub type Doing = east | west | pull | undo | redo | start_over | begin_showing | show | leave
+
+pub fn perform(edit timeline: Timeline, doing: Doing) {
+  match doing {
+    :east | :west | :pull => _ = timeline.make(move_for(doing)) catch _ {}
+    :undo => if timeline.can_undo() { timeline.undo() }
+    :redo => if timeline.can_redo() { timeline.redo() }
+    :start_over => timeline.start_over()
+    :begin_showing => timeline.begin_showing()
+    :show => if timeline.current().is_showing {
+      _ = timeline.show(move_for(:east)) catch _ {}
+    }
+    :leave => timeline.leave_showing()
+  }
+}
+
+fn move_for(doing: Doing) -> Move {
+  match doing {
+    :pull => :pull(strip("G"))
+    :west => :step(:west)
+    else => :step(:east)
+  }
+}
+
+test "a timeline goes where a game with Stet's own undo history does" (doings: List<Doing>) {
+  start = puzzles[0].house()
+  var timeline = Timeline(start), game = Game(start), history = History<Game>.new()
+  for doing in doings {
+    perform(edit timeline, doing)
+    before = copy game
+    match doing {
+      :east | :west | :pull => if (game.make(move_for(doing)) catch _ { :walked }) != :walked {
+        game.take_over()
+        history.record(before)
+      }
+      :undo => history.undo(edit game)
+      :redo => history.redo(edit game)
+      :start_over | :begin_showing => {
+        game = if doing == :start_over { Game(start) } else { Game.showing(start) }
+        if not (game.is_showing and before.is_showing) { history.record(before) }
+      }
+      :show => if game.is_showing {
+        _ = game.make(:step(:east)) catch _ {}
+      }
+      :leave => if game.is_showing { history.undo(edit game) }
+    }
+
+    expect timeline.current() == game
+    expect (timeline.can_undo(), timeline.can_redo()) == (history.can_undo(), history.can_redo())
+  }
+}
+
+test "the oldest steps are forgotten, and a showing goes with the game before it" {
+  var timeline = Timeline(puzzles[0].house())
+  timeline.begin_showing()
+  for _ in 0..999 { perform(edit timeline, :pull) }
+  expect timeline.at == 1000 and not timeline.games[0].was_shown
+  perform(edit timeline, :pull)
+  expect timeline.at == 999 and timeline.games[0].pulls == 1
+  for _ in 0..5 { perform(edit timeline, :pull) }
+  expect timeline.at == 1000 and timeline.current().pulls == 1005
+}
