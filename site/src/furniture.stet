@@ -100,6 +100,26 @@ pub fn Piece.moved(self, folds: Folds, direction: Direction) -> Piece? {
   Piece { kind: @kind, is_turned: @is_turned, parts }
 }
 
+pub fn Piece.corner(self) -> Cell { @parts[0].cell }
+
+// The piece with its north-west corner on this cell. It's none if that side has no room for it.
+pub fn Piece.placed_at(self, corner: Cell, folds: Folds) -> Piece? {
+  claim every piece: Piece {
+    (result == piece)
+      == ((piece.kind, piece.is_turned) == (@kind, @is_turned)
+        and piece.corner() == corner
+        and piece.is_whole(folds))
+  }
+
+  spot = folds.spot_of(corner)
+  var parts = List<Part>()
+  for part in @parts {
+    parts.push(Part { ..part, cell: try folds.cell_at(spot.shifted(part.across, part.down)) })
+  }
+
+  Piece { kind: @kind, is_turned: @is_turned, parts }
+}
+
 pub spec fn Piece.is_one_pace_from(
   self,
   before: Piece,

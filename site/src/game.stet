@@ -1,8 +1,11 @@
 // One attempt at a house. It's a plain value, so Undo keeps copies of it.
+import json { Json }
+import ./folds { Folds }
 import ./furniture { Kind }
-import ./grid { Direction }
+import ./grid { Cell, Coordinate, Direction, Line }
 import ./house { House, Snag }
 import ./moves { Move }
+import ./pleats { Pleats }
 
 pub type Game {
   pub readonly house: House,
@@ -80,4 +83,63 @@ pub fn Game.make(edit self, move: Move) -> Outcome {
       if @house.folds.is_tucked(strip) { :tucked } else { :restored }
     }
   }
+}
+
+// A game as it's saved, which leaves out what the house that it began in can supply. No field has
+// a default, so that a showing can't lose its mark by losing a field.
+pub data Snapshot {
+  tucked_columns: List<Line>,
+  tucked_rows: List<Line>,
+  corners: List<(Coordinate, Coordinate)>,
+  mover: (Coordinate, Coordinate),
+  facing: Direction,
+  pulls: Int,
+  was_shown: Bool,
+  is_showing: Bool,
+}
+
+pub Snapshot is Json
+
+// No player gets near this. A count that had been set at the very top of Int would jam every cord.
+pub const most_pulls = 1 << 53
+
+// Whether it keeps the rules of a house that started so. Each tucked strip has taken a pull.
+pub spec fn Game.belongs_in(self, start: House) -> Bool {
+  @house.is_arrangement_of(start) and @pulls >= @house.tucked_count()
+}
+
+pub fn Game.snapshot(self) -> Snapshot {
+  Snapshot {
+    tucked_columns: @house.folds.columns.tucked_lines(),
+    tucked_rows: @house.folds.rows.tucked_lines(),
+    corners: @house.corners().map(cell => (cell.column, cell.row)),
+    mover: (@house.mover.column, @house.mover.row),
+    facing: @facing,
+    pulls: @pulls,
+    was_shown: @was_shown,
+    is_showing: @is_showing,
+  }
+}
+
+// It's none if the snapshot breaks a rule of the house that started so.
+pub fn Snapshot.restore(self, start: House) -> Game? {
+  claim if result is some(game) {
+    game.belongs_in(start) and (game.pulls, game.was_shown) == (@pulls, @was_shown)
+  }
+
+  folds = Folds {
+    columns: try Pleats.tucking(@tucked_columns),
+    rows: try Pleats.tucking(@tucked_rows),
+  }
+
+  corners = @corners.map(((column, row)) => Cell { column, row })
+  house = try start.rearranged(folds, corners, Cell { column: @mover.0, row: @mover.1 })
+  if not (house.tucked_count() <= @pulls <= most_pulls) { return none }
+  if @is_showing and not @was_shown { return none }
+  Game { house, facing: @facing, pulls: @pulls, was_shown: @was_shown, is_showing: @is_showing }
+}
+
+pub proof fn a_snapshot_brings_its_game_back(game: Game, start: House) {
+  require game.belongs_in(start) and game.pulls <= most_pulls
+  claim game.snapshot().restore(start) == game
 }

@@ -1,4 +1,5 @@
 // The ground that the house stands on, measured in paces, as it's seen from the garden.
+import json { Json }
 
 // The house is this wide and this deep from outside.
 pub const paces = 12
@@ -17,6 +18,8 @@ pub table Direction | across: Offset | down: Offset {
   west              | -1             | 0
   east              | 1              | 0
 }
+
+pub Direction is Json
 
 pub data Cell { column: Coordinate, row: Coordinate }
 

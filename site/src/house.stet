@@ -25,6 +25,10 @@ pub type House {
   claim every piece in @pieces { not piece.covers(@mover) }
   // Every strip that can be tucked has a window that opens on floor.
   claim every cord in @plan.cords { has_window(cord, @plan) }
+  // No strip is ever tucked that has no cord to restore it.
+  claim every strip: Strip {
+    if @folds.is_tucked(strip) { @plan.cords.has(strip) }
+  }
 
 // Why a cord won't move. Pieces are given by their index.
 pub type Snag = no_cord | too_small | furniture(List<Int>)
@@ -57,6 +61,58 @@ pub fn House.furnished(plan: FloorPlan, pieces: List<Piece>, mover: Cell) -> Hou
     and not pieces.any(piece => piece.covers(mover))
     and plan.cords.all(cord => has_window(cord, plan))
   if is_sound { House { plan, folds, pieces, mover } } else { none }
+}
+
+// Whether it has the same rooms and the same furniture, with the cat where it was.
+pub spec fn House.is_arrangement_of(self, start: House) -> Bool {
+  @plan == start.plan and @pieces.size == start.pieces.size and every i, piece in @pieces {
+    was = start.pieces[i]
+    (piece.kind, piece.is_turned) == (was.kind, was.is_turned)
+      and (piece.kind != :cat or piece.corner() == was.corner())
+  }
+}
+
+pub fn House.corners(self) -> List<Cell> { @pieces.map(piece => piece.corner()) }
+
+// This house with other strips tucked, and things elsewhere. It's none if that breaks a rule.
+pub fn House.rearranged(self, folds: Folds, corners: [Cell], mover: Cell) -> House? {
+  claim every house: House {
+    (result == house)
+      == (house.is_arrangement_of(self)
+        and (house.folds, house.mover) == (folds, mover)
+        and house.corners() == corners)
+  }
+
+  if corners.size != @pieces.size { return none }
+  var pieces = List<Piece>()
+  for i, piece in @pieces {
+    invariant pieces.size == i and every j in 0..i {
+      @pieces[j].placed_at(corners[j], folds) == pieces[j]
+        and (@pieces[j].kind != :cat or corners[j] == @pieces[j].corner())
+    }
+
+    if piece.kind == :cat and corners[i] != piece.corner() { return none }
+    pieces.push(try piece.placed_at(corners[i], folds))
+  }
+
+  for line in 0..paces {
+    for strip in [Strip { axis: :column, line }, Strip { axis: :row, line }] {
+      if folds.is_tucked(strip) and not @plan.cords.has(strip) { return none }
+    }
+  }
+
+  // No other pieces could have these corners, so if these break a rule, no house has them.
+  prove every house: House {
+    if house.is_arrangement_of(self) and house.folds == folds and house.corners() == corners {
+      every j in 0..pieces.size { house.pieces[j] == pieces[j] }
+    }
+  }
+
+  is_sound = pieces.all(piece => stands_on_floor(piece, @plan))
+    and are_apart(pieces)
+    and (@plan.is_floor(mover) or not mover.is_in_house())
+    and not pieces.any(piece => piece.covers(mover))
+  if is_sound { House { plan: @plan, folds, pieces, mover } } else { none }
 }
 
 // A strip that holds a whole piece can still break it, by taking it to the other side while it

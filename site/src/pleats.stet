@@ -21,6 +21,28 @@ fn open_before(is_open: [Bool; paces], end: Int) -> Int {
 
 pub fn Pleats.is_tucked(self, line: Line) -> Bool { not @is_open[line] }
 
+pub fn Pleats.tucked_lines(self) -> List<Line> {
+  claim every line: Line { result.has(line) == @is_tucked(line) }
+
+  var lines = List<Line>()
+  for line in 0..paces {
+    if @is_tucked(line) { lines.push(line) }
+  }
+
+  lines
+}
+
+// It's none if the house would be too small.
+pub fn Pleats.tucking(lines: [Line]) -> Pleats? {
+  claim every pleats: Pleats {
+    (result == pleats) == every line: Line { pleats.is_tucked(line) == lines.has(line) }
+  }
+
+  var is_open = [true; paces]
+  for line in 0..paces { is_open[line] = not lines.has(line) }
+  if open_before(is_open, paces) >= fewest_paces { Pleats { is_open } } else { none }
+}
+
 // How many paces the house measures from inside.
 pub fn Pleats.extent(self) -> Int {
   claim fewest_paces <= result <= paces
