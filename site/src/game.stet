@@ -54,6 +54,9 @@ fn house_after(take house: House, move: Move) -> House {
 pub fn Game.make(edit self, move: Move) -> Outcome {
   claim @pulls == old @pulls + Int(succeeds and move is :pull(_))
   claim if fails { identical(@house, old @house) }
+  claim every start: House {
+    if (old self).belongs_in(start) { @belongs_in(start) }
+  }
 
   // It's taken just when the house allows it, and leaves the house as that step or pull would.
   claim succeeds == (house_after(old @house, move) returns _)

@@ -209,6 +209,8 @@ pub fn House.pull(edit self, strip: Strip) {
     }
   }
 
+  claim @tucked_count() <= old @tucked_count() + 1
+
   // A strip keeps its contents: everything stays in its true cell.
   claim identical(self, House { ..old self, folds: @folds })
 

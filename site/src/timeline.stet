@@ -1,10 +1,14 @@
 // A game, with all that Undo and Redo lead to.
-import ./game { Game, Outcome }
+import json { Json }
+import ./game { Game, Outcome, Snapshot, most_pulls }
 import ./house { House }
 import ./moves { Move }
 
 // Undo goes back no further than this.
 const most_steps = 1000
+
+// This many steps are saved each way.
+const saved_steps = 100
 
 // Each push and each pull is one step. A walk isn't, since it can always be walked back.
 pub type Timeline {
@@ -13,12 +17,15 @@ pub type Timeline {
   pub readonly at: Size,
 }
   claim @at < @games.size
+  claim @start.tucked_count() == 0 and every game in @games { game.belongs_in(@start) }
   // One Undo from any showing brings the player's own game back.
   claim every i, game in @games {
     if game.is_showing { i > 0 and not @games[i - 1].is_showing }
   }
 
 pub fn Timeline.new(take start: House) -> Timeline {
+  require start.tucked_count() == 0
+
   Timeline { games: [Game(start)], start, at: 0 }
 }
 
@@ -42,7 +49,7 @@ pub fn Timeline.redo(edit self) {
 
 // Takes a step to this game, in place of whatever could be redone.
 fn Timeline.advance(edit self, take game: Game) {
-  require not (game.is_showing and @current().is_showing)
+  proved require game.belongs_in(@start) and not (game.is_showing and @current().is_showing)
 
   @games.truncate(@at + 1)
   @games.push(game)
@@ -70,6 +77,8 @@ pub fn Timeline.start_over(edit self) { @advance(Game(@start)) }
 
 // Showings in a row are one step.
 pub fn Timeline.begin_showing(edit self) {
+  claim @current().is_showing and @own_game() == old @own_game()
+
   showing = Game.showing(@start)
   if @current().is_showing { @games[@at] = showing } else { @advance(showing) }
 }
@@ -77,15 +86,85 @@ pub fn Timeline.begin_showing(edit self) {
 // The next move of a showing, which is no step of its own.
 pub fn Timeline.show(edit self, move: Move) -> Outcome {
   require @current().is_showing
+  claim @current().is_showing and @own_game() == old @own_game()
 
   @games[@at].make(move)
 }
 
 // Where the player's own game is. On their return, they'd take a showing for it.
-pub fn Timeline.own_at(self) -> Size {
+fn Timeline.own_at(self) -> Size {
   claim result < @games.size and not @games[result].is_showing
 
   if @current().is_showing { @at - 1 } else { @at }
 }
 
+spec fn Timeline.own_game(self) -> Game { @games[@own_at()] }
+
 pub fn Timeline.leave_showing(edit self) { @at = @own_at() }
+
+data Saved { games: List<Snapshot>, at: Size }
+Saved is Json { is_saved = true }
+
+// The player's own game, and the steps on either side of it. A showing keeps the game before it.
+fn Timeline.saved(self) -> Saved {
+  own = @own_at()
+  var first = max(0, own - saved_steps)
+  if @games[first].is_showing { first -= 1 }
+  end = min(@games.size, own + saved_steps + 1)
+  Saved { games: @games[first..end].map(game => game.snapshot()), at: own - first }
+}
+
+fn Saved.restore(self, start: House) -> Timeline? {
+  claim every timeline: Timeline {
+    (result == timeline)
+      == ((timeline.start, timeline.at, timeline.games.size) == (start, @at, @games.size)
+        and every i, snapshot in @games { snapshot.restore(start) == timeline.games[i] })
+  }
+
+  if @at >= @games.size or start.tucked_count() != 0 { return none }
+  var games = List<Game>()
+  for i, snapshot in @games {
+    invariant games.size == i and every j in 0..i {
+      @games[j].restore(start) == games[j]
+        and if games[j].is_showing { j > 0 and not games[j - 1].is_showing }
+    }
+
+    game = try snapshot.restore(start)
+    if game.is_showing and (try games.last()).is_showing { return none }
+    games.push(game)
+  }
+
+  Timeline { start, games, at: @at }
+}
+
+pub fn Timeline.encode(self) -> Text { json.encode(@saved()) }
+
+// It's none if the text can't be read, or any of its games breaks a rule of this house.
+pub fn Timeline.parse(text: Str, start: House) -> Timeline? {
+  claim if result is some(timeline) { timeline.start == start }
+
+  (try json.try_decode<Saved>(text)).restore(start)
+}
+
+pub proof fn a_reload_changes_no_game(before: Timeline) {
+  require before.games.all(game => game.pulls <= most_pulls)
+  claim Timeline.parse(before.encode(), before.start) is some(after)
+    and after.current() == before.own_game()
+    and every steps in -100..=100 {
+      after.games.get(after.at + steps) == before.games.get(before.own_at() + steps)
+    }
+
+  saved = before.saved()
+  first = before.own_at() - saved.at
+  kept = Timeline {
+    start: before.start,
+    games: before.games[first..first + saved.games.size],
+    at: saved.at,
+  }
+
+  prove every i, snapshot in saved.games { snapshot.restore(before.start) == kept.games[i] } by {
+    game.a_snapshot_brings_its_game_back(kept.games[i], before.start)
+  }
+
+  prove saved.restore(before.start) == kept
+}

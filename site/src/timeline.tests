@@ -65,3 +65,49 @@ test "the oldest steps are forgotten, and a showing goes with the game before it
   for _ in 0..5 { perform(edit timeline, :pull) }
   expect timeline.at == 1000 and timeline.current().pulls == 1005
 }
+
+fn reloaded(timeline: Timeline) -> Timeline {
+  Timeline.parse(timeline.encode(), timeline.start) else panic("what was saved can't be read")
+}
+
+test "a reload does just what leaving the house does, for 100 steps each way" (
+  doings: List<Doing>,
+) {
+  var timeline = Timeline(puzzles[0].house())
+  for doing in doings { perform(edit timeline, doing) }
+  after = reloaded(timeline)
+  timeline.leave_showing()
+  for steps in -100..=100 {
+    expect after.games.get(after.at + steps) == timeline.games.get(timeline.at + steps)
+  }
+}
+
+test "a long game is saved with 100 steps each way, and the game before a showing" {
+  var timeline = Timeline(puzzles[0].house())
+  for _ in 0..50 { perform(edit timeline, :pull) }
+  timeline.begin_showing()
+  for _ in 0..300 { perform(edit timeline, :pull) }
+  for _ in 0..150 { timeline.undo() }
+  expect reloaded(timeline).games.map(game => game.pulls) == List.filled_by(201, i => 50 + i)
+
+  for _ in 0..50 { timeline.undo() }
+  after = reloaded(timeline)
+  expect after.at == 101 and after.games[1].is_showing
+  expect after.games[0].pulls == 50 and not after.games[0].was_shown
+}
+
+const own = `{"tucked_columns":[6],"tucked_rows":[],"corners":[[5,2],[10,1],[0,0],[5,0],[11,2],[7,0],[0,8],[10,11],[0,6]],"mover":[4,2],"facing":"east","pulls":1,"was_shown":false,"is_showing":false}`
+
+fn parse_games(games: [Text], at: Int) -> Timeline? {
+  Timeline.parse("\{\"games\":[{games.join(",")}],\"at\":{at}}", puzzles[0].house())
+}
+
+test "a saved timeline is refused whole if any part of it is wrong" {
+  showing = own.replace("false", "true")
+  expect parse_games([own, showing, own], 2)?.at == 2
+  expect parse_games([], 0) is none and parse_games([own], 1) is none
+  expect parse_games([own], -1) is none
+  expect parse_games([showing], 0) is none and parse_games([own, showing, showing], 0) is none
+  expect parse_games([own, own.replace("[4,2]", "[0,7]")], 0) is none
+  expect parse_games([own.replace(`"was_shown":false,`, "")], 0) is none
+}
