@@ -10,8 +10,8 @@ import ./play
 import ./progress
 import ./sound
 
-// Nothing writes to the browser's storage behind the back of the rules for scores.
-claim never uses Storage.set except [progress.change_scores, sound.toggle]
+// Nothing writes to the browser's storage behind the back of the rules for scores and games.
+claim never uses Storage.set except [progress.change_scores, progress.write_game, sound.toggle]
 
 view Page() {
   <div class="page" on.keydown={keys.press(event)}>
@@ -50,10 +50,15 @@ view Page() {
 }
 
 view Warning() {
-  if progress.has_dropped {
+  if progress.is_refused or progress.has_dropped {
     <p class="saving" role="alert">
-      <span>"Some saved progress couldn't be read."</span>
-      <button class="link" on.click={progress.dismiss_dropped()}>"Dismiss"</button>
+      if progress.is_refused {
+        <span>"Your progress couldn't be saved. You can play on."</span>
+      }
+      if progress.has_dropped {
+        <span>"Some saved progress couldn't be read."</span>
+        <button class="link" on.click={progress.dismiss_dropped()}>"Dismiss"</button>
+      }
     </p>
   }
 }

@@ -11,7 +11,7 @@ import ./street { puzzles }
 import ./timeline { Timeline }
 
 pub var index = progress.last_opened()
-var timeline = Timeline(puzzles[@index].house())
+var timeline = progress.saved_game(puzzles[@index]) else Timeline(puzzles[@index].house())
 
 // The games in the houses that aren't open, by their index.
 var waiting = Map<Size, Timeline>()
@@ -74,6 +74,7 @@ fn attempt(move: Move) -> Outcome? {
 
   @notice = if move is :pull(strip) { :pulled(strip) } else { :quiet }
   if outcome != :walked and @house.is_finished() { progress.note_game(@puzzle, @current) }
+  save()
   outcome
 }
 
@@ -87,6 +88,8 @@ fn perform(move: Move, is_own: Bool) -> Outcome {
   outcome
 }
 
+fn save() { progress.note_play(@puzzle, @timeline) }
+
 pub fn open(chosen: Size) {
   if chosen == @index { return }
   clear_for_jump()
@@ -94,7 +97,7 @@ pub fn open(chosen: Size) {
   @waiting[@index] = @timeline
 
   @index = chosen
-  @timeline = @waiting.swap_remove(chosen) else Timeline(@start)
+  @timeline = progress.resume(@puzzle, @waiting.swap_remove(chosen))
   @considered = none
   @notice = :welcome
   progress.note_opened(@puzzle)
@@ -104,12 +107,14 @@ pub fn undo() {
   if not @can_undo { return }
   clear_for_jump()
   @timeline.undo()
+  save()
 }
 
 pub fn redo() {
   if not @can_redo { return }
   clear_for_jump()
   @timeline.redo()
+  save()
 }
 
 // This can be undone too, so it needs no warning.
@@ -117,6 +122,7 @@ pub fn start_over() {
   if not @can_start_over { return }
   clear_for_jump()
   @timeline.start_over()
+  save()
 }
 
 // The errand and the notice were about the house as it was, so they go when it's replaced.
@@ -169,6 +175,7 @@ action run_errand() {
 pub fn show_solution() {
   clear_for_jump()
   @timeline.begin_showing()
+  progress.note_showing(@puzzle, @timeline)
   @notice = :showing
   play_solution()
 }
@@ -181,6 +188,7 @@ action play_solution() {
   for move in @puzzle.moves() {
     await sleep(if @is_folding or move is :pull(_) { 700ms } else { 150ms })
     _ = perform(move, is_own: false) catch _ { panic("the solution has a move that's refused") }
+    progress.note_showing(@puzzle, @timeline)
   }
 
   @notice = :quiet

@@ -88,11 +88,10 @@ test "a piece that's held when the game starts over is let go" {
 test "a press that began before the game was replaced does nothing to the new one" {
   set_time_limit(3m)
   key = each("z", "y", "r")
-  tab = open_tab("/")
 
   // A click on the piano, a drag of it, and a click on the floor.
   for (from, to) in [("E3", "E3"), ("E3", "E5"), ("B6", "B6")] {
-    tab.reload()
+    tab = open_tab("/", browser: "{from} to {to}")
     play(tab, "ee G e")
     tab.press("z")
     point_at(tab, "outside", from)
