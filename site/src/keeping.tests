@@ -100,3 +100,25 @@ test "each house keeps the player's game, and all that can be undone, while othe
   open_house(tab, 9)
   expect trail_on(tab) == last
 }
+
+test "a page that's reloaded at any moment goes on as one that only left the house" {
+  set_time_limit(5m)
+  var rng = random.new(u64(each(0..games / 2)))
+  (tab, twin) = (open_tab("/", browser: "reloaded"), open_tab("/", browser: "left"))
+  for _ in 0..4 {
+    for _ in 0..1 + rng.below(4) {
+      doing = Doing.all[rng.below(Doing.all.size)]
+      for it in [tab, twin] {
+        if doing == :show { show(it, 0s) } else { perform(it, doing) }
+      }
+
+      wait(1s)
+    }
+
+    tab.reload()
+    for number in [2, 1] { open_house(twin, number) }
+    expect tab.screen() == twin.screen() and game_on(tab) == game_on(twin)
+  }
+
+  expect trail_on(tab) == trail_on(twin)
+}

@@ -84,3 +84,109 @@ test "a browser that refuses to save says so, and the game goes on in every hous
   tab.reload()
   expect tab.is_visible("The Narrow Door, finished in 2 pulls") and mover_on(tab, "inside") == "E3"
 }
+
+test "two tabs keep a game each, in different houses" {
+  (first, second) = (open_tab("/"), open_tab("/"))
+  play(first, "ee G")
+  second.click("The Missing Library")
+  play(second, "wss 5")
+
+  third = open_tab("/")
+  expect third.is_visible("Restore row 5") and pulls_on(third) == "1 pull"
+  third.click("The Narrow Door")
+  expect third.is_visible("Restore column G") and pulls_on(third) == "1 pull"
+}
+
+test "a house comes back as the last tab to play left it, and no other screen changes" {
+  (first, second) = (open_tab("/"), open_tab("/"))
+  play(first, "ee G")
+  play(second, "ss")
+  expect mover_on(first, "inside") == "D3" and pulls_on(first) == "1 pull"
+  expect mover_on(open_tab("/"), "inside") == "B5"
+
+  play(first, "e")
+  expect mover_on(second, "inside") == "B5" and pulls_on(second) == "0 pulls"
+  for title in ["Six Paces", "The Narrow Door"] { second.click(title) }
+  expect mover_on(second, "inside") == "E3" and pulls_on(second) == "1 pull"
+}
+
+test "a tab that only looks, watches or is refused saves nothing over another's game" {
+  (player, onlooker) = (open_tab("/"), open_tab("/"))
+  play(player, "ee G e")
+  saved = player.stored(:local, "missing-rooms-game-narrow-door")
+  expect saved is not none
+
+  for key in ["a", "z", "y", "r"] { onlooker.press(key) }
+  onlooker.hover("Tuck column G")
+  show(onlooker, 5s)
+  for title in ["Six Paces", "The Narrow Door", "Six Paces"] { onlooker.click(title) }
+  onlooker.reload()
+  onlooker.close()
+  expect player.stored(:local, "missing-rooms-game-narrow-door") == saved
+  expect player.stored_keys(:local) == ["missing-rooms", "missing-rooms-game-narrow-door"]
+}
+
+test "a move leaves the saved scores alone, even ones that this tab hasn't heard of" {
+  tab = open_tab("/")
+  scores = `{ "fewest_pulls": { "sofa": 4 } }`
+  tab.store(:local, "missing-rooms", scores, is_heard: false)
+  play(tab, "ee G e")
+  for key in ["z", "y", "r"] { tab.press(key) }
+  expect tab.stored(:local, "missing-rooms") == scores
+}
+
+test "a saved game that's unreadable or breaks a rule is dropped, and all else stays" {
+  set_time_limit(3m)
+  (from, to) = each(
+    ("]", ""),
+    (`"mover":[5,2]`, `"mover":[6,2]`),
+    ("[10,1]", "[9,1]"),
+    (`"tucked_rows":[]`, `"tucked_rows":[7]`),
+    (`"pulls":2`, `"pulls":9223372036854775807`),
+    (`"was_shown":false,`, ""),
+  )
+
+  tab = open_tab("/")
+  tab.click("Six Paces")
+  play(tab, "D")
+  tab.click("The Narrow Door")
+  play(tab, "ee G ee G")
+  saved = tab.stored(:local, "missing-rooms-game-narrow-door") else panic("nothing was saved")
+  tab.store(:local, "missing-rooms-game-narrow-door", saved.replace(from, to))
+
+  tab.reload()
+  expect tab.is_visible("Some saved progress couldn't be read.")
+  expect piece_on(tab, "inside", "piano") == "D3 E3 D4 E4" and tab.is_disabled("Undo")
+  expect tab.is_visible("The Narrow Door, finished in 2 pulls")
+  tab.click("Six Paces")
+  expect tab.is_visible("Restore column D")
+
+  tab.reload()
+  expect tab.count(role(:alert)) == 0
+}
+
+test "a bad game is reported whether its house is open, closed or about to be opened" {
+  tab = open_tab("/")
+  tab.store(:local, "missing-rooms-game-sofa", "\{}")
+  tab.reload()
+  expect tab.is_visible("Some saved progress couldn't be read.")
+  tab.click("Dismiss")
+
+  tab.store(:local, "missing-rooms-game-six-paces", "null")
+  tab.click("Six Paces")
+  expect tab.is_visible("Some saved progress couldn't be read.") and pulls_on(tab) == "0 pulls"
+}
+
+test "Undo and Redo each go 100 steps after a reload, and further without one" {
+  set_time_limit(5m)
+  tab = open_tab("/")
+  tab.set_reduced_motion(true)
+  for _ in 0..210 { tab.press("g") }
+  for title in ["Six Paces", "The Narrow Door"] { tab.click(title) }
+  for _ in 0..105 { tab.press("z") }
+  tab.reload()
+  for _ in 0..100 { tab.press("y") }
+  expect pulls_on(tab) == "205 pulls"
+  for _ in 0..200 { tab.press("z") }
+  expect pulls_on(tab) == "5 pulls"
+}
