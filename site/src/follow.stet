@@ -9,6 +9,9 @@ import ./scrolling { Band, Place }
 pub view Follow() {
   var followed: Int? = none
 
+  // After a reload, the browser would put the page back where it was, even away from the mover.
+  task forget_old_scroll { window.history.scroll_restoration = :manual }
+
   // Scrolling under a finger would move it to another square, and drag a piece there.
   task follow {
     run while not pointer.is_pressed

@@ -172,3 +172,15 @@ test "a warning about saved progress is in view, and pushes nothing out of it" {
   expect screen.shows_what_matters()
   if width > height { expect screen.shows(".sheet, .cord") }
 }
+
+test "a phone shows the mover after a reload, wherever the page had been scrolled to" {
+  screen = open_screen(390, 700, "The Garden Window")
+  press(screen.tab, "sssw")
+  for distance in [-300.0, -1000.0] {
+    screen.tab.scroll_by(css(".notice"), 0.0, distance)
+    expect not screen.shows(".plan-outside .mover")
+    screen.tab.reload()
+    wait(1s)
+    expect screen.shows(".plan-outside .mover")
+  }
+}
