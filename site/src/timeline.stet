@@ -62,6 +62,8 @@ fn Timeline.advance(edit self, take game: Game) {
 
 // A move of the player's own. It fails as Game.make does.
 pub fn Timeline.make(edit self, move: Move) -> Outcome {
+  claim @current().was_shown == old @current().was_shown
+
   before = copy @current()
   outcome = @games[@at].make(move)
   if outcome != :walked {
@@ -94,6 +96,7 @@ pub fn Timeline.show(edit self, move: Move) -> Outcome {
 // Where the player's own game is. On their return, they'd take a showing for it.
 fn Timeline.own_at(self) -> Size {
   claim result < @games.size and not @games[result].is_showing
+  claim if @games[@at].is_showing { result == @at - 1 } else { result == @at }
 
   if @current().is_showing { @at - 1 } else { @at }
 }
