@@ -88,7 +88,13 @@ fn perform(move: Move, is_own: Bool) -> Outcome {
   outcome
 }
 
-fn save() { progress.note_play(@puzzle, @timeline) }
+fn save() {
+  if @current.is_showing {
+    progress.note_showing(@puzzle, @timeline)
+  } else {
+    progress.note_play(@puzzle, @timeline)
+  }
+}
 
 pub fn open(chosen: Size) {
   if chosen == @index { return }
@@ -106,8 +112,9 @@ pub fn open(chosen: Size) {
 pub fn undo() {
   if not @can_undo { return }
   clear_for_jump()
+  was_showing = @current.is_showing
   @timeline.undo()
-  save()
+  if was_showing { progress.note_showing(@puzzle, @timeline) } else { save() }
 }
 
 pub fn redo() {
@@ -175,7 +182,7 @@ action run_errand() {
 pub fn show_solution() {
   clear_for_jump()
   @timeline.begin_showing()
-  progress.note_showing(@puzzle, @timeline)
+  save()
   @notice = :showing
   play_solution()
 }
@@ -188,7 +195,7 @@ action play_solution() {
   for move in @puzzle.moves() {
     await sleep(if @is_folding or move is :pull(_) { 700ms } else { 150ms })
     _ = perform(move, is_own: false) catch _ { panic("the solution has a move that's refused") }
-    progress.note_showing(@puzzle, @timeline)
+    save()
   }
 
   @notice = :quiet

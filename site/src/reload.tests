@@ -119,6 +119,7 @@ test "a tab that only looks, watches or is refused saves nothing over another's 
   for key in ["a", "z", "y", "r"] { onlooker.press(key) }
   onlooker.hover("Tuck column G")
   show(onlooker, 5s)
+  for key in ["z", "y", "up", "z"] { onlooker.press(key) }
   for title in ["Six Paces", "The Narrow Door", "Six Paces"] { onlooker.click(title) }
   onlooker.reload()
   onlooker.close()
