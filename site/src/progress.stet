@@ -89,7 +89,9 @@ pub fn resume(puzzle: Puzzle, take left: Timeline?) -> Timeline {
 
 pub fn note_play(puzzle: Puzzle, timeline: Timeline) {
   // A game mustn't come back finished without the score that the browser refused earlier.
-  if @saved.has_failed { change_scores(_ => {}) }
+  if @saved.has_failed {
+    change_scores(_ => {})
+  }
 
   if write_game(puzzle, timeline.encode()) {
     _ = @unsaved.swap_remove(puzzle.id)

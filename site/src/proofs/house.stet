@@ -118,6 +118,7 @@ proof fn only_a_seam_breaks_a_piece(piece: Piece, strip: Strip, before: Folds, a
     line = part.cell.line(axis)
     lines.is_tucked(first) or lines.position_of(line) - lines.position_of(first) == line - first
   } by {
+    // No line between the corner and this part is tucked, so none is skipped.
     pleats.tucked_lines_take_no_room(lines, first, part.cell.line(axis))
   }
 }
