@@ -17,9 +17,9 @@ Push the piano wholly into the parlor, and leave the house with every strip rest
 | Walk | Click the floor or the garden path, on either plan | The arrows |
 | Push | Drag a piece, and the mover walks round behind it | Walk into it |
 | Pull a cord | Click its tassel | A to L for columns, and 1 to 9, 0, - and = for rows |
-| Undo, redo or start over | The buttons | Z, Y and R |
+| Undo, redo or start over | The buttons | Z, Y and R, unless that button is disabled |
 
-Each house has a hint, and can show a solution, which isn't scored. One Undo brings your own game back, however many times you've watched. Par is the number of pulls in that solution, and may not be the fewest. The browser remembers your best scores, the house that you're in and the sound switch.
+Each house has a hint, and can show a solution, which isn't scored. One Undo brings your own game back, however many times you've watched. Par is the number of pulls in that solution, and may not be the fewest. The browser remembers your games, your best scores, the house that you're in and the sound switch.
 
 ## What's saved
 
@@ -27,7 +27,9 @@ Each house has a hint, and can show a solution, which isn't scored. One Undo bri
 - A reload during a showing brings back your own game. A showing that you've taken over comes back unscored, and so does any that Undo or Redo reaches.
 - With several tabs, a house comes back as it was in the tab that last played in it. Looking at a house saves nothing over it. Play in one tab never changes the game on another's screen, or the saved game of another house.
 - A score that can't be read is dropped, and so is a game that can't be read or that breaks the rules of its house. The page says so, and keeps all the rest.
-- If the browser refuses to save, the page says so, and you can play on.
+- If the browser refuses to save, the page says so, and you can play on. The next move in that house tries again.
+
+It's all in the browser's local storage, so a browser that's killed outright can lose its last minute of saves.
 
 ## The rules, and what's proved
 
@@ -40,11 +42,15 @@ These are proved for every house and every sequence of moves. The proofs stop at
 - **A refusal for furniture lists the right pieces.** They're all those that the strip runs through, and those within it that lie across a seam running the other way, and no others. The same pieces are chosen to be ringed, after the refusal or while the player rests on that cord. A ring's frame is the smallest that holds its piece, on each plan that shows the piece, and the outside one always does. Drawing the rings there, and the sentence, are only tested.
 - **The inside measures from six to twelve paces** each way.
 - **Rooms meet across a seam.** From inside, a square's neighbor is the next one straight ahead that isn't tucked.
-- **Every step and push that the rules allow is taken,** and no other. The mover steps to a neighboring square that isn't a wall, or through the front door or an open window. A piece that's there moves one pace, unless it's the cat or lacks clear floor on its own side for every square, and no other piece moves. `Game.make`, which the page calls, succeeds just when that step or pull would, and leaves the same house.
+- **Every step and push that the rules allow is taken,** and no other. The mover steps to a neighboring square that isn't a wall, or through the front door or an open window. A piece that's there moves one pace, unless it's the cat or lacks clear floor on its own side for every square, and no other piece moves. `Game.make`, which every move on the page goes through, succeeds just when that step or pull would, and leaves the same house.
 - **Tucked strips can be reached from the garden.** The garden path is never blocked. Every strip with a cord has a window that opens on floor, and a step from the garden leads through it while the strip is tucked. Walls and furniture in the strip still block the way.
 - **Nothing is ever in a wall, or on the same square as something else,** and a move that's refused leaves the house as it was.
 - **A house is finished** just when all four squares of a piano are on the parlor's floor, and no row or column is tucked.
-- **A best score never gets worse, and never comes from a game that's marked as shown.** A game's score is its number of pulls that worked, and Undo takes a pull off it by bringing back an earlier game. When a finished game is noted, it becomes that house's best unless an earlier one took fewer, and no other house's score changes. No move takes the mark off a game. It's only tested that the page marks a showing, notes each finish under the right house, and saves the result. The compiler checks that nothing writes to the browser's storage but the two functions that save progress, and the sound switch.
+- **A best score never gets worse, and never comes from a game that's marked as shown.** A game's score is its number of pulls that worked, and Undo takes a pull off it by bringing back an earlier game. When a finished game is noted, it becomes that house's best unless an earlier one took fewer, and no other house's score changes. No move takes the mark off a game. It's only tested that the page marks a showing, notes each finish under the right house, and saves the result. The compiler checks that nothing writes to the browser's storage but one function for scores, one for games, and the sound switch.
+- **A saved game reads back just as it was.** The text that's written for a house gives back the player's own game, and the 100 steps on each side of it, with the same strips, squares, count of pulls and mark of a showing. That holds for any count up to 2^53. The text of the scores reads back too. That the page saves after every move, and loads the right text, is only tested.
+- **No saved text gives a house that breaks a rule.** Any game that's read keeps all the rules here. It has its own house's rooms and furniture, the cat where it began, no tucked strip without a cord, and at least a pull for each tucked strip. The reader checks these on every load, and it's proved that the check lets no bad game through and refuses no game that play can reach. It doesn't ask whether the furniture could have been pushed there.
+- **A showing never changes the player's own game,** which is always one Undo before it.
+- **A small window scrolls to what matters, and not away from it.** Given the places where that can be seen, the distance that's chosen brings one into view if there's room, and is zero if one is in view already. Finding those places, and scrolling, are only tested.
 - **The choice for "Next house" is never the house that's open,** and there's always a choice while another house has no score.
 
 A house's starting arrangement is checked against these rules at run time, whenever it's opened.
@@ -54,8 +60,10 @@ These are only tested:
 - That each of the nine houses has one piano, and can be finished in par, both by the rules and on the page.
 - That both plans draw everything on its true square. The browser measures every piece, the mover and every red ring after each move, and every floor square after each pull. It does so in all nine houses, through each one's solution and a random game. A picture is measured to the nearest half pace, and a ring or a floor square to a twentieth.
 - Everything else that's drawn or said, and the mouse, touch, keys, Undo and hints. After every event in a page test, a showing that's under way has to be marked as one.
-- That the player's game comes back after any number of showings, and with its Undo history after a visit to another house.
-- That scores outlast a reload, and that several tabs keep each other's. One can still be lost if a tab saves before it has heard of another's save, which usually takes a few milliseconds, and saved scores that can't be read are set aside.
+- That Undo and Redo lead to the right games, which is compared with Stet's own undo over random play, and that a house keeps its history while another is open.
+- That games and scores outlast a reload, and all that's said above about several tabs, damaged scores and a browser that refuses to save.
+- That a laptop's window, from 580 pixels tall, shows both plans, every tassel, the sentence and the buttons, and that a phone shows the ringed pieces or else the mover.
+- That the finishing card is off the piano, and the dashed outline off the labels.
 
 A second, plain version of the rules is also compared with the real ones over random games. Nothing checks how the sound sounds, or how the pictures and the animation look.
 
@@ -69,9 +77,11 @@ A second, plain version of the rules is also compared with the real ones over ra
 - A seventh strip is refused for the size of the house alone, and names no furniture.
 - Two tabs that save scores within a few milliseconds may lose one. Saving games mustn't make that any likelier.
 - Resting on a cord clears the last refusal, unless it was that cord's, so that the rings are always about the strip that's picked out.
-- A house that's left in a showing comes back with the player's own game, and one that's left finished comes back finished.
+- A house that's left or reloaded in a showing comes back with the player's own game, and Redo leads to the showing. It takes a push or a pull to make a showing your own, since a walk is no step of Undo. A house that's left finished comes back finished.
+- A refused move isn't play, and nor is watching a showing, so neither saves over a game that another tab has played since. A tab takes up such a game when it next opens that house.
+- A score is unreadable unless it's a whole number that isn't negative. A game is dropped whole if any of its steps is bad. The page says so until that's dismissed.
 - Undo, Redo and Start over let go of whatever the pointer is holding.
-- In a narrow window the plans are stacked.
+- In a narrow window the plans are stacked. After each move the page scrolls, if it has to, to a plan that shows the ringed pieces or else the mover. It waits while a finger is down, since scrolling would drag a piece.
 
 ## The code
 
@@ -80,15 +90,16 @@ It's all in site/src.
 | Files | What they have |
 |-|-|
 | grid, pleats, folds | Squares and strips, and how inside and outside relate |
-| floor_plan, furniture, walking, house, game, scores | The rules, with their claims |
+| floor_plan, furniture, walking, house, game, timeline, scores | The rules and the saved forms, with their claims |
 | proofs/ | The house's rules restated without their helpers, and the lemmas for its claims |
 | puzzle, moves, street | The nine houses, and the notation that they're written in |
-| layout, room_labels, errands, notice | Plain functions for where things are drawn, what a click or a drag asks for, and what's said |
-| play, progress, keys, pointer, sound | The page's state and input |
+| layout, room_labels, scrolling, errands, notice | Plain functions for where things are drawn, how far to scroll, what a click or a drag asks for, and what's said |
+| play, progress, keys, pointer, follow, sound | The page's state, storage, input and scrolling |
 | app, plan, cords, houses, help, draw/ | The views. Their styles are in site/styles |
 
-The page uses Stet's look, icons, dialog, tooltips, shortcuts and undo. It leaves out these parts:
+The page uses Stet's look, icons, dialog, tooltips and shortcuts. It leaves out these parts:
 
 - Tabs, for the row of houses, would take the arrow keys from the mover.
-- Toasts go away, and a refusal has to stay for as long as its piece is ringed.
+- Toasts go away, and a refusal has to stay for as long as its piece is ringed. They, and the storage's own notice, would also cover the sentence or a plan in a small window.
+- Stet's undo doesn't give out its steps, which have to be saved.
 - Panes and zoomable would let the plans differ in scale, and they're meant to be compared square for square.
