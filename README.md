@@ -21,6 +21,16 @@ Push the piano wholly into the parlor, and leave the house with every strip rest
 
 Each house has a hint, and can show a solution, which isn't scored. One Undo brings your own game back, however many times you've watched. Par is the number of pulls in that solution, and may not be the fewest. The browser remembers your games, your best scores, the house that you're in and the sound switch.
 
+## Houses of your own
+
+"My houses" lists your drafts and the houses that you've been sent, up to 50 together. Removing one takes its game and score too, after a question.
+
+**Building.** A draft begins as bare hall, or as a copy of the open house at its start, with no par. It has up to 30 pieces, a title of 1 to 40 characters, and a hint of up to 200. An edit is refused if it would leave a piece or the mover in a wall, outside the house or on something else, and the pieces in the way are ringed. A drag is one step of Undo.
+
+**Trying.** "Try it" needs exactly one piano that isn't wholly in the parlor, two by two squares of parlor, floor inside the front door, and floor at one end of every corded strip. Otherwise it lists all that's wrong. Finishing sets the par and the solution, which leaves out what was undone and any idle walking. A later finish replaces them only with fewer pulls. A game with help sets nothing, and nor does one of over 500 pushes and pulls. Changing anything but the title or hint clears the trial, par and solution, and undoing that brings the par and solution back.
+
+**Sending.** "Copy link" works while a house has a par. The link holds the whole house after its `#`, so no server sees it. Opening it adds the house to My houses, where it plays like the nine, and editing it makes a new draft. If you've been sent the same squares, furniture, mover, door and cords before, that entry keeps its game and score, and takes the link's title and hint, and the lower par with its solution. A link that can't be read, breaks a rule or doesn't finish changes nothing, and the page says so.
+
 ## What's saved
 
 - After a reload, or on a later visit, every house is as you left it: the strips, the furniture, the mover's square and the count of pulls. Undo and Redo lead where they did, for 100 steps each way.
@@ -28,6 +38,7 @@ Each house has a hint, and can show a solution, which isn't scored. One Undo bri
 - With several tabs, a house comes back as it was in the tab that last played in it. Looking at a house saves nothing over it. Play in one tab never changes the game on another's screen, or the saved game of another house.
 - A score that can't be read is dropped, and so is a game that can't be read or that breaks the rules of its house. The page says so, and keeps all the rest.
 - If the browser refuses to save, the page says so, and you can play on. The next move in that house tries again.
+- Drafts, trials and sent houses outlast a reload too, and the rules above cover them.
 
 It's all in the browser's local storage, so a browser that's killed outright can lose its last minute of saves.
 
