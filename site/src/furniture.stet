@@ -1,6 +1,6 @@
 // Pieces of furniture, and what it means for one to be whole.
 import ./folds { Folds }
-import ./grid { Cell, Direction, Line, Strip }
+import ./grid { Cell, Direction, Line, Strip, paces }
 
 pub table Kind | length: Line | depth: Line {
   piano        | 2            | 2
@@ -15,6 +15,33 @@ pub table Kind | length: Line | depth: Line {
 }
 
 pub fn Kind.noun(self) -> Text { @name.replace("_", " ") }
+
+// Where a piece is put in a house that has nothing tucked, by its north-west corner. That may be
+// anywhere, since it's also what's asked for before it's known to fit.
+pub data Placing { kind: Kind, column: Int, row: Int, is_turned: Bool = false }
+
+pub fn Placing.width(self) -> Line {
+  if @is_turned { @kind.depth } else { @kind.length }
+}
+
+pub fn Placing.height(self) -> Line {
+  if @is_turned { @kind.length } else { @kind.depth }
+}
+
+pub fn Placing.covers(self, cell: Cell) -> Bool {
+  @column <= cell.column < @column + @width() and @row <= cell.row < @row + @height()
+}
+
+pub fn Placing.overlaps(self, other: Placing) -> Bool {
+  @column < other.column + other.width()
+    and other.column < @column + @width()
+    and @row < other.row + other.height()
+    and other.row < @row + @height()
+}
+
+pub fn Placing.is_in_house(self) -> Bool {
+  0 <= @column <= paces - @width() and 0 <= @row <= paces - @height()
+}
 
 // One square pace of a piece. `across` and `down` say which, from the piece's north-west corner.
 pub data Part { across: Line, down: Line, cell: Cell }
@@ -47,24 +74,29 @@ pub fn parse(list: Str) -> List<Piece>? {
   for word in list.words() {
     (name, some(place)) = word.cut('@') else return none
     (corner, mark) = place.cut('|')
-    pieces.push(try placed(try Kind.from_name(name), try Cell.parse(corner), mark is not none))
+    Cell { column, row } = try Cell.parse(corner)
+    kind = try Kind.from_name(name)
+    pieces.push(try Placing { kind, column, row, is_turned: mark is not none }.piece())
   }
 
   pieces
 }
 
-fn placed(kind: Kind, corner: Cell, is_turned: Bool) -> Piece? {
-  (width, height) = if is_turned { (kind.depth, kind.length) } else { (kind.length, kind.depth) }
+// It's none if any of it would be outside the house.
+pub fn Placing.piece(self) -> Piece? {
+  if not @is_in_house() { return none }
   var parts = List<Part>()
-  for down in 0..height {
-    for across in 0..width {
-      column = try Line.of(corner.column + across)
-      row = try Line.of(corner.row + down)
-      parts.push(Part { across, down, cell: Cell { column, row } })
+  for down in 0..@height() {
+    for across in 0..@width() {
+      parts.push(Part { across, down, cell: Cell { column: @column + across, row: @row + down } })
     }
   }
 
-  Piece { kind, is_turned, parts }
+  Piece { kind: @kind, is_turned: @is_turned, parts }
+}
+
+pub fn Piece.placing(self) -> Placing {
+  Placing { kind: @kind, column: @corner().column, row: @corner().row, is_turned: @is_turned }
 }
 
 pub fn Piece.covers(self, cell: Cell) -> Bool { @parts.any(part => part.cell == cell) }

@@ -32,6 +32,17 @@ pub spec fn Axis.other(self) -> Axis {
 // A full row or column of the floor plan.
 pub data Strip { axis: Axis, line: Line }
 
+// The columns are numbered first, and then the rows.
+pub type StripNumber = Int where 0 <= it < 2 * paces
+
+pub fn Strip.number(self) -> StripNumber {
+  if @axis == :column { @line } else { paces + @line }
+}
+
+pub fn Strip.numbered(number: StripNumber) -> Strip {
+  Strip { axis: if number < paces { :column } else { :row }, line: number % paces }
+}
+
 const column_letters = "ABCDEFGHIJKL"
 
 pub fn Cell.is_in_house(self) -> Bool { 0 <= @column < paces and 0 <= @row < paces }

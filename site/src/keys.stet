@@ -25,7 +25,7 @@ const other_commands: List<Command<Order>> = [
 const row_keys = "1234567890-="
 
 const cord_commands: List<Command<Order>> = List.filled_by(2 * paces, i => {
-  strip = Strip { axis: if i < paces { :column } else { :row }, line: i % paces }
+  strip = Strip.numbered(i)
   keys = match strip.axis {
     :column => strip.label().lower_ascii()
     :row => row_keys[strip.line..strip.line + 1]
