@@ -84,6 +84,9 @@ pub fn parse(list: Str) -> List<Piece>? {
 
 // It's none if any of it would be outside the house.
 pub fn Placing.piece(self) -> Piece? {
+  claim (result is not none) == @is_in_house()
+  claim if result is some(piece) { piece.placing() == self }
+
   if not @is_in_house() { return none }
   var parts = List<Part>()
   for down in 0..@height() {

@@ -43,7 +43,7 @@ fn are_apart(pieces: [Piece]) -> Bool {
   }
 }
 
-fn has_window(strip: Strip, plan: FloorPlan) -> Bool {
+pub fn has_window(strip: Strip, plan: FloorPlan) -> Bool {
   windows_of(strip).any(window => plan.is_floor(window.sill))
 }
 
