@@ -3,6 +3,7 @@ import json { Json }
 import ./game { Game, Outcome, Snapshot, most_pulls }
 import ./house { House }
 import ./moves { Move }
+import ./trail { Deed, Trail }
 
 // Undo goes back no further than this.
 const most_steps = 1000
@@ -15,6 +16,8 @@ pub type Timeline {
   pub readonly start: House,
   pub readonly games: List<Game>,
   pub readonly at: Size,
+  // Only the trial of a draft has one.
+  pub readonly trail: Trail? = none,
 }
   claim @at < @games.size
   claim @start.tucked_count() == 0 and every game in @games { game.belongs_in(@start) }
@@ -29,6 +32,12 @@ pub fn Timeline.new(take start: House) -> Timeline {
   Timeline { games: [Game(start)], start, at: 0 }
 }
 
+pub fn Timeline.trial(take start: House) -> Timeline {
+  require start.tucked_count() == 0
+
+  Timeline { games: [Game(start)], start, at: 0, trail: Trail {} }
+}
+
 pub fn Timeline.current(self) -> read Game { @games[@at] }
 
 pub fn Timeline.can_undo(self) -> Bool { @at > 0 }
@@ -39,18 +48,22 @@ pub fn Timeline.undo(edit self) {
   require @can_undo()
 
   @at -= 1
+  if edit @trail is some(trail) { trail.undo() }
 }
 
 pub fn Timeline.redo(edit self) {
   require @can_redo()
 
   @at += 1
+  if edit @trail is some(trail) { trail.redo() }
 }
 
-// Takes a step to this game, in place of whatever could be redone.
-fn Timeline.advance(edit self, take game: Game) {
+// Takes a step to this game, in place of whatever could be redone. It's a new game if no deed led
+// to it.
+fn Timeline.advance(edit self, take game: Game, deed: Deed? = none) {
   proved require game.belongs_in(@start) and not (game.is_showing and @current().is_showing)
 
+  if edit @trail is some(trail) { trail.add(deed, most_steps) }
   @games.truncate(@at + 1)
   @games.push(game)
   if @at >= most_steps {
@@ -67,9 +80,14 @@ pub fn Timeline.make(edit self, move: Move) -> Outcome {
   before = copy @current()
   outcome = @games[@at].make(move)
   if outcome != :walked {
+    deed = match move {
+      :step(direction) => Deed.push(before.house.mover, direction)
+      :pull(strip) => Deed.pull(strip)
+    }
+
     var after = replace(edit @games[@at], before)
     after.take_over()
-    @advance(after)
+    @advance(after, deed: deed)
   }
 
   outcome
@@ -103,9 +121,17 @@ fn Timeline.own_at(self) -> Size {
 
 spec fn Timeline.own_game(self) -> Game { @games[@own_at()] }
 
-pub fn Timeline.leave_showing(edit self) { @at = @own_at() }
+fn Timeline.own_trail(self) -> Trail? {
+  var trail = try @trail
+  if @current().is_showing { trail.undo() }
+  trail
+}
 
-data Saved { games: List<Snapshot>, at: Size }
+pub fn Timeline.leave_showing(edit self) {
+  if @current().is_showing { @undo() }
+}
+
+data Saved { games: List<Snapshot>, at: Size, trail: Trail? = none }
 Saved is Json { is_saved = true }
 
 // The player's own game, and the steps on either side of it. A showing keeps the game before it.
@@ -114,13 +140,18 @@ fn Timeline.saved(self) -> Saved {
   var first = max(0, own - saved_steps)
   if @games[first].is_showing { first -= 1 }
   end = min(@games.size, own + saved_steps + 1)
-  Saved { games: @games[first..end].map(game => game.snapshot()), at: own - first }
+  Saved {
+    games: @games[first..end].map(game => game.snapshot()),
+    at: own - first,
+    trail: @own_trail(),
+  }
 }
 
 fn Saved.restore(self, start: House) -> Timeline? {
   claim every timeline: Timeline {
     (result == timeline)
       == ((timeline.start, timeline.at, timeline.games.size) == (start, @at, @games.size)
+        and timeline.trail == @trail
         and every i, snapshot in @games { snapshot.restore(start) == timeline.games[i] })
   }
 
@@ -137,7 +168,7 @@ fn Saved.restore(self, start: House) -> Timeline? {
     games.push(game)
   }
 
-  Timeline { start, games, at: @at }
+  Timeline { start, games, at: @at, trail: @trail }
 }
 
 pub fn Timeline.encode(self) -> Text { json.encode(@saved()) }
@@ -153,6 +184,7 @@ pub proof fn a_reload_changes_no_game(before: Timeline) {
   require before.games.all(game => game.pulls <= most_pulls)
   claim Timeline.parse(before.encode(), before.start) is some(after)
     and after.current() == before.own_game()
+    and after.trail == before.own_trail()
     and every steps in -100..=100 {
       after.games.get(after.at + steps) == before.games.get(before.own_at() + steps)
     }
@@ -163,6 +195,7 @@ pub proof fn a_reload_changes_no_game(before: Timeline) {
     start: before.start,
     games: before.games[first..first + saved.games.size],
     at: saved.at,
+    trail: saved.trail,
   }
 
   prove every i, snapshot in saved.games { snapshot.restore(before.start) == kept.games[i] } by {
