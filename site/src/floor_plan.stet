@@ -82,14 +82,25 @@ pub fn FloorPlan.parse(drawing: Str, door: Str, cords: Str) -> FloorPlan? {
 
   var tiles = List<Tile>(), strips = List<Strip>()
   for line in lines {
-    for letter in line.bytes { tiles.push(try parse_tile(letter)) }
+    for letter in line.bytes { tiles.push(try Tile.parse(letter)) }
   }
 
   for label in cords.words() { strips.push(try Strip.parse(label)) }
   FloorPlan { tiles, door: (try Strip.parse(door)).line, cords: strips }
 }
 
-fn parse_tile(letter: u8) -> Tile? {
+pub fn Tile.letter(self) -> u8 {
+  match self {
+    :floor(room) => room.letter
+    :wall => '#'
+    :shelves => '='
+    :hearth => 'F'
+  }
+}
+
+pub fn Tile.parse(letter: u8) -> Tile? {
+  claim every tile: Tile { (result == tile) == (tile.letter() == letter) }
+
   match letter {
     '#' => Tile.wall
     '=' => Tile.shelves
