@@ -24,12 +24,12 @@ view Page() {
     <main>
       <div class="bar">
         <hgroup class="brief">
-          <h2>{play.puzzle.title}</h2>
-          <p>{play.puzzle.brief}</p>
+          <h2>{play.job.blueprint.title}</h2>
+          <p>{play.job.brief}</p>
         </hgroup>
         <Tally/>
       </div>
-      <div class="plans" key={play.index}>
+      <div class="plans" key={play.job.id}>
         <Plan side={:inside}/>
         <Plan side={:outside}/>
         if play.house.is_finished() { <Finish/> }
@@ -71,9 +71,15 @@ view Tally() {
     </ul>
     <p class="pulls">
       <strong>{play.pulls.with_noun("pull", "pulls")}</strong>
-      <small>"par {play.puzzle.par()}"</small>
+      <Par par={play.job.blueprint.par()}/>
     </p>
   </div>
+}
+
+view Par(par: Int?) {
+  <small>
+    if par is some(pulls) { "par {pulls}" } else { "no par yet" }
+  </small>
 }
 
 view Goal(is_met: Bool, children: view()) {

@@ -41,7 +41,7 @@ view Tassel(strip: Strip) {
 
   <button
     class="cord plain on-{strip.axis.name}"
-    class.beckoning={play.notice == :welcome and play.index == 0}
+    class.beckoning={play.notice == :welcome and play.job.origin == :street(0)}
     class.tucked={@is_tucked}
     class.snagged={play.house.snag(strip) is not none}
     style.left="{percent(@point.0)}%"

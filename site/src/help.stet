@@ -7,7 +7,7 @@ import ./play
 pub view HintDialog(on.close) {
   <Dialog class="advice" aria-label="A hint" on.close={on.close()}>
     <h2>"A hint"</h2>
-    <p>{play.puzzle.hint}</p>
+    <p>{play.job.blueprint.hint}</p>
     <p class="muted">
       "Or watch a solution from the start. It isn't scored, and Undo brings your own game back."
     </p>

@@ -1,5 +1,6 @@
 // Going from house to house: the row of them along the top, and the card that a finished one shows.
 import icons { Icon }
+import ./job { Job }
 import ./layout { Layout, percent }
 import ./play
 import ./pointer
@@ -15,7 +16,7 @@ pub view Street() {
 
 // A finished house has its lights on, and one that was finished in par has a gilded roof.
 view Cottage(index: Size, puzzle: Puzzle) {
-  live best = progress.best(puzzle)
+  live best = progress.best(puzzle.id)
   live label = match @best {
     some(pulls) => "{puzzle.title}, finished in {pulls} pulls"
     none => puzzle.title
@@ -26,9 +27,9 @@ view Cottage(index: Size, puzzle: Puzzle) {
     class.lit={@best is not none}
     class.gilded={@best is some(pulls) and pulls <= puzzle.par()}
     aria-label={@label}
-    aria-current={if index == play.index { "true" } else { "false" }}
+    aria-current={if play.job.origin == :street(index) { "true" } else { "false" }}
     data-tip={@label}
-    on.click={play.open(index)}
+    on.click={play.open(Job.on_street(index))}
   >
     <svg viewBox="0 0 32 34" aria-hidden="true">
       <path class="front" d="M5 14h22v18H5Z"/>
@@ -63,7 +64,7 @@ pub view Finish() {
 }
 
 view Card() {
-  live is_street_finished = puzzles.all(puzzle => progress.best(puzzle) is not none)
+  live is_street_finished = puzzles.all(puzzle => progress.best(puzzle.id) is not none)
 
   // The focus scrolls the page to the card, so it waits for the end of a drag.
   var is_let_go = not pointer.is_pressed
@@ -77,15 +78,15 @@ view Card() {
     <p>
       if play.was_shown {
         "That was with help, so it isn't scored."
-      } else {
-        {verdict(play.pulls, play.puzzle.par())}
+      } else if play.job.blueprint.par() is some(par) {
+        {verdict(play.pulls, par)}
       }
     </p>
     if @is_street_finished { <p>"Every house on the street has its music."</p> }
     <div class="row">
       <button on.click={play.start_over()}>"Play it again"</button>
-      if progress.next_house(play.index) is some(index) {
-        <button class="primary" autofocus={@is_let_go} on.click={play.open(index)}>
+      if progress.next_house(play.job.street_index()) is some(index) {
+        <button class="primary" autofocus={@is_let_go} on.click={play.open(Job.on_street(index))}>
           "Next house"<Icon name={icons.arrow_right}/>
         </button>
       }

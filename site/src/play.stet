@@ -3,6 +3,7 @@ import ./errands { Errand }
 import ./game { Outcome }
 import ./grid { Strip }
 import ./house { Bump, Snag }
+import ./job { Job }
 import ./moves { Move }
 import ./notice { Notice }
 import ./progress
@@ -10,11 +11,11 @@ import ./sound
 import ./street { puzzles }
 import ./timeline { Timeline }
 
-pub var index = progress.last_opened()
-var timeline = progress.saved_game(puzzles[@index]) else Timeline(puzzles[@index].house())
+pub var job = last_job()
+var timeline = progress.saved_game(@job.id, @job.start) else @job.new_timeline()
 
-// The games in the houses that aren't open, by their index.
-var waiting = Map<Size, Timeline>()
+// The games in the houses that aren't open, by their ids.
+var waiting = Map<Text, Timeline>()
 
 pub var notice = Notice.welcome
 
@@ -33,8 +34,7 @@ pub var turns = 0
 // The strip whose cord the pointer or the focus is on.
 pub var considered: Strip? = none
 
-pub live puzzle = puzzles[@index]
-pub live start = @puzzle.house()
+pub live start = @job.start
 live current = @timeline.current()
 pub live house = @current.house
 pub live facing = @current.facing
@@ -46,6 +46,11 @@ pub live can_start_over = @house != @start or @pulls > 0 or @was_shown
 
 pub live marked_strip = @notice.marked_strip(@considered)
 pub live culprits = @notice.culprits(@house, @considered)
+
+fn last_job() -> Job {
+  id = progress.last_opened()
+  Job.on_street(puzzles.find_where(puzzle => puzzle.id == id) else 0)
+}
 
 pub fn consider(strip: Strip?) {
   @considered = strip
@@ -73,7 +78,7 @@ fn attempt(move: Move) -> Outcome? {
   }
 
   @notice = if move is :pull(strip) { :pulled(strip) } else { :quiet }
-  if outcome != :walked and @house.is_finished() { progress.note_game(@puzzle, @current) }
+  if outcome != :walked and @house.is_finished() { progress.note_game(@job.id, @current) }
   save()
   outcome
 }
@@ -90,23 +95,23 @@ fn perform(move: Move, is_own: Bool) -> Outcome {
 
 fn save() {
   if @current.is_showing {
-    progress.note_showing(@puzzle, @timeline)
+    progress.note_showing(@job.id, @timeline)
   } else {
-    progress.note_play(@puzzle, @timeline)
+    progress.note_play(@job.id, @timeline)
   }
 }
 
-pub fn open(chosen: Size) {
-  if chosen == @index { return }
+pub fn open(take chosen: Job) {
+  if chosen.id == @job.id { return }
   clear_for_jump()
   @timeline.leave_showing()
-  @waiting[@index] = @timeline
+  @waiting[@job.id] = @timeline
 
-  @index = chosen
-  @timeline = progress.resume(@puzzle, @waiting.swap_remove(chosen))
+  @job = chosen
+  @timeline = progress.resume(@job, @waiting.swap_remove(@job.id))
   @considered = none
   @notice = :welcome
-  progress.note_opened(@puzzle)
+  progress.note_opened(@job.id)
 }
 
 pub fn undo() {
@@ -114,7 +119,7 @@ pub fn undo() {
   clear_for_jump()
   was_showing = @current.is_showing
   @timeline.undo()
-  if was_showing { progress.note_showing(@puzzle, @timeline) } else { save() }
+  if was_showing { progress.note_showing(@job.id, @timeline) } else { save() }
 }
 
 pub fn redo() {
@@ -180,19 +185,20 @@ action run_errand() {
 }
 
 pub fn show_solution() {
+  solution = @job.blueprint.solution else return
   clear_for_jump()
   @timeline.begin_showing()
   save()
   @notice = :showing
-  play_solution()
+  play_solution(solution)
 }
 
 tested claim if play_solution.running { @was_shown }
 
-action play_solution() {
+action play_solution(solution: List<Move>) {
   restart if running
 
-  for move in @puzzle.moves() {
+  for move in solution {
     await sleep(if @is_folding or move is :pull(_) { 700ms } else { 150ms })
     _ = perform(move, is_own: false) catch _ { panic("the solution has a move that's refused") }
     save()

@@ -2,19 +2,19 @@
 // is under its own, so that a move never writes over a score or another house.
 import storage
 import ./game { Game }
-import ./puzzle { Puzzle }
+import ./house { House }
+import ./job { Job }
 import ./scores { Progress }
 import ./street { puzzles }
 import ./timeline { Timeline }
 
 const scores_key = "missing-rooms"
-
-fn game_key(puzzle: Puzzle) -> Text { "missing-rooms-game-{puzzle.id}" }
+const game_key_start = "missing-rooms-game-"
 
 live saved = storage.slot(scores_key, Progress(), from_text: Progress.salvage, shows_notice: false)
 
 // What each house had saved when this tab last read or wrote it. Anything else is another tab's.
-var seen: Map<Text, Text?> = Map.of(puzzles, puzzle => (puzzle.id, saved_text(puzzle)))
+var seen = saved_texts()
 
 // The houses whose latest game the browser refused to save.
 var unsaved = Set<Text>()
@@ -30,7 +30,7 @@ task drop_unreadable {
     change_scores(_ => {})
   }
 
-  for puzzle in puzzles { _ = read_or_drop(puzzle) }
+  for puzzle in puzzles { _ = read_or_drop(puzzle.id, puzzle.house()) }
 }
 
 fn are_scores_damaged() -> Bool {
@@ -43,64 +43,66 @@ fn change_scores(change: pure fn(edit Progress)) {
   @saved.change(change)
 }
 
-pub fn last_opened() -> Size {
-  puzzles.find_where(puzzle => puzzle.id == @saved.value.last_opened) else 0
+pub fn last_opened() -> Text { @saved.value.last_opened }
+
+pub fn best(id: Str) -> Int? { @saved.value.best(id) }
+
+pub fn next_house(current: Size?) -> Size? { @saved.value.next_house(puzzles, current) }
+
+pub fn note_opened(id: Str) { change_scores(it => it.note_opened(id)) }
+
+pub fn note_game(id: Str, game: Game) { change_scores(it => it.note_game(id, game)) }
+
+fn saved_text(id: Str) -> Text? { Storage.get(:local, game_key_start + id) }
+
+fn saved_texts() -> Map<Text, Text?> {
+  ids = Storage.keys(:local).filter_map(key => key.strip_prefix(game_key_start).map(id => "{id}"))
+  Map.of(ids, id => (id, saved_text(id)))
 }
 
-pub fn best(puzzle: Puzzle) -> Int? { @saved.value.best(puzzle.id) }
+pub fn saved_game(id: Str, start: House) -> Timeline? { Timeline.parse(try saved_text(id), start) }
 
-pub fn next_house(current: Size) -> Size? { @saved.value.next_house(puzzles, current) }
-
-pub fn note_opened(puzzle: Puzzle) { change_scores(it => it.note_opened(puzzle.id)) }
-
-pub fn note_game(puzzle: Puzzle, game: Game) { change_scores(it => it.note_game(puzzle.id, game)) }
-
-fn saved_text(puzzle: Puzzle) -> Text? { Storage.get(:local, game_key(puzzle)) }
-
-pub fn saved_game(puzzle: Puzzle) -> Timeline? {
-  Timeline.parse(try saved_text(puzzle), puzzle.house())
-}
-
-fn read_or_drop(puzzle: Puzzle) -> Timeline? {
-  found = saved_game(puzzle)
-  if found is none and saved_text(puzzle) is not none {
+fn read_or_drop(id: Str, start: House) -> Timeline? {
+  found = saved_game(id, start)
+  if found is none and saved_text(id) is not none {
     @has_dropped = true
-    _ = write_game(puzzle, none)
+    _ = write_game(id, none)
   }
 
   found
 }
 
-fn write_game(puzzle: Puzzle, text: Str?) -> Bool {
-  is_saved = Storage.set(:local, game_key(puzzle), text)
-  @seen[puzzle.id] = saved_text(puzzle)
+fn write_game(id: Str, text: Str?) -> Bool {
+  is_saved = Storage.set(:local, game_key_start + id, text)
+  @seen[id] = saved_text(id)
   is_saved
 }
 
-fn is_played_elsewhere(puzzle: Puzzle) -> Bool { @seen.get(puzzle.id) != some(saved_text(puzzle)) }
+fn is_played_elsewhere(id: Str) -> Bool { (@seen.get(id) else none) != saved_text(id) }
 
 // The game to go on with in this house, where `left` is the one that this tab left there. That has
 // more steps than are saved, so it stands unless another tab has played there since.
-pub fn resume(puzzle: Puzzle, take left: Timeline?) -> Timeline {
-  newer = if left is none or is_played_elsewhere(puzzle) { read_or_drop(puzzle) } else { none }
-  @seen[puzzle.id] = saved_text(puzzle)
-  newer else left else Timeline(puzzle.house())
+pub fn resume(job: Job, take left: Timeline?) -> Timeline {
+  newer = if left is none or is_played_elsewhere(job.id) {
+    read_or_drop(job.id, job.start)
+  } else {
+    none
+  }
+
+  @seen[job.id] = saved_text(job.id)
+  newer else left else job.new_timeline()
 }
 
-pub fn note_play(puzzle: Puzzle, timeline: Timeline) {
+pub fn note_play(id: Str, timeline: Timeline) {
   // A game mustn't come back finished without the score that the browser refused earlier.
   if @saved.has_failed {
     change_scores(_ => {})
   }
 
-  if write_game(puzzle, timeline.encode()) {
-    _ = @unsaved.swap_remove(puzzle.id)
-  } else {
-    @unsaved.add(puzzle.id)
-  }
+  if write_game(id, timeline.encode()) { _ = @unsaved.swap_remove(id) } else { @unsaved.add(id) }
 }
 
 // A showing is saved for Redo to reach. But to watch isn't to play, so another tab's game stays.
-pub fn note_showing(puzzle: Puzzle, timeline: Timeline) {
-  if not is_played_elsewhere(puzzle) { note_play(puzzle, timeline) }
+pub fn note_showing(id: Str, timeline: Timeline) {
+  if not is_played_elsewhere(id) { note_play(id, timeline) }
 }

@@ -75,13 +75,14 @@ pub fn Progress.note_game(edit self, id: Str, game: Game) {
 }
 
 // Where "Next house" leads: along the street, and from its end back to one that has no score.
-pub fn Progress.next_house(self, street: [Puzzle], current: Size) -> Size? {
-  require current < street.size
-  claim if result is some(next) { next < street.size and next != current }
+// `current` is none for a house that isn't on the street.
+pub fn Progress.next_house(self, street: [Puzzle], current: Size?) -> Size? {
+  require if current is some(index) { index < street.size }
+  claim if result is some(next) { next < street.size and current != next }
   claim if result is none {
-    every i, puzzle in street { i == current or @best(puzzle.id) is not none }
+    every i, puzzle in street { current == i or @best(puzzle.id) is not none }
   }
 
-  if current + 1 < street.size { return current + 1 }
-  street[..current].find_where(puzzle => @best(puzzle.id) is none)
+  if current is some(index) and index + 1 < street.size { return index + 1 }
+  street[..(current else street.size)].find_where(puzzle => @best(puzzle.id) is none)
 }
