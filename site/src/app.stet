@@ -5,13 +5,15 @@ import ./follow { Follow }
 import ./help { HintDialog, RulesDialog }
 import ./houses { Finish, Street }
 import ./keys
+import ./my_houses
 import ./plan { Plan }
 import ./play
 import ./progress
 import ./sound
+import ./visits
 
-// Nothing writes to the browser's storage behind the back of the rules for scores and games.
-claim never uses Storage.set except [progress.change_scores, progress.write_game, sound.toggle]
+// Nothing writes to the browser's storage behind the back of the rules for scores, games and houses.
+claim never uses Storage.set except [progress.change_scores, progress.write_game, my_houses.save, sound.toggle]
 
 view Page() {
   <div class="page" on.keydown={keys.press(event)}>
@@ -50,9 +52,15 @@ view Page() {
 }
 
 view Warning() {
-  if progress.is_refused or progress.has_dropped {
+  live is_refused = progress.is_refused or my_houses.is_refused
+
+  if @is_refused or progress.has_dropped or visits.mishap is not none {
     <p class="saving" role="alert">
-      if progress.is_refused {
+      if visits.mishap is some(mishap) {
+        <strong>{mishap.sentence()}</strong>
+        <button class="link" on.click={visits.dismiss_mishap()}>"Dismiss"</button>
+      }
+      if @is_refused {
         <span>"Your progress couldn't be saved. You can play on."</span>
       }
       if progress.has_dropped {

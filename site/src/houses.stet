@@ -1,12 +1,12 @@
 // Going from house to house: the row of them along the top, and the card that a finished one shows.
 import icons { Icon }
-import ./job { Job }
 import ./layout { Layout, percent }
 import ./play
 import ./pointer
 import ./progress
 import ./puzzle { Puzzle }
 import ./street { puzzles }
+import ./visits
 
 pub view Street() {
   <nav class="street" aria-label="Houses">
@@ -29,7 +29,7 @@ view Cottage(index: Size, puzzle: Puzzle) {
     aria-label={@label}
     aria-current={if play.job.origin == :street(index) { "true" } else { "false" }}
     data-tip={@label}
-    on.click={play.open(Job.on_street(index))}
+    on.click={visits.open_street(index)}
   >
     <svg viewBox="0 0 32 34" aria-hidden="true">
       <path class="front" d="M5 14h22v18H5Z"/>
@@ -86,7 +86,7 @@ view Card() {
     <div class="row">
       <button on.click={play.start_over()}>"Play it again"</button>
       if progress.next_house(play.job.street_index()) is some(index) {
-        <button class="primary" autofocus={@is_let_go} on.click={play.open(Job.on_street(index))}>
+        <button class="primary" autofocus={@is_let_go} on.click={visits.open_street(index)}>
           "Next house"<Icon name={icons.arrow_right}/>
         </button>
       }

@@ -5,6 +5,7 @@ import ./grid { Strip }
 import ./house { Bump, Snag }
 import ./job { Job }
 import ./moves { Move }
+import ./my_houses
 import ./notice { Notice }
 import ./progress
 import ./sound
@@ -49,7 +50,7 @@ pub live culprits = @notice.culprits(@house, @considered)
 
 fn last_job() -> Job {
   id = progress.last_opened()
-  Job.on_street(puzzles.find_where(puzzle => puzzle.id == id) else 0)
+  my_houses.job_of(id) else Job.on_street(puzzles.find_where(puzzle => puzzle.id == id) else 0)
 }
 
 pub fn consider(strip: Strip?) {
@@ -93,8 +94,9 @@ fn perform(move: Move, is_own: Bool) -> Outcome {
   outcome
 }
 
-fn save() {
-  if @current.is_showing {
+fn save(was_showing: Bool = false) {
+  if @job.origin is not :street(_) and not my_houses.has_saved(@job) { return }
+  if was_showing or @current.is_showing {
     progress.note_showing(@job.id, @timeline)
   } else {
     progress.note_play(@job.id, @timeline)
@@ -102,7 +104,6 @@ fn save() {
 }
 
 pub fn open(take chosen: Job) {
-  if chosen.id == @job.id { return }
   clear_for_jump()
   @timeline.leave_showing()
   @waiting[@job.id] = @timeline
@@ -119,7 +120,7 @@ pub fn undo() {
   clear_for_jump()
   was_showing = @current.is_showing
   @timeline.undo()
-  if was_showing { progress.note_showing(@job.id, @timeline) } else { save() }
+  save(was_showing: was_showing)
 }
 
 pub fn redo() {

@@ -25,6 +25,8 @@ pub var has_dropped = false
 
 pub fn dismiss_dropped() { @has_dropped = false }
 
+pub fn note_dropped() { @has_dropped = true }
+
 task drop_unreadable {
   if are_scores_damaged() {
     change_scores(_ => {})
@@ -70,6 +72,14 @@ fn read_or_drop(id: Str, start: House) -> Timeline? {
   }
 
   found
+}
+
+pub fn check_game(job: Job) { _ = read_or_drop(job.id, job.start) }
+
+pub fn forget(id: Str) {
+  _ = write_game(id, none)
+  _ = @unsaved.swap_remove(id)
+  if best(id) is not none { change_scores(it => it.forget(id)) }
 }
 
 fn write_game(id: Str, text: Str?) -> Bool {

@@ -5,8 +5,8 @@ import ./puzzle { Puzzle }
 
 // Other files can change the scores only by the functions here.
 pub type Progress { pub readonly last_opened: Text = "", fewest_pulls: Map<Text, Int> = Map() }
-  // A best score is never lost, and never gets worse.
-  claim every method {
+  // A best score never gets worse, and is lost only with its house.
+  claim every method except [forget] {
     every id: Text {
       if old @best(id) is some(was) { @best(id) is some(now) and now <= was }
     }
@@ -72,6 +72,13 @@ pub fn Progress.note_game(edit self, id: Str, game: Game) {
   if game.was_shown or not game.house.is_finished() { return }
   edit fewest = @fewest_pulls.get_or_insert(id, game.pulls)
   fewest = min(fewest, game.pulls)
+}
+
+pub fn Progress.forget(edit self, id: Str) {
+  claim @best(id) is none and @last_opened == old @last_opened
+  claim every other: Text { other == id or @best(other) == old @best(other) }
+
+  _ = @fewest_pulls.swap_remove(id)
 }
 
 // Where "Next house" leads: along the street, and from its end back to one that has no score.

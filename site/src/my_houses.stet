@@ -1,0 +1,105 @@
+// Keeps the shelf in the browser. Each house is under its own key, so that saving one never writes
+// over another, even from another tab.
+import page
+import storage
+import ./blueprint { Blueprint }
+import ./job { Job }
+import ./progress
+import ./shelf { Entry, Shelf }
+
+// An id begins as none of the nine does, since their games and scores are kept alongside.
+const id_start = "own-"
+const key_start = "missing-rooms-"
+
+// What each house had saved when this tab last read or wrote it. Anything else is another tab's.
+var seen = saved_texts()
+pub var shelf = shelf_of(@seen)
+
+// The houses whose latest change the browser refused to save.
+var unsaved = Set<Text>()
+pub live is_refused = not @unsaved.is_empty()
+
+live other_tabs = storage.watch(key_start + id_start, on.outside_change: catch_up())
+
+task drop_unreadable {
+  for id in @seen.keys() {
+    if @seen.has(id) and not @shelf.entries.has(id) { drop(id) }
+
+    // Fifty long games take a while to check, and the page goes on meanwhile.
+    if job_of(id) is some(job) { progress.check_game(job) }
+    await sleep(1ms)
+  }
+}
+
+fn saved_texts() -> Map<Text, Text> {
+  var texts = Map<Text, Text>()
+  for key in Storage.keys(:local) {
+    if key.starts_with(key_start + id_start) and Storage.get(:local, key) is some(text) {
+      texts[key[key_start.size..]] = text
+    }
+  }
+
+  texts
+}
+
+fn shelf_of(texts: Map<Text, Text>) -> Shelf {
+  var found = Shelf()
+  for id, text in texts { found.set(id, Entry.parse(text)) }
+  found
+}
+
+// Notes what's saved for a house now, and says whether that's news.
+fn look_at(id: Str) -> Bool {
+  text = Storage.get(:local, key_start + id)
+  if text == @seen.get(id) { return false }
+  if text is some(found) { @seen[id] = found } else { _ = @seen.swap_remove(id) }
+  true
+}
+
+// Takes in what other tabs have saved. Every change begins with this, since they may not have been
+// heard yet.
+fn catch_up() {
+  for id in @seen.keys() + saved_texts().keys() { catch_up_on(id) }
+}
+
+fn catch_up_on(id: Str) {
+  if not look_at(id) { return }
+  _ = @unsaved.swap_remove(id)
+  @shelf.set(id, Entry.parse(@seen.get(id) else ""))
+  if @seen.has(id) and not @shelf.entries.has(id) { drop(id) }
+}
+
+fn drop(id: Str) {
+  progress.note_dropped()
+  save(id)
+  progress.forget(id)
+}
+
+// Saves a house as the shelf has it, which may be not at all.
+fn save(id: Str) {
+  if Storage.set(:local, key_start + id, @shelf.entries.get(id)?.encode()) {
+    _ = @unsaved.swap_remove(id)
+  } else {
+    @unsaved.add(id)
+  }
+
+  _ = look_at(id)
+}
+
+pub fn job_of(id: Str) -> Job? { Job.own(id, try @shelf.entries.get(id)) }
+
+// Returns the house's id. It fails if the shelf is full.
+pub fn receive(sent: Blueprint) -> Text {
+  catch_up()
+  id = @shelf.receive(id_start + page.uuid(), sent)
+  save(id)
+  id
+}
+
+// Whether the job's house is saved with the design that's being played, so that its game can be.
+// If the browser refused to save the house, this tries again.
+pub fn has_saved(job: Job) -> Bool {
+  catch_up_on(job.id)
+  if @unsaved.has(job.id) { save(job.id) }
+  not @unsaved.has(job.id) and @shelf.entries.get(job.id)?.blueprint.design == job.blueprint.design
+}

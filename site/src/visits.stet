@@ -1,0 +1,57 @@
+// Going to a house: one of the nine, one of My houses, or the one that a link holds.
+import browser
+import router
+import ./job { Job }
+import ./my_houses
+import ./parcel
+import ./play
+import ./shelf { Full, most_houses }
+
+const link_mark = "house="
+
+pub type Mishap = bad_link | no_room_for_link
+
+// This stays until it's dismissed, or another house is opened.
+pub var mishap: Mishap? = none
+
+pub fn dismiss_mishap() { @mishap = none }
+
+pub fn Mishap.sentence(self) -> Text {
+  match self {
+    :bad_link => "That link doesn't hold a house that can be finished."
+    :no_room_for_link => "My houses is full, at {most_houses}. Remove one, and open the link again."
+  }
+}
+
+// A link is taken off the address once it's read, or a reload would open it again.
+task follow_link {
+  restart on router.fragment()
+
+  fragment = router.fragment()
+  if fragment.is_empty() { return }
+  router.replace("?")
+  open_link(fragment)
+}
+
+fn open_link(fragment: Str) {
+  found = parcel.unpack(fragment.strip_prefix(link_mark) else "")
+  if found is some(sent) and sent.solution is not none {
+    id = my_houses.receive(sent) catch Full(_) {
+      @mishap = Mishap.no_room_for_link
+      return
+    }
+
+    enter(my_houses.job_of(id) else panic("a house with a solution has no flaw"))
+  } else {
+    @mishap = Mishap.bad_link
+  }
+}
+
+fn enter(take job: Job) {
+  @mishap = none
+  play.open(job)
+}
+
+pub fn open_street(index: Size) {
+  if play.job.origin != :street(index) { enter(Job.on_street(index)) }
+}

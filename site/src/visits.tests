@@ -1,0 +1,136 @@
+// Opening links.
+import test_tabs { BrowserTab, css, open_tab, role, wait }
+import ./blueprint { Blueprint, mine }
+import ./reading { mover_on, piece_on, play }
+import ./shelf { wide_open }
+
+with test_tabs
+
+const refusal = "That link doesn't hold a house that can be finished."
+
+pub fn link_for(blueprint: Blueprint) -> Text { "/#house={parcel.pack(blueprint)}" }
+
+pub fn heading(tab: BrowserTab) -> List<Text> { tab.texts(css(".brief h2, .pulls > *")) }
+
+pub fn all_saved(tab: BrowserTab) -> List<(Text, Text?)> {
+  tab.stored_keys(:local).map(key => (key, tab.stored(:local, key)))
+}
+
+pub fn house_keys(tab: BrowserTab) -> List<Text> {
+  tab.stored_keys(:local).filter(key => key.starts_with("missing-rooms-own-"))
+}
+
+pub fn show(tab: BrowserTab, time: Duration) {
+  for button in ["Hint", "Show me"] { tab.click(button) }
+  wait(time)
+}
+
+test "a link opens its house, which Show me finishes in its par, unscored" {
+  tab = open_tab(link_for(mine("ee G ee G")))
+  expect heading(tab) == ["Mine", "0 pulls", "par 2"] and tab.address() == "/"
+  expect piece_on(tab, "inside", "piano") == "D3 E3 D4 E4" and mover_on(tab, "inside") == "B3"
+  tab.click("Hint")
+  expect tab.has_text(role(:dialog), "This house has no hint.")
+  tab.click("Show me")
+  wait(5s)
+  expect tab.is_visible("That was with help, so it isn't scored.") and tab.is_visible("2 pulls")
+  tab.click("Next house")
+  expect heading(tab) == ["The Narrow Door", "0 pulls", "par 2"]
+}
+
+test "a sent house has its own game and score, which outlast a reload and a second link" {
+  tab = open_tab(link_for(mine("ee G ee G")))
+  play(tab, "ee G")
+  tab.reload()
+  expect heading(tab) == ["Mine", "1 pull", "par 2"]
+  tab.click("The Narrow Door")
+  tab.reload()
+  expect heading(tab) == ["The Narrow Door", "0 pulls", "par 2"]
+
+  tab.visit(link_for(mine("ee G G G ee G")))
+  expect heading(tab) == ["Mine", "1 pull", "par 2"] and tab.is_visible("Restore column G")
+  play(tab, "ee G")
+  expect tab.is_visible("2 pulls, which is par.") and tab.count(css(".cottage.lit")) == 0
+  expect house_keys(tab).size == 1
+}
+
+test "the link of the house that's open changes its words and par, and not its game" {
+  var better = mine("ee G ee G")
+  better.title = "Yours"
+  better.hint = "Pull G."
+  tab = open_tab(link_for(mine("ee G G G ee G")))
+  play(tab, "ee G")
+  show(tab, 1s)
+  tab.visit(link_for(better))
+  wait(5s)
+  expect heading(tab) == ["Yours", "1 pull", "par 2"]
+  tab.click("Hint")
+  expect tab.has_text(role(:dialog), "Pull G.")
+}
+
+test "a bad link changes nothing, and the page says so" {
+  set_time_limit(2m)
+  tab = open_tab(link_for(wide_open()))
+  play(tab, "eeeee")
+  tab.click("The Narrow Door")
+  play(tab, "ee G")
+  before = all_saved(tab)
+  for text in [
+    parcel.half_of_a_good_one(),
+    parcel.without_its_last_pull(),
+    parcel.with_the_cat_in_a_wall(),
+    parcel.with_two_pianos(),
+    parcel.pack(mine("")),
+    "%E0%zz",
+  ] {
+    // It's opened in a new tab, and then over the page that's open.
+    fresh = open_tab("/#house={text}")
+    tab.visit("/#house={text}")
+    for it in [fresh, tab] {
+      expect it.has_text(role(:alert), refusal) and all_saved(it) == before
+      expect heading(it) == ["The Narrow Door", "1 pull", "par 2"]
+      it.click("Dismiss")
+      expect not it.is_visible(refusal)
+    }
+
+    fresh.close()
+  }
+}
+
+test "a sent house that can't be read is dropped with its game and score, and the rest stays" {
+  tab = open_tab(link_for(wide_open()))
+  play(tab, "eeeee")
+  [key] = house_keys(tab) else panic("one house is saved")
+  tab.visit(link_for(mine("ee G ee G")))
+  play(tab, "ee G")
+  tab.store(:local, key, "\{}", is_heard: false)
+  tab.reload()
+  wait(1s)
+  expect tab.is_visible("Some saved progress couldn't be read.")
+  expect heading(tab) == ["Mine", "1 pull", "par 2"] and house_keys(tab).size == 1
+  id = key.replace("missing-rooms-", "")
+  expect not all_saved(tab).any(((name, text)) => name.contains(id) or (text else "").contains(id))
+}
+
+test "a sent house's bad game is dropped, even while another house is open" {
+  tab = open_tab(link_for(mine("ee G ee G")))
+  [key] = house_keys(tab) else panic("one house is saved")
+  tab.click("Six Paces")
+  tab.store(:local, key.replace("rooms-", "rooms-game-"), "[]")
+  tab.reload()
+  wait(1s)
+  expect tab.is_visible("Some saved progress couldn't be read.") and house_keys(tab) == [key]
+}
+
+test "a link opens in a browser that refuses to save, and the next move tries again" {
+  tab = open_tab("/")
+  tab.set_storage_full(true)
+  tab.visit(link_for(mine("ee G ee G")))
+  play(tab, "ee G")
+  expect tab.texts(role(:alert)) == ["Your progress couldn't be saved. You can play on."]
+  tab.set_storage_full(false)
+  play(tab, "e")
+  expect tab.count(role(:alert)) == 0
+  tab.reload()
+  expect heading(tab) == ["Mine", "1 pull", "par 2"]
+}
