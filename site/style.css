@@ -4,6 +4,7 @@
 @import "./styles/cords.css";
 @import "./styles/garden.css";
 @import "./styles/houses.css";
+@import "./styles/shelf.css";
 @import "./styles/phone.css";
 
 @palette { color: #9c3540; gray: warm }

@@ -1,4 +1,5 @@
 import icons { Icon }
+import widgets/dialog
 import widgets/tooltips { Tooltips }
 import ./draw/textures { Textures }
 import ./follow { Follow }
@@ -9,11 +10,15 @@ import ./my_houses
 import ./plan { Plan }
 import ./play
 import ./progress
+import ./shelf_dialog { ShelfDialog }
 import ./sound
 import ./visits
 
 // Nothing writes to the browser's storage behind the back of the rules for scores, games and houses.
 claim never uses Storage.set except [progress.change_scores, progress.write_game, my_houses.save, sound.toggle]
+
+// A house is removed only once the person has said yes.
+claim before my_houses.remove(_) { dialog.confirm returned true }
 
 view Page() {
   <div class="page" on.keydown={keys.press(event)}>
@@ -48,6 +53,7 @@ view Page() {
     </main>
     <Follow/>
     <Tooltips/>
+    <dialog.ConfirmDialog/>
   </div>
 }
 
@@ -56,16 +62,21 @@ view Warning() {
 
   if @is_refused or progress.has_dropped or visits.mishap is not none {
     <p class="saving" role="alert">
-      if visits.mishap is some(mishap) {
-        <strong>{mishap.sentence()}</strong>
-        <button class="link" on.click={visits.dismiss_mishap()}>"Dismiss"</button>
-      }
+      if visits.mishap is some(mishap) { <strong>{mishap.sentence()}</strong> }
       if @is_refused {
         <span>"Your progress couldn't be saved. You can play on."</span>
       }
-      if progress.has_dropped {
-        <span>"Some saved progress couldn't be read."</span>
-        <button class="link" on.click={progress.dismiss_dropped()}>"Dismiss"</button>
+      if progress.has_dropped { <span>"Some saved progress couldn't be read."</span> }
+      if progress.has_dropped or visits.mishap is not none {
+        <button
+          class="link"
+          on.click={
+            progress.dismiss_dropped()
+            visits.dismiss_mishap()
+          }
+        >
+          "Dismiss"
+        </button>
       }
     </p>
   }
@@ -102,8 +113,12 @@ view Goal(is_met: Bool, children: view()) {
 
 view Options() {
   var shows_rules = false
+  var shows_shelf = false
 
   <div class="tools">
+    <button class="ghost" aria-label="My houses" on.click={@shows_shelf = true}>
+      <Icon name={icons.house_plus}/><span class="wide-only">"My houses"</span>
+    </button>
     <button class="ghost" aria-label="How to play" on.click={@shows_rules = true}>
       <Icon name={icons.book_open}/><span class="wide-only">"How to play"</span>
     </button>
@@ -117,6 +132,7 @@ view Options() {
       <Icon name={if sound.is_on { icons.volume_2 } else { icons.volume_x }}/>
     </button>
   </div>
+  if @shows_shelf { <ShelfDialog on.close={@shows_shelf = false}/> }
   if @shows_rules { <RulesDialog on.close={@shows_rules = false}/> }
 }
 

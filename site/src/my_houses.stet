@@ -71,6 +71,14 @@ fn catch_up_on(id: Str) {
 
 fn drop(id: Str) {
   progress.note_dropped()
+  erase(id)
+}
+
+// Only the person's own yes leads here, which app.stet claims.
+pub fn remove(id: Str) { erase(id) }
+
+fn erase(id: Str) {
+  @shelf.set(id, none)
   save(id)
   progress.forget(id)
 }
@@ -96,10 +104,15 @@ pub fn receive(sent: Blueprint) -> Text {
   id
 }
 
-// Whether the job's house is saved with the design that's being played, so that its game can be.
-// If the browser refused to save the house, this tries again.
-pub fn has_saved(job: Job) -> Bool {
+// Whether the shelf has the job's house, with the design that's being played.
+pub fn still_has(job: Job) -> Bool {
   catch_up_on(job.id)
+  @shelf.entries.get(job.id)?.blueprint.design == job.blueprint.design
+}
+
+// Whether the job's house is saved too, so that its game can be. If the browser refused to save the house, this tries again.
+pub fn has_saved(job: Job) -> Bool {
+  if not still_has(job) { return false }
   if @unsaved.has(job.id) { save(job.id) }
-  not @unsaved.has(job.id) and @shelf.entries.get(job.id)?.blueprint.design == job.blueprint.design
+  not @unsaved.has(job.id)
 }

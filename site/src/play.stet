@@ -79,9 +79,13 @@ fn attempt(move: Move) -> Outcome? {
   }
 
   @notice = if move is :pull(strip) { :pulled(strip) } else { :quiet }
-  if outcome != :walked and @house.is_finished() { progress.note_game(@job.id, @current) }
+  if outcome != :walked and @house.is_finished() { note_finish() }
   save()
   outcome
+}
+
+fn note_finish() {
+  if @job.origin is :street(_) or my_houses.still_has(@job) { progress.note_game(@job.id, @current) }
 }
 
 fn perform(move: Move, is_own: Bool) -> Outcome {
@@ -112,7 +116,6 @@ pub fn open(take chosen: Job) {
   @timeline = progress.resume(@job, @waiting.swap_remove(@job.id))
   @considered = none
   @notice = :welcome
-  progress.note_opened(@job.id)
 }
 
 pub fn undo() {

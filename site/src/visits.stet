@@ -1,15 +1,20 @@
 // Going to a house: one of the nine, one of My houses, or the one that a link holds.
 import browser
 import router
+import widgets/dialog
 import ./job { Job }
 import ./my_houses
 import ./parcel
 import ./play
+import ./progress
 import ./shelf { Full, most_houses }
 
 const link_mark = "house="
 
-pub type Mishap = bad_link | no_room_for_link
+pub live open_id = play.job.id
+live is_open_house_gone = play.job.origin is not :street(_) and not my_houses.shelf.entries.has(@open_id)
+
+pub type Mishap = bad_link | no_room_for_link | removed
 
 // This stays until it's dismissed, or another house is opened.
 pub var mishap: Mishap? = none
@@ -20,6 +25,7 @@ pub fn Mishap.sentence(self) -> Text {
   match self {
     :bad_link => "That link doesn't hold a house that can be finished."
     :no_room_for_link => "My houses is full, at {most_houses}. Remove one, and open the link again."
+    :removed => "The house that was open has been removed."
   }
 }
 
@@ -49,9 +55,38 @@ fn open_link(fragment: Str) {
 
 fn enter(take job: Job) {
   @mishap = none
+  progress.note_opened(job.id)
   play.open(job)
 }
 
 pub fn open_street(index: Size) {
   if play.job.origin != :street(index) { enter(Job.on_street(index)) }
+}
+
+pub fn open_own(id: Str) {
+  if id != @open_id and my_houses.job_of(id) is some(job) { enter(job) }
+}
+
+pub action ask_to_remove(id: Text) {
+  skip if running
+
+  title = copy (my_houses.shelf.entries.get(id) else return).blueprint.title
+  is_sure = await dialog.confirm(
+    "Remove {title}?",
+    detail: "Its game and its score go with it. This can't be undone.",
+    accept: "Remove",
+    decline: "Keep it",
+    is_destructive: true,
+  )
+  if not is_sure { return }
+  if id == @open_id { open_street(0) }
+  my_houses.remove(id)
+}
+
+// This saves nothing, since the tab that removed the house may still be saving the scores.
+task leave_removed_house {
+  run while @is_open_house_gone
+
+  @mishap = Mishap.removed
+  play.open(Job.on_street(0))
 }

@@ -26,7 +26,7 @@ view Square(tile: Tile, cell: Cell, layout: Layout) {
   </Placed>
 }
 
-fn texture(tile: Tile) -> Literal {
+pub fn texture(tile: Tile) -> Literal {
   match tile {
     :floor(room) => room.name
     :wall => "wall"

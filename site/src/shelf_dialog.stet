@@ -1,0 +1,63 @@
+// The list of My houses.
+import icons { Icon }
+import widgets/dialog { Dialog }
+import ./draw/thumbnail { Thumbnail }
+import ./my_houses
+import ./progress
+import ./shelf { Entry, most_houses }
+import ./visits
+
+pub view ShelfDialog(on.close) {
+  live count = my_houses.shelf.entries.size
+
+  <Dialog class="advice shelf" aria-label="My houses" on.close={on.close()}>
+    <header>
+      <h2 tabindex="-1" autofocus>"My houses"</h2>
+      <p class="muted">"{@count} of {most_houses}"</p>
+    </header>
+    if @count == 0 {
+      <p>"There are none yet. Build one, or open a link that someone has sent you."</p>
+    }
+    <ul class="list" tabindex="-1">
+      for id in my_houses.shelf.ids() {
+        entry = my_houses.shelf.entries.get(id) else continue
+        <Row id={id} entry={entry} on.open={on.close()}/>
+      }
+    </ul>
+    <footer><button on.click={on.close()}>"Close"</button></footer>
+  </Dialog>
+}
+
+fn summary(entry: Entry, best: Int?) -> Text {
+  kind = if entry.is_sent { "Sent to me" } else { "Draft" }
+  par = if entry.blueprint.par() is some(pulls) { "par {pulls}" } else { "no par yet" }
+  if best is some(pulls) { "{kind}, {par}, finished in {pulls} pulls" } else { "{kind}, {par}" }
+}
+
+view Row(id: Str, entry: Entry, on.open) {
+  <li>
+    <button
+      class="plain"
+      aria-label="Open {entry.blueprint.title}"
+      aria-describedby="about-{id}"
+      aria-current={if visits.open_id == id { "true" } else { "false" }}
+      on.click={
+        visits.open_own(id)
+        on.open()
+      }
+    >
+      <Thumbnail design={entry.blueprint.design}/>
+      <span>
+        <b>{entry.blueprint.title}</b>
+        <small id="about-{id}">{summary(entry, progress.best(id))}</small>
+      </span>
+    </button>
+    <button
+      class="ghost icon"
+      aria-label="Remove {entry.blueprint.title}"
+      on.click={visits.ask_to_remove(id)}
+    >
+      <Icon name={icons.trash}/>
+    </button>
+  </li>
+}

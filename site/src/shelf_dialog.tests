@@ -1,0 +1,111 @@
+import test_tabs { BrowserTab, css, open_tab, role, wait }
+import ./blueprint { Blueprint, mine }
+import ./reading { play }
+import ./shelf { Entry, wide_open }
+import ./visits { all_saved, heading, house_keys, link_for }
+
+with test_tabs
+
+// Each house's title and summary. It leaves the list closed.
+pub fn listed(tab: BrowserTab) -> List<Text> {
+  tab.click("My houses")
+  rows = tab.texts(css(".shelf li b, .shelf li small"))
+  tab.click("Close")
+  rows
+}
+
+pub fn open_row(tab: BrowserTab, number: Int) {
+  tab.click("My houses")
+  tab.click(css(".shelf li:nth-child({number}) .plain"))
+}
+
+pub fn remove_row(tab: BrowserTab, number: Int, answer: Str = "Remove") {
+  tab.click("My houses")
+  tab.click(css(".shelf li:nth-child({number}) .icon"))
+  tab.click(answer)
+  tab.click("Close")
+}
+
+pub fn store_drafts(tab: BrowserTab, count: Int) {
+  for number in 0..count {
+    entry = Entry { number, is_sent: false, blueprint: mine("") }
+    tab.store(:local, "missing-rooms-own-{number}", entry.encode(), is_heard: false)
+  }
+}
+
+test "My houses begins empty, and lists sent houses in the order that they came" {
+  tab = open_tab("/")
+  tab.click("My houses")
+  expect tab.has_text(role(:dialog), "There are none yet.") and tab.is_visible("0 of 50")
+  tab.click("Close")
+
+  tab.visit(link_for(mine("ee G ee G")))
+  play(tab, "G G ee G ee G")
+  tab.visit(link_for(wide_open()))
+  expect listed(tab)
+    == ["Mine", "Sent to me, par 2, finished in 4 pulls", "Mine", "Sent to me, par 0"]
+  open_row(tab, 1)
+  expect heading(tab) == ["Mine", "4 pulls", "par 2"]
+}
+
+test "removing a house asks first, takes its game and score, and leaves all else as it was" {
+  tab = open_tab("/")
+  play(tab, "ee G ee G")
+  tab.visit(link_for(mine("ee G ee G")))
+  play(tab, "ee G ee G")
+  before = all_saved(tab)
+  tab.visit(link_for(wide_open()))
+  play(tab, "eeeee")
+  open_row(tab, 1)
+
+  remove_row(tab, 2, answer: "Keep it")
+  expect listed(tab).size == 4
+  remove_row(tab, 2)
+  expect all_saved(tab) == before and heading(tab) == ["Mine", "2 pulls", "par 2"]
+
+  tab.visit(link_for(wide_open()))
+  expect listed(tab)[3] == "Sent to me, par 0" and tab.is_disabled("Undo")
+}
+
+test "a house that's removed while it's open gives way to the first, in every tab, for good" {
+  tab = open_tab(link_for(mine("ee G ee G")))
+  other = open_tab("/")
+  play(other, "ee G ee")
+  remove_row(tab, 1)
+  expect tab.count(role(:alert)) == 0
+  expect other.has_text(role(:alert), "The house that was open has been removed.")
+  for it in [tab, other] {
+    expect heading(it) == ["The Narrow Door", "0 pulls", "par 2"]
+  }
+
+  expect tab.stored_keys(:local) == ["missing-rooms"]
+}
+
+test "a move doesn't bring back a house whose removal this tab hasn't heard of" {
+  tab = open_tab(link_for(mine("ee G ee G")))
+  play(tab, "ee G ee")
+  for key in tab.stored_keys(:local) { tab.store(:local, key, none, is_heard: false) }
+  play(tab, "G")
+  expect tab.stored_keys(:local) == [] and listed(tab) == []
+}
+
+test "two tabs open a link each, and a third lists both" {
+  (first, second) = (open_tab("/"), open_tab("/"))
+  first.visit(link_for(mine("ee G ee G")))
+  second.visit(link_for(wide_open()))
+  for tab in [open_tab("/"), first, second] {
+    expect listed(tab) == ["Mine", "Sent to me, par 2", "Mine", "Sent to me, par 0"]
+  }
+
+  expect heading(first)[2] == "par 2" and heading(second)[2] == "par 0"
+}
+
+test "a link for a 51st house is refused with the reason, and one that I have still opens" {
+  tab = open_tab("/")
+  store_drafts(tab, 49)
+  tab.visit(link_for(mine("ee G G G ee G")))
+  tab.visit(link_for(wide_open()))
+  expect tab.has_text(role(:alert), "My houses is full, at 50.") and house_keys(tab).size == 50
+  tab.visit(link_for(mine("ee G ee G")))
+  expect heading(tab) == ["Mine", "0 pulls", "par 2"] and tab.count(role(:alert)) == 0
+}
