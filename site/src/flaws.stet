@@ -83,7 +83,7 @@ pub fn Flaw.sentence(self) -> Text {
   }
 }
 
-pub fn furniture_of(design: Design) -> List<Piece> {
+fn furniture_of(design: Design) -> List<Piece> {
   claim result.size == design.pieces.size
   claim every i, piece in result { design.pieces[i].piece() == piece }
 
@@ -106,4 +106,10 @@ pub fn start_of(design: Design) -> House? {
 
   if not flaws_of(design).is_empty() { return none }
   House.furnished(design.plan, furniture_of(design), design.mover)
+}
+
+// The house to draw for any design. It leaves out the cords, which may have no windows yet.
+pub fn sketch_of(design: Design) -> House {
+  House.furnished(FloorPlan { ..design.plan, cords: [] }, furniture_of(design), design.mover)
+    else panic("a design keeps a house's other rules")
 }
