@@ -5,6 +5,7 @@
 @import "./styles/garden.css";
 @import "./styles/houses.css";
 @import "./styles/shelf.css";
+@import "./styles/workshop.css";
 @import "./styles/phone.css";
 
 @palette { color: #9c3540; gray: warm }

@@ -1,6 +1,7 @@
 import icons { Icon }
 import widgets/dialog
 import widgets/tooltips { Tooltips }
+import ./building
 import ./draw/textures { Textures }
 import ./follow { Follow }
 import ./help { HintDialog, RulesDialog }
@@ -12,10 +13,17 @@ import ./play
 import ./progress
 import ./shelf_dialog { ShelfDialog }
 import ./sound
-import ./visits
+import ./status { Par, Warning }
+import ./workshop { Workshop }
 
-// Nothing writes to the browser's storage behind the back of the rules for scores, games and houses.
-claim never uses Storage.set except [progress.change_scores, progress.write_game, my_houses.save, sound.toggle]
+// Nothing writes to the browser's storage behind the back of the rules for scores, games and
+// houses.
+claim never uses Storage.set except [
+  progress.change_scores,
+  progress.write_game,
+  my_houses.save,
+  sound.toggle,
+]
 
 // A house is removed only once the person has said yes.
 claim before my_houses.remove(_) { dialog.confirm returned true }
@@ -28,58 +36,37 @@ view Page() {
       <Street/>
       <Options/>
     </header>
-    <main>
-      <div class="bar">
-        <hgroup class="brief">
-          <h2>{play.job.blueprint.title}</h2>
-          <p>{play.job.brief}</p>
-        </hgroup>
-        <Tally/>
-      </div>
-      <div class="plans" key={play.job.id}>
-        <Plan side={:inside}/>
-        <Plan side={:outside}/>
-        if play.house.is_finished() { <Finish/> }
-      </div>
-      <div class="controls">
-        <Warning/>
-        <div class="bar">
-          <p class="notice" class.refusal={play.notice.is_refusal()} role="status">
-            {play.notice.sentence(play.house)}
-          </p>
-          <Tools/>
-        </div>
-      </div>
-    </main>
-    <Follow/>
+    if building.id is none { <Playing/> } else { <Workshop/> }
     <Tooltips/>
     <dialog.ConfirmDialog/>
   </div>
 }
 
-view Warning() {
-  live is_refused = progress.is_refused or my_houses.is_refused
-
-  if @is_refused or progress.has_dropped or visits.mishap is not none {
-    <p class="saving" role="alert">
-      if visits.mishap is some(mishap) { <strong>{mishap.sentence()}</strong> }
-      if @is_refused {
-        <span>"Your progress couldn't be saved. You can play on."</span>
-      }
-      if progress.has_dropped { <span>"Some saved progress couldn't be read."</span> }
-      if progress.has_dropped or visits.mishap is not none {
-        <button
-          class="link"
-          on.click={
-            progress.dismiss_dropped()
-            visits.dismiss_mishap()
-          }
-        >
-          "Dismiss"
-        </button>
-      }
-    </p>
-  }
+view Playing() {
+  <main>
+    <div class="bar">
+      <hgroup class="brief">
+        <h2>{play.job.blueprint.title}</h2>
+        <p>{play.job.brief}</p>
+      </hgroup>
+      <Tally/>
+    </div>
+    <div class="plans" key={play.job.id}>
+      <Plan side={:inside}/>
+      <Plan side={:outside}/>
+      if play.house.is_finished() { <Finish/> }
+    </div>
+    <div class="controls">
+      <Warning/>
+      <div class="bar">
+        <p class="notice" class.refusal={play.notice.is_refusal()} role="status">
+          {play.notice.sentence(play.house)}
+        </p>
+        <Tools/>
+      </div>
+    </div>
+  </main>
+  <Follow/>
 }
 
 view Tally() {
@@ -93,12 +80,6 @@ view Tally() {
       <Par par={play.job.blueprint.par()}/>
     </p>
   </div>
-}
-
-view Par(par: Int?) {
-  <small>
-    if par is some(pulls) { "par {pulls}" } else { "no par yet" }
-  </small>
 }
 
 view Goal(is_met: Bool, children: view()) {
@@ -120,7 +101,7 @@ view Options() {
       <Icon name={icons.house_plus}/><span class="wide-only">"My houses"</span>
     </button>
     <button class="ghost" aria-label="How to play" on.click={@shows_rules = true}>
-      <Icon name={icons.book_open}/><span class="wide-only">"How to play"</span>
+      <Icon name={icons.book_open}/><span class="widest-only">"How to play"</span>
     </button>
     <button
       class="ghost icon"

@@ -6,7 +6,7 @@ import ./layout { Layout, full_width, margin, pace, percent }
 import ./play
 
 // A column's tassel hangs below the house, and a row's to its west.
-fn tassel_point(strip: Strip) -> (Int, Int) {
+pub fn tassel_point(strip: Strip) -> (Int, Int) {
   middle = strip.line * pace + pace / 2
   match strip.axis {
     :column => (middle, full_width + margin / 2)
@@ -25,8 +25,8 @@ fn string_path(strip: Strip, layout: Layout) -> Text {
   "M{wall_x} {wall_y}L{x} {y}"
 }
 
-pub view Strings(layout: Layout) {
-  for strip in play.house.plan.cords key strip.label() {
+pub view Strings(cords: [Strip], layout: Layout) {
+  for strip in cords key strip.label() {
     <path class="string" class.taut={layout.folds.is_tucked(strip)} d={string_path(strip, layout)}/>
   }
 }
@@ -53,13 +53,17 @@ view Tassel(strip: Strip) {
     on.focus={play.consider(strip)}
     on.blur={play.consider(none)}
   >
-    <svg viewBox="-20 -20 40 40" aria-hidden="true">
-      <g class="fringe">
-        <path d="M-5 12h10l5 19q-10 4-20 0Z"/>
-        <path d="M-3 18l-2 13M0 18v14M3 18l2 13M-6 17H6"/>
-      </g>
-      <circle r="14"/>
-      <text>{strip.label()}</text>
-    </svg>
+    <TasselArtwork strip={strip}/>
   </button>
+}
+
+pub view TasselArtwork(strip: Strip) {
+  <svg viewBox="-20 -20 40 40" aria-hidden="true">
+    <g class="fringe">
+      <path d="M-5 12h10l5 19q-10 4-20 0Z"/>
+      <path d="M-3 18l-2 13M0 18v14M3 18l2 13M-6 17H6"/>
+    </g>
+    <circle r="14"/>
+    <text>{strip.label()}</text>
+  </svg>
 }

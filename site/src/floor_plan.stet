@@ -16,7 +16,8 @@ pub table Room | letter: u8 | title: Str {
 // Shelves and hearths are walls that look different.
 pub type Tile = floor(Room) | wall | shelves | hearth
 
-pub const all_tiles: List<Tile> = Room.all.map(room => Tile.floor(room)) + [Tile.wall, Tile.shelves, Tile.hearth]
+pub const all_tiles: List<Tile> =
+  Room.all.map(room => Tile.floor(room)) + [Tile.wall, Tile.shelves, Tile.hearth]
 
 pub data FloorPlan {
   // These go row by row from the north-west corner.

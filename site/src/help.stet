@@ -9,7 +9,9 @@ pub view HintDialog(on.close) {
 
   <Dialog class="advice" aria-label="A hint" on.close={on.close()}>
     <h2>"A hint"</h2>
-    <p>if @hint.is_blank() { "This house has no hint." } else { {@hint} }</p>
+    <p>
+      if @hint.is_blank() { "This house has no hint." } else { {@hint} }
+    </p>
     <p class="muted">
       "Or watch a solution from the start. It isn't scored, and Undo brings your own game back."
     </p>

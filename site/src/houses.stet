@@ -27,7 +27,7 @@ view Cottage(index: Size, puzzle: Puzzle) {
     class.lit={@best is not none}
     class.gilded={@best is some(pulls) and pulls <= puzzle.par()}
     aria-label={@label}
-    aria-current={if play.job.origin == :street(index) { "true" } else { "false" }}
+    aria-current={if visits.open_id == puzzle.id { "true" } else { "false" }}
     data-tip={@label}
     on.click={visits.open_street(index)}
   >

@@ -1,5 +1,6 @@
 // What the keyboard does.
 import widgets/shortcuts { Command }
+import ./building
 import ./grid { Direction, Strip, paces }
 import ./play
 
@@ -37,6 +38,7 @@ const cord_commands: List<Command<Order>> = List.filled_by(2 * paces, i => {
 var listener = shortcuts.Listener()
 
 pub fn press(event: KeyEvent) {
+  if building.id is not none { return }
   order = @listener.press(event, commands + other_commands + cord_commands) else return
   match order {
     :step(direction) => play.make(:step(direction))

@@ -62,7 +62,7 @@ fn catch_up() {
   for id in @seen.keys() + saved_texts().keys() { catch_up_on(id) }
 }
 
-fn catch_up_on(id: Str) {
+pub fn catch_up_on(id: Str) {
   if not look_at(id) { return }
   _ = @unsaved.swap_remove(id)
   @shelf.set(id, Entry.parse(@seen.get(id) else ""))
@@ -96,6 +96,29 @@ fn save(id: Str) {
 
 pub fn job_of(id: Str) -> Job? { Job.own(id, try @shelf.entries.get(id)) }
 
+pub fn draft(id: Str) -> Blueprint? {
+  entry = try @shelf.entries.get(id)
+  if entry.is_sent { none } else { entry.blueprint }
+}
+
+// Returns the draft's id. It fails if the shelf is full.
+pub fn add_draft(blueprint: Blueprint) -> Text {
+  catch_up()
+  id = id_start + page.uuid()
+  @shelf.add(id, blueprint, false)
+  save(id)
+  id
+}
+
+// The trial goes before the design that it was of, so it's never saved with another.
+pub fn revise(id: Str, blueprint: Blueprint) {
+  catch_up_on(id)
+  if (draft(id) else return).design != blueprint.design { progress.forget_game(id) }
+  @shelf.revise(id, blueprint)
+  save(id)
+  progress.retry_scores()
+}
+
 // Returns the house's id. It fails if the shelf is full.
 pub fn receive(sent: Blueprint) -> Text {
   catch_up()
@@ -110,7 +133,8 @@ pub fn still_has(job: Job) -> Bool {
   @shelf.entries.get(job.id)?.blueprint.design == job.blueprint.design
 }
 
-// Whether the job's house is saved too, so that its game can be. If the browser refused to save the house, this tries again.
+// Whether the job's house is saved too, so that its game can be. If the browser refused to save the
+// house, this tries again.
 pub fn has_saved(job: Job) -> Bool {
   if not still_has(job) { return false }
   if @unsaved.has(job.id) { save(job.id) }

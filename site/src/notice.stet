@@ -102,7 +102,7 @@ fn describe_snag(strip: Strip, snag: Snag, house: House) -> Text {
 
 fn identify(piece: Piece) -> Text { "the {piece.kind.noun()} at {piece.parts[0].cell.name()}" }
 
-fn listed(names: [Text]) -> Text {
+pub fn listed(names: [Text]) -> Text {
   match names {
     [] => ""
     [only] => only

@@ -10,7 +10,7 @@ import ./layout { Layout, margin, view_width }
 import ./play
 import ./pointer
 
-const view_box = "-{margin} -{margin} {view_width} {view_width}"
+pub const view_box = "-{margin} -{margin} {view_width} {view_width}"
 
 // A plan has two layers, so that a step doesn't make the browser paint all the floors again.
 pub view Plan(side: Side) {
@@ -35,7 +35,7 @@ view Ground(plan: FloorPlan, layout: Layout) {
   <svg class="ground" viewBox={view_box} aria-hidden="true">
     if layout.side == :inside {
       <Footprint/>
-      <Strings layout={layout}/>
+      <Strings cords={plan.cords} layout={layout}/>
     } else {
       <Garden/>
     }

@@ -85,7 +85,9 @@ fn attempt(move: Move) -> Outcome? {
 }
 
 fn note_finish() {
-  if @job.origin is :street(_) or my_houses.still_has(@job) { progress.note_game(@job.id, @current) }
+  if @job.origin is :street(_) or my_houses.still_has(@job) {
+    progress.note_game(@job.id, @current)
+  }
 }
 
 fn perform(move: Move, is_own: Bool) -> Outcome {
@@ -107,9 +109,19 @@ fn save(was_showing: Bool = false) {
   }
 }
 
-pub fn open(take chosen: Job) {
+pub fn leave() {
   clear_for_jump()
   @timeline.leave_showing()
+}
+
+// The draft has changed, so its trial begins again.
+pub fn forget_trial(id: Str) {
+  _ = @waiting.swap_remove(id)
+  if id == @job.id { @timeline = @job.new_timeline() }
+}
+
+pub fn open(take chosen: Job) {
+  leave()
   @waiting[@job.id] = @timeline
 
   @job = chosen

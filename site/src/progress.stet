@@ -76,9 +76,13 @@ fn read_or_drop(id: Str, start: House) -> Timeline? {
 
 pub fn check_game(job: Job) { _ = read_or_drop(job.id, job.start) }
 
-pub fn forget(id: Str) {
+pub fn forget_game(id: Str) {
   _ = write_game(id, none)
   _ = @unsaved.swap_remove(id)
+}
+
+pub fn forget(id: Str) {
+  forget_game(id)
   if best(id) is not none { change_scores(it => it.forget(id)) }
 }
 
@@ -103,12 +107,15 @@ pub fn resume(job: Job, take left: Timeline?) -> Timeline {
   newer else left else job.new_timeline()
 }
 
-pub fn note_play(id: Str, timeline: Timeline) {
-  // A game mustn't come back finished without the score that the browser refused earlier.
+pub fn retry_scores() {
   if @saved.has_failed {
     change_scores(_ => {})
   }
+}
 
+pub fn note_play(id: Str, timeline: Timeline) {
+  // A game mustn't come back finished without the score that the browser refused earlier.
+  retry_scores()
   if write_game(id, timeline.encode()) { _ = @unsaved.swap_remove(id) } else { @unsaved.add(id) }
 }
 

@@ -1,6 +1,7 @@
 // The list of My houses.
 import icons { Icon }
 import widgets/dialog { Dialog }
+import ./building
 import ./draw/thumbnail { Thumbnail }
 import ./my_houses
 import ./progress
@@ -15,6 +16,17 @@ pub view ShelfDialog(on.close) {
       <h2 tabindex="-1" autofocus>"My houses"</h2>
       <p class="muted">"{@count} of {most_houses}"</p>
     </header>
+    <div class="row">
+      <button class="primary" on.click={if visits.begin_draft(building.bare_hall()) { on.close() }}>
+        <Icon name={icons.plus}/>"Begin with bare hall"
+      </button>
+      <button on.click={if visits.begin_draft(visits.open_blueprint) { on.close() }}>
+        <Icon name={icons.copy_plus}/>"Copy the open house"
+      </button>
+    </div>
+    if visits.mishap is some(:no_room_for_draft) {
+      <p class="notice refusal" role="alert">{visits.Mishap.no_room_for_draft.sentence()}</p>
+    }
     if @count == 0 {
       <p>"There are none yet. Build one, or open a link that someone has sent you."</p>
     }

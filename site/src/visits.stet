@@ -2,6 +2,8 @@
 import browser
 import router
 import widgets/dialog
+import ./blueprint { Blueprint }
+import ./building
 import ./job { Job }
 import ./my_houses
 import ./parcel
@@ -11,10 +13,11 @@ import ./shelf { Full, most_houses }
 
 const link_mark = "house="
 
-pub live open_id = play.job.id
-live is_open_house_gone = play.job.origin is not :street(_) and not my_houses.shelf.entries.has(@open_id)
+pub live open_id = building.id else play.job.id
+live is_own_house_open = building.id is not none or play.job.origin is not :street(_)
+live is_open_house_gone = @is_own_house_open and not my_houses.shelf.entries.has(@open_id)
 
-pub type Mishap = bad_link | no_room_for_link | removed
+pub type Mishap = bad_link | no_room_for_link | no_room_for_draft | removed
 
 // This stays until it's dismissed, or another house is opened.
 pub var mishap: Mishap? = none
@@ -25,6 +28,7 @@ pub fn Mishap.sentence(self) -> Text {
   match self {
     :bad_link => "That link doesn't hold a house that can be finished."
     :no_room_for_link => "My houses is full, at {most_houses}. Remove one, and open the link again."
+    :no_room_for_draft => "My houses is full, at {most_houses}. Remove one to make a new draft."
     :removed => "The house that was open has been removed."
   }
 }
@@ -55,16 +59,44 @@ fn open_link(fragment: Str) {
 
 fn enter(take job: Job) {
   @mishap = none
+  building.close()
   progress.note_opened(job.id)
   play.open(job)
 }
 
 pub fn open_street(index: Size) {
-  if play.job.origin != :street(index) { enter(Job.on_street(index)) }
+  if building.id is not none or play.job.origin != :street(index) { enter(Job.on_street(index)) }
 }
 
 pub fn open_own(id: Str) {
-  if id != @open_id and my_houses.job_of(id) is some(job) { enter(job) }
+  if id == @open_id { return }
+  my_houses.catch_up_on(id)
+  if my_houses.draft(id) is some(draft) {
+    build(id, draft)
+  } else if my_houses.job_of(id) is some(job) {
+    enter(job)
+  }
+}
+
+fn build(id: Str, draft: Blueprint) {
+  @mishap = none
+  play.leave()
+  building.open(id, draft)
+  progress.note_opened(id)
+}
+
+pub live open_blueprint = if building.id is none { play.job.blueprint } else { building.draft }
+
+// Returns false if there's no room for it.
+pub fn begin_draft(from: Blueprint) -> ignorable Bool {
+  draft = from.unsolved()
+  id = my_houses.add_draft(draft) catch Full(_) {
+    @mishap = Mishap.no_room_for_draft
+    return false
+  }
+
+  build(id, draft)
+  true
 }
 
 pub action ask_to_remove(id: Text) {
@@ -81,6 +113,7 @@ pub action ask_to_remove(id: Text) {
   if not is_sure { return }
   if id == @open_id { open_street(0) }
   my_houses.remove(id)
+  @mishap = none
 }
 
 // This saves nothing, since the tab that removed the house may still be saving the scores.
@@ -88,5 +121,6 @@ task leave_removed_house {
   run while @is_open_house_gone
 
   @mishap = Mishap.removed
+  building.close()
   play.open(Job.on_street(0))
 }

@@ -2,7 +2,7 @@
 
 /* It stays wide enough for the masthead to be one line, even when the plans are small. */
 .page {
-  max-width: max(59.25rem, 2 * var(--plan-width) + 3.25rem);
+  max-width: max(62rem, 2 * var(--plan-width) + 3.25rem);
   margin-inline: auto;
   padding: 0.6rem 1rem 1rem;
 }
@@ -21,6 +21,13 @@
   font-size: 1.55rem;
   font-style: italic;
   font-weight: 600;
+}
+
+/* The masthead has no room for both of its labels. */
+@media (width < 62rem) {
+  .masthead .widest-only {
+    display: none;
+  }
 }
 
 .bar {

@@ -16,7 +16,7 @@
   }
 
   .masthead h1 {
-    font-size: 1.15rem;
+    font-size: min(1.15rem, 4.7vw);
   }
 
   .street {
@@ -57,5 +57,56 @@
 
   .overlay {
     grid-area: 1 / 1 / 2 / 2;
+  }
+
+  .workshop > .bar {
+    flex-direction: row;
+    align-items: center;
+    gap: 0;
+  }
+
+  .words {
+    grid-template-columns: 1fr;
+  }
+
+  .bench {
+    grid-template-columns: minmax(0, 1fr);
+    gap: 0.4rem;
+  }
+
+  .toolbox {
+    gap: 0.1rem;
+  }
+
+  .toolbox fieldset {
+    gap: 0;
+  }
+
+  .toolbox legend {
+    position: absolute;
+    clip-path: inset(50%);
+  }
+
+  .toolbox :is(.choice, .turning) {
+    font-size: 0.68rem;
+  }
+
+  .toolbox .kinds {
+    grid-template-columns: repeat(9, auto);
+  }
+
+  .kinds span {
+    width: min-content;
+  }
+
+  .choice svg,
+  .changes .choice svg {
+    width: 1.4rem;
+    height: 1.4rem;
+  }
+
+  .choice .swatch {
+    width: 2.7rem;
+    height: 1.35rem;
   }
 }

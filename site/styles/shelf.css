@@ -22,6 +22,7 @@
 .shelf .list .plain {
   display: flex;
   flex: 1;
+  justify-content: start;
   align-items: center;
   gap: 0.8rem;
   min-width: 0;

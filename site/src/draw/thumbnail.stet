@@ -24,7 +24,9 @@ pub view Thumbnail(design: Design) {
 fn squares_of(tile: Tile, plan: FloorPlan) -> Text {
   var path = ""
   for i, other in plan.tiles {
-    if other == tile { path.add("M{i % paces * pace} {i / paces * pace}h{pace}v{pace}h-{pace}Z") }
+    if other == tile {
+      path.add("M{i % paces * pace} {i / paces * pace}h{pace}v{pace}h-{pace}Z")
+    }
   }
 
   path

@@ -1,0 +1,179 @@
+// The draft that's being built.
+import ./blueprint { Blueprint, Hint, Title }
+import ./design { Design }
+import ./furniture { Placing }
+import ./grid { Cell, Strip }
+import ./my_houses
+import ./play
+import ./progress
+import ./remark { Remark }
+import ./workbench { Tool, Workbench, cells_between }
+
+// It's none while a house is being played.
+pub var id: Text? = last_draft_id()
+var bench = Workbench(my_houses.draft(@id else "") else bare_hall())
+
+// The drafts that aren't open, with their steps, by their ids.
+var waiting = Map<Text, Workbench>()
+
+pub var tool = Tool.paint(:wall)
+pub var remark = Remark.instructions
+
+// The square that the pointer or the arrow keys have come to.
+pub var cursor = Cell { column: 0, row: 0 }
+
+// One use of the tool, which is under way. What's carried stays in hand between two presses.
+data Stroke { from: Cell, has_moved: Bool = false, is_carrying: Bool = false }
+var stroke: Stroke? = none
+
+pub live draft = @bench.draft
+pub live is_carrying = @stroke is some(held) and held.is_carrying
+pub live can_undo = @bench.can_undo()
+pub live can_redo = @bench.can_redo()
+
+// Where a piece would go if the tool were used at the cursor.
+pub live target: Placing? = if @tool == :turn {
+  none
+} else {
+  @tool.target(@bench.settled.design, @stroke?.from else @cursor, @cursor)
+}
+
+pub fn bare_hall() -> Blueprint { Blueprint("My house", "", Design.bare()) }
+
+fn last_draft_id() -> Text? {
+  last = progress.last_opened()
+  if my_houses.draft(last) is none { none } else { last }
+}
+
+pub fn open(chosen: Str, saved: Blueprint) {
+  close()
+  @id = chosen
+  @bench = @waiting.swap_remove(chosen) else Workbench(saved)
+  @bench.resume(saved)
+  @remark = :instructions
+}
+
+pub fn close() {
+  finish()
+  if @id.take() is some(left) { @waiting[left] = @bench }
+}
+
+pub fn choose(chosen: Tool) {
+  cancel()
+  @tool = chosen
+  @remark = :instructions
+}
+
+// Ends the drag or the typing that's under way, as one step.
+pub fn finish() {
+  @stroke = none
+  if @draft != @bench.settled { take_step(it => it.settle()) }
+}
+
+pub fn cancel() {
+  if @stroke.take() is none { return }
+  @bench.abandon()
+  @remark = :instructions
+}
+
+fn take_step(step: fn(edit Workbench)) {
+  before = copy @bench.settled
+  step(edit @bench)
+  if @draft.design != before.design { play.forget_trial(@id else return) }
+  if before.solution is not none and @draft.solution is none and not @remark.is_refusal() {
+    @remark = :par_cleared
+  }
+
+  save()
+}
+
+fn save() { my_houses.revise(@id else return, @draft) }
+
+pub fn undo() {
+  if not @can_undo { return }
+  finish()
+  take_step(it => it.undo())
+  @remark = :instructions
+}
+
+pub fn redo() {
+  if not @can_redo { return }
+  finish()
+  @remark = :instructions
+  take_step(it => it.redo())
+}
+
+pub fn toggle_cord(strip: Strip) {
+  finish()
+  @remark = :instructions
+  @bench.toggle_cord(strip)
+  finish()
+}
+
+// Puts the tool down at the cursor, unless it's carrying something there.
+pub fn press() {
+  if @stroke is some(held) and held.is_carrying {
+    @stroke = Stroke { from: held.from, has_moved: true }
+    use_tool(held.from, @cursor)
+    return
+  }
+
+  finish()
+  @remark = :instructions
+  if not @tool.has_use_at(@draft.design, @cursor) {
+    @remark = :no_piece
+    return
+  }
+
+  @stroke = Stroke { from: @cursor }
+  use_tool(@cursor, @cursor)
+}
+
+pub fn release() {
+  if edit @stroke is some(held) and @tool == :move and not held.has_moved {
+    held.is_carrying = true
+  } else {
+    finish()
+  }
+}
+
+pub fn move_cursor(cell: Cell) {
+  path = cells_between(replace(edit @cursor, cell), cell)
+  if path.is_empty() { return }
+  held = copy (@stroke else return)
+  if held.is_carrying { return }
+  @stroke = Stroke { ..held, has_moved: true }
+  if @tool is :paint(_) {
+    for square in path { use_tool(held.from, square) }
+  } else {
+    use_tool(held.from, cell)
+  }
+}
+
+// Paint goes on past a square that's refused, and the reason stays.
+fn use_tool(from: Cell, to: Cell) {
+  if @tool is not :paint(_) { @remark = :instructions }
+  @bench.use_tool(@tool, from, to) catch objection { @remark = :refused(objection) }
+}
+
+// A title that's been cleared on the way to a new one is what it was before the typing began.
+pub fn type_title(text: Str) {
+  if @stroke is not none { finish() }
+  title = Title.of(text)
+  @remark = if title is none { :bad_title } else { :instructions }
+  @bench.set_title(title else if text.is_blank() { @bench.settled.title } else { return })
+  save()
+}
+
+pub fn type_hint(text: Str) {
+  if @stroke is not none { finish() }
+  hint = Hint.of(text)
+  @remark = if hint is none { :bad_hint } else { :instructions }
+  @bench.set_hint(hint else return)
+  save()
+}
+
+// A press on the plan takes the focus from a field, and has already ended the typing.
+pub fn stop_typing() {
+  if @stroke is none { finish() }
+}

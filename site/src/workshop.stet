@@ -1,0 +1,80 @@
+// The page while a house is being built.
+import icons { Icon }
+import ./board { Board }
+import ./building
+import ./palette { Palette }
+import ./status { Par, Warning }
+
+pub view Workshop() {
+  <main class="workshop" key={building.id}>
+    <div class="bar">
+      <Words/>
+      <p class="pulls">
+        <strong>{building.draft.design.pieces.size.with_noun("piece", "pieces")}</strong>
+        <Par par={building.draft.par()}/>
+      </p>
+    </div>
+    <div class="bench">
+      <Palette/>
+      <Board/>
+    </div>
+    <div class="controls">
+      <Warning/>
+      <div class="bar">
+        <p class="notice" class.refusal={building.remark.is_refusal()} role="status">
+          {building.remark.sentence(building.tool)}
+        </p>
+        <Tools/>
+      </div>
+    </div>
+  </main>
+}
+
+view Words() {
+  // The title's field may be blank while it's being typed in, though the title never is.
+  var blank: Text? = none
+
+  // These are plain text, so that the handlers hear what's too long, and can say so.
+  live title: Text = @blank else building.draft.title
+  live hint: Text = building.draft.hint
+
+  <div class="words">
+    <h2 class="sr-only">"Building {building.draft.title}"</h2>
+    <label class="title">
+      "Title"
+      <input
+        autocomplete="off"
+        value={@title}
+        on.input={
+          @blank = if value.is_blank() { value } else { none }
+          building.type_title(value)
+        }
+        on.blur={
+          @blank = none
+          building.stop_typing()
+        }
+      />
+    </label>
+    <label>
+      "Hint"
+      <input
+        autocomplete="off"
+        placeholder="Optional"
+        value={@hint}
+        on.input={building.type_hint(value)}
+        on.blur={building.stop_typing()}
+      />
+    </label>
+  </div>
+}
+
+view Tools() {
+  <div class="tools">
+    <button class="ghost" disabled={not building.can_undo} on.click={building.undo()}>
+      <Icon name={icons.undo_2}/>"Undo"
+    </button>
+    <button class="ghost" disabled={not building.can_redo} on.click={building.redo()}>
+      <Icon name={icons.redo_2}/>"Redo"
+    </button>
+  </div>
+}
