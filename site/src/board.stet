@@ -1,4 +1,4 @@
-// The plan that a house is built on, and what a mouse or a finger does on it.
+// The plan that a house is built on, and what a pointer or a key does on it.
 import ./building
 import ./cords { Strings, TasselArtwork, tassel_point }
 import ./draw/contents { Furniture, Mover }
@@ -22,6 +22,12 @@ fn cell_under(event: PointerEvent) -> Cell {
   Cell { column: line_under(event.x, event.width), row: line_under(event.y, event.width) }
 }
 
+fn use_at_cursor(event: KeyEvent) {
+  if event.repeat { return }
+  building.press()
+  building.release()
+}
+
 pub view Board() {
   live plan = building.draft.design.plan
   live house = sketch_of(building.draft.design)
@@ -41,10 +47,17 @@ pub view Board() {
         <Rulers layout={flat}/>
       </svg>
       <svg
+        id="board"
         class="contents"
         viewBox={view_box}
-        role="img"
+        tabindex="0"
+        role="application"
         aria-label="The plan"
+        on.keydown.enter.prevent={use_at_cursor(event)}
+        on.keydown.space.prevent={use_at_cursor(event)}
+        on.keydown.escape={building.cancel()}
+        on.keyup={if event.key == "Shift" and @held is none { building.stop_dragging() }}
+        on.blur={if @held is none { building.stop_dragging() }}
         on.pointerdown={
           if event.button != 0 or (@held is some(id) and id != event.id) { return }
           @held = event.id

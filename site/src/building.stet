@@ -2,7 +2,7 @@
 import ./blueprint { Blueprint, Hint, Title }
 import ./design { Design }
 import ./furniture { Placing }
-import ./grid { Cell, Strip }
+import ./grid { Cell, Direction, Strip, paces }
 import ./my_houses
 import ./play
 import ./progress
@@ -132,6 +132,7 @@ pub fn press() {
 pub fn release() {
   if edit @stroke is some(held) and @tool == :move and not held.has_moved {
     held.is_carrying = true
+    @remark = :carrying
   } else {
     finish()
   }
@@ -148,6 +149,21 @@ pub fn move_cursor(cell: Cell) {
   } else {
     use_tool(held.from, cell)
   }
+}
+
+// An arrow key moves the cursor within the house, and drags the tool if Shift is held.
+pub fn step_cursor(direction: Direction, is_dragging: Bool) {
+  if not is_dragging { stop_dragging() }
+  from = Cell { column: @cursor.column.clamp(0, paces - 1), row: @cursor.row.clamp(0, paces - 1) }
+  move_cursor(from)
+  if is_dragging and @stroke is none { press() }
+  next = Cell { column: from.column + direction.across, row: from.row + direction.down }
+  if next.is_in_house() { move_cursor(next) }
+  if @stroke is none { @remark = :square(@cursor) }
+}
+
+pub fn stop_dragging() {
+  if not @is_carrying { finish() }
 }
 
 // Paint goes on past a square that's refused, and the reason stays.

@@ -55,6 +55,9 @@ pub view RulesDialog(on.close) {
     <p class="muted">
       "A column's letter pulls its cord. For rows, use 1 to 9, and then 0, - and = for 10, 11 and 12."
     </p>
+    <p class="muted">
+      "To build with keys, choose a tool with the arrows, and Tab to the plan. There the arrows pick a square, Enter uses the tool, Shift with an arrow drags it, and Escape lets go. A cord's key hangs it or takes it away."
+    </p>
     <footer><button class="primary" on.click={on.close()}>"Got it"</button></footer>
   </Dialog>
 }

@@ -37,8 +37,43 @@ const cord_commands: List<Command<Order>> = List.filled_by(2 * paces, i => {
 
 var listener = shortcuts.Listener()
 
+type Chore = point(Direction) | drag(Direction) | cord(Strip) | undo | redo
+
+fn chores_for(command: Command<Order>) -> List<Command<Chore>> {
+  Command { label, keys, .. } = command
+  match command.id {
+    :step(direction) => [
+      Command { id: Chore.point(direction), label, keys },
+      Command { id: Chore.drag(direction), label, keys: "shift+{keys}" },
+    ]
+    :pull(strip) => [Command { id: Chore.cord(strip), label, keys }]
+    :undo => [Command { id: Chore.undo, label, keys }]
+    :redo => [Command { id: Chore.redo, label, keys }]
+    :start_over => []
+  }
+}
+
+// Building has the same keys as playing.
+const chores = (commands + other_commands + cord_commands).flat_map(command => chores_for(command))
+
 pub fn press(event: KeyEvent) {
-  if building.id is not none { return }
+  if building.id is none { press_to_play(event) } else { press_to_build(event) }
+}
+
+fn press_to_build(event: KeyEvent) {
+  chore = @listener.press(event, chores) else return
+  match chore {
+    :point(direction) | :drag(direction) => {
+      Window.focus("board")
+      building.step_cursor(direction, chore is :drag(_))
+    }
+    :cord(strip) => if not event.repeat { building.toggle_cord(strip) }
+    :undo => building.undo()
+    :redo => building.redo()
+  }
+}
+
+fn press_to_play(event: KeyEvent) {
   order = @listener.press(event, commands + other_commands + cord_commands) else return
   match order {
     :step(direction) => play.make(:step(direction))

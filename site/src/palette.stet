@@ -12,7 +12,12 @@ import ./workbench { Tool }
 pub view Palette() {
   var is_turned = false
 
-  <div class="toolbox">
+  // Here the arrow keys choose a tool, and Enter goes on to the plan.
+  <div
+    class="toolbox"
+    on.keydown={if event.key.starts_with("Arrow") { event.stop_propagation() }}
+    on.keydown.enter={Window.focus("board")}
+  >
     <fieldset class="paints">
       <legend>"Rooms and walls"</legend>
       for tile in all_tiles key tile.letter() {

@@ -1,12 +1,13 @@
 // What the page says while a house is being built.
 import ./blueprint { longest_hint, longest_title }
-import ./design { Objection, most_pieces }
+import ./design { Design, Objection, most_pieces }
 import ./floor_plan { Tile }
 import ./furniture { Kind, Placing }
+import ./grid { Cell }
 import ./notice
 import ./workbench { Tool }
 
-pub type Remark = instructions | refused(Objection) | no_piece | bad_title | bad_hint | par_cleared
+pub type Remark = instructions | refused(Objection) | no_piece | bad_title | bad_hint | par_cleared | carrying | square(Cell)
 
 pub fn Remark.is_refusal(self) -> Bool { self is :refused(_) | :no_piece | :bad_title | :bad_hint }
 
@@ -14,7 +15,7 @@ pub fn Remark.culprits(self) -> List<Placing> {
   if self is :refused(objection) { objection.in_the_way } else { [] }
 }
 
-pub fn Remark.sentence(self, tool: Tool) -> Text {
+pub fn Remark.sentence(self, tool: Tool, design: Design) -> Text {
   match self {
     :instructions => instructions_for(tool)
     :refused(objection) => reason_for(objection)
@@ -22,6 +23,8 @@ pub fn Remark.sentence(self, tool: Tool) -> Text {
     :bad_title => "A title has 1 to {longest_title} characters."
     :bad_hint => "A hint has up to {longest_hint} characters."
     :par_cleared => "That change clears the par. Undo brings it back."
+    :carrying => "Choose the square to put it down on."
+    :square(cell) => "{describe(cell, design)}. Enter uses the tool, and Shift with an arrow drags it."
   }
 }
 
@@ -44,6 +47,12 @@ fn instructions_for(tool: Tool) -> Text {
     :mover => "Choose the square that the mover starts on."
     :door => "Choose a column. The front door is in the south wall."
   }
+}
+
+fn describe(cell: Cell, design: Design) -> Text {
+  square = "{cell.name()}: {tile_name(design.plan.tile_at(cell.column, cell.row))}"
+  if design.piece_at(cell) is some(piece) { return "{square}, with {name_of(piece.kind)}" }
+  if cell == design.mover { "{square}, with the mover" } else { square }
 }
 
 fn name_of(subject: Kind?) -> Text { "the {subject?.noun() else "mover"}" }

@@ -6,6 +6,13 @@ import ./palette { Palette }
 import ./status { Par, Warning }
 
 pub view Workshop() {
+  // A finger can't scroll from the plan, so a small window begins with all of it in view.
+  task show_plan {
+    restart on building.id
+
+    Window.scroll_into_view("bench")
+  }
+
   <main class="workshop" key={building.id}>
     <div class="bar">
       <Words/>
@@ -14,7 +21,7 @@ pub view Workshop() {
         <Par par={building.draft.par()}/>
       </p>
     </div>
-    <div class="bench">
+    <div class="bench" id="bench">
       <Palette/>
       <Board/>
     </div>
@@ -22,7 +29,7 @@ pub view Workshop() {
       <Warning/>
       <div class="bar">
         <p class="notice" class.refusal={building.remark.is_refusal()} role="status">
-          {building.remark.sentence(building.tool)}
+          {building.remark.sentence(building.tool, building.draft.design)}
         </p>
         <Tools/>
       </div>

@@ -33,6 +33,7 @@
   gap: 1.25rem;
   max-width: calc(var(--plan-width) + 40rem);
   margin-inline: auto;
+  scroll-margin-bottom: 6.5rem;
 }
 
 .toolbox {
@@ -134,6 +135,17 @@
 .board .piece {
   cursor: crosshair;
   touch-action: none;
+}
+
+.board .contents {
+  border-radius: inherit;
+  outline: none;
+  scroll-margin-bottom: 6.5rem;
+}
+
+.board .contents:focus-visible {
+  outline: 3px solid var(--gold);
+  outline-offset: -3px;
 }
 
 .gridlines {

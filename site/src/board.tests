@@ -1,0 +1,113 @@
+// Building with keys, and with a finger.
+import test_tabs { BrowserTab, css, open_blank_tab, role }
+import ./reading { mover_on, piece_on, point_of }
+import ./workshop { open_mine, said, tiles_on }
+
+with test_tabs
+
+pub fn press_all(tab: BrowserTab, keys: Str) {
+  for key in keys.words() { tab.press(key) }
+}
+
+pub fn tab_to(tab: BrowserTab, target: Str, key: Str = "tab") {
+  for _ in 0..50 {
+    if tab.is_focused(target) { return }
+    tab.press(key)
+  }
+
+  panic("{key} never reaches {target}")
+}
+
+// Goes back to the tools, chooses one with the arrows, and goes on to the plan.
+pub fn choose_by_keys(tab: BrowserTab, tool: Str) {
+  tab_to(tab, css(".choice :checked"), key: "shift+tab")
+  for _ in 0..26 {
+    if not tab.is_checked(role(:radio, tool)) { tab.press("right") }
+  }
+
+  tab.press("enter")
+  expect tab.is_focused("The plan")
+}
+
+pub fn open_phone() -> BrowserTab {
+  tab = open_blank_tab()
+  tab.add_touch_screen()
+  tab.resize(390, 700)
+  tab.visit("/")
+  tab
+}
+
+pub fn touch(tab: BrowserTab, squares: Str) {
+  sheet = css(".plan-inside .contents")
+  for i, square in squares.words().list() {
+    (x, y) = point_of(tab, "inside", square)
+    if i == 0 { tab.finger_down(sheet, x, y) } else { tab.finger_move(sheet, x, y) }
+  }
+
+  tab.finger_up()
+}
+
+test "Shift with the arrows is a drag, and one step, and the page says where the cursor is" {
+  tab = open_mine()
+  tab_to(tab, "The plan")
+  press_all(tab, "up left down")
+  expect said(tab).starts_with("A2: Music room.")
+  tab.key_down("shift")
+  press_all(tab, "right right")
+  tab.key_up("shift")
+  press_all(tab, "shift+up down down right")
+  expect tiles_on(tab, "A2 B2 C2 C1 C3") == "wall wall wall wall music"
+  expect said(tab).starts_with("D3: Music room, with the piano.")
+  tab.press("enter")
+  expect tab.texts(css(".culprit")) == ["piano"]
+  tab.press("z")
+  expect tiles_on(tab, "A2 C2 C1") == "wall wall music"
+  press_all(tab, "z")
+  expect tiles_on(tab, "A2 B2 C2") == "music music music"
+  tab.press("y")
+  expect tiles_on(tab, "A2 B2 C2") == "wall wall wall"
+}
+
+test "keys pick a piece up, put it down or let it go, and hang cords" {
+  tab = open_mine()
+  tab_to(tab, "The plan")
+  choose_by_keys(tab, "Move")
+  press_all(tab, "enter down escape enter")
+  expect said(tab) == "There's no furniture there."
+  press_all(tab, "down right right right enter down down left space")
+  expect piece_on(tab, "inside", "piano") == "C5 D5 C6 D6"
+  press_all(tab, "g a = r")
+  expect tab.texts(css(".cord[aria-pressed=true]")) == ["A", "12"]
+}
+
+test "no key that's typed into the title or the hint hangs a cord or undoes anything" {
+  tab = open_mine()
+  tab_to(tab, "The plan")
+  press_all(tab, "down enter")
+  for field in ["Hint", "Title"] {
+    tab_to(tab, field, key: "shift+tab")
+    press_all(tab, "ctrl+a g z y r 1 = left left a")
+    expect tab.value(field) == "gzyra1="
+  }
+
+  expect tiles_on(tab, "A2") == "wall" and tab.texts(css(".cord[aria-pressed=true]")) == ["G"]
+}
+
+test "a finger paints and drags without scrolling the page, and a canceled drag does nothing" {
+  tab = open_phone()
+  for button in ["My houses", "Copy the open house"] { tab.tap(button) }
+  before = tab.bounding_box(css(".board"))
+  touch(tab, "A6 A4 A2")
+  expect tiles_on(tab, "A2 A3 A4 A5 A6") == "wall wall wall wall wall"
+  tab.tap(role(:radio, "Move"))
+  for squares in ["D4 D2", "B3", "B5"] { touch(tab, squares) }
+  expect piece_on(tab, "inside", "piano") == "D1 E1 D2 E2" and mover_on(tab, "inside") == "B5"
+  expect tab.bounding_box(css(".board")) == before
+
+  (x, y) = point_of(tab, "inside", "D2")
+  tab.finger_down(css(".contents"), x, y)
+  tab.finger_move(css(".contents"), x, y + 80.0)
+  expect piece_on(tab, "inside", "piano") == "D3 E3 D4 E4"
+  tab.cancel_touch()
+  expect piece_on(tab, "inside", "piano") == "D1 E1 D2 E2"
+}
