@@ -11,9 +11,11 @@ import ./my_houses
 import ./plan { Plan }
 import ./play
 import ./progress
+import ./sending { CopyLink }
 import ./shelf_dialog { ShelfDialog }
 import ./sound
 import ./status { Par, Warning }
+import ./visits
 import ./workshop { Workshop }
 
 // Nothing writes to the browser's storage behind the back of the rules for scores, games and
@@ -49,6 +51,7 @@ view Playing() {
         <h2>{play.job.blueprint.title}</h2>
         <p>{play.job.brief}</p>
       </hgroup>
+      if play.job.origin is not :street(_) { <OwnTools/> }
       <Tally/>
     </div>
     <div class="plans" key={play.job.id}>
@@ -67,6 +70,15 @@ view Playing() {
     </div>
   </main>
   <Follow/>
+}
+
+view OwnTools() {
+  <div class="tools own-tools">
+    <button class="ghost" on.click={visits.edit_open_house()}>
+      <Icon name={icons.pencil}/>if play.job.origin == :trial { "Edit" } else { "Edit a copy" }
+    </button>
+    <CopyLink blueprint={play.job.blueprint}/>
+  </div>
 }
 
 view Tally() {

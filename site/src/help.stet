@@ -6,6 +6,7 @@ import ./play
 
 pub view HintDialog(on.close) {
   live hint = play.job.blueprint.hint
+  live has_solution = play.job.blueprint.solution is not none
 
   <Dialog class="advice" aria-label="A hint" on.close={on.close()}>
     <h2>"A hint"</h2>
@@ -13,10 +14,15 @@ pub view HintDialog(on.close) {
       if @hint.is_blank() { "This house has no hint." } else { {@hint} }
     </p>
     <p class="muted">
-      "Or watch a solution from the start. It isn't scored, and Undo brings your own game back."
+      if @has_solution {
+        "Or watch a solution from the start. It isn't scored, and Undo brings your own game back."
+      } else {
+        "There's no solution to watch until you've finished this draft."
+      }
     </p>
     <footer>
       <button
+        disabled={not @has_solution}
         on.click={
           on.close()
           play.show_solution()

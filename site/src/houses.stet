@@ -5,6 +5,7 @@ import ./play
 import ./pointer
 import ./progress
 import ./puzzle { Puzzle }
+import ./solution { most_deeds }
 import ./street { puzzles }
 import ./visits
 
@@ -48,6 +49,16 @@ fn verdict(pulls: Int, par: Int) -> Text {
   }
 }
 
+fn trial_verdict() -> Text {
+  if play.was_shown { return "That was with help, so it sets no par." }
+  if play.is_too_long { return "That took over {most_deeds} pushes and pulls, so it sets no par." }
+  match play.job.blueprint.par() {
+    some(par) if par == play.pulls => "{par} pulls. That's the par."
+    some(par) if par < play.pulls => "{play.pulls} pulls. The par stays at {par}."
+    else => "Those moves couldn't be retraced, so they set no par."
+  }
+}
+
 // The card goes north or south of the piano, whichever has more room. Nothing is tucked by now, so
 // the piano is in the same place on both plans.
 pub view Finish() {
@@ -76,16 +87,22 @@ view Card() {
   <section class="finish" aria-label="Finished">
     <h3>"The piano is home"</h3>
     <p>
-      if play.was_shown {
+      if play.job.origin == :trial {
+        {trial_verdict()}
+      } else if play.was_shown {
         "That was with help, so it isn't scored."
       } else if play.job.blueprint.par() is some(par) {
         {verdict(play.pulls, par)}
       }
     </p>
-    if @is_street_finished { <p>"Every house on the street has its music."</p> }
+    if @is_street_finished and play.job.origin is :street(_) { <p>"Every house on the street has its music."</p> }
     <div class="row">
       <button on.click={play.start_over()}>"Play it again"</button>
-      if progress.next_house(play.job.street_index()) is some(index) {
+      if play.job.origin == :trial {
+        <button class="primary" autofocus={@is_let_go} on.click={visits.edit_open_house()}>
+          "Keep building"
+        </button>
+      } else if progress.next_house(play.job.street_index()) is some(index) {
         <button class="primary" autofocus={@is_let_go} on.click={visits.open_street(index)}>
           "Next house"<Icon name={icons.arrow_right}/>
         </button>

@@ -34,6 +34,13 @@ pub fn Job.own(id: Str, entry: Entry) -> Job? {
   Job { id, origin, brief, start: try start_of(entry.blueprint.design), blueprint: entry.blueprint }
 }
 
+const trial_mark = "/trial"
+
+// What's saved as the house that was last opened. A draft's own id means that it was being built.
+pub fn Job.address(self) -> Text { if @origin == :trial { @id + trial_mark } else { @id } }
+
+pub fn id_in(address: Str) -> Str { address.strip_suffix(trial_mark) else address }
+
 pub fn Job.street_index(self) -> Size? {
   if @origin is :street(index) { index } else { none }
 }

@@ -119,6 +119,12 @@ pub fn revise(id: Str, blueprint: Blueprint) {
   progress.retry_scores()
 }
 
+pub fn note_trial(job: Job) {
+  if not still_has(job) { return }
+  @shelf.note_trial(job.id, job.blueprint)
+  save(job.id)
+}
+
 // Returns the house's id. It fails if the shelf is full.
 pub fn receive(sent: Blueprint) -> Text {
   catch_up()

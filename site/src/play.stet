@@ -3,7 +3,7 @@ import ./errands { Errand }
 import ./game { Outcome }
 import ./grid { Strip }
 import ./house { Bump, Snag }
-import ./job { Job }
+import ./job { Job, id_in }
 import ./moves { Move }
 import ./my_houses
 import ./notice { Notice }
@@ -11,6 +11,7 @@ import ./progress
 import ./sound
 import ./street { puzzles }
 import ./timeline { Timeline }
+import ./trail { retrace }
 
 pub var job = last_job()
 var timeline = progress.saved_game(@job.id, @job.start) else @job.new_timeline()
@@ -41,6 +42,7 @@ pub live house = @current.house
 pub live facing = @current.facing
 pub live pulls = @current.pulls
 pub live was_shown = @current.was_shown
+pub live is_too_long = @timeline.trail is some(trail) and trail.deeds() is none
 pub live can_undo = @timeline.can_undo()
 pub live can_redo = @timeline.can_redo()
 pub live can_start_over = @house != @start or @pulls > 0 or @was_shown
@@ -49,7 +51,8 @@ pub live marked_strip = @notice.marked_strip(@considered)
 pub live culprits = @notice.culprits(@house, @considered)
 
 fn last_job() -> Job {
-  id = progress.last_opened()
+  last = progress.last_opened()
+  id = id_in(last)
   my_houses.job_of(id) else Job.on_street(puzzles.find_where(puzzle => puzzle.id == id) else 0)
 }
 
@@ -84,7 +87,17 @@ fn attempt(move: Move) -> Outcome? {
   outcome
 }
 
+// A game with help sets no par, and nor does one that's too long.
+fn note_trial() {
+  if @was_shown { return }
+  deeds = @timeline.trail?.deeds() else return
+  if @job.blueprint.par() is some(par) and par <= @pulls { return }
+  @job.blueprint.offer(retrace(@start, deeds) else return)
+  my_houses.note_trial(@job)
+}
+
 fn note_finish() {
+  if @job.origin == :trial { return note_trial() }
   if @job.origin is :street(_) or my_houses.still_has(@job) {
     progress.note_game(@job.id, @current)
   }
@@ -125,7 +138,8 @@ pub fn open(take chosen: Job) {
   @waiting[@job.id] = @timeline
 
   @job = chosen
-  @timeline = progress.resume(@job, @waiting.swap_remove(@job.id))
+  left = @waiting.swap_remove(@job.id)
+  @timeline = progress.resume(@job, if left?.start == @start { left } else { none })
   @considered = none
   @notice = :welcome
 }

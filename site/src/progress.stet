@@ -97,6 +97,8 @@ fn is_played_elsewhere(id: Str) -> Bool { (@seen.get(id) else none) != saved_tex
 // The game to go on with in this house, where `left` is the one that this tab left there. That has
 // more steps than are saved, so it stands unless another tab has played there since.
 pub fn resume(job: Job, take left: Timeline?) -> Timeline {
+  // Another tab may have cleared a trial, by changing its draft.
+  if job.origin == :trial and is_played_elsewhere(job.id) { left = none }
   newer = if left is none or is_played_elsewhere(job.id) {
     read_or_drop(job.id, job.start)
   } else {

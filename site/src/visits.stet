@@ -4,6 +4,7 @@ import router
 import widgets/dialog
 import ./blueprint { Blueprint }
 import ./building
+import ./flaws { Flaw, flaws_of }
 import ./job { Job }
 import ./my_houses
 import ./parcel
@@ -33,6 +34,11 @@ pub fn Mishap.sentence(self) -> Text {
   }
 }
 
+// The house goes after the "#", which a browser doesn't send to the server.
+pub fn link_to(blueprint: Blueprint) -> Text {
+  "{window.origin}{window.location.pathname}#{link_mark}{parcel.pack(blueprint)}"
+}
+
 // A link is taken off the address once it's read, or a reload would open it again.
 task follow_link {
   restart on router.fragment()
@@ -60,7 +66,7 @@ fn open_link(fragment: Str) {
 fn enter(take job: Job) {
   @mishap = none
   building.close()
-  progress.note_opened(job.id)
+  progress.note_opened(job.address())
   play.open(job)
 }
 
@@ -69,7 +75,11 @@ pub fn open_street(index: Size) {
 }
 
 pub fn open_own(id: Str) {
-  if id == @open_id { return }
+  if id != @open_id { open_afresh(id) }
+}
+
+// A draft opens to be built.
+fn open_afresh(id: Str) {
   my_houses.catch_up_on(id)
   if my_houses.draft(id) is some(draft) {
     build(id, draft)
@@ -83,6 +93,25 @@ fn build(id: Str, draft: Blueprint) {
   play.leave()
   building.open(id, draft)
   progress.note_opened(id)
+}
+
+// Tries the draft that's being built, as it's now saved. If it can't be tried, this returns why.
+pub fn try_draft() -> List<Flaw> {
+  id = copy (building.id else return [])
+  building.finish()
+  my_houses.catch_up_on(id)
+  if my_houses.job_of(id) is some(job) {
+    enter(job)
+    return []
+  }
+
+  open_afresh(id)
+  flaws_of(building.draft.design)
+}
+
+// A trial goes back to its draft, and a house that was sent is never changed.
+pub fn edit_open_house() {
+  if play.job.origin == :trial { open_afresh(play.job.id) } else { begin_draft(play.job.blueprint) }
 }
 
 pub live open_blueprint = if building.id is none { play.job.blueprint } else { building.draft }

@@ -1,9 +1,13 @@
 // The page while a house is being built.
 import icons { Icon }
+import widgets/dialog { Dialog }
 import ./board { Board }
 import ./building
+import ./flaws { Flaw }
 import ./palette { Palette }
+import ./sending { CopyLink }
 import ./status { Par, Warning }
+import ./visits
 
 pub view Workshop() {
   // A finger can't scroll from the plan, so a small window begins with all of it in view.
@@ -76,6 +80,8 @@ view Words() {
 }
 
 view Tools() {
+  var flaws = List<Flaw>()
+
   <div class="tools">
     <button class="ghost" disabled={not building.can_undo} on.click={building.undo()}>
       <Icon name={icons.undo_2}/>"Undo"
@@ -83,5 +89,18 @@ view Tools() {
     <button class="ghost" disabled={not building.can_redo} on.click={building.redo()}>
       <Icon name={icons.redo_2}/>"Redo"
     </button>
+    <CopyLink blueprint={building.draft}/>
+    <button class="primary" on.click={@flaws = visits.try_draft()}>
+      <Icon name={icons.play}/>"Try it"
+    </button>
   </div>
+  if not @flaws.is_empty() {
+    <Dialog class="advice" aria-label="It can't be tried yet" on.close={@flaws.clear()}>
+      <h2 tabindex="-1" autofocus>"It can't be tried yet"</h2>
+      <ul>
+        for i, flaw in @flaws key i { <li>{flaw.sentence()}</li> }
+      </ul>
+      <footer><button class="primary" on.click={@flaws.clear()}>"Keep building"</button></footer>
+    </Dialog>
+  }
 }

@@ -40,6 +40,8 @@
 
 .brief {
   gap: 0;
+  min-width: 0;
+  overflow-wrap: anywhere;
 }
 
 .brief h2 {
@@ -58,6 +60,10 @@
   display: flex;
   flex: none;
   align-items: center;
+}
+
+.own-tools {
+  margin-inline-start: auto;
 }
 
 .tools [aria-pressed="true"]:not(:hover) {
@@ -135,6 +141,7 @@
 
 .advice {
   width: 36rem;
+  overflow-wrap: anywhere;
 }
 
 .advice h2 {

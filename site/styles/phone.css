@@ -35,6 +35,11 @@
     justify-content: space-between;
   }
 
+  .own-tools {
+    justify-content: start;
+    margin: -0.4rem;
+  }
+
   .plans {
     grid-template-columns: 1fr;
     gap: 0.6rem;

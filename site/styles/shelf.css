@@ -1,4 +1,4 @@
-/* The list of My houses. */
+/* The list of My houses, and the link to one. */
 
 .shelf > header {
   display: flex;
@@ -42,4 +42,11 @@
   height: 3.4rem;
   border: 2px solid #6b534d;
   border-radius: 0.2rem;
+}
+
+.sending textarea {
+  height: 7rem;
+  field-sizing: fixed;
+  font: 0.8rem monospace;
+  word-break: break-all;
 }

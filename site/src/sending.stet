@@ -1,0 +1,37 @@
+// Copying a house's link.
+import icons { Icon }
+import widgets/dialog { Dialog }
+import ./blueprint { Blueprint }
+import ./visits
+
+pub view CopyLink(blueprint: Blueprint) {
+  var link: Text? = none
+  var is_copied: Bool? = none
+
+  action copy_link() {
+    restart if running
+
+    text = visits.link_to(blueprint)
+    @link = text
+    @is_copied = none
+    @is_copied = await Clipboard.write(text)
+  }
+
+  <button class="ghost" disabled={blueprint.solution is none} on.click={copy_link()}>
+    <Icon name={icons.link}/>"Copy link"
+  </button>
+  if @link is some(link) {
+    <Dialog class="advice sending" aria-label="The link" on.close={@link = none}>
+      <h2>"The link"</h2>
+      <p role="status">
+        match @is_copied {
+          some(true) => "It's copied. It holds the whole house, so anyone who has it can play."
+          some(false) => "This browser wouldn't copy it. You can copy it from here."
+          none => "Copying…"
+        }
+      </p>
+      <textarea aria-label="Link" readonly value={link}></textarea>
+      <footer><button class="primary" autofocus on.click={@link = none}>"Done"</button></footer>
+    </Dialog>
+  }
+}
