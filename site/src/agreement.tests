@@ -7,6 +7,7 @@ import ./moves { Move }
 import ./reading { mover_on, piece_on }
 import ./street { puzzles }
 import ./survey
+import ./workshop { open_mine }
 
 with test_tabs
 
@@ -73,4 +74,9 @@ test "both plans agree with each house after every move of a random game" {
 test "clicking anything in any order doesn't break the page" {
   set_time_limit(3m)
   open_tab("/").run_random_steps(60)
+}
+
+test "clicking anything in any order doesn't break building" {
+  set_time_limit(3m)
+  open_mine().run_random_steps(80)
 }

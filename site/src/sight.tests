@@ -2,8 +2,11 @@
 // test's click scrolls to its target.
 import random
 import test_tabs { BoundingBox, BrowserTab, css, open_tab, role, wait }
+import ./blueprint { mine }
 import ./reading { encloses, point_at, press, press_key }
 import ./street { puzzles }
+import ./visits { link_for }
+import ./workshop { use }
 
 with test_tabs
 
@@ -183,4 +186,23 @@ test "a phone shows the mover after a reload, wherever the page had been scrolle
     wait(1s)
     expect screen.shows(".plan-outside .mover")
   }
+}
+
+test "a sent house, its draft and its trial each fit a laptop or a phone, with the longest title" {
+  set_time_limit(3m)
+  (width, height) = each((1280, 580), (1024, 600), (390, 700), (360, 640))
+  screen = open_screen(width, height, "The Narrow Door")
+  var sent = mine("ee G ee G")
+  sent.title = "W".repeat(40)
+  screen.tab.visit(link_for(sent))
+  for button in ["Edit a copy", "Try it", "Edit"] {
+    expect screen.shows_controls() and not screen.tab.overflows_horizontally(css("html"))
+    if width > height { expect screen.shows("h1, .sheet, .cord") }
+    screen.tab.click(button)
+  }
+
+  expect screen.shows(".sheet, .cord") and screen.shows_controls()
+  if height != 640 { expect screen.shows(".choice") }
+  use(screen.tab, "Fern", "K12")
+  expect screen.shows(".culprit") and screen.shows_controls()
 }

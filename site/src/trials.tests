@@ -1,0 +1,161 @@
+// What a trial sets and keeps, with help, edits, damage and other tabs.
+import test_tabs { BrowserTab, css, open_tab, role }
+import ./blueprint { mine }
+import ./flaws { start_of }
+import ./reading { piece_on, play }
+import ./sending { address_in, copy_link, finished_mine, par_on }
+import ./shelf_dialog { listed, open_row, remove_row }
+import ./solution { moves_of }
+import ./street { puzzles }
+import ./timeline { Timeline }
+import ./visits { all_saved, heading, house_keys, link_for, show }
+import ./workshop { begin_mine, open_mine, tiles_on, use }
+
+with test_tabs
+
+fn trial_key(tab: BrowserTab) -> Text { house_keys(tab)[0].replace("rooms-", "rooms-game-") }
+
+fn open_trial() -> BrowserTab {
+  tab = open_mine()
+  tab.click("Try it")
+  tab
+}
+
+test "a trial is never scored, and neither help nor a longer finish changes its par" {
+  tab = open_trial()
+  tab.click("Hint")
+  expect tab.is_disabled("Show me")
+  tab.click("I'll try")
+  play(tab, "G G ee G ee G G G")
+  expect tab.is_visible("6 pulls. The par stays at 4.")
+
+  show(tab, 0s)
+  play(tab, "ee G ee G")
+  expect tab.is_visible("That was with help, so it sets no par.")
+  expect listed(tab) == ["Mine", "Draft, par 4"] and tab.count(css(".cottage.lit")) == 0
+}
+
+test "a trial of 500 pushes and pulls sets a par, and one of 501 says why it doesn't" {
+  set_time_limit(2m)
+  (list, verdict, par) = each(
+    ("G ".repeat(494) + "ee nes ws G ee", "496 pulls. That's the par.", "par 496"),
+    (
+      "G ".repeat(496) + "ee G ee",
+      "That took over 500 pushes and pulls, so it sets no par.",
+      "no par yet",
+    ),
+  )
+
+  var timeline = Timeline.trial(start_of(mine("").design) else panic("Mine has a flaw"))
+  for move in moves_of(list) { _ = timeline.make(move) }
+  tab = open_trial()
+  tab.store(:local, trial_key(tab), timeline.encode())
+  tab.reload()
+  play(tab, "G")
+  expect tab.is_visible(verdict) and par_on(tab) == par
+}
+
+test "a trial outlasts a look at its draft, and any change but to the words clears it" {
+  tab = finished_mine()
+  tab.click("Edit")
+  tab.type("Hint", "Go east.")
+  use(tab, "Wall", "G1")
+  tab.reload()
+  tab.click("Try it")
+  expect heading(tab) == ["Mine", "2 pulls", "par 2"]
+
+  for button in ["Edit", "Cord on row 2", "Undo", "Try it"] { tab.click(button) }
+  expect heading(tab) == ["Mine", "0 pulls", "par 2"] and tab.is_disabled("Undo")
+  play(tab, "ee G")
+  for button in ["Edit", "Cord on row 2"] { tab.click(button) }
+  tab.reload()
+  tab.click("Try it")
+  expect heading(tab) == ["Mine", "0 pulls", "no par yet"] and tab.count(role(:alert)) == 0
+}
+
+test "a trial in one tab never undoes an edit in another, or gives it a par" {
+  trying = open_trial()
+  play(trying, "ee G ee")
+  editing = open_tab("/")
+  editing.click("Edit")
+  use(editing, "Bath", "A2")
+  before = all_saved(editing)
+
+  expect trying.has_text(role(:alert), "This draft has been changed in another tab")
+  play(trying, "G")
+  expect all_saved(trying) == before and listed(trying) == ["Mine", "Draft, no par yet"]
+  trying.click("Keep building")
+  expect tiles_on(trying, "A2") == "bath" and par_on(trying) == "no par yet"
+  trying.click("Try it")
+  expect heading(trying) == ["Mine", "0 pulls", "no par yet"] and trying.count(role(:alert)) == 0
+}
+
+test "a par from one tab and a title from another are both kept, in either order" {
+  trying = open_trial()
+  editing = open_tab("/")
+  editing.click("Edit")
+  editing.type("Title", "First")
+  play(trying, "ee G ee G")
+  expect listed(trying) == ["First", "Draft, par 2"]
+  editing.type("Title", "Second")
+  expect listed(trying) == ["Second", "Draft, par 2"]
+}
+
+test "a trial that can't be read is dropped, and its draft and par stay" {
+  tab = finished_mine()
+  tab.store(:local, trial_key(tab), "\{")
+  tab.reload()
+  expect tab.is_visible("Some saved progress couldn't be read.")
+  expect heading(tab) == ["Mine", "0 pulls", "par 2"]
+}
+
+test "a trail that doesn't lead to its finish sets no par" {
+  tab = open_trial()
+  play(tab, "ee G ee")
+  saved = tab.stored(:local, trial_key(tab)) else panic("the trial isn't saved")
+  tab.store(:local, trial_key(tab), saved.replace(`"line":6`, `"line":5`))
+  tab.reload()
+  play(tab, "G")
+  expect tab.is_visible("Those moves couldn't be retraced, so they set no par.")
+  expect tab.is_disabled("Copy link")
+}
+
+test "a par that the browser refused is saved by the next move" {
+  tab = open_trial()
+  tab.set_storage_full(true)
+  play(tab, "ee G ee G")
+  expect par_on(tab) == "par 2" and tab.count(role(:alert)) == 1
+  tab.set_storage_full(false)
+  play(tab, "w")
+  expect tab.count(role(:alert)) == 0
+  tab.reload()
+  expect heading(tab) == ["Mine", "2 pulls", "par 2"]
+}
+
+test "editing a sent house makes a new draft, and removing that leaves the sent one as it was" {
+  tab = open_tab(link_for(mine("ee G ee G")))
+  expect address_in(copy_link(tab)) == link_for(mine("ee G ee G"))
+  play(tab, "ee G ee G")
+  before = all_saved(tab)
+  tab.click("Edit a copy")
+  expect piece_on(tab, "inside", "piano") == "D3 E3 D4 E4" and par_on(tab) == "no par yet"
+  use(tab, "Bath", "A2")
+  expect listed(tab)
+    == ["Mine", "Sent to me, par 2, finished in 2 pulls", "Mine", "Draft, no par yet"]
+  remove_row(tab, 2)
+  open_row(tab, 1)
+  expect tiles_on(tab, "A2") == "music" and all_saved(tab) == before
+}
+
+test "each of the nine, copied and finished as Show me does, fits in 1,000 characters" {
+  set_time_limit(5m)
+  tab = open_tab("/")
+  tab.set_reduced_motion(true)
+  for index, puzzle in puzzles {
+    tab.click(css(".cottage:nth-child({index + 1})"))
+    begin_mine(tab, title: puzzle.title)
+    tab.click("Try it")
+    play(tab, puzzle.solution)
+    expect par_on(tab) == "par {puzzle.par()}" and copy_link(tab).size <= 1000
+  }
+}
