@@ -65,7 +65,8 @@ pub view Board() {
           building.press()
         }
         on.pointermove={
-          if @held is none or @held == event.id { building.move_cursor(cell_under(event)) }
+          if @held is none { building.hover(cell_under(event)) }
+          if @held == event.id { building.move_cursor(cell_under(event)) }
         }
         on.pointerup={
           if @held != event.id { return }

@@ -1,6 +1,6 @@
 // Building with keys, and with a finger.
 import test_tabs { BrowserTab, css, open_blank_tab, role }
-import ./reading { mover_on, piece_on, point_of }
+import ./reading { mover_on, piece_on, point_at, point_of }
 import ./workshop { open_mine, said, tiles_on }
 
 with test_tabs
@@ -53,7 +53,9 @@ test "Shift with the arrows is a drag, and one step, and the page says where the
   press_all(tab, "up left down")
   expect said(tab).starts_with("A2: Music room.")
   tab.key_down("shift")
-  press_all(tab, "right right")
+  tab.press("right")
+  point_at(tab, "inside", "K11")
+  tab.press("right")
   tab.key_up("shift")
   press_all(tab, "shift+up down down right")
   expect tiles_on(tab, "A2 B2 C2 C1 C3") == "wall wall wall wall music"

@@ -17,6 +17,7 @@ var bench = Workbench(my_houses.draft(@id else "") else bare_hall())
 var waiting = Map<Text, Workbench>()
 
 pub var tool = Tool.paint(:wall)
+pub var places_turned = false
 pub var remark = Remark.instructions
 
 // The square that the pointer or the arrow keys have come to.
@@ -62,6 +63,11 @@ pub fn choose(chosen: Tool) {
   cancel()
   @tool = chosen
   @remark = :instructions
+}
+
+pub fn place_turned(is_turned: Bool) {
+  @places_turned = is_turned
+  if @tool is :place(kind, _) { choose(:place(kind, is_turned)) }
 }
 
 // Ends the drag or the typing that's under way, as one step.
@@ -151,6 +157,11 @@ pub fn move_cursor(cell: Cell) {
   }
 }
 
+// A mouse that's only passing over mustn't steer a drag by keys.
+pub fn hover(cell: Cell) {
+  if @stroke is none or @is_carrying { move_cursor(cell) }
+}
+
 // An arrow key moves the cursor within the house, and drags the tool if Shift is held.
 pub fn step_cursor(direction: Direction, is_dragging: Bool) {
   if not is_dragging { stop_dragging() }
@@ -177,7 +188,9 @@ pub fn type_title(text: Str) {
   if @stroke is not none { finish() }
   title = Title.of(text)
   @remark = if title is none { :bad_title } else { :instructions }
-  @bench.set_title(title else if text.is_blank() { @bench.settled.title } else { return })
+  kept = title else if text.is_blank() { @bench.settled.title } else { @draft.title }
+  if kept == @draft.title { return }
+  @bench.set_title(kept)
   save()
 }
 

@@ -66,7 +66,8 @@ pub fn catch_up_on(id: Str) {
   if not look_at(id) { return }
   _ = @unsaved.swap_remove(id)
   @shelf.set(id, Entry.parse(@seen.get(id) else ""))
-  if @seen.has(id) and not @shelf.entries.has(id) { drop(id) }
+  if @shelf.entries.has(id) { return }
+  if @seen.has(id) { drop(id) } else { progress.forget_game(id) }
 }
 
 fn drop(id: Str) {

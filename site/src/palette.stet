@@ -10,8 +10,6 @@ import ./remark { tile_name }
 import ./workbench { Tool }
 
 pub view Palette() {
-  var is_turned = false
-
   // Here the arrow keys choose a tool, and Enter goes on to the plan.
   <div
     class="toolbox"
@@ -31,10 +29,10 @@ pub view Palette() {
     <fieldset class="kinds">
       <legend>"Furniture"</legend>
       for kind in Kind.all {
-        <Choice tool={:place(kind, @is_turned)} label={capitalized(kind.noun())}>
+        <Choice tool={:place(kind, building.places_turned)} label={capitalized(kind.noun())}>
           <svg
             class="artwork"
-            class.turned={@is_turned}
+            class.turned={building.places_turned}
             viewBox="0 0 {kind.length * pace} {kind.depth * pace}"
             aria-hidden="true"
           >
@@ -55,12 +53,9 @@ pub view Palette() {
       <label class="turning">
         <input
           type="checkbox"
-          checked={@is_turned}
+          checked={building.places_turned}
           disabled={building.tool is not :place(_, _)}
-          on.change={
-            @is_turned = checked
-            if building.tool is :place(kind, _) { building.choose(:place(kind, checked)) }
-          }
+          on.change={building.place_turned(checked)}
         />
         "Place it turned"
       </label>

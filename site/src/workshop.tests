@@ -186,3 +186,19 @@ test "building goes on in a browser that refuses to save, and the next edit trie
   tab.reload()
   expect tiles_on(tab, "A2 A3") == "bath bath"
 }
+
+test "the tool that's chosen, turned or not, is still chosen after a trial" {
+  tab = open_mine()
+  tab.click(role(:radio, "Sofa"))
+  for label in ["Place it turned", "Try it", "Edit"] { tab.click(label) }
+  expect tab.is_checked(role(:radio, "Sofa")) and tab.is_checked("Place it turned")
+}
+
+test "a title that's refused saves nothing over another tab's edit" {
+  first = open_mine()
+  first.focus("Hint")
+  use(open_tab("/"), "Bath", "A2")
+  before = all_saved(first)
+  first.type("Title", "")
+  expect said(first) == "A title has 1 to 40 characters." and all_saved(first) == before
+}

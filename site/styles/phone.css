@@ -83,35 +83,8 @@
     gap: 0.1rem;
   }
 
-  .toolbox fieldset {
-    gap: 0;
-  }
-
   .toolbox legend {
     position: absolute;
     clip-path: inset(50%);
-  }
-
-  .toolbox :is(.choice, .turning) {
-    font-size: 0.68rem;
-  }
-
-  .toolbox .kinds {
-    grid-template-columns: repeat(9, auto);
-  }
-
-  .kinds span {
-    width: min-content;
-  }
-
-  .choice svg,
-  .changes .choice svg {
-    width: 1.4rem;
-    height: 1.4rem;
-  }
-
-  .choice .swatch {
-    width: 2.7rem;
-    height: 1.35rem;
   }
 }

@@ -45,6 +45,7 @@
 }
 
 .sending textarea {
+  width: 100%;
   height: 7rem;
   field-sizing: fixed;
   font: 0.8rem monospace;

@@ -37,6 +37,7 @@
 }
 
 .toolbox {
+  container-type: inline-size;
   display: grid;
   gap: 0.4rem;
 }
@@ -130,6 +131,35 @@
   font: 0.85rem / 1.1 var(--serif);
 }
 
+@container (width < 31rem) {
+  .toolbox fieldset {
+    gap: 0;
+  }
+
+  .toolbox .kinds {
+    grid-template-columns: repeat(9, auto);
+  }
+
+  .kinds span {
+    width: min-content;
+  }
+
+  .toolbox :is(.choice, .turning) {
+    font-size: 0.68rem;
+  }
+
+  .choice svg,
+  .changes .choice svg {
+    width: 1.4rem;
+    height: 1.4rem;
+  }
+
+  .choice .swatch {
+    width: 2.7rem;
+    height: 1.35rem;
+  }
+}
+
 /* A finger paints or drags anywhere on the plan, and scrolls the page from outside it. */
 .board .contents,
 .board .piece {
@@ -162,7 +192,6 @@
 }
 
 .cursor .target {
-  fill: rgb(255 246 224 / 0.3);
   stroke-width: 2.5;
   stroke-dasharray: 6 4;
 }
