@@ -1,8 +1,12 @@
 // Copying a house's link.
+import browser
 import icons { Icon }
 import widgets/dialog { Dialog }
 import ./blueprint { Blueprint }
 import ./visits
+
+// A link that's copied by hand is no use unless it's whole.
+fn select_on_focus(field: HTMLTextAreaElement) { field.on_focus(_ => field.select()) }
 
 pub view CopyLink(blueprint: Blueprint) {
   var link: Text? = none
@@ -30,7 +34,7 @@ pub view CopyLink(blueprint: Blueprint) {
           none => "Copying…"
         }
       </p>
-      <textarea aria-label="Link" readonly value={link}></textarea>
+      <textarea aria-label="Link" readonly value={link} on.mount={select_on_focus(element)}></textarea>
       <footer><button class="primary" autofocus on.click={@link = none}>"Done"</button></footer>
     </Dialog>
   }
