@@ -55,6 +55,9 @@ pub fn Blueprint.offer(edit self, moves: [Move]) {
 
 // Takes the other's solution, if it's of the same design and has the lower par.
 pub fn Blueprint.learn_from(edit self, other: Blueprint) {
+  claim (@title, @hint, @design) == old (@title, @hint, @design)
+  claim if old @par() is some(was) { @par() is some(now) and now <= was }
+
   if other.design == @design
       and other.par() is some(theirs)
       and not (@par() is some(own) and own <= theirs) {

@@ -1,6 +1,7 @@
 // What a design needs before it can be played, and the house that it then makes.
 import ./design { Design }
 import ./floor_plan { FloorPlan }
+import ./folds { Folds }
 import ./furniture { Piece, Placing }
 import ./grid { Cell, Strip, paces }
 import ./house { House, has_window }
@@ -86,6 +87,21 @@ pub fn Flaw.sentence(self) -> Text {
 fn furniture_of(design: Design) -> List<Piece> {
   claim result.size == design.pieces.size
   claim every i, piece in result { design.pieces[i].piece() == piece }
+  claim every i, piece in result {
+    piece.is_whole(Folds {})
+      and every cell: Cell { piece.covers(cell) == design.pieces[i].covers(cell) }
+  }
+
+  // So they keep the rules of a house.
+  claim every i, piece in result {
+    not piece.covers(design.mover) and every part in piece.parts {
+      design.pieces[i].covers(part.cell) and design.plan.is_floor(part.cell)
+    }
+  }
+
+  claim every i, a in result {
+    every j, b in result { i == j or not a.overlaps(b) }
+  }
 
   var pieces = List<Piece>()
   for placing in design.pieces {
@@ -97,6 +113,7 @@ fn furniture_of(design: Design) -> List<Piece> {
 
 // The house as its game begins. It's none if the design has a flaw.
 pub fn start_of(design: Design) -> House? {
+  claim (result is none) == not flaws_of(design).is_empty()
   claim if result is some(house) {
     flaws_of(design).is_empty()
       and (house.plan, house.mover) == (design.plan, design.mover)
@@ -105,7 +122,12 @@ pub fn start_of(design: Design) -> House? {
   }
 
   if not flaws_of(design).is_empty() { return none }
-  House.furnished(design.plan, furniture_of(design), design.mover)
+  pieces = furniture_of(design)
+  prove every cord in design.plan.cords {
+    not flaws_of(design).has(:no_window(cord)) and has_window(cord, design.plan)
+  }
+
+  House.furnished(design.plan, pieces, design.mover)
 }
 
 // The house to draw for any design. It leaves out the cords, which may have no windows yet.

@@ -86,6 +86,9 @@ pub fn parse(list: Str) -> List<Piece>? {
 pub fn Placing.piece(self) -> Piece? {
   claim (result is not none) == @is_in_house()
   claim if result is some(piece) { piece.placing() == self }
+  claim if result is some(piece) {
+    piece.is_whole(Folds {}) and every cell: Cell { piece.covers(cell) == @covers(cell) }
+  }
 
   if not @is_in_house() { return none }
   var parts = List<Part>()

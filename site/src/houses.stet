@@ -51,7 +51,10 @@ fn verdict(pulls: Int, par: Int) -> Text {
 
 fn trial_verdict() -> Text {
   if play.was_shown { return "That was with help, so it sets no par." }
-  if play.is_too_long { return "That took over {most_deeds} pushes and pulls, so it sets no par." }
+  if play.is_too_long {
+    return "That took over {most_deeds} pushes and pulls, so it sets no par."
+  }
+
   match play.job.blueprint.par() {
     some(par) if par == play.pulls => "{par} pulls. That's the par."
     some(par) if par < play.pulls => "{play.pulls} pulls. The par stays at {par}."
@@ -95,7 +98,9 @@ view Card() {
         {verdict(play.pulls, par)}
       }
     </p>
-    if @is_street_finished and play.job.origin is :street(_) { <p>"Every house on the street has its music."</p> }
+    if @is_street_finished and play.job.origin is :street(_) {
+      <p>"Every house on the street has its music."</p>
+    }
     <div class="row">
       <button on.click={play.start_over()}>"Play it again"</button>
       if play.job.origin == :trial {

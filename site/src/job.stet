@@ -37,7 +37,9 @@ pub fn Job.own(id: Str, entry: Entry) -> Job? {
 const trial_mark = "/trial"
 
 // What's saved as the house that was last opened. A draft's own id means that it was being built.
-pub fn Job.address(self) -> Text { if @origin == :trial { @id + trial_mark } else { @id } }
+pub fn Job.address(self) -> Text {
+  if @origin == :trial { @id + trial_mark } else { @id }
+}
 
 pub fn id_in(address: Str) -> Str { address.strip_suffix(trial_mark) else address }
 

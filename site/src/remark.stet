@@ -7,7 +7,15 @@ import ./grid { Cell }
 import ./notice
 import ./workbench { Tool }
 
-pub type Remark = instructions | refused(Objection) | no_piece | bad_title | bad_hint | par_cleared | carrying | square(Cell)
+pub type Remark =
+  | instructions
+  | refused(Objection)
+  | no_piece
+  | bad_title
+  | bad_hint
+  | par_cleared
+  | carrying
+  | square(Cell)
 
 pub fn Remark.is_refusal(self) -> Bool { self is :refused(_) | :no_piece | :bad_title | :bad_hint }
 
@@ -24,7 +32,8 @@ pub fn Remark.sentence(self, tool: Tool, design: Design) -> Text {
     :bad_hint => "A hint has up to {longest_hint} characters."
     :par_cleared => "That change clears the par. Undo brings it back."
     :carrying => "Choose the square to put it down on."
-    :square(cell) => "{describe(cell, design)}. Enter uses the tool, and Shift with an arrow drags it."
+    :square(cell) =>
+      "{describe(cell, design)}. Enter uses the tool, and Shift with an arrow drags it."
   }
 }
 
