@@ -1,6 +1,6 @@
 # The House With Missing Rooms
 
-A puzzle in a web page. The house measures twelve paces outside, and as few as six within. Pull a cord to tuck a whole row or column out of the inside, so that the rooms on either side meet, and work the piano toward the parlor. The inside and outside plans sit side by side, and there are nine houses.
+A puzzle in a web page. The house measures twelve paces outside, and as few as six within. Pull a cord to tuck a whole row or column out of the inside, so that the rooms on either side meet, and work the piano toward the parlor. The inside and outside plans sit side by side, and there are nine houses. You can build more, and send them by a link.
 
 It's written in Stet, whose pages are experimental. It has been tried only in Chromium.
 
@@ -27,6 +27,14 @@ Each house has a hint, and can show a solution, which isn't scored. One Undo bri
 
 **Building.** A draft begins as bare hall, or as a copy of the open house at its start, with no par. It has up to 30 pieces, a title of 1 to 40 characters, and a hint of up to 200. An edit is refused if it would leave a piece or the mover in a wall, outside the house or on something else, and the pieces in the way are ringed. A drag is one step of Undo.
 
+| To | With a pointer | With keys |
+|-|-|-|
+| Choose a tool | Click it | Tab to the tools, and use the arrows. Enter goes on to the plan |
+| Use it | Click a square, or drag | The arrows pick a square, and Enter or Space uses it. Shift with an arrow drags |
+| Move a piece or the mover | Drag it, or click it and then its new square | Enter picks it up and puts it down, and Escape lets go |
+| Hang a cord, or take it away | Click its tassel | The key that would pull it |
+| Undo or redo | The buttons | Z and Y |
+
 **Trying.** "Try it" needs exactly one piano that isn't wholly in the parlor, two by two squares of parlor, floor inside the front door, and floor at one end of every corded strip. Otherwise it lists all that's wrong. Finishing sets the par and the solution, which leaves out what was undone and any idle walking. A later finish replaces them only with fewer pulls. A game with help sets nothing, and nor does one of over 500 pushes and pulls. Changing anything but the title or hint clears the trial, par and solution, and undoing that brings the par and solution back.
 
 **Sending.** "Copy link" works while a house has a par. The link holds the whole house after its `#`, so no server sees it. Opening it adds the house to My houses, where it plays like the nine, and editing it makes a new draft. If you've been sent the same squares, furniture, mover, door and cords before, that entry keeps its game and score, and takes the link's title and hint, and the lower par with its solution. A link that can't be read, breaks a rule or doesn't finish changes nothing, and the page says so.
@@ -38,7 +46,8 @@ Each house has a hint, and can show a solution, which isn't scored. One Undo bri
 - With several tabs, a house comes back as it was in the tab that last played in it. Looking at a house saves nothing over it. Play in one tab never changes the game on another's screen, or the saved game of another house.
 - A score that can't be read is dropped, and so is a game that can't be read or that breaks the rules of its house. The page says so, and keeps all the rest.
 - If the browser refuses to save, the page says so, and you can play on. The next move in that house tries again.
-- Drafts, trials and sent houses outlast a reload too, and the rules above cover them.
+- Drafts, trials and sent houses outlast a reload too, and the rules above cover them. A house that can't be read is dropped with its game and score. The Undo steps of building last while other houses are open, but not over a reload.
+- A draft comes back as it was in the tab that last edited it. A trial of a draft that another tab has changed since saves nothing, and the page says so. A house that's removed closes in every tab.
 
 It's all in the browser's local storage, so a browser that's killed outright can lose its last minute of saves.
 
@@ -57,14 +66,21 @@ These are proved for every house and every sequence of moves. The proofs stop at
 - **Tucked strips can be reached from the garden.** The garden path is never blocked. Every strip with a cord has a window that opens on floor, and a step from the garden leads through it while the strip is tucked. Walls and furniture in the strip still block the way.
 - **Nothing is ever in a wall, or on the same square as something else,** and a move that's refused leaves the house as it was.
 - **A house is finished** just when all four squares of a piano are on the parlor's floor, and no row or column is tucked.
-- **A best score never gets worse, and never comes from a game that's marked as shown.** A game's score is its number of pulls that worked, and Undo takes a pull off it by bringing back an earlier game. When a finished game is noted, it becomes that house's best unless an earlier one took fewer, and no other house's score changes. No move takes the mark off a game. It's only tested that the page marks a showing, notes each finish under the right house, and saves the result. The compiler checks that nothing writes to the browser's storage but one function for scores, one for games, and the sound switch.
-- **A saved game reads back just as it was.** The text that's written for a house gives back the player's own game, and the 100 steps on each side of it, with the same strips, squares, count of pulls and mark of a showing. That holds for any count up to 2^53. The text of the scores reads back too. That the page saves after every move, and loads the right text, is only tested.
+- **A best score never gets worse, and never comes from a game that's marked as shown.** A game's score is its number of pulls that worked, and Undo takes a pull off it by bringing back an earlier game. When a finished game is noted, it becomes that house's best unless an earlier one took fewer, and no other house's score changes. A score is lost only by the function that forgets a house's, which loses no other. No move takes the mark off a game. It's only tested that the page marks a showing, notes each finish under the right house, and saves the result. The compiler checks that nothing writes to the browser's storage but one function for scores, one for games, one for My houses, and the sound switch.
+- **A saved game reads back just as it was.** The text that's written for a house gives back the player's own game, and the 100 steps on each side of it, with the same strips, squares, count of pulls and mark of a showing, and a trial's pushes and pulls. That holds for any count up to 2^53. The text of the scores reads back too. That the page saves after every move, and loads the right text, is only tested.
 - **No saved text gives a house that breaks a rule.** Any game that's read keeps all the rules here. It has its own house's rooms and furniture, the cat where it began, no tucked strip without a cord, and at least a pull for each tucked strip. The reader checks these on every load, and it's proved that the check lets no bad game through and refuses no game that play can reach. It doesn't ask whether the furniture could have been pushed there.
 - **A showing never changes the player's own game,** which is always one Undo before it.
 - **A small window scrolls to what matters, and not away from it.** Given the places where that can be seen, the distance that's chosen brings one into view if there's room, and is zero if one is in view already. Finding those places, and scrolling, are only tested.
 - **The choice for "Next house" is never the house that's open,** and there's always a choice while another house has no score.
+- **No draft or sent house has anything in a wall, outside the house or on something else,** or more than 30 pieces. Painting a square, placing a piece and setting the mover are refused just when they'd break that. The refusal lists just the pieces in the way, and leaves the house as it was. A move or a turn that's refused leaves it as it was too. Which edit each tool asks for is only tested.
+- **A draft can be tried just when it has no flaw,** and then its game starts with just its squares, furniture, mover, door and cords. Each flaw is listed just when it applies, except that finding room for the piano in the parlor is only tested.
+- **Whoever wrote a link, its solution finishes its house in exactly its par.** The same goes for a draft's. Played from the start as a showing, no move is refused, and the house is finished by the last and not before. The reader checks this for every link and every load, and it's proved that the check lets no bad solution through. That it accepts good ones, its limit of 500 pushes and pulls, and that Show me plays those moves, are only tested.
+- **A link's text, and a saved house's, give back just the house that was written,** with its title, hint and solution. Putting that text in an address, and taking it out, are only tested.
+- **A change of design clears the solution,** and a trial's solution replaces one only with fewer pulls. Recording the trial and leaving out its idle walking are only tested.
+- **Two houses are the same whatever order they were built in.** One that's sent again takes the link's title and hint, and the lower par with its solution. Any other is a new entry, which is refused just when there are 50 already.
+- **Adding, editing or removing one of My houses changes no other entry,** and an edit never changes a sent house. The Remove button's function is called only after a yes. That each house's game and score are saved under its own name, and left alone by the others, is only tested.
 
-A house's starting arrangement is checked against these rules at run time, whenever it's opened.
+A house's starting arrangement is checked against these rules at run time, whenever it's opened. So are the lengths of a title and a hint, whenever they're typed or read.
 
 These are only tested:
 
@@ -74,9 +90,11 @@ These are only tested:
 - That Undo and Redo lead to the right games, which is compared with Stet's own undo over random play, and that a house keeps its history while another is open.
 - That games and scores outlast a reload, and all that's said above about several tabs, damaged scores and a browser that refuses to save.
 - That a laptop's window, from 580 pixels tall, shows both plans, every tassel, the sentence and the buttons, and that a phone shows the ringed pieces or else the mover.
+- Building by mouse, touch and keys, its Undo and Redo, and that it fits a small laptop and a phone.
+- That each of the nine, copied and finished, has a link of under 1,000 characters.
 - That the finishing card is off the piano, and the dashed outline off the labels.
 
-A second, plain version of the rules is also compared with the real ones over random games. Nothing checks how the sound sounds, or how the pictures and the animation look.
+A second, plain version of the rules is also compared with the real ones over random games. Nothing checks what's said when a browser won't copy a link, how the sound sounds, or how the pictures and the animation look.
 
 ## What was decided where the brief is silent
 
@@ -93,6 +111,13 @@ A second, plain version of the rules is also compared with the real ones over ra
 - A score is unreadable unless it's a whole number that isn't negative. A game is dropped whole if any of its steps is bad. The page says so until that's dismissed.
 - Undo, Redo and Start over let go of whatever the pointer is holding.
 - In a narrow window the plans are stacked. After each move the page scrolls, if it has to, to a plan that shows the ringed pieces or else the mover. It waits while a finger is down, since scrolling would drag a piece.
+- A drag of paint goes on past a square that's refused. A piece that's dragged to where it can't go stays where it was. An edit that changes nothing keeps the par.
+- A piece is placed and turned by its north-west corner. A turned piano or fern looks different, so it makes a different house.
+- Four parlor squares can't hold the piano if the cat is on one, since the cat never moves.
+- A character is a Unicode code point, so some emoji count as several. A title of only spaces counts as none.
+- A copy has its house's title and hint, but no par. The nine have no link until they're copied and finished.
+- A solution keeps each push, from the square that it was made from, and each pull, in their order. The walking between them is the least that they need. A link is refused if its solution goes on after the finish, or walks more than 196 steps in a row, which is more than there are squares.
+- A trial is never scored. From a sent house, "Next house" leads to the first of the nine that has no score.
 
 ## The code
 
@@ -104,13 +129,16 @@ It's all in site/src.
 | floor_plan, furniture, walking, house, game, timeline, scores | The rules and the saved forms, with their claims |
 | proofs/ | The house's rules restated without their helpers, and the lemmas for its claims |
 | puzzle, moves, street | The nine houses, and the notation that they're written in |
-| layout, room_labels, scrolling, errands, notice | Plain functions for where things are drawn, how far to scroll, what a click or a drag asks for, and what's said |
-| play, progress, keys, pointer, follow, sound | The page's state, storage, input and scrolling |
-| app, plan, cords, houses, help, draw/ | The views. Their styles are in site/styles |
+| design, flaws, solution, blueprint, trail, parcel, shelf, workbench | The rules for building, trying and sending, with their claims |
+| job | A house to play in: one of the nine, a sent one or a trial |
+| layout, room_labels, scrolling, errands, notice, remark | Plain functions for where things are drawn, how far to scroll, what a click or a drag asks for, and what's said |
+| play, building, visits, progress, my_houses, keys, pointer, follow, sound | The page's state, storage, input and scrolling |
+| app, status, plan, cords, houses, help, workshop, palette, board, shelf_dialog, sending, draw/ | The views. Their styles are in site/styles |
 
-The page uses Stet's look, icons, dialog, tooltips and shortcuts. It leaves out these parts:
+The page uses Stet's look, icons, dialog, tooltips and shortcuts, and its undo for building. It leaves out these parts:
 
 - Tabs, for the row of houses, would take the arrow keys from the mover.
 - Toasts go away, and a refusal has to stay for as long as its piece is ringed. They, and the storage's own notice, would also cover the sentence or a plan in a small window.
-- Stet's undo doesn't give out its steps, which have to be saved.
+- Stet's undo doesn't give out its steps, which have to be saved for a game.
+- The data table, for My houses, would add sorting and paging to a short list of pictures that has no columns.
 - Panes and zoomable would let the plans differ in scale, and they're meant to be compared square for square.
