@@ -34,7 +34,12 @@ pub view CopyLink(blueprint: Blueprint) {
           none => "Copying…"
         }
       </p>
-      <textarea aria-label="Link" readonly value={link} on.mount={select_on_focus(element)}></textarea>
+      <textarea
+        aria-label="Link"
+        readonly
+        value={link}
+        on.mount={select_on_focus(element)}
+      ></textarea>
       <footer><button class="primary" autofocus on.click={@link = none}>"Done"</button></footer>
     </Dialog>
   }
