@@ -25,7 +25,7 @@ Each house has a hint, and can show a solution, which isn't scored. One Undo bri
 
 "My houses" lists your drafts and the houses that you've been sent, up to 50 together. Removing one takes its game and score too, after a question.
 
-**Building.** A draft begins as bare hall, or as a copy of the open house at its start, with no par. It has up to 30 pieces, a title of 1 to 40 characters, and a hint of up to 200. An edit is refused if it would leave a piece or the mover in a wall, outside the house or on something else, and the pieces in the way are ringed. A drag is one step of Undo.
+**Building.** A draft begins as bare hall, or as a copy of the open house, at its start or as it stands. It begins with no par, no trial and nothing to undo. It has up to 30 pieces, a title of 1 to 40 characters, and a hint of up to 200. An edit is refused if it would leave a piece or the mover in a wall, outside the house or on something else, and the pieces in the way are ringed. A drag is one step of Undo.
 
 | To | With a pointer | With keys |
 |-|-|-|
@@ -35,9 +35,11 @@ Each house has a hint, and can show a solution, which isn't scored. One Undo bri
 | Hang a cord, or take it away | Click its tassel | The key that would pull it |
 | Undo or redo | The buttons | Z and Y |
 
+**Copying a game.** "Copy it as it stands" begins a draft from the game on the screen, in one of the nine, a sent house or a trial, even if it's finished or was shown. The draft has that house's title, hint, squares, door and cords, with every strip restored, and the furniture and the mover just where they stand. The game, its Undo and Redo, and its house's par and score stay as they were. No draft is made while the mover is in the garden, a piece lies across a seam, or My houses is full. Then nothing changes, and the list says why. The button is disabled while you're building.
+
 **Trying.** "Try it" needs exactly one piano that isn't wholly in the parlor, two by two squares of parlor, floor inside the front door, and floor at one end of every corded strip. Otherwise it lists all that's wrong. Finishing sets the par and the solution, which leaves out what was undone and any idle walking. A later finish replaces them only with fewer pulls. A game with help sets nothing, and nor does one of over 500 pushes and pulls. Changing anything but the title or hint clears the trial, par and solution, and undoing that brings the par and solution back.
 
-**Sending.** "Copy link" works while a house has a par. The link holds the whole house after its `#`, so no server sees it. Opening it adds the house to My houses, where it plays like the nine, and editing it makes a new draft. If you've been sent the same squares, furniture, mover, door and cords before, that entry keeps its game and score, and takes the link's title and hint, and the lower par with its solution. A link that can't be read, breaks a rule or doesn't finish changes nothing, and the page says so.
+**Sending.** "Copy link" works while a house has a par. The link holds the whole house after its `#`, so no server sees it. Opening it adds the house to My houses, where it plays like the nine, and editing it makes a new draft. If you've been sent the same squares, furniture, mover, door and cords before, that entry keeps its game and score, and takes the link's title and hint, and the lower par with its solution. A link that can't be read, breaks a rule or doesn't finish changes nothing, and the page says so. A link has no guard against a changed character, so such a link may open a slightly different house.
 
 ## What's saved
 
@@ -116,6 +118,8 @@ A second, plain version of the rules is also compared with the real ones over ra
 - Four parlor squares can't hold the piano if the cat is on one, since the cat never moves.
 - A character is a Unicode code point, so some emoji count as several. A title of only spaces counts as none.
 - A copy has its house's title and hint, but no par. The nine have no link until they're copied and finished.
+- A game that no draft could match is refused, and nothing is moved to make it fit. A draft's mover is never outside the house, and restoring a strip under a piece that lies across its seam would cut the piece in two. The refusal names every such piece, and comes before the one for a full list. Whatever is wholly tucked away is copied on its true squares.
+- A showing is copied as far as it has got. Opening the draft leaves that house, so as ever it comes back with the player's own game, and Redo leads to the showing.
 - A solution keeps each push, from the square that it was made from, and each pull, in their order. The walking between them is the least that they need. A link is refused if its solution goes on after the finish, or walks more than 196 steps in a row, which is more than there are squares.
 - A trial is never scored. From a sent house, "Next house" leads to the first of the nine that has no score.
 
