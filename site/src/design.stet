@@ -78,8 +78,11 @@ pub fn Design.checked(take plan: FloorPlan, take pieces: List<Placing>, mover: C
   if is_sound { Design { plan, pieces, mover } } else { none }
 }
 
-pub fn Design.copy_of(start: House) -> Design? {
-  Design.checked(start.plan, start.pieces.map(piece => piece.placing()), start.mover)
+// The house as it stands, with every strip restored. It's none if no design could match it.
+pub fn Design.copy_of(house: House) -> Design? {
+  // A placing has only its corner, so it would draw such a piece together onto other squares.
+  if house.pieces.any(piece => piece.is_across_a_seam()) { return none }
+  Design.checked(house.plan, house.pieces.map(piece => piece.placing()), house.mover)
 }
 
 pub fn Design.piece_at(self, cell: Cell) -> Placing? {

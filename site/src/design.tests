@@ -1,4 +1,7 @@
-import ./samples { cell, strip }
+import random
+import ./flaws { sketch_of }
+import ./model
+import ./samples { bare_house, cell, cells_of, play, strip }
 import ./street { puzzles }
 
 pub fn narrow_door() -> Design {
@@ -79,4 +82,44 @@ test "a cord that's taken away and hung again leaves the same design" {
   expect design.plan.cords == [strip("A"), strip("8")]
   for label in ["8", "G", "A"] { design.toggle_cord(strip(label)) }
   expect design == narrow_door()
+}
+
+test "a piece across a seam can't be copied, even where it would fit if it were drawn together" {
+  var house = bare_house("bench@B1 piano@B3", mover: "A1")
+  play(edit house, "D e")
+  expect cells_of(house, 0) == "C1 E1" and Design.copy_of(house) is none
+  play(edit house, "e")
+  expect Design.copy_of(house)?.pieces == [at(:bench, "E1"), at(:piano, "B3")]
+
+  play(edit house, "5 sws")
+  expect cells_of(house, 1) == "B4 C4 B6 C6" and Design.copy_of(house) is none
+}
+
+test "what's tucked away is copied on its true squares, but a mover in the garden isn't" {
+  var house = bare_house("sofa@B12", mover: "A12")
+  play(edit house, "E 12 e")
+  expect cells_of(house, 0) == "C12 D12 E12" and house.snag(strip("12")) is not none
+  expect Design.copy_of(house)?.pieces == [at(:sofa, "C12")]
+  expect Design.copy_of(house)?.mover == cell("B12")
+  play(edit house, "ww")
+  expect not house.mover.is_in_house() and Design.copy_of(house) is none
+}
+
+// Its squares touch if they fill the box from its first to its last.
+fn has_a_gap(piece: furniture.Piece) -> Bool {
+  (first, last) = (piece.parts[0].cell, piece.parts[piece.parts.size - 1].cell)
+  (last.column - first.column + 1) * (last.row - first.row + 1) != piece.parts.size
+}
+
+test "after any play, a copy has everything just where it stands, or else none could" (seed: u32) {
+  var house = bare_house("piano@G9 bench@D11 sofa@E7| armchair@G12 trunk@H11", mover: "F10")
+  var rng = random.new(seed)
+  for _ in 0..120 {
+    _ = samples.make(edit house, model.random_move(edit rng)) catch _ { continue }
+    copied = Design.copy_of(house)
+    expect (copied is none) == (not house.mover.is_in_house() or house.pieces.any(has_a_gap))
+    drawn = sketch_of(copied else continue)
+    expect drawn.mover == house.mover and drawn.pieces.size == 5
+    expect house.pieces.all(piece => drawn.pieces.has(piece))
+  }
 }

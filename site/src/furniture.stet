@@ -116,6 +116,9 @@ pub fn Piece.is_whole(self, folds: Folds) -> Bool {
   }))
 }
 
+// Whether it has tucked strips between its parts, so that restoring them would cut it in two.
+pub fn Piece.is_across_a_seam(self) -> Bool { not @is_whole(Folds {}) }
+
 // Whether the strip runs through the piece. One that lies wholly within the strip isn't crossed.
 pub fn Piece.is_crossed_by(self, strip: Strip) -> Bool {
   @parts.any(a => @parts.any(b => {

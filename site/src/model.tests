@@ -76,7 +76,7 @@ fn Model.pulled(self, is_column: Bool, line: Int) -> Model? {
 }
 
 // These few cords are all near the furniture, so that random moves run into the rules.
-fn random_move(edit rng: random.Rng) -> Move {
+pub fn random_move(edit rng: random.Rng) -> Move {
   cords = ["C", "D", "E", "F", "G", "H", "I", "8", "9", "10", "11", "12"]
   if rng.below(4) == 0 {
     :pull(strip(cords[rng.below(cords.size)]))
