@@ -100,6 +100,21 @@ fn describe_snag(strip: Strip, snag: Snag, house: House) -> Text {
   }
 }
 
+// Why no draft could match the house as it stands.
+pub fn why_not_copied(house: House) -> Text {
+  var sentences: List<Text> = ["It can't be copied as it stands."]
+  if not house.mover.is_in_house() {
+    sentences.push("You're in the garden, and a draft's mover has to be in the house.")
+  }
+
+  cut = house.pieces.filter(piece => piece.is_across_a_seam()).map(piece => identify(piece))
+  if not cut.is_empty() {
+    sentences.push("Restoring every strip would cut {listed(cut)} in two.")
+  }
+
+  sentences.join(" ")
+}
+
 fn identify(piece: Piece) -> Text { "the {piece.kind.noun()} at {piece.parts[0].cell.name()}" }
 
 pub fn listed(names: [Text]) -> Text {

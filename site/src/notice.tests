@@ -17,3 +17,10 @@ test "a seventh row is refused by asking for a row to be restored" {
   expect refusal(house, "7")
     == "The house can't be less than six paces across. Restore another row first."
 }
+
+test "a game that can't be copied has each piece across a seam named, and none that's tucked away" {
+  var house = bare_house("fern@D5 bench@B1 sofa@F3|", mover: "A1")
+  play(edit house, "D e 6 seees")
+  expect why_not_copied(house)
+    == "It can't be copied as it stands. Restoring every strip would cut the bench at C1 and the sofa at F4 in two."
+}

@@ -4,12 +4,34 @@ import widgets/dialog { Dialog }
 import ./building
 import ./draw/thumbnail { Thumbnail }
 import ./my_houses
+import ./notice { why_not_copied }
+import ./play
 import ./progress
 import ./shelf { Entry, most_houses }
 import ./visits
 
 pub view ShelfDialog(on.close) {
   live count = my_houses.shelf.entries.size
+
+  // Why the game couldn't be copied. It goes with the list, since the next move may make it untrue.
+  var refusal: Text? = none
+
+  // The open house can be removed from here, and then another takes its place.
+  task drop_refusal {
+    restart on visits.open_id
+
+    @refusal = none
+  }
+
+  fn copy_game() {
+    draft = visits.game_as_it_stands() else {
+      @refusal = why_not_copied(play.house)
+      return
+    }
+
+    @refusal = none
+    if visits.begin_draft(draft) { on.close() }
+  }
 
   <Dialog class="advice shelf" aria-label="My houses" on.close={on.close()}>
     <header>
@@ -23,7 +45,11 @@ pub view ShelfDialog(on.close) {
       <button on.click={if visits.begin_draft(visits.open_blueprint) { on.close() }}>
         <Icon name={icons.copy_plus}/>"Copy the open house"
       </button>
+      <button disabled={building.id is not none} on.click={copy_game()}>
+        <Icon name={icons.camera}/>"Copy it as it stands"
+      </button>
     </div>
+    if @refusal is some(reason) { <p class="notice refusal" role="alert">{reason}</p> }
     if visits.mishap is some(:no_room_for_draft) {
       <p class="notice refusal" role="alert">{visits.Mishap.no_room_for_draft.sentence()}</p>
     }

@@ -4,6 +4,7 @@ import router
 import widgets/dialog
 import ./blueprint { Blueprint }
 import ./building
+import ./design { Design }
 import ./flaws { Flaw, flaws_of }
 import ./job { Job }
 import ./my_houses
@@ -115,6 +116,11 @@ pub fn edit_open_house() {
 }
 
 pub live open_blueprint = if building.id is none { play.job.blueprint } else { building.draft }
+
+// The game on the screen, as a draft would have it. It's none if no draft could match it.
+pub fn game_as_it_stands() -> Blueprint? {
+  Blueprint(play.job.blueprint.title, play.job.blueprint.hint, try Design.copy_of(play.house))
+}
 
 // Returns false if there's no room for it.
 pub fn begin_draft(from: Blueprint) -> ignorable Bool {
