@@ -1,10 +1,12 @@
 // Copying a game as it stands, with the cases of the ticket that asked for it.
 import test_tabs { BrowserTab, css, open_tab, role, wait }
+import ./blueprint { mine }
+import ./board { open_phone, press_all, tab_to, touch }
 import ./reading { mover_on, piece_on, play }
 import ./sending { address_in, copy_link, par_on }
 import ./shelf_dialog { listed, open_row, store_drafts }
-import ./visits { all_saved, heading, house_keys }
-import ./workshop { open_mine, tiles_on }
+import ./visits { all_saved, heading, house_keys, link_for, show }
+import ./workshop { open_mine, tiles_on, use }
 
 with test_tabs
 
@@ -109,6 +111,7 @@ test "case 6: with 50 houses, the page says that My houses is full, and nothing 
 }
 
 test "a piece across a seam, or a mover in the garden, makes no draft, and the list says why" {
+  set_time_limit(2m)
   (seam, garden) = (
     " Restoring every strip would cut the piano at F3 in two.",
     " You're in the garden, and a draft's mover has to be in the house.",
@@ -125,4 +128,75 @@ test "a piece across a seam, or a mover in the garden, makes no draft, and the l
   expect all_saved(tab) == saved and places(tab, side: "outside") == seen
   tab.click("My houses")
   expect tab.count(role(:alert)) == 0 and tab.is_visible("0 of 50")
+}
+
+test "the reason goes when the house that it was about is removed" {
+  tab = open_tab(link_for(mine("ee G ee G")))
+  play(tab, "ee G e")
+  copy_it(tab)
+  expect tab.has_text(role(:alert), "the piano at F3")
+  for it in ["Remove Mine", "Remove"] { tab.click(it) }
+  expect tab.count(role(:alert)) == 0
+}
+
+test "a sent house is copied finished, and keeps its game, Undo, par and score through an edit" {
+  tab = open_tab(link_for(mine("ee G ee G")))
+  play(tab, "G G ee G ee G")
+  before = all_saved(tab)
+  copy_it(tab)
+  expect tab.value("Title") == "Mine" and places(tab) == ["H3 I3 H4 I4", "F3"]
+  use(tab, "Bath", "A2")
+  expect listed(tab)
+    == ["Mine", "Sent to me, par 2, finished in 4 pulls", "Mine", "Draft, no par yet"]
+
+  open_row(tab, 1)
+  expect before.all(it => all_saved(tab).has(it)) and all_saved(tab).size == before.size + 1
+  expect heading(tab) == ["Mine", "4 pulls", "par 2"] and tab.is_visible("The piano is home")
+  for _ in 0..3 { tab.click("Undo") }
+  expect heading(tab)[1] == "3 pulls" and places(tab) == ["E3 F3 E4 F4", "D3"]
+}
+
+test "a showing is copied as far as it has got, and leaves my own game and no score" {
+  (time, piano, mover, pulls) =
+    each((1s, "E3 F3 E4 F4", "D3", "0 pulls"), (5s, "H3 I3 H4 I4", "F3", "2 pulls"))
+
+  tab = played("The Narrow Door", "G G G s")
+  show(tab, time)
+  copy_it(tab)
+  wait(5s)
+  expect places(tab) == [piano, mover] and par_on(tab) == "no par yet"
+  tab.click("The Narrow Door")
+  expect heading(tab)[1] == "3 pulls" and places(tab) == ["D3 E3 D4 E4", "B4"]
+  tab.click("Redo")
+  expect heading(tab)[1] == pulls and places(tab) == [piano, mover]
+  expect tab.count(css(".cottage.lit")) == 0
+}
+
+test "the copy is of the game on my screen, and another tab's stays saved" {
+  tab = played("The Narrow Door", "ee")
+  play(open_tab("/"), "G ee")
+  game = tab.stored(:local, "missing-rooms-game-narrow-door")
+  copy_it(tab)
+  expect places(tab) == ["E3 F3 E4 F4", "D3"]
+  expect game is not none and tab.stored(:local, "missing-rooms-game-narrow-door") == game
+}
+
+test "a game is copied by keys alone, which move nothing while the list is open" {
+  tab = open_tab("/")
+  press_all(tab, "right right")
+  tab_to(tab, "My houses")
+  tab.press("enter")
+  tab_to(tab, button)
+  press_all(tab, "down g z enter")
+  expect tab.value("Title") == "The Narrow Door" and places(tab) == ["E3 F3 E4 F4", "D3"]
+  press_all(tab, "down enter")
+  expect tiles_on(tab, "A2") == "wall"
+}
+
+test "a game is copied by touch alone" {
+  tab = open_phone()
+  touch(tab, "D3 E3")
+  wait(2s)
+  for it in ["My houses", button] { tab.tap(it) }
+  expect tab.value("Title") == "The Narrow Door" and places(tab) == ["E3 F3 E4 F4", "D3"]
 }

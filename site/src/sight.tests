@@ -4,6 +4,7 @@ import random
 import test_tabs { BoundingBox, BrowserTab, css, open_tab, role, wait }
 import ./blueprint { mine }
 import ./reading { encloses, point_at, press, press_key }
+import ./shelf_dialog { store_drafts }
 import ./street { puzzles }
 import ./visits { link_for }
 import ./workshop { use }
@@ -205,4 +206,21 @@ test "a sent house, its draft and its trial each fit a laptop or a phone, with t
   if height != 640 { expect screen.shows(".choice") }
   use(screen.tab, "Fern", "K12")
   expect screen.shows(".culprit") and screen.shows_controls()
+}
+
+test "a full list shows its buttons, and why a game can't be copied, on a laptop or a phone" {
+  set_time_limit(3m)
+  (width, height) = each((1280, 580), (1024, 600), (390, 700), (360, 640))
+  screen = open_screen(width, height, "The Narrow Door")
+  tab = screen.tab
+  store_drafts(tab, 50)
+  tab.reload()
+  press(tab, "ee G e ssssss e ssss")
+  for button in ["My houses", "Copy the open house", "Copy it as it stands"] { tab.click(button) }
+
+  list = tab.bounding_box(role(:dialog))
+  boxes = tab.bounding_boxes(css(".shelf > .row button, .shelf > .refusal, .shelf li:first-child"))
+  expect encloses(screen.window(), list) and not tab.overflows_horizontally(role(:dialog))
+  expect boxes.size == 6 and boxes.all(box => encloses(list, box))
+  if width > height { expect boxes[0].y == boxes[2].y }
 }

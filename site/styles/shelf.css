@@ -1,5 +1,14 @@
 /* The list of My houses, and the link to one. */
 
+/* Its three buttons stay in one row, even beside a scroll bar. */
+.shelf {
+  width: 39rem;
+}
+
+.shelf > .refusal {
+  margin-bottom: 0.5rem;
+}
+
 .shelf > header {
   display: flex;
   flex-direction: row;
