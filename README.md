@@ -75,6 +75,7 @@ These are proved for every house and every sequence of moves. The proofs stop at
 - **A small window scrolls to what matters, and not away from it.** Given the places where that can be seen, the distance that's chosen brings one into view if there's room, and is zero if one is in view already. Finding those places, and scrolling, are only tested.
 - **The choice for "Next house" is never the house that's open,** and there's always a choice while another house has no score.
 - **No draft or sent house has anything in a wall, outside the house or on something else,** or more than 30 pieces. Painting a square, placing a piece and setting the mover are refused just when they'd break that. The refusal lists just the pieces in the way, and leaves the house as it was. A move or a turn that's refused leaves it as it was too. Which edit each tool asks for is only tested.
+- **A copy of a house has everything just where it stands.** It has the same squares, door, cords and mover, and the same pieces, each on the same squares and turned as it was. In a house of up to 30 pieces with no cord listed twice, as every house on the page is, it's refused just when the mover is in the garden or a piece has a gap in it from lying across a seam. Which house each button copies, the title and hint, and the sentence for a refusal, are only tested.
 - **A draft can be tried just when it has no flaw,** and then its game starts with just its squares, furniture, mover, door and cords. Each flaw is listed just when it applies, except that finding room for the piano in the parlor is only tested.
 - **Whoever wrote a link, its solution finishes its house in exactly its par.** The same goes for a draft's. Played from the start as a showing, no move is refused, and the house is finished by the last and not before. The reader checks this for every link and every load, and it's proved that the check lets no bad solution through. That it accepts good ones, its limit of 500 pushes and pulls, and that Show me plays those moves, are only tested.
 - **A link's text, and a saved house's, give back just the house that was written,** with its title, hint and solution. Putting that text in an address, and taking it out, are only tested.
@@ -93,6 +94,7 @@ These are only tested:
 - That games and scores outlast a reload, and all that's said above about several tabs, damaged scores and a browser that refuses to save.
 - That a laptop's window, from 580 pixels tall, shows both plans, every tassel, the sentence and the buttons, and that a phone shows the ringed pieces or else the mover.
 - Building by mouse, touch and keys, its Undo and Redo, and that it fits a small laptop and a phone.
+- That copying a game leaves it, its Undo and Redo, and its house's par and score as they were, and that My houses fits a small laptop and a phone.
 - That each of the nine, copied and finished, has a link of under 1,000 characters.
 - That the finishing card is off the piano, and the dashed outline off the labels.
 
@@ -131,7 +133,7 @@ It's all in site/src.
 |-|-|
 | grid, pleats, folds | Squares and strips, and how inside and outside relate |
 | floor_plan, furniture, walking, house, game, timeline, scores | The rules and the saved forms, with their claims |
-| proofs/ | The house's rules restated without their helpers, and the lemmas for its claims |
+| proofs/ | The house's rules restated without their helpers, and the lemmas for its claims and for copying it |
 | puzzle, moves, street | The nine houses, and the notation that they're written in |
 | design, flaws, solution, blueprint, trail, parcel, shelf, workbench | The rules for building, trying and sending, with their claims |
 | job | A house to play in: one of the nine, a sent one or a trial |

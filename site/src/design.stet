@@ -1,9 +1,12 @@
 // A house as it's being built: its squares, furniture, mover, door and cords. Other files can
 // change one only by the functions here, so its claims hold whatever the page does.
 import ./floor_plan { FloorPlan, Tile }
-import ./furniture { Kind, Placing }
+import ./folds { Folds, Spot }
+import ./furniture { Kind, Piece, Placing }
 import ./grid { Cell, Line, Strip, paces }
 import ./house { House }
+
+part proofs/design
 
 pub const most_pieces = 30
 
@@ -68,6 +71,14 @@ pub fn Design.checked(take plan: FloorPlan, take pieces: List<Placing>, mover: C
     if (design.plan, design.pieces, design.mover) == old (plan, pieces, mover) { result == design }
   }
 
+  claim if result is some(design) { is_permutation(design.pieces, old pieces) }
+  claim (result is not none)
+    == old (pieces.size <= 30
+      and has_no_cord_twice(plan)
+      and plan.is_floor(mover)
+      and are_apart(pieces)
+      and every piece in pieces { stands_on_floor(piece, plan) and not piece.covers(mover) })
+
   if pieces.size > most_pieces or not pieces.all(piece => piece.is_in_house()) { return none }
   pieces.sort_by(piece => rank(piece))
   plan.cords.sort_by(cord => cord.number())
@@ -80,9 +91,73 @@ pub fn Design.checked(take plan: FloorPlan, take pieces: List<Placing>, mover: C
 
 // The house as it stands, with every strip restored. It's none if no design could match it.
 pub fn Design.copy_of(house: House) -> Design? {
+  claim if result is some(design) {
+    (design.plan.tiles, design.plan.door, design.mover)
+        == (house.plan.tiles, house.plan.door, house.mover)
+      and every strip: Strip { design.plan.cords.has(strip) == house.plan.cords.has(strip) }
+  }
+
+  // No piece is added, lost, turned or moved by so much as a square.
+  claim if result is some(design) {
+    design.pieces.size == house.pieces.size
+      and (every piece in house.pieces {
+        any it in design.pieces { stands_as(it, piece) }
+      })
+      and every it in design.pieces {
+        any piece in house.pieces { stands_as(it, piece) }
+      }
+  }
+
+  // A house that could have been built is refused only for the garden, or for a piece with a gap.
+  claim if house.pieces.size <= 30 and has_no_cord_twice(house.plan) {
+    (result is not none)
+      == (house.mover.is_in_house() and every piece in house.pieces { has_no_gap(piece) })
+  }
+
+  prove every piece in house.pieces {
+    piece.is_across_a_seam() == not has_no_gap(piece)
+      and if has_no_gap(piece) {
+        piece.placing().is_in_house() and stands_as(piece.placing(), piece)
+      }
+  } by {
+    a_piece_with_no_gap_is_its_placing(piece)
+  }
+
   // A placing has only its corner, so it would draw such a piece together onto other squares.
   if house.pieces.any(piece => piece.is_across_a_seam()) { return none }
-  Design.checked(house.plan, house.pieces.map(piece => piece.placing()), house.mover)
+  placings = house.pieces.map(piece => piece.placing())
+  prove every i, it in placings { it.is_in_house() and stands_as(it, house.pieces[i]) }
+  prove every i, it in placings {
+    stands_on_floor(it, house.plan) and not it.covers(house.mover)
+  } by {
+    it_stands_on_floor(it, house.pieces[i], house.plan)
+  }
+
+  prove every i, a in placings {
+    every j, b in placings { i == j or not a.overlaps(b) }
+  } by {
+    they_overlap_alike(a, b, house.pieces[i], house.pieces[j])
+  }
+
+  Design.checked(house.plan, placings, house.mover)
+}
+
+spec fn stands_as(placing: Placing, piece: Piece) -> Bool {
+  (placing.kind, placing.is_turned) == (piece.kind, piece.is_turned)
+    and every cell: Cell { placing.covers(cell) == piece.covers(cell) }
+}
+
+spec fn has_no_gap(piece: Piece) -> Bool {
+  corner = piece.parts[0].cell
+  every part in piece.parts {
+    part.cell.column == corner.column + part.across and part.cell.row == corner.row + part.down
+  }
+}
+
+spec fn has_no_cord_twice(plan: FloorPlan) -> Bool {
+  every i, a in plan.cords {
+    every j, b in plan.cords { i == j or a != b }
+  }
 }
 
 pub fn Design.piece_at(self, cell: Cell) -> Placing? {
