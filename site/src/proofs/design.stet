@@ -18,11 +18,7 @@ proof fn a_piece_with_no_gap_is_its_placing(piece: Piece) {
       index = (cell.row - placing.row) * placing.width() + cell.column - placing.column
       piece.parts[index].cell == cell
     }
-  } by {
-    cases piece.kind
   }
-
-  cases piece.kind
 }
 
 proof fn it_stands_on_floor(placing: Placing, piece: Piece, plan: FloorPlan) {
