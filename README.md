@@ -55,35 +55,44 @@ It's all in the browser's local storage, so a browser that's killed outright can
 
 ## The rules, and what's proved
 
-These are proved for every house and every sequence of moves. The proofs stop at the edge of the page: none says what a view draws, or which move a key or a click asks for.
+The rules below are proved for every house and every sequence of moves, except where one says otherwise. The proofs stop at the edge of the page. For all of them, it's only tested that a key, a click or a tool asks for the right move or edit, that the page draws and says the result, that Undo and Redo lead to the right place, and that the page saves each change under the right house and loads it again.
 
-- **A tucked strip keeps its contents.** A pull changes whether that one strip is tucked, and nothing else. The furniture and the mover stay on their true squares.
-- **Both plans agree.** Each thing has one true position. Each plan's layout gives every square that it shows a full-size place of its own, and a point in that place leads back to that square. The outside layout never moves. The inside one stays within the full house's walls, leaves out just the garden and what's tucked, and puts squares that are a step apart side by side. That the SVG follows the layout is only tested.
-- **No strip is tucked or restored through furniture.** A pull works only if every piece is wholly before the strip, wholly in it or wholly beyond it. Every piece is a full rectangle, and none is ever out of shape, or half inside and half tucked away.
-- **A refused pull gives one reason, the first of these that applies:** the strip has no cord, the house would be less than six paces across, or furniture is in the way. If none applies, the pull works. So a seventh column is refused for its size even if it would also cut the piano, and no piece is named until another column is restored.
-- **A refusal for furniture lists the right pieces.** They're all those that the strip runs through, and those within it that lie across a seam running the other way, and no others. The same pieces are chosen to be ringed, after the refusal or while the player rests on that cord. A ring's frame is the smallest that holds its piece, on each plan that shows the piece, and the outside one always does. Drawing the rings there, and the sentence, are only tested.
+**Playing**
+
+- **A tucked strip keeps its contents.** A pull tucks or restores that one strip, and changes nothing else. The furniture and the mover stay on their true squares, which are the ones that the outside plan shows.
+- **Both plans agree.** Each square that a plan shows has a full-size place of its own, and any point in that place leads back to that square. The outside plan never moves. The inside one leaves out just the garden and what's tucked, stays within the full house's walls, and puts squares that are a step apart side by side.
 - **The inside measures from six to twelve paces** each way.
-- **Rooms meet across a seam.** From inside, a square's neighbor is the next one straight ahead that isn't tucked.
-- **Every step and push that the rules allow is taken,** and no other. The mover steps to a neighboring square that isn't a wall, or through the front door or an open window. A piece that's there moves one pace, unless it's the cat or lacks clear floor on its own side for every square, and no other piece moves. `Game.make`, which every move on the page goes through, succeeds just when that step or pull would, and leaves the same house.
-- **Tucked strips can be reached from the garden.** The garden path is never blocked. Every strip with a cord has a window that opens on floor, and a step from the garden leads through it while the strip is tucked. Walls and furniture in the strip still block the way.
-- **Nothing is ever in a wall, or on the same square as something else,** and a move that's refused leaves the house as it was.
+- **Rooms meet across a seam,** which is where a strip has been tucked. From inside, a square's neighbor is the next one straight ahead that isn't tucked.
+- **No strip is tucked or restored through furniture.** A pull works only if every piece is wholly before the strip, wholly in it or wholly beyond it. No piece is ever out of shape, or half inside and half tucked away.
+- **A refused pull gives one reason, the first of these that applies:** the strip has no cord, the house would be less than six paces across, or furniture is in the way. If none applies, the pull works. So a seventh column is refused for its size, even if it would also cut the piano.
+- **A refusal for furniture picks out just the pieces in the way.** They're those that the strip runs through, and those within it that lie across a seam running the other way. Resting on the cord picks out the same ones. Each one's ring fits it exactly, on the outside plan and on the inside one if that shows it.
+- **Every step and push that the rules allow is taken, and no other.** The mover steps to a neighboring square that isn't a wall, or through the front door or an open window. A piece on that square moves one pace, unless it's the cat or has no clear floor to move onto. No other piece moves.
+- **A tucked strip can be entered from the garden.** The garden path is never blocked, and every strip with a cord has a window that opens on floor while the strip is tucked. Walls and furniture can still block the way along the strip, or the way out to the garden.
+- **Nothing is ever in a wall, or on the same square as something else.** A move that's refused leaves the house as it was.
 - **A house is finished** just when all four squares of a piano are on the parlor's floor, and no row or column is tucked.
-- **A best score never gets worse, and never comes from a game that's marked as shown.** A game's score is its number of pulls that worked, and Undo takes a pull off it by bringing back an earlier game. When a finished game is noted, it becomes that house's best unless an earlier one took fewer, and no other house's score changes. A score is lost only by the function that forgets a house's, which loses no other. No move takes the mark off a game. It's only tested that the page marks a showing, notes each finish under the right house, and saves the result. The compiler checks that nothing writes to the browser's storage but one function for scores, one for games, one for My houses, and the sound switch.
-- **A saved game reads back just as it was.** The text that's written for a house gives back the player's own game, and the 100 steps on each side of it, with the same strips, squares, count of pulls and mark of a showing, and a trial's pushes and pulls. That holds for any count up to 2^53. The text of the scores reads back too. That the page saves after every move, and loads the right text, is only tested.
-- **No saved text gives a house that breaks a rule.** Any game that's read keeps all the rules here. It has its own house's rooms and furniture, the cat where it began, no tucked strip without a cord, and at least a pull for each tucked strip. The reader checks these on every load, and it's proved that the check lets no bad game through and refuses no game that play can reach. It doesn't ask whether the furniture could have been pushed there.
-- **A showing never changes the player's own game,** which is always one Undo before it.
-- **A small window scrolls to what matters, and not away from it.** Given the places where that can be seen, the distance that's chosen brings one into view if there's room, and is zero if one is in view already. Finding those places, and scrolling, are only tested.
-- **The choice for "Next house" is never the house that's open,** and there's always a choice while another house has no score.
-- **No draft or sent house has anything in a wall, outside the house or on something else,** or more than 30 pieces. Painting a square, placing a piece and setting the mover are refused just when they'd break that. The refusal lists just the pieces in the way, and leaves the house as it was. A move or a turn that's refused leaves it as it was too. Which edit each tool asks for is only tested.
-- **A copy of a house has everything just where it stands.** It has the same squares, door, cords and mover, and the same pieces, each on the same squares and turned as it was. In a house of up to 30 pieces with no cord listed twice, as every house on the page is, it's refused just when the mover is in the garden or a piece has a gap in it from lying across a seam. Which house each button copies, the title and hint, and the sentence for a refusal, are only tested.
-- **A draft can be tried just when it has no flaw,** and then its game starts with just its squares, furniture, mover, door and cords. Each flaw is listed just when it applies, except that finding room for the piano in the parlor is only tested.
-- **Whoever wrote a link, its solution finishes its house in exactly its par.** The same goes for a draft's. Played from the start as a showing, no move is refused, and the house is finished by the last and not before. The reader checks this for every link and every load, and it's proved that the check lets no bad solution through. That it accepts good ones, its limit of 500 pushes and pulls, and that Show me plays those moves, are only tested.
-- **A link's text, and a saved house's, give back just the house that was written,** with its title, hint and solution. Putting that text in an address, and taking it out, are only tested.
-- **A change of design clears the solution,** and a trial's solution replaces one only with fewer pulls. Recording the trial and leaving out its idle walking are only tested.
-- **Two houses are the same whatever order they were built in.** One that's sent again takes the link's title and hint, and the lower par with its solution. Any other is a new entry, which is refused just when there are 50 already.
-- **Adding, editing or removing one of My houses changes no other entry,** and an edit never changes a sent house. The Remove button's function is called only after a yes. That each house's game and score are saved under its own name, and left alone by the others, is only tested.
+- **Watching Show me never changes your own game,** which is kept as the step just before the showing.
+- **A small window scrolls to the ringed pieces or the mover** if there's room for them, and stays put if they're in view already. Only the choice of distance is proved. Finding them on the screen, and scrolling, are tested.
+- **"Next house" is never the house that's open,** and there's always one while another of the nine has no score.
 
-A house's starting arrangement is checked against these rules at run time, whenever it's opened. So are the lengths of a title and a hint, whenever they're typed or read.
+**Scores and saved games**
+
+- **A best score never gets worse.** A game's score is its number of pulls that worked and weren't undone. A finished game becomes its house's best unless an earlier one took fewer, and changes no other house's score. Removing a house takes its own score and no other. A score can still be lost if it's damaged in storage, or if two tabs save at the same moment.
+- **A game that's marked as shown is never scored,** and no move takes the mark off. That the page marks every showing is only tested.
+- **Scores and games read back just as they were saved.** For a game, that's your own game and the 100 steps on each side of it, with their strips, squares, counts of pulls and marks, and a trial's pushes and pulls. The compiler also checks that only the code for scores, games, My houses and the sound switch writes to the browser's storage.
+- **No saved game, however damaged, gives a house that breaks a rule.** Every game is checked as it's loaded, and it's proved that the check lets no bad game through and refuses none that play can reach. A game that passes has its own house's rooms and furniture, the cat where it began, and a cord and a pull for each tucked strip. The check doesn't ask whether the furniture could have been pushed there.
+
+**Building and sending**
+
+- **No draft or sent house has anything in a wall, outside the house or on something else,** or more than 30 pieces. An edit that's refused leaves the house as it was. Painting a square, placing a piece and setting the mover are refused just when they'd break this rule, and list just the pieces in the way. When a move or a turn is allowed, and where it leaves the piece, are only tested.
+- **A copy of a house has everything just where it stands.** It has the same squares, door, cords and mover, and each piece is on the same squares and turned as it was. A position can't be copied just when the mover is in the garden, or a piece has a tucked strip between its squares. Copying the title and hint is only tested.
+- **A draft can be tried just when it has all that "Try it" needs,** and its game then starts with just its squares, furniture, mover, door and cords. Each thing that's wrong is listed just when it applies, except that finding room for the piano in the parlor is only tested.
+- **Whoever wrote a link, its solution finishes its house in exactly its par.** So does a draft's. No move in it is refused, and the house is finished by the last and not before. Every link and saved house is checked as it's read, and it's proved that the check lets no bad solution through. That it accepts good ones, its limit of 500 pushes and pulls, and that Show me plays those moves, are only tested.
+- **An unchanged link, or a saved house, reads back as just the house that was written,** with its title, hint and solution. Putting a link in the address, and taking it out, are only tested.
+- **Changing anything but the title or hint clears the solution, and a trial replaces a solution only with one of fewer pulls.** That's proved for the house that one tab has open. That My houses then keeps the lower par is only tested, and so are recording a trial and leaving out its idle walking.
+- **Two houses are the same whatever order they were built in.** One that's sent again takes the link's title and hint, and the lower par with its solution. Any other is a new entry, which is refused just when there are 50 already.
+- **Adding, editing or removing one of My houses changes no other entry in the list,** and an edit never changes a sent house. Remove does nothing until you've said yes. That the other houses' saved games are left alone is only tested.
+
+A house's starting arrangement is checked against these rules whenever it's opened. The lengths of a title and a hint are checked whenever they're typed or read.
 
 These are only tested:
 
