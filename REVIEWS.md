@@ -44,3 +44,39 @@ README.md allows each of these, but a user could be hurt.
 - Storage that's full, storage that's blocked, and a saved game cut short. The page said so each time, and play went on.
 
 No other browser, real phone or screen reader was tried.
+
+## 2027-01-09, second review, at acec6a4
+
+The code hasn't changed since the review above, so its two bugs stand. This one looked at trials in several tabs, the building tools, play by pointer, and other windows. The notation, "the draft" and the browser are as above. Both new bugs need a second tab.
+
+### Bugs
+
+**1. A finished trial says "That's the par", but sets no par, if another tab has cleared the par and left the same plan.** The solution is lost, with no warning.
+
+- Input: try the draft, and play e e G e e G, for par 2. In a second tab, choose Edit, paint a wall on B6, paint it back as music room, and close that tab. In the first, choose "Play it again", and play e e G e e G.
+- Right answer: par 2 is saved, as it is when the same is done in one tab. README.md says that "Finishing sets the par and the solution", or else, for a draft that another tab has changed, that "the page says so".
+- What it did: the card says "2 pulls. That's the par.", and there's no warning. But My houses lists "Draft, no par yet", and after "Keep building" or a reload, Copy link is disabled.
+- Hanging a cord on row 2 and taking it away does the same. After that, "Keep building" and "Try it" show the finished game with "Those moves couldn't be retraced, so they set no par.", though the same moves had set it before.
+
+**2. A trial calls a worse finish the par, and sends it, once another tab has set a lower one.**
+
+- Input: try the draft, and make no move. In a second tab, play e e G e e G, for par 2, and close that tab. In the first, play e e G G G e e G, choose Copy link, and open the link in another browser.
+- Right answer: "4 pulls. The par stays at 2.", and a link with par 2. README.md says that a later finish replaces the par and solution "only with fewer pulls".
+- What it did: the card says "4 pulls. That's the par.", the tally says "par 4", and the link opens with par 4. All the while, My houses in that same tab lists "Draft, par 2". The saved par isn't harmed.
+- A title goes the same way. Rename the draft Mine in the second tab, and the first lists Mine, but its link opens The Narrow Door.
+
+### For the owner to decide
+
+- **A finger that tries to zoom or scroll the plan paints it, and clears the par and the trial.** At 390 by 700 a square is 23 pixels wide. A pinch from E6 and H7 doesn't zoom, and paints walls from B6 to E6. At 667 by 375, a phone on its side, the plan is over twice as tall as the room for it, and a swipe up from C5 paints walls from C1 to C5. Undo brings back the par.
+- **A drag that ends refused clears the par without saying so.** With par 2, drag a wall from D1 to D3. The tally changes to "no par yet", but the sentence is only "That would leave the piano in a wall.", and not that Undo brings the par back.
+- **A reload opens the house that any tab opened last.** Open Six Paces, open a draft in a second tab, and close that tab. Play on in the first, and reload. The draft opens for building, where a cord's key is an edit.
+- **The buttons don't fit a phone that's 320 pixels wide.** The page is 345 wide there, so "Try it" and "Hint" are cut off. At 360 they fit.
+
+### What else was tried, with no bug found
+
+- 5,000 random actions of building, by mouse, touch and keys: every tool, drags, cords, typing, Undo, Redo, reloads and visits to another house. After each, the plan, the title and whether Undo and Redo were enabled agreed with a model written for this review.
+- 2,100 random clicks, drags, pulls, Undos and reloads in trials of some 30 random houses. No click on the floor pushed anything, and no drag moved a second piece. Each of the 52 finishes set a par, and its link opened in another browser with that par.
+- 656 links that were cut short or had a byte changed. Each was refused with the sentence, or opened a house, and none made the page panic.
+- Back and Forward after a link, a site that isn't secure, a browser that won't copy, a damaged sound switch, Enter held on a tassel, keys while a dialog is open, dark mode, and thirteen windows from 320 by 568 to 2560 by 1300.
+
+No other browser, real phone or screen reader was tried. Touch was Chromium's imitation of it.
