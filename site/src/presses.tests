@@ -1,8 +1,10 @@
 // Double clicks and double taps.
-import test_tabs { BrowserTab, css, open_tab, role, wait }
+import test_tabs { BoundingBox, BrowserTab, css, open_tab, role, wait }
+import ./blueprint { mine }
 import ./board { open_phone }
-import ./reading { play }
+import ./reading { mover_on, piece_on, play, press }
 import ./sending { address_in, copy_link, par_on }
+import ./shelf { Entry }
 import ./shelf_dialog { listed }
 import ./visits { all_saved, heading }
 import ./workshop { begin_mine, tiles_on, use }
@@ -26,18 +28,25 @@ fn spot_on(tab: BrowserTab, target: Str, along: F64 = 0.5) -> (F64, F64) {
   (box.x + along * box.width, box.y + box.height / 2.0)
 }
 
+fn middle_of(box: BoundingBox) -> (F64, F64) { (box.x + box.width / 2.0, box.y + box.height / 2.0) }
+
 // A step has to name something that isn't behind a dialog.
 fn front_of(tab: BrowserTab) -> Text {
   [".page > dialog[open]", "dialog[open]"].map(it => css(it)).first_where(it => tab.count(it) > 0)
     else css("html")
 }
 
+// What's in front, and where a point of the window is in it.
+fn aim_at(tab: BrowserTab, spot: (F64, F64)) -> (Text, F64, F64) {
+  front = front_of(tab)
+  box = tab.bounding_box(front)
+  (front, spot.0 - box.x, spot.1 - box.y)
+}
+
 // Presses whatever is at a point of the window, 130 ms apart.
 fn press_at(tab: BrowserTab, hand: Hand, spot: (F64, F64), times: Int) {
   for _ in 0..times {
-    front = front_of(tab)
-    box = tab.bounding_box(front)
-    (x, y) = (spot.0 - box.x, spot.1 - box.y)
+    (front, x, y) = aim_at(tab, spot)
     if hand == :finger {
       tab.finger_down(front, x, y)
       tab.finger_up()
@@ -108,4 +117,135 @@ test "case 3: a double click on Show me lets the showing run to its end" {
   press_twice(tab, :mouse, "Show me")
   wait(5s)
   expect tab.is_visible("That was with help, so it isn't scored.") and tab.is_visible("2 pulls")
+}
+
+// Opens the first house afresh, with only Mine saved, and clicks these buttons. A step that
+// begins with "play" is a list of moves.
+fn set_scene(tab: BrowserTab, steps: [Text]) {
+  for key in tab.stored_keys(:local) { tab.store(:local, key, none, is_heard: false) }
+  entry = Entry { number: 1, is_sent: false, blueprint: mine("ee G ee G") }
+  tab.store(:local, "missing-rooms-own-1", entry.encode(), is_heard: false)
+  tab.reload()
+  for step in steps {
+    if step.strip_prefix("play ") is some(list) { press(tab, list) } else { tab.click(step) }
+  }
+
+  wait(1s)
+}
+
+// The steps to each dialog or card, and the buttons there that close it or open a house.
+const scenes: List<(List<Text>, Text)> = [
+  (["Hint"], "dialog button"),
+  (["How to play"], "dialog button"),
+  (["My houses"], "dialog :is(.row, footer) button"),
+  (["My houses"], "dialog li button"),
+  (["My houses", "Open Mine", "My houses", "Remove Mine"], ".page > dialog button"),
+  (["My houses", "Open Mine", "Copy link"], "dialog button"),
+  (["My houses", "Begin with bare hall", "Try it"], "dialog button"),
+  (["play ee G ee G"], ".finish button"),
+  (["My houses", "Open Mine", "Try it", "play ee G ee G"], ".finish button"),
+  (["My houses", "Open Mine", "Try it"], ".own-tools button"),
+  (["My houses", "Open Mine"], ".controls .primary"),
+  (["My houses", "Open Mine"], ".cottage:nth-child(5)"),
+]
+
+// All that a stray press could change. A new draft's id is left out, since it's random.
+fn state_of(tab: BrowserTab) -> (Text, List<Text?>, List<Text>) {
+  (
+    tab.screen(),
+    all_saved(tab)
+      .filter(it => it.0 != "missing-rooms")
+      .map(it => it.1)
+      .sorted_by(it => it else ""),
+    tab.texts(css("button:focus, svg:focus, label:focus-within")),
+  )
+}
+
+// It sets the scene once for a single press, and again for a double one.
+fn expect_double_is_single(tab: BrowserTab, hand: Hand, steps: [Text], find: fn() -> (F64, F64)) {
+  set_scene(tab, steps)
+  before = state_of(tab)
+  press_at(tab, hand, find(), 1)
+  wait(130ms)
+  once = state_of(tab)
+  expect once != before
+
+  set_scene(tab, steps)
+  spot = find()
+  if hand == :mouse {
+    // This is the only step that tells the browser that its second click is a second.
+    (front, x, y) = aim_at(tab, spot)
+    tab.point_at(front, x, y)
+    tab.double_click(front)
+    wait(260ms)
+  } else {
+    // A finger doesn't come down twice on just the same point.
+    for slip in [0.0, 8.0] { press_at(tab, hand, (spot.0 + slip, spot.1), 1) }
+  }
+
+  expect state_of(tab) == once
+}
+
+test "a double press on any button of a dialog or the card, or to open a house, is as one" {
+  set_time_limit(10m)
+  hand = each(Hand.mouse, :finger)
+  tab = open_for(hand)
+  tab.set_reduced_motion(true)
+  for (steps, buttons) in scenes {
+    set_scene(tab, steps)
+    for label in tab.texts(css(buttons)) {
+      expect_double_is_single(tab, hand, steps, () => spot_on(tab, css(buttons, text: label)))
+    }
+  }
+}
+
+test "a double press outside a dialog only closes it" {
+  set_time_limit(2m)
+  hand = each(Hand.mouse, :finger)
+  tab = open_for(hand)
+  expect_double_is_single(tab, hand, ["My houses", "Open Mine", "Copy link"], () => {
+    (plan, dialog) = (tab.bounding_box(css(".board")), tab.bounding_box(role(:dialog)))
+    (plan.x + plan.width / 2.0, dialog.y + dialog.height + 15.0)
+  })
+}
+
+test "quick presses on a tassel, on Undo and on the plan count each time" {
+  set_time_limit(2m)
+  hand = each(Hand.mouse, :finger)
+  tab = open_for(hand)
+  press_at(tab, hand, spot_on(tab, "Tuck column G"), 3)
+  expect heading(tab)[1] == "3 pulls"
+  press_at(tab, hand, spot_on(tab, "Undo"), 3)
+  expect heading(tab)[1] == "0 pulls"
+
+  // The first of these takes the card away.
+  play(tab, "ee G ee G")
+  press_at(tab, hand, spot_on(tab, "Undo"), 2)
+  expect mover_on(tab, "outside") == "E3"
+
+  for button in ["My houses", "Begin with bare hall"] { tab.click(button) }
+  use(tab, "Bench", "B2")
+  tab.click(role(:radio, "Turn"))
+  square = tab.bounding_box(css("[data-cell=B2]"))
+  for squares in ["B2 B3", "B2 C2", "B2 B3"] {
+    press_at(tab, hand, middle_of(square), 1)
+    expect piece_on(tab, "inside", "bench") == squares
+  }
+}
+
+test "a press on the plan counts at once if it's elsewhere, and anywhere after half a second" {
+  set_time_limit(2m)
+  hand = each(Hand.mouse, :finger)
+  tab = open_for(hand)
+  set_scene(tab, ["My houses", "Open Mine", "Copy link"])
+  press_at(tab, hand, spot_on(tab, "Done"), 1)
+  press_at(tab, hand, middle_of(tab.bounding_box(css("[data-cell=B6]"))), 1)
+  expect tiles_on(tab, "B6") == "wall"
+
+  set_scene(tab, ["My houses"])
+  spot = spot_on(tab, "Open Mine", along: 0.75)
+  press_at(tab, hand, spot, 1)
+  wait(400ms)
+  press_at(tab, hand, spot, 1)
+  expect par_on(tab) == "no par yet"
 }
