@@ -19,6 +19,8 @@ Push the piano wholly into the parlor, and leave the house with every strip rest
 | Pull a cord | Click its tassel | A to L for columns, and 1 to 9, 0, - and = for rows |
 | Undo, redo or start over | The buttons | Z, Y and R, unless that button is disabled |
 
+A double click or tap on anything that closes a dialog or the finishing card, or opens a house, does just what a single one does. Quick presses on a plan, a tassel or Undo count each time.
+
 Each house has a hint, and can show a solution, which isn't scored. One Undo brings your own game back, however many times you've watched. Par is the number of pulls in that solution, and may not be the fewest. The browser remembers your games, your best scores, the house that you're in and the sound switch.
 
 ## Houses of your own
@@ -103,6 +105,7 @@ These are only tested:
 - That games and scores outlast a reload, and all that's said above about several tabs, damaged scores and a browser that refuses to save.
 - That a laptop's window, from 580 pixels tall, shows both plans, every tassel, the sentence and the buttons, and that a phone shows the ringed pieces or else the mover.
 - Building by mouse, touch and keys, its Undo and Redo, and that it fits a small laptop and a phone.
+- That a double click or tap leaves the screen, the focus and what's saved as a single one does, on each button of the dialogs and the card, and each kind that opens a house.
 - That copying a game leaves it, its Undo and Redo, and its house's par and score as they were, and that My houses fits a small laptop and a phone.
 - That each of the nine, copied and finished, has a link of under 1,000 characters.
 - That the finishing card is off the piano, and the dashed outline off the labels.
@@ -122,6 +125,7 @@ A second, plain version of the rules is also compared with the real ones over ra
 - A house that's left or reloaded in a showing comes back with the player's own game, and Redo leads to the showing. It takes a push or a pull to make a showing your own, since a walk is no step of Undo. A house that's left finished comes back finished.
 - A refused move isn't play, and nor is watching a showing, so neither saves over a game that another tab has played since. A tab takes up such a game when it next opens that house.
 - A score is unreadable unless it's a whole number that isn't negative. A game is dropped whole if any of its steps is bad. The page says so until that's dismissed.
+- A press is the rest of a double one if it comes within half a second of a click that took a button or a dialog from under the pointer, and within 10 pixels of it, or 30 for a finger.
 - Undo, Redo and Start over let go of whatever the pointer is holding.
 - In a narrow window the plans are stacked. After each move the page scrolls, if it has to, to a plan that shows the ringed pieces or else the mover. It waits while a finger is down, since scrolling would drag a piece.
 - A drag of paint goes on past a square that's refused. A piece that's dragged to where it can't go stays where it was. An edit that changes nothing keeps the par.
@@ -147,7 +151,7 @@ It's all in site/src.
 | design, flaws, solution, blueprint, trail, parcel, shelf, workbench | The rules for building, trying and sending, with their claims |
 | job | A house to play in: one of the nine, a sent one or a trial |
 | layout, room_labels, scrolling, errands, notice, remark | Plain functions for where things are drawn, how far to scroll, what a click or a drag asks for, and what's said |
-| play, building, visits, progress, my_houses, keys, pointer, follow, sound | The page's state, storage, input and scrolling |
+| play, building, visits, progress, my_houses, keys, pointer, presses, follow, sound | The page's state, storage, input and scrolling |
 | app, status, plan, cords, houses, help, workshop, palette, board, shelf_dialog, sending, draw/ | The views. Their styles are in site/styles |
 
 The page uses Stet's look, icons, dialog, tooltips and shortcuts, and its undo for building. It leaves out these parts:

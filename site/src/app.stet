@@ -10,6 +10,7 @@ import ./keys
 import ./my_houses
 import ./plan { Plan }
 import ./play
+import ./presses { DoublePressGuard }
 import ./progress
 import ./sending { CopyLink }
 import ./shelf_dialog { ShelfDialog }
@@ -40,6 +41,7 @@ view Page() {
     </header>
     if building.id is none { <Playing/> } else { <Workshop/> }
     <Tooltips/>
+    <DoublePressGuard/>
     <dialog.ConfirmDialog/>
   </div>
 }
