@@ -39,6 +39,9 @@ pub live target: Placing? = if @tool == :turn {
   @tool.target(@bench.settled.design, @stroke?.from else @cursor, @cursor)
 }
 
+// Between two uses of a tool, what's on the screen is the draft that My houses has.
+tested claim if @stroke is none and @id is some(open) and my_houses.draft(open) is some(saved) { @draft == saved }
+
 pub fn bare_hall() -> Blueprint { Blueprint("My house", "", Design.bare()) }
 
 fn last_draft_id() -> Text? {

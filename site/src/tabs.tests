@@ -1,8 +1,12 @@
 // One draft in several tabs.
+import random
 import test_tabs { BrowserTab, open_tab }
-import ./reading { play }
+import ./blueprint { Blueprint, mine }
+import ./reading { point_at, press }
 import ./sending { address_in, copy_link, par_on }
-import ./visits { heading }
+import ./shelf { Entry, wide_open }
+import ./shelf_dialog { open_row }
+import ./visits { heading, house_keys }
 import ./workshop { open_mine, said, tiles_on, use }
 
 with test_tabs
@@ -20,7 +24,7 @@ fn elsewhere(steps: fn(BrowserTab)) {
 fn finish_it(tab: BrowserTab, list: Str = "ee G ee G") {
   tab.click("Try it")
   if tab.is_enabled("Start over") { tab.click("Start over") }
-  play(tab, list)
+  press(tab, list)
 }
 
 // The title and the par that this tab's link has in another browser.
@@ -62,4 +66,189 @@ test "case 5: Undo brings back the par that another tab set" {
   expect par_on(tab) == "par 2" and shown == "par 2" and warning == cleared
   tab.reload()
   expect par_on(tab) == "par 2" and sent_by(tab) == ["Mine", "par 2"]
+}
+
+// A plain model, in which there's only ever one draft, and each tab has just its own steps.
+data Draft { title: Text, hint: Text, tile: Text, par: Int? }
+data Steps { back: List<Draft> = [], forward: List<Draft> = [] }
+type Act = paint | retitle | rehint | undo | redo | finish | look_away
+
+// The draft after a step of Undo or Redo, which moves from one list to the other.
+fn stepped(edit from: List<Draft>, edit to: List<Draft>, draft: Draft) -> Draft {
+  goal = from.pop() else return draft
+  to.push(draft)
+  if goal.tile == draft.tile { Draft { ..goal, par: draft.par } } else { goal }
+}
+
+fn expect_shown(tab: BrowserTab, draft: Draft, steps: Steps) {
+  expect (tab.value("Title"), tab.value("Hint")) == (draft.title, draft.hint)
+  expect tiles_on(tab, "A5") == draft.tile
+  expect par_on(tab) == if draft.par is some(par) { "par {par}" } else { "no par yet" }
+  expect tab.is_disabled("Undo") == steps.back.is_empty()
+  expect tab.is_disabled("Redo") == steps.forward.is_empty()
+}
+
+test "two tabs that build and try at random always show one draft, and lose none of it" {
+  set_time_limit(5m)
+  var rng = random.new(each(1, 2, 3))
+  first = open_mine()
+  first.reload()
+  tabs = [first, open_tab("/")]
+  var draft = Draft { title: "Mine", hint: first.value("Hint"), tile: "music", par: none }
+  var steps = [Steps {}, Steps {}], at = 0
+  for turn in 0..40 {
+    if rng.below(3) == 0 { at = 1 - at }
+    (tab, before, act) = (tabs[at], copy draft, Act.all[rng.below(Act.all.size)])
+    edit own = steps[at]
+    match act {
+      :paint => {
+        use(tab, if draft.tile == "wall" { "Music room" } else { "Wall" }, "A5")
+        draft = Draft {
+          ..draft,
+          tile: if draft.tile == "wall" { "music" } else { "wall" },
+          par: none,
+        }
+
+        expect (said(tab) == cleared) == (before.par is not none)
+      }
+      :retitle => {
+        draft.title = "T{turn}"
+        tab.type("Title", draft.title)
+      }
+      :rehint => {
+        draft.hint = "H{turn}"
+        tab.type("Hint", draft.hint)
+      }
+      :undo => {
+        tab.press_in("The plan", "z")
+        draft = stepped(edit own.back, edit own.forward, before)
+      }
+      :redo => {
+        tab.press_in("The plan", "y")
+        draft = stepped(edit own.forward, edit own.back, before)
+      }
+      :finish => {
+        pulls = 2 + 2 * rng.below(2)
+        finish_it(tab, list: "G ".repeat(pulls - 2) + "ee G ee G")
+        tab.click("Edit")
+        draft.par = min(pulls, draft.par else pulls)
+      }
+      :look_away => {
+        tab.click("Six Paces")
+        open_row(tab, 1)
+      }
+    }
+
+    // This ends any typing.
+    tab.focus("The plan")
+    if act is :paint | :retitle | :rehint { own = Steps { back: own.back + [before] } }
+    if (Draft { ..draft, par: none }) != (Draft { ..before, par: none }) {
+      steps[1 - at] = Steps {}
+      expect said(tabs[1 - at]) == changed
+    }
+
+    for i, it in tabs { expect_shown(it, draft, steps[i]) }
+  }
+
+  first.reload()
+  expect_shown(first, draft, Steps {})
+}
+
+// Saves Mine as another tab would. A tab that's frozen doesn't hear of that.
+fn save_elsewhere(tab: BrowserTab, blueprint: Blueprint, is_heard: Bool) {
+  entry = Entry { number: 1, is_sent: false, blueprint }
+  tab.store(:local, house_keys(tab)[0], entry.encode(), is_heard: is_heard)
+}
+
+fn saved_draft(tab: BrowserTab) -> Blueprint? {
+  Entry.parse(try tab.stored(:local, house_keys(tab)[0]))?.blueprint
+}
+
+// Mine as it's saved, with no hint, and with a step each to undo and redo.
+fn open_with_steps() -> BrowserTab {
+  tab = open_mine()
+  tab.type("Hint", "")
+  use(tab, "Wall", "A5")
+  tab.click("Undo")
+  tab
+}
+
+test "a tab that has missed another's change still edits the newer draft" {
+  tab = open_with_steps()
+  var wanted = wide_open()
+  save_elsewhere(tab, wanted, false)
+  match each("Undo", "Redo", "Title", "Hint", "Cord", "Paint") {
+    "Title" => {
+      for key in ["end", "!"] { tab.press_in("Title", key) }
+      wanted.title = "Mine!"
+    }
+    "Hint" => {
+      tab.press_in("Hint", "!")
+      wanted.hint = "!"
+    }
+    "Cord" => for button in ["Cord on row 2", "Undo"] { tab.click(button) }
+    "Paint" => {
+      use(tab, "Wall", "A5")
+      expect tiles_on(tab, "A5 G3") == "wall hall"
+      tab.click("Undo")
+    }
+    button => {
+      tab.click(button)
+      expect said(tab) == changed
+    }
+  }
+
+  expect saved_draft(tab) == wanted and tiles_on(tab, "A5 G3") == "music hall"
+}
+
+test "a key that's typed after words that another tab has replaced saves nothing over them" {
+  tab = open_with_steps()
+  var renamed = mine("")
+  renamed.title = "Yours"
+  renamed.hint = "Pull G."
+  save_elsewhere(tab, renamed, false)
+  tab.press_in(each("Title", "Hint"), "!")
+  expect saved_draft(tab) == renamed and said(tab) == changed
+  expect (tab.value("Title"), tab.value("Hint")) == ("Yours", "Pull G.")
+}
+
+test "a drag that's under way goes on past another tab's par, and ends at its edit" {
+  tab = open_with_steps()
+  (is_edit, is_heard) = (each(false, true), each(true, false))
+  point_at(tab, "inside", "A5")
+  tab.pointer_down()
+  save_elsewhere(tab, if is_edit { wide_open() } else { mine("ee G ee G") }, is_heard)
+  point_at(tab, "inside", "B5")
+  tab.pointer_up()
+  if is_edit {
+    expect saved_draft(tab) == wide_open() and said(tab) == changed
+    expect tiles_on(tab, "A5 B5 G3") == "music music hall"
+  } else {
+    expect tiles_on(tab, "A5 B5") == "wall wall" and said(tab) == cleared
+    tab.click("Undo")
+    expect saved_draft(tab) == mine("ee G ee G")
+  }
+}
+
+test "typing that's under way can still be undone after another tab's par" {
+  tab = open_mine()
+  elsewhere(second => finish_it(second))
+  tab.click("Undo")
+  expect tab.value("Title") == "The Narrow Door" and par_on(tab) == "par 2"
+}
+
+test "a title that's been cleared gives way to another tab's" {
+  tab = open_mine()
+  tab.type("Title", "")
+  elsewhere(second => second.type("Title", "Yours"))
+  expect tab.value("Title") == "Yours" and said(tab) == changed
+}
+
+test "a par that another tab has cleared is gone, even if the plan is as it was" {
+  tab = open_with_steps()
+  save_elsewhere(tab, mine("ee G ee G"), true)
+  expect tab.is_enabled("Undo") and tab.is_enabled("Redo") and said(tab) != changed
+  save_elsewhere(tab, mine(""), true)
+  expect par_on(tab) == "no par yet" and said(tab) == changed
+  expect tab.is_disabled("Undo") and tab.is_disabled("Redo")
 }
