@@ -51,7 +51,8 @@ Each house has a hint, and can show a solution, which isn't scored. One Undo bri
 - A score that can't be read is dropped, and so is a game that can't be read or that breaks the rules of its house. The page says so, and keeps all the rest.
 - If the browser refuses to save, the page says so, and you can play on. The next move in that house tries again.
 - Drafts, trials and sent houses outlast a reload too, and the rules above cover them. A house that can't be read is dropped with its game and score. The Undo steps of building last while other houses are open, but not over a reload.
-- A draft comes back as it was in the tab that last edited it. A trial of a draft that another tab has changed since saves nothing, and the page says so. A house that's removed closes in every tab.
+- A tab that's building shows the draft as it's now saved, whichever tab saved it, and edits that. When another tab changes the plan, title or hint, this one says so, lets go of any drag, and has nothing left to undo or redo. A par that's set elsewhere leaves its Undo and Redo alone.
+- A trial of a draft that another tab has changed since saves nothing, and the page says so. A house that's removed closes in every tab.
 
 It's all in the browser's local storage, so a browser that's killed outright can lose its last minute of saves.
 
@@ -91,6 +92,7 @@ The rules below are proved for every house and every sequence of moves, except w
 - **Whoever wrote a link, its solution finishes its house in exactly its par.** So does a draft's. No move in it is refused, and the house is finished by the last and not before. Every link and saved house is checked as it's read, and it's proved that the check lets no bad solution through. That it accepts good ones, its limit of 500 pushes and pulls, and that Show me plays those moves, are only tested.
 - **An unchanged link, or a saved house, reads back as just the house that was written,** with its title, hint and solution. Putting a link in the address, and taking it out, are only tested.
 - **Changing anything but the title or hint clears the solution, and a trial replaces a solution only with one of fewer pulls.** That's proved for the house that one tab has open. That My houses then keeps the lower par is only tested, and so are recording a trial and leaving out its idle walking.
+- **No edit of an older draft is saved over a newer one.** My houses takes an edit just when the plan, title and hint that it was made from are the ones that it has. That a tab reads the browser's storage first, and says rightly what it edited, is only tested. The browser has no lock, so of two edits in the same few milliseconds, one can be lost.
 - **Two houses are the same whatever order they were built in.** One that's sent again takes the link's title and hint, and the lower par with its solution. Any other is a new entry, which is refused just when there are 50 already.
 - **Adding, editing or removing one of My houses changes no other entry in the list,** and an edit never changes a sent house. Remove does nothing until you've said yes. That the other houses' saved games are left alone is only tested.
 
@@ -129,6 +131,7 @@ A second, plain version of the rules is also compared with the real ones over ra
 - Undo, Redo and Start over let go of whatever the pointer is holding.
 - In a narrow window the plans are stacked. After each move the page scrolls, if it has to, to a plan that shows the ringed pieces or else the mover. It waits while a finger is down, since scrolling would drag a piece.
 - A drag of paint goes on past a square that's refused. A piece that's dragged to where it can't go stays where it was. An edit that changes nothing keeps the par.
+- If a tab has missed another's change, as a frozen one may, its next edit is made to the newer draft. But an Undo or a Redo does nothing then, and nor does a key in a title or a hint that has been replaced.
 - A piece is placed and turned by its north-west corner. A turned piano or fern looks different, so it makes a different house.
 - Four parlor squares can't hold the piano if the cat is on one, since the cat never moves.
 - A character is a Unicode code point, so some emoji count as several. A title of only spaces counts as none.

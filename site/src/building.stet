@@ -49,6 +49,30 @@ fn last_draft_id() -> Text? {
   if my_houses.draft(last) is none { none } else { last }
 }
 
+task follow_other_tabs {
+  restart on my_houses.shelf
+
+  catch_up()
+}
+
+// Takes up the draft as it's now saved, and says whether another tab has edited it. Whatever may
+// save begins with this, since that tab may not have been heard yet.
+fn catch_up() -> ignorable Bool {
+  open_id = @id else return false
+  my_houses.catch_up_on(open_id)
+  if not @bench.resume(my_houses.draft(open_id) else return false) { return false }
+  @stroke = none
+  @remark = :changed_elsewhere
+  true
+}
+
+// This ends a drag, but lets typing go on.
+fn begin_edit() {
+  if catch_up() { return }
+  if @stroke is not none { finish() }
+  @remark = :instructions
+}
+
 pub fn open(chosen: Str, saved: Blueprint) {
   close()
   @id = chosen
@@ -75,6 +99,7 @@ pub fn place_turned(is_turned: Bool) {
 
 // Ends the drag or the typing that's under way, as one step.
 pub fn finish() {
+  catch_up()
   @stroke = none
   if @draft != @bench.settled { take_step(it => it.settle()) }
 }
@@ -86,35 +111,35 @@ pub fn cancel() {
 }
 
 fn take_step(step: fn(edit Workbench)) {
-  before = copy @bench.settled
+  before = @bench.kept()
   step(edit @bench)
   if @draft.design != before.design { play.forget_trial(@id else return) }
   if before.solution is not none and @draft.solution is none and not @remark.is_refusal() {
     @remark = :par_cleared
   }
 
-  save()
+  save(before)
 }
 
-fn save() { my_houses.revise(@id else return, @draft) }
+fn save(from: Blueprint) { my_houses.revise(@id else return, from, @draft) }
 
 pub fn undo() {
-  if not @can_undo { return }
+  if catch_up() or not @can_undo { return }
   finish()
   take_step(it => it.undo())
   @remark = :instructions
 }
 
 pub fn redo() {
-  if not @can_redo { return }
+  if catch_up() or not @can_redo { return }
   finish()
   @remark = :instructions
   take_step(it => it.redo())
 }
 
 pub fn toggle_cord(strip: Strip) {
+  begin_edit()
   finish()
-  @remark = :instructions
   @bench.toggle_cord(strip)
   finish()
 }
@@ -127,8 +152,8 @@ pub fn press() {
     return
   }
 
+  begin_edit()
   finish()
-  @remark = :instructions
   if not @tool.has_use_at(@draft.design, @cursor) {
     @remark = :no_piece
     return
@@ -182,27 +207,34 @@ pub fn stop_dragging() {
 
 // Paint goes on past a square that's refused, and the reason stays.
 fn use_tool(from: Cell, to: Cell) {
-  if @tool is not :paint(_) { @remark = :instructions }
+  if @tool is not :paint(_) and @remark != :changed_elsewhere { @remark = :instructions }
   @bench.use_tool(@tool, from, to) catch objection { @remark = :refused(objection) }
+}
+
+// The draft that a key goes into. It's none if the field held words that another tab has replaced.
+fn begin_typing(field: fn(Blueprint) -> Text) -> Blueprint? {
+  shown = field(@draft)
+  begin_edit()
+  if field(@draft) == shown { @draft } else { none }
 }
 
 // A title that's been cleared on the way to a new one is what it was before the typing began.
 pub fn type_title(text: Str) {
-  if @stroke is not none { finish() }
+  before = begin_typing(it => it.title) else return
   title = Title.of(text)
-  @remark = if title is none { :bad_title } else { :instructions }
+  if title is none { @remark = :bad_title }
   kept = title else if text.is_blank() { @bench.settled.title } else { @draft.title }
   if kept == @draft.title { return }
   @bench.set_title(kept)
-  save()
+  save(before)
 }
 
 pub fn type_hint(text: Str) {
-  if @stroke is not none { finish() }
+  before = begin_typing(it => it.hint) else return
   hint = Hint.of(text)
-  @remark = if hint is none { :bad_hint } else { :instructions }
+  if hint is none { @remark = :bad_hint }
   @bench.set_hint(hint else return)
-  save()
+  save(before)
 }
 
 // A press on the plan takes the focus from a field, and has already ended the typing.

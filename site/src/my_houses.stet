@@ -112,10 +112,11 @@ pub fn add_draft(blueprint: Blueprint) -> Text {
 }
 
 // The trial goes before the design that it was of, so it's never saved with another.
-pub fn revise(id: Str, blueprint: Blueprint) {
+pub fn revise(id: Str, from: Blueprint, blueprint: Blueprint) {
   catch_up_on(id)
-  if (draft(id) else return).design != blueprint.design { progress.forget_game(id) }
-  @shelf.revise(id, blueprint)
+  before = (draft(id) else return).design
+  @shelf.revise(id, from, blueprint)
+  if draft(id)?.design != before { progress.forget_game(id) }
   save(id)
   progress.retry_scores()
 }

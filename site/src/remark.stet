@@ -14,6 +14,7 @@ pub type Remark =
   | bad_title
   | bad_hint
   | par_cleared
+  | changed_elsewhere
   | carrying
   | square(Cell)
 
@@ -31,6 +32,7 @@ pub fn Remark.sentence(self, tool: Tool, design: Design) -> Text {
     :bad_title => "A title has 1 to {longest_title} characters."
     :bad_hint => "A hint has up to {longest_hint} characters."
     :par_cleared => "That change clears the par. Undo brings it back."
+    :changed_elsewhere => "Another tab has changed this draft."
     :carrying => "Choose the square to put it down on."
     :square(cell) =>
       "{describe(cell, design)}. Enter uses the tool, and Shift with an arrow drags it."

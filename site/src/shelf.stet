@@ -89,13 +89,22 @@ fn Shelf.id_of_sent(self, sent: Blueprint) -> Text? {
   none
 }
 
-// Replaces a draft. It keeps a lower par of the same design, which another tab may have set.
-pub fn Shelf.revise(edit self, id: Str, take blueprint: Blueprint) {
+// Replaces a draft with an edit of `from`. It keeps a lower par of the same design.
+pub fn Shelf.revise(edit self, id: Str, from: Blueprint, take blueprint: Blueprint) {
   claim @differs_only_at(old self, id) and @entries.has(id) == old @entries.has(id)
   claim if (old @entries).get(id) is some(was) and was.is_sent { identical(self, old self) }
 
+  // An edit of an older draft is never saved over a newer one, and any other edit is saved.
+  claim if (old @entries).get(id) is some(was) and not was.is_sent {
+    if was.blueprint.unsolved() == from.unsolved() {
+      @entries.get(id)?.blueprint.unsolved() == (old blueprint).unsolved()
+    } else {
+      identical(self, old self)
+    }
+  }
+
   was = @entries.get(id) else return
-  if was.is_sent { return }
+  if was.is_sent or was.blueprint.unsolved() != from.unsolved() { return }
   blueprint.learn_from(was.blueprint)
   @entries[id] = Entry { ..was, blueprint }
 }
@@ -107,7 +116,7 @@ pub fn Shelf.note_trial(edit self, id: Str, tried: Blueprint) {
 
   var draft = (@entries.get(id) else return).blueprint
   draft.learn_from(tried)
-  @revise(id, draft)
+  @revise(id, draft, draft)
 }
 
 // Makes an entry what the browser has saved, which is none if it's been removed.

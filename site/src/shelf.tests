@@ -53,6 +53,13 @@ test "a trial's par goes only to the design that was tried, and outlasts a stale
   expect shelf.blueprint("a") == mine("")
   shelf.note_trial("a", mine("ee G ee G"))
   renamed.title = "Yours"
-  shelf.revise("a", renamed)
+  shelf.revise("a", mine(""), renamed)
   expect shelf.blueprint("a") is some(kept) and kept.title == "Yours" and kept.par() == 2
+}
+
+test "an edit of a draft that has changed since is refused" {
+  var shelf = Shelf()
+  shelf.add("a", wide_open(), false)
+  shelf.revise("a", mine(""), mine("ee G ee G"))
+  expect shelf.blueprint("a") == wide_open()
 }

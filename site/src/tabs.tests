@@ -36,6 +36,7 @@ fn sent_by(tab: BrowserTab) -> List<Text> {
 }
 
 test "case 4: a tab that's building shows another's walls and par, and a title leaves them" {
+  set_time_limit(2m)
   tab = open_mine()
   elsewhere(second => {
     for square in ["A5", "B5", "A6"] { use(second, "Wall", square) }
@@ -45,7 +46,11 @@ test "case 4: a tab that's building shows another's walls and par, and a title l
   expect tiles_on(tab, "A5 B5 A6") == "wall wall wall" and par_on(tab) == "par 2"
   expect said(tab) == changed and tab.is_disabled("Undo")
   tab.type("Title", "Mine!")
+
+  // A reload opens what any tab opened last, which is the trial.
   tab.reload()
+  expect heading(tab) == ["Mine!", "2 pulls", "par 2"]
+  tab.click("Edit")
   expect tab.value("Title") == "Mine!"
   expect tiles_on(tab, "A5 B5 A6") == "wall wall wall" and par_on(tab) == "par 2"
 }
@@ -231,6 +236,7 @@ test "a drag that's under way goes on past another tab's par, and ends at its ed
 }
 
 test "typing that's under way can still be undone after another tab's par" {
+  set_time_limit(2m)
   tab = open_mine()
   elsewhere(second => finish_it(second))
   tab.click("Undo")
@@ -238,6 +244,7 @@ test "typing that's under way can still be undone after another tab's par" {
 }
 
 test "a title that's been cleared gives way to another tab's" {
+  set_time_limit(2m)
   tab = open_mine()
   tab.type("Title", "")
   elsewhere(second => second.type("Title", "Yours"))

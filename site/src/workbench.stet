@@ -46,11 +46,26 @@ fn Workbench.arrive(edit self) {
   @settled = @draft
 }
 
-// Goes on from the draft as it's saved. The steps are kept unless another tab has edited it.
-pub fn Workbench.resume(edit self, saved: Blueprint) {
-  if saved.unsolved() != @draft.unsolved() { @history.clear() }
-  @draft = saved
-  @settled = saved
+// As much of the draft as is saved. Typing is saved at each key, and a drag only once it ends.
+pub fn Workbench.kept(self) -> Blueprint {
+  var kept = copy @settled
+  kept.title = @draft.title
+  kept.hint = @draft.hint
+  kept
+}
+
+// Goes on from the draft as it's saved, and says whether another tab has edited it. That ends the
+// steps and whatever is under way, and a lower par doesn't. Only an edit loses or raises a par.
+pub fn Workbench.resume(edit self, saved: Blueprint) -> ignorable Bool {
+  claim @kept() == saved
+  claim if saved.unsolved() != old @kept().unsolved() { result }
+  claim if result { @draft == saved }
+
+  @draft.learn_from(saved)
+  @settled.learn_from(saved)
+  if @kept() == saved { return false }
+  self = Workbench(saved)
+  true
 }
 
 pub fn Workbench.set_title(edit self, take title: Title) { @draft.title = title }

@@ -46,7 +46,12 @@ view Words() {
   var blank: Text? = none
 
   // These are plain text, so that the handlers hear what's too long, and can say so.
-  live title: Text = @blank else building.draft.title
+  live title: Text = if building.remark == :bad_title and @blank is some(spaces) {
+    spaces
+  } else {
+    building.draft.title
+  }
+
   live hint: Text = building.draft.hint
 
   <div class="words">

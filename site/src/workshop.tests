@@ -157,19 +157,20 @@ test "a 51st draft is refused with the reason, until one is removed" {
   expect house_keys(tab).size == 50 and tab.count(role(:alert)) == 0
 }
 
-test "a draft comes back as the last tab to edit it left it, and no other screen changes" {
+test "a draft has the edits of every tab, and no Undo reaches back past another tab's" {
   first = open_mine()
   second = open_tab("/")
   use(first, "Bath", "A2")
-  expect tiles_on(second, "A2") == "music" and tiles_on(open_tab("/"), "A2") == "bath"
+  expect tiles_on(second, "A2") == "bath" and tiles_on(open_tab("/"), "A2") == "bath"
   use(second, "Bath", "A3")
-  expect tiles_on(first, "A2 A3") == "bath music"
+  expect tiles_on(first, "A2 A3") == "bath bath"
 
-  // The first tab only looks, and is refused, and then takes up the draft as it opens it again.
-  use(first, "Wall", "D3")
+  // The first tab is in another house for the next one.
+  use(first, "Bath", "A4")
   first.click("Six Paces")
+  use(second, "Bath", "A5")
   open_row(first, 1)
-  expect tiles_on(first, "A2 A3") == "music bath" and first.is_disabled("Undo")
+  expect tiles_on(first, "A2 A3 A4 A5") == "bath bath bath bath" and first.is_disabled("Undo")
 }
 
 test "building goes on in a browser that refuses to save, and the next edit tries again" {
