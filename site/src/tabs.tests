@@ -5,7 +5,7 @@ import ./blueprint { Blueprint, mine }
 import ./reading { point_at, press }
 import ./sending { address_in, copy_link, par_on }
 import ./shelf { Entry, wide_open }
-import ./shelf_dialog { open_row }
+import ./shelf_dialog { listed, open_row }
 import ./visits { heading, house_keys }
 import ./workshop { open_mine, said, tiles_on, use }
 
@@ -71,6 +71,36 @@ test "case 5: Undo brings back the par that another tab set" {
   expect par_on(tab) == "par 2" and shown == "par 2" and warning == cleared
   tab.reload()
   expect par_on(tab) == "par 2" and sent_by(tab) == ["Mine", "par 2"]
+}
+
+test "case 6: a finish sets a par that another tab has cleared" {
+  set_time_limit(2m)
+  tab = open_mine()
+  finish_it(tab)
+  elsewhere(second => {
+    second.click("Edit")
+    for tool in ["Wall", "Music room"] { use(second, tool, "B6") }
+  })
+
+  tab.click("Play it again")
+  press(tab, "ee G ee G")
+  expect tab.is_visible("2 pulls. That's the par.") and listed(tab) == ["Mine", "Draft, par 2"]
+  tab.reload()
+  expect sent_by(tab) == ["Mine", "par 2"]
+}
+
+test "a longer finish neither replaces nor sends in place of another tab's par" {
+  set_time_limit(2m)
+  tab = open_mine()
+  tab.click("Try it")
+  elsewhere(second => {
+    press(second, "ee G ee G")
+    second.click("Edit")
+    second.type("Title", "Yours")
+  })
+
+  press(tab, "ee G G G ee G")
+  expect tab.is_visible("4 pulls. The par stays at 2.") and sent_by(tab) == ["Yours", "par 2"]
 }
 
 // A plain model, in which there's only ever one draft, and each tab has just its own steps.
