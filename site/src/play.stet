@@ -50,6 +50,9 @@ pub live can_start_over = @house != @start or @pulls > 0 or @was_shown
 pub live marked_strip = @notice.marked_strip(@considered)
 pub live culprits = @notice.culprits(@house, @considered)
 
+// A trial of a draft's present plan has the par, the solution and the words that My houses has.
+tested claim if my_houses.draft(@job.id) is some(draft) and draft.design == @job.blueprint.design { @job.blueprint == draft }
+
 fn last_job() -> Job {
   last = progress.last_opened()
   id = id_in(last)

@@ -1,6 +1,6 @@
 // One draft in several tabs.
 import random
-import test_tabs { BrowserTab, open_tab }
+import test_tabs { BrowserTab, css, open_tab, role }
 import ./blueprint { Blueprint, mine }
 import ./reading { point_at, press }
 import ./sending { address_in, copy_link, par_on }
@@ -8,6 +8,7 @@ import ./shelf { Entry, wide_open }
 import ./shelf_dialog { listed, open_row }
 import ./visits { heading, house_keys }
 import ./workshop { open_mine, said, tiles_on, use }
+import ./parcel
 
 with test_tabs
 
@@ -118,7 +119,7 @@ fn stepped(edit from: List<Draft>, edit to: List<Draft>, draft: Draft) -> Draft 
 fn expect_shown(tab: BrowserTab, draft: Draft, steps: Steps) {
   expect (tab.value("Title"), tab.value("Hint")) == (draft.title, draft.hint)
   expect tiles_on(tab, "A5") == draft.tile
-  expect par_on(tab) == if draft.par is some(par) { "par {par}" } else { "no par yet" }
+  expect par_on(tab) == par_text(draft.par)
   expect tab.is_disabled("Undo") == steps.back.is_empty()
   expect tab.is_disabled("Redo") == steps.forward.is_empty()
 }
@@ -288,4 +289,92 @@ test "a par that another tab has cleared is gone, even if the plan is as it was"
   save_elsewhere(tab, mine(""), true)
   expect par_on(tab) == "no par yet" and said(tab) == changed
   expect tab.is_disabled("Undo") and tab.is_disabled("Redo")
+}
+
+// Mine with no par, with par 4 and with par 2.
+const lists = ["", "ee G G G ee G", "ee G ee G"]
+
+fn par_text(par: Int?) -> Text {
+  if par is some(pulls) { "par {pulls}" } else { "no par yet" }
+}
+
+fn card_on(tab: BrowserTab) -> Text { tab.texts(css(".finish p")).join(" ") }
+
+fn link_from(tab: BrowserTab) -> Blueprint? {
+  parcel.unpack(try address_in(copy_link(tab)).strip_prefix("/#house="))
+}
+
+// The heading and the link have this par, and so does what's saved.
+fn expect_par(tab: BrowserTab, par: Int?) {
+  expect par_on(tab) == par_text(par) and saved_draft(tab)?.par() == par
+  if par is none {
+    expect tab.is_disabled("Copy link")
+  } else {
+    expect link_from(tab) == saved_draft(tab)
+  }
+}
+
+test "whatever par a trial began with, its finish is judged by the one that's saved now" {
+  set_time_limit(5m)
+  (is_heard, pulls) = (each(true, false), each(2, 4))
+  tab = open_mine()
+  tab.set_reduced_motion(true)
+  for first in lists {
+    for later in lists {
+      save_elsewhere(tab, mine(first), true)
+      finish_it(tab, list: "G ".repeat(pulls - 2) + "ee G ee")
+      save_elsewhere(tab, mine(later), is_heard)
+      if is_heard { expect_par(tab, mine(later).par()) }
+      press(tab, "G")
+      par = min(pulls, mine(later).par() else pulls)
+      expect card_on(tab)
+        == if par == pulls {
+          "{pulls} pulls. That's the par."
+        } else {
+          "4 pulls. The par stays at 2."
+        }
+
+      expect_par(tab, par)
+      tab.click("Edit")
+    }
+  }
+}
+
+test "a card that's showing follows the par as another tab lowers, clears and sets it" {
+  set_time_limit(2m)
+  tab = open_mine()
+  finish_it(tab, list: "ee G G G ee G")
+  for (list, verdict) in [
+    ("ee G ee G", "4 pulls. The par stays at 2."),
+    ("", "4 pulls. Another tab has changed this draft, so play it again to set the par."),
+    (
+      "G G ee G G G ee G",
+      "4 pulls. Another tab has changed this draft, so play it again to set the par.",
+    ),
+    ("G G ee G ee G", "4 pulls. That's the par."),
+  ] {
+    save_elsewhere(tab, mine(list), true)
+    expect card_on(tab) == verdict
+    expect_par(tab, mine(list).par())
+  }
+}
+
+test "no link is copied, or left on the screen, with a par that's no longer the draft's" {
+  set_time_limit(2m)
+  tab = open_mine()
+  save_elsewhere(tab, mine("ee G G G ee G"), true)
+  if each(false, true) { tab.click("Try it") }
+  save_elsewhere(tab, mine("ee G ee G"), false)
+  expect link_from(tab) == mine("ee G ee G")
+
+  tab.click("Copy link")
+  expect tab.count(role(:dialog)) == 1
+  save_elsewhere(tab, mine("ee G G G ee G"), true)
+  expect tab.count(role(:dialog)) == 0
+
+  copied = tab.copied()
+  save_elsewhere(tab, mine(""), false)
+  tab.click("Copy link")
+  expect tab.count(role(:dialog)) == 0 and tab.copied() == copied
+  expect_par(tab, none)
 }
