@@ -52,7 +52,8 @@ Each house has a hint, and can show a solution, which isn't scored. One Undo bri
 - If the browser refuses to save, the page says so, and you can play on. The next move in that house tries again.
 - Drafts, trials and sent houses outlast a reload too, and the rules above cover them. A house that can't be read is dropped with its game and score. The Undo steps of building last while other houses are open, but not over a reload.
 - A tab that's building shows the draft as it's now saved, whichever tab saved it, and edits that. When another tab changes the plan, title or hint, this one says so, lets go of any drag, and has nothing left to undo or redo. A par that's set elsewhere leaves its Undo and Redo alone.
-- A trial of a draft that another tab has changed since saves nothing, and the page says so. A house that's removed closes in every tab.
+- A trial has the title, hint and par that My houses has, and its finish is judged by that par. If another tab clears the par under a finished trial, the card says to play it again. A link's dialog closes once its link is out of date.
+- A trial of a plan that another tab has changed since saves nothing, and the page says so. Its par and its link are those of the plan that's being played. A house that's removed closes in every tab.
 
 It's all in the browser's local storage, so a browser that's killed outright can lose its last minute of saves.
 
@@ -91,7 +92,7 @@ The rules below are proved for every house and every sequence of moves, except w
 - **A draft can be tried just when it has all that "Try it" needs,** and its game then starts with just its squares, furniture, mover, door and cords. Each thing that's wrong is listed just when it applies, except that finding room for the piano in the parlor is only tested.
 - **Whoever wrote a link, its solution finishes its house in exactly its par.** So does a draft's. No move in it is refused, and the house is finished by the last and not before. Every link and saved house is checked as it's read, and it's proved that the check lets no bad solution through. That it accepts good ones, its limit of 500 pushes and pulls, and that Show me plays those moves, are only tested.
 - **An unchanged link, or a saved house, reads back as just the house that was written,** with its title, hint and solution. Putting a link in the address, and taking it out, are only tested.
-- **Changing anything but the title or hint clears the solution, and a trial replaces a solution only with one of fewer pulls.** That's proved for the house that one tab has open. That My houses then keeps the lower par is only tested, and so are recording a trial and leaving out its idle walking.
+- **Changing anything but the title or hint clears the solution, and a trial replaces a solution only with one of fewer pulls.** My houses keeps the lower of its own par and a trial's of the same plan, and takes the trial's if it has none. Recording a trial, and leaving out its idle walking, are only tested.
 - **No edit of an older draft is saved over a newer one.** My houses takes an edit just when the plan, title and hint that it was made from are the ones that it has. That a tab reads the browser's storage first, and says rightly what it edited, is only tested. The browser has no lock, so of two edits in the same few milliseconds, one can be lost.
 - **Two houses are the same whatever order they were built in.** One that's sent again takes the link's title and hint, and the lower par with its solution. Any other is a new entry, which is refused just when there are 50 already.
 - **Adding, editing or removing one of My houses changes no other entry in the list,** and an edit never changes a sent house. Remove does nothing until you've said yes. That the other houses' saved games are left alone is only tested.
@@ -105,6 +106,7 @@ These are only tested:
 - Everything else that's drawn or said, and the mouse, touch, keys, Undo and hints. After every event in a page test, a showing that's under way has to be marked as one.
 - That Undo and Redo lead to the right games, which is compared with Stet's own undo over random play, and that a house keeps its history while another is open.
 - That games and scores outlast a reload, and all that's said above about several tabs, damaged scores and a browser that refuses to save.
+- That the par a tab shows, announces or sends for a draft's present plan is the one that My houses lists. After every event in a page test, the draft that's being built or tried has to be the one that My houses has. Two tabs that build and try at random are also compared with a plain model.
 - That a laptop's window, from 580 pixels tall, shows both plans, every tassel, the sentence and the buttons, and that a phone shows the ringed pieces or else the mover.
 - Building by mouse, touch and keys, its Undo and Redo, and that it fits a small laptop and a phone.
 - That a double click or tap leaves the screen, the focus and what's saved as a single one does, on each button of the dialogs and the card, and each kind that opens a house.

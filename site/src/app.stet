@@ -79,7 +79,7 @@ view OwnTools() {
     <button class="ghost" on.click={visits.edit_open_house()}>
       <Icon name={icons.pencil}/>if play.job.origin == :trial { "Edit" } else { "Edit a copy" }
     </button>
-    <CopyLink blueprint={play.job.blueprint}/>
+    <CopyLink/>
   </div>
 }
 

@@ -57,7 +57,7 @@ task follow_other_tabs {
 
 // Takes up the draft as it's now saved, and says whether another tab has edited it. Whatever may
 // save begins with this, since that tab may not have been heard yet.
-fn catch_up() -> ignorable Bool {
+pub fn catch_up() -> ignorable Bool {
   open_id = @id else return false
   my_houses.catch_up_on(open_id)
   if not @bench.resume(my_houses.draft(open_id) else return false) { return false }

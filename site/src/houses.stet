@@ -58,7 +58,8 @@ fn trial_verdict() -> Text {
   match play.job.blueprint.par() {
     some(par) if par == play.pulls => "{par} pulls. That's the par."
     some(par) if par < play.pulls => "{play.pulls} pulls. The par stays at {par}."
-    else => "Those moves couldn't be retraced, so they set no par."
+    _ if play.solved_by_game() is none => "Those moves couldn't be retraced, so they set no par."
+    else => "{play.pulls} pulls. Another tab has changed this draft, so play it again to set the par."
   }
 }
 

@@ -34,6 +34,11 @@ pub fn Job.own(id: Str, entry: Entry) -> Job? {
   Job { id, origin, brief, start: try start_of(entry.blueprint.design), blueprint: entry.blueprint }
 }
 
+// A trial has its draft's present words, par and solution, for as long as it's of the same design.
+pub fn Job.following(self, draft: Blueprint?) -> Job {
+  if draft is some(blueprint) and blueprint.design == @blueprint.design { Job { ..self, blueprint } } else { self }
+}
+
 const trial_mark = "/trial"
 
 // What's saved as the house that was last opened. A draft's own id means that it was being built.

@@ -121,9 +121,9 @@ pub fn revise(id: Str, from: Blueprint, blueprint: Blueprint) {
   progress.retry_scores()
 }
 
-pub fn note_trial(job: Job) {
+pub fn note_trial(job: Job, solved: Blueprint) {
   if not still_has(job) { return }
-  @shelf.note_trial(job.id, job.blueprint)
+  @shelf.note_trial(job.id, solved)
   save(job.id)
 }
 

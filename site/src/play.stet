@@ -1,4 +1,5 @@
 // The game that's being played.
+import ./blueprint { Blueprint }
 import ./errands { Errand }
 import ./game { Outcome }
 import ./grid { Strip }
@@ -13,7 +14,11 @@ import ./street { puzzles }
 import ./timeline { Timeline }
 import ./trail { retrace }
 
-pub var job = last_job()
+// The house as it was opened, with this tab's own finishes. A trial is left with that once its draft
+// has another plan.
+var opened = last_job()
+pub live job = @opened.following(my_houses.draft(@opened.id))
+
 var timeline = progress.saved_game(@job.id, @job.start) else @job.new_timeline()
 
 // The games in the houses that aren't open, by their ids.
@@ -90,13 +95,21 @@ fn attempt(move: Move) -> Outcome? {
   outcome
 }
 
-// A game with help sets no par, and nor does one that's too long.
+// The trial's house with the game on the screen as its solution. It's none if that makes no
+// solution, as when it had help or is too long.
+pub fn solved_by_game() -> Blueprint? {
+  if @was_shown { return none }
+  var solved = @job.blueprint.unsolved()
+  solved.offer(try retrace(@start, try @timeline.trail?.deeds()))
+  if solved.solution is none { none } else { solved }
+}
+
 fn note_trial() {
-  if @was_shown { return }
-  deeds = @timeline.trail?.deeds() else return
+  my_houses.catch_up_on(@job.id)
   if @job.blueprint.par() is some(par) and par <= @pulls { return }
-  @job.blueprint.offer(retrace(@start, deeds) else return)
-  my_houses.note_trial(@job)
+  solved = solved_by_game() else return
+  @opened.blueprint.learn_from(solved)
+  my_houses.note_trial(@job, solved)
 }
 
 fn note_finish() {
@@ -140,7 +153,7 @@ pub fn open(take chosen: Job) {
   leave()
   @waiting[@job.id] = @timeline
 
-  @job = chosen
+  @opened = chosen
   left = @waiting.swap_remove(@job.id)
   @timeline = progress.resume(@job, if left?.start == @start { left } else { none })
   @considered = none

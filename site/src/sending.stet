@@ -2,26 +2,32 @@
 import browser
 import icons { Icon }
 import widgets/dialog { Dialog }
-import ./blueprint { Blueprint }
 import ./visits
 
 // A link that's copied by hand is no use unless it's whole.
 fn select_on_focus(field: HTMLTextAreaElement) { field.on_focus(_ => field.select()) }
 
-pub view CopyLink(blueprint: Blueprint) {
+pub view CopyLink() {
   var link: Text? = none
   var is_copied: Bool? = none
 
   action copy_link() {
     restart if running
 
-    text = visits.link_to(blueprint)
+    text = visits.link_to_open_house() else return
     @link = text
     @is_copied = none
     @is_copied = await Clipboard.write(text)
   }
 
-  <button class="ghost" disabled={blueprint.solution is none} on.click={copy_link()}>
+  // Another tab may change the house while its link is showing.
+  task close_old_link {
+    restart on visits.open_blueprint
+
+    if @link is not none and @link != visits.link_to_open_house() { @link = none }
+  }
+
+  <button class="ghost" disabled={visits.open_blueprint.solution is none} on.click={copy_link()}>
     <Icon name={icons.link}/>"Copy link"
   </button>
   if @link is some(link) {

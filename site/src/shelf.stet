@@ -114,6 +114,11 @@ pub fn Shelf.note_trial(edit self, id: Str, tried: Blueprint) {
   claim @differs_only_at(old self, id)
   claim @entries.get(id)?.blueprint.design == (old @entries).get(id)?.blueprint.design
 
+  // A draft of that design ends with the lower par, and with the trial's if it had none.
+  claim if (old @entries).get(id) is some(was) and not was.is_sent and was.blueprint.design == tried.design and tried.par() is some(pulls) {
+    @entries.get(id)?.blueprint.par() == min(pulls, was.blueprint.par() else pulls)
+  }
+
   var draft = (@entries.get(id) else return).blueprint
   draft.learn_from(tried)
   @revise(id, draft, draft)

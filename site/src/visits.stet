@@ -36,8 +36,11 @@ pub fn Mishap.sentence(self) -> Text {
 }
 
 // The house goes after the "#", which a browser doesn't send to the server.
-pub fn link_to(blueprint: Blueprint) -> Text {
-  "{window.origin}{window.location.pathname}#{link_mark}{parcel.pack(blueprint)}"
+// It's none while the open house, as it's now saved, has no par.
+pub fn link_to_open_house() -> Text? {
+  if building.id is none { my_houses.catch_up_on(play.job.id) } else { building.catch_up() }
+  if @open_blueprint.solution is none { return none }
+  "{window.origin}{window.location.pathname}#{link_mark}{parcel.pack(@open_blueprint)}"
 }
 
 // A link is taken off the address once it's read, or a reload would open it again.

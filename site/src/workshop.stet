@@ -94,7 +94,7 @@ view Tools() {
     <button class="ghost" disabled={not building.can_redo} on.click={building.redo()}>
       <Icon name={icons.redo_2}/>"Redo"
     </button>
-    <CopyLink blueprint={building.draft}/>
+    <CopyLink/>
     <button class="primary" on.click={@flaws = visits.try_draft()}>
       <Icon name={icons.play}/>"Try it"
     </button>
