@@ -28,7 +28,7 @@ fn spot_on(tab: BrowserTab, target: Str, along: F64 = 0.5) -> (F64, F64) {
   (box.x + along * box.width, box.y + box.height / 2.0)
 }
 
-fn middle_of(box: BoundingBox) -> (F64, F64) { (box.x + box.width / 2.0, box.y + box.height / 2.0) }
+pub fn middle_of(box: BoundingBox) -> (F64, F64) { (box.x + box.width / 2.0, box.y + box.height / 2.0) }
 
 // A step has to name something that isn't behind a dialog.
 fn front_of(tab: BrowserTab) -> Text {
@@ -37,7 +37,7 @@ fn front_of(tab: BrowserTab) -> Text {
 }
 
 // What's in front, and where a point of the window is in it.
-fn aim_at(tab: BrowserTab, spot: (F64, F64)) -> (Text, F64, F64) {
+pub fn aim_at(tab: BrowserTab, spot: (F64, F64)) -> (Text, F64, F64) {
   front = front_of(tab)
   box = tab.bounding_box(front)
   (front, spot.0 - box.x, spot.1 - box.y)
