@@ -37,6 +37,8 @@ Each house has a hint, and can show a solution, which isn't scored. One Undo bri
 | Hang a cord, or take it away | Click its tassel | The key that would pull it |
 | Undo or redo | The buttons | Z and Y |
 
+On the building plan, one finger uses the tool. Two zoom and scroll the page and change nothing, even where the first had landed a moment earlier.
+
 **Copying a game.** "Copy it as it stands" begins a draft from the game on the screen, in one of the nine, a sent house or a trial, even if it's finished or was shown. The draft has that house's title, hint, squares, door and cords, with every strip restored, and the furniture and the mover just where they stand. The game, its Undo and Redo, and its house's par and score stay as they were. No draft is made while the mover is in the garden, a piece lies across a seam, or My houses is full. Then nothing changes, and the list says why. The button is disabled while you're building.
 
 **Trying.** "Try it" needs exactly one piano that isn't wholly in the parlor, two by two squares of parlor, floor inside the front door, and floor at one end of every corded strip. Otherwise it lists all that's wrong. Finishing sets the par and the solution, which leaves out what was undone and any idle walking. A later finish replaces them only with fewer pulls. A game with help sets nothing, and nor does one of over 500 pushes and pulls. Changing anything but the title or hint clears the trial, par and solution, and undoing that brings the par and solution back.
@@ -108,7 +110,7 @@ These are only tested:
 - That games and scores outlast a reload, and all that's said above about several tabs, damaged scores and a browser that refuses to save.
 - That the par a tab shows, announces or sends for a draft's present plan is the one that My houses lists. After every event in a page test, the draft that's being built or tried has to be the one that My houses has. Two tabs that build and try at random are also compared with a plain model.
 - That a laptop's window, from 580 pixels tall, shows both plans, every tassel, the sentence and the buttons, and that a phone shows the ringed pieces or else the mover.
-- Building by mouse, touch and keys, its Undo and Redo, and that it fits a small laptop and a phone.
+- Building by mouse, touch and keys, its Undo and Redo, and that it fits a small laptop and a phone. That two fingers change nothing, and scroll the page. That they zoom was only tried by hand, in Chromium's imitation of a phone.
 - That a double click or tap leaves the screen, the focus and what's saved as a single one does, on each button of the dialogs and the card, and each kind that opens a house.
 - That copying a game leaves it, its Undo and Redo, and its house's par and score as they were, and that My houses fits a small laptop and a phone.
 - That each of the nine, copied and finished, has a link of under 1,000 characters.
@@ -134,6 +136,7 @@ A second, plain version of the rules is also compared with the real ones over ra
 - In a narrow window the plans are stacked. After each move the page scrolls, if it has to, to a plan that shows the ringed pieces or else the mover. It waits while a finger is down, since scrolling would drag a piece.
 - A drag of paint goes on past a square that's refused. A piece that's dragged to where it can't go stays where it was. An edit that changes nothing keeps the par.
 - If a tab has missed another's change, as a frozen one may, its next edit is made to the newer draft. But an Undo or a Redo does nothing then, and nor does a key in a title or a hint that has been replaced.
+- A second finger, anywhere on the page, takes back all that the first has done since it landed on the building plan. A piece that had been picked up stays in hand.
 - A piece is placed and turned by its north-west corner. A turned piano or fern looks different, so it makes a different house.
 - Four parlor squares can't hold the piano if the cat is on one, since the cat never moves.
 - A character is a Unicode code point, so some emoji count as several. A title of only spaces counts as none.

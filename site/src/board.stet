@@ -1,4 +1,5 @@
 // The plan that a house is built on, and what a pointer or a key does on it.
+import browser
 import ./building
 import ./cords { Strings, TasselArtwork, tassel_point }
 import ./draw/contents { Furniture, Mover }
@@ -32,8 +33,22 @@ pub view Board() {
   live plan = building.draft.design.plan
   live house = sketch_of(building.draft.design)
 
-  // The pointer that's down. A second finger is ignored.
+  // The pointer that's using the tool.
   var held: Int? = none
+  var is_second_finger = false
+
+  // A second finger, wherever it lands, shows that the first wasn't meant for the tool.
+  fn hear_press(event: browser.PointerEvent) {
+    @is_second_finger = event.pointer_type == "touch" and not event.is_primary
+    if @is_second_finger and @held.take() is not none { building.take_back_press() }
+  }
+
+  // The page stays still only while the tool is held. With `touch-action: pinch-zoom`, two fingers
+  // could neither zoom nor scroll once the first had slid.
+  fn listen(sheet: Element) {
+    window.on_pointerdown(event => hear_press(event), capture: true)
+    sheet.on_touchmove(event => if @held is not none { event.prevent_default() }, passive: false)
+  }
 
   <div class="plan plan-inside board">
     <div class="sheet">
@@ -53,13 +68,16 @@ pub view Board() {
         tabindex="0"
         role="application"
         aria-label="The plan"
+        on.mount={listen(element)}
         on.keydown.enter.prevent={use_at_cursor(event)}
         on.keydown.space.prevent={use_at_cursor(event)}
         on.keydown.escape={building.cancel()}
         on.keyup={if event.key == "Shift" and @held is none { building.stop_dragging() }}
         on.blur={if @held is none { building.stop_dragging() }}
         on.pointerdown={
-          if event.button != 0 or (@held is some(id) and id != event.id) { return }
+          if event.button != 0 or @is_second_finger or (@held is some(id) and id != event.id) {
+            return
+          }
           @held = event.id
           building.move_cursor(cell_under(event))
           building.press()

@@ -24,7 +24,7 @@ pub var remark = Remark.instructions
 pub var cursor = Cell { column: 0, row: 0 }
 
 // One use of the tool, which is under way. What's carried stays in hand between two presses.
-data Stroke { from: Cell, has_moved: Bool = false, is_carrying: Bool = false }
+data Stroke { from: Cell, has_moved: Bool = false, is_carrying: Bool = false, was_carrying: Bool = false }
 var stroke: Stroke? = none
 
 pub live draft = @bench.draft
@@ -147,7 +147,7 @@ pub fn toggle_cord(strip: Strip) {
 // Puts the tool down at the cursor, unless it's carrying something there.
 pub fn press() {
   if @stroke is some(held) and held.is_carrying {
-    @stroke = Stroke { from: held.from, has_moved: true }
+    @stroke = Stroke { from: held.from, has_moved: true, was_carrying: true }
     use_tool(held.from, @cursor)
     return
   }
@@ -161,6 +161,18 @@ pub fn press() {
 
   @stroke = Stroke { from: @cursor }
   use_tool(@cursor, @cursor)
+}
+
+// Undoes the press that's under way. What it was putting down is in hand again.
+pub fn take_back_press() {
+  held = copy @stroke
+  cancel()
+  if held is some(Stroke { from, was_carrying: true, .. }) {
+    @stroke = Stroke { from, is_carrying: true }
+    @remark = :carrying
+  } else if @remark == :no_piece {
+    @remark = :instructions
+  }
 }
 
 pub fn release() {

@@ -10,7 +10,7 @@ import ./status { Par, Warning }
 import ./visits
 
 pub view Workshop() {
-  // A finger can't scroll from the plan, so a small window begins with all of it in view.
+  // One finger can't scroll from the plan, so a small window begins with all of it in view.
   task show_plan {
     restart on building.id
 

@@ -160,14 +160,15 @@
   }
 }
 
-/* A finger paints or drags anywhere on the plan, and scrolls the page from outside it. */
-.board .contents,
-.board .piece {
-  cursor: crosshair;
-  touch-action: none;
+/* A touch that began on a piece wouldn't be heard once that piece had been drawn afresh. */
+.board .contents * {
+  pointer-events: none;
 }
 
+/* Quick taps don't zoom. board.stet stops one finger from scrolling. */
 .board .contents {
+  cursor: crosshair;
+  touch-action: manipulation;
   border-radius: inherit;
   outline: none;
   scroll-margin-bottom: 6.5rem;
