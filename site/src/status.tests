@@ -1,0 +1,43 @@
+// How a count of pulls is written.
+import test_tabs { css, open_tab }
+import ./blueprint { mine }
+import ./flaws { start_of }
+import ./reading { play }
+import ./shelf { Entry }
+import ./shelf_dialog { listed, open_row }
+import ./solution { moves_of }
+import ./street { puzzles }
+import ./timeline { Timeline }
+import ./visits { heading }
+
+with test_tabs
+
+// The game as it's saved after 1,100 pulls of G.
+fn long_game(take timeline: Timeline) -> Text {
+  for move in moves_of("G ".repeat(1100)) {
+    _ = timeline.make(move) catch _ { panic("G is refused") }
+  }
+
+  timeline.encode()
+}
+
+test "case 8: the heading, the card and the house's button all say 1,102 pulls" {
+  tab = open_tab("/")
+  tab.store(:local, "missing-rooms-game-narrow-door", long_game(Timeline(puzzles[0].house())))
+  tab.reload()
+  play(tab, "ee G ee G")
+  expect heading(tab) == ["The Narrow Door", "1,102 pulls", "par 2"]
+  expect tab.texts(css(".finish p")) == ["1,102 pulls. It can be done in 2."]
+  expect tab.name_of(css(".cottage.lit")) == "The Narrow Door, finished in 1,102 pulls"
+}
+
+test "My houses writes a score as the heading does" {
+  tab = open_tab("/")
+  entry = Entry { number: 1, is_sent: true, blueprint: mine("ee G ee G") }
+  start = start_of(entry.blueprint.design) else panic("Mine has a flaw")
+  tab.store(:local, "missing-rooms-own-1", entry.encode())
+  tab.store(:local, "missing-rooms-game-own-1", long_game(Timeline(start)))
+  open_row(tab, 1)
+  play(tab, "ee G ee G")
+  expect listed(tab) == ["Mine", "Sent to me, par 2, finished in 1,102 pulls"]
+}
