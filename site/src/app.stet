@@ -15,7 +15,7 @@ import ./progress
 import ./sending { CopyLink }
 import ./shelf_dialog { ShelfDialog }
 import ./sound
-import ./status { Par, Warning }
+import ./status { Par, Warning, pulls_text }
 import ./visits
 import ./workshop { Workshop }
 
@@ -90,7 +90,7 @@ view Tally() {
       <Goal is_met={play.house.tucked_count() == 0}>"Every strip restored"</Goal>
     </ul>
     <p class="pulls">
-      <strong>{play.pulls.with_noun("pull", "pulls")}</strong>
+      <strong>{pulls_text(play.pulls)}</strong>
       <Par par={play.job.blueprint.par()}/>
     </p>
   </div>

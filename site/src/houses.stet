@@ -6,6 +6,7 @@ import ./pointer
 import ./progress
 import ./puzzle { Puzzle }
 import ./solution { most_deeds }
+import ./status { pulls_text }
 import ./street { puzzles }
 import ./visits
 
@@ -19,7 +20,7 @@ pub view Street() {
 view Cottage(index: Size, puzzle: Puzzle) {
   live best = progress.best(puzzle.id)
   live label = match @best {
-    some(pulls) => "{puzzle.title}, finished in {pulls} pulls"
+    some(pulls) => "{puzzle.title}, finished in {pulls_text(pulls)}"
     none => puzzle.title
   }
 
@@ -41,11 +42,11 @@ view Cottage(index: Size, puzzle: Puzzle) {
 }
 
 fn verdict(pulls: Int, par: Int) -> Text {
-  if pulls < par { return "{pulls} pulls, which beats the par of {par}!" }
+  if pulls < par { return "{pulls_text(pulls)}, which beats the par of {par.with_commas()}!" }
   if pulls == par {
-    "{pulls} pulls, which is par."
+    "{pulls_text(pulls)}, which is par."
   } else {
-    "{pulls} pulls. It can be done in {par}."
+    "{pulls_text(pulls)}. It can be done in {par.with_commas()}."
   }
 }
 
@@ -56,10 +57,10 @@ fn trial_verdict() -> Text {
   }
 
   match play.job.blueprint.par() {
-    some(par) if par == play.pulls => "{par} pulls. That's the par."
-    some(par) if par < play.pulls => "{play.pulls} pulls. The par stays at {par}."
+    some(par) if par == play.pulls => "{pulls_text(par)}. That's the par."
+    some(par) if par < play.pulls => "{pulls_text(play.pulls)}. The par stays at {par.with_commas()}."
     _ if play.solved_by_game() is none => "Those moves couldn't be retraced, so they set no par."
-    else => "{play.pulls} pulls. Another tab has changed this draft, so play it again to set the par."
+    else => "{pulls_text(play.pulls)}. Another tab has changed this draft, so play it again to set the par."
   }
 }
 

@@ -8,6 +8,7 @@ import ./notice { why_not_copied }
 import ./play
 import ./progress
 import ./shelf { Entry, most_houses }
+import ./status { par_text, pulls_text }
 import ./visits
 
 pub view ShelfDialog(on.close) {
@@ -68,8 +69,12 @@ pub view ShelfDialog(on.close) {
 
 fn summary(entry: Entry, best: Int?) -> Text {
   kind = if entry.is_sent { "Sent to me" } else { "Draft" }
-  par = if entry.blueprint.par() is some(pulls) { "par {pulls}" } else { "no par yet" }
-  if best is some(pulls) { "{kind}, {par}, finished in {pulls} pulls" } else { "{kind}, {par}" }
+  par = par_text(entry.blueprint.par())
+  if best is some(pulls) {
+    "{kind}, {par}, finished in {pulls_text(pulls)}"
+  } else {
+    "{kind}, {par}"
+  }
 }
 
 view Row(id: Str, entry: Entry, on.open) {

@@ -36,8 +36,12 @@ pub view Warning() {
   }
 }
 
+pub fn pulls_text(pulls: Int) -> Text { pulls.with_noun("pull") }
+
+pub fn par_text(par: Int?) -> Text {
+  if par is some(pulls) { "par {pulls.with_commas()}" } else { "no par yet" }
+}
+
 pub view Par(par: Int?) {
-  <small>
-    if par is some(pulls) { "par {pulls}" } else { "no par yet" }
-  </small>
+  <small>{par_text(par)}</small>
 }
