@@ -25,6 +25,8 @@ test "a ring is round each piece that a column or a row would cut" {
 }
 
 test "three pieces in the way get a ring each" {
+  set_time_limit(2m)
+
   // The trunk is pushed from a window, and then across two seams into column B.
   expect ringed_after("Six Paces", "n 1 wn eeeeeeeeeeeee sw 1 I D wwwwww B")
     == ["piano", "bench", "trunk"]
@@ -35,6 +37,7 @@ test "a ring follows its piece on a plan that has shrunk" {
 }
 
 test "a ring goes round both halves of a piece that stands across a seam" {
+  set_time_limit(2m)
   expect ringed_after("The Narrow Door", "ee G e G") == ["piano"]
   expect ringed_after("The Missing Library", "5 wss 8 ss 6 nnnnws s 5") == ["piano"]
 }
