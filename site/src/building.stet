@@ -24,7 +24,13 @@ pub var remark = Remark.instructions
 pub var cursor = Cell { column: 0, row: 0 }
 
 // One use of the tool, which is under way. What's carried stays in hand between two presses.
-data Stroke { from: Cell, has_moved: Bool = false, is_carrying: Bool = false, was_carrying: Bool = false }
+data Stroke {
+  from: Cell,
+  has_moved: Bool = false,
+  is_carrying: Bool = false,
+  was_carrying: Bool = false,
+}
+
 var stroke: Stroke? = none
 
 pub live draft = @bench.draft
@@ -40,7 +46,9 @@ pub live target: Placing? = if @tool == :turn {
 }
 
 // Between two uses of a tool, what's on the screen is the draft that My houses has.
-tested claim if @stroke is none and @id is some(open) and my_houses.draft(open) is some(saved) { @draft == saved }
+tested claim if @stroke is none and @id is some(open) and my_houses.draft(open) is some(saved) {
+  @draft == saved
+}
 
 pub fn bare_hall() -> Blueprint { Blueprint("My house", "", Design.bare()) }
 

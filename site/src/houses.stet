@@ -42,7 +42,10 @@ view Cottage(index: Size, puzzle: Puzzle) {
 }
 
 fn verdict(pulls: Int, par: Int) -> Text {
-  if pulls < par { return "{pulls_text(pulls)}, which beats the par of {par.with_commas()}!" }
+  if pulls < par {
+    return "{pulls_text(pulls)}, which beats the par of {par.with_commas()}!"
+  }
+
   if pulls == par {
     "{pulls_text(pulls)}, which is par."
   } else {
@@ -58,7 +61,8 @@ fn trial_verdict() -> Text {
 
   match play.job.blueprint.par() {
     some(par) if par == play.pulls => "{pulls_text(par)}. That's the par."
-    some(par) if par < play.pulls => "{pulls_text(play.pulls)}. The par stays at {par.with_commas()}."
+    some(par) if par < play.pulls =>
+      "{pulls_text(play.pulls)}. The par stays at {par.with_commas()}."
     _ if play.solved_by_game() is none => "Those moves couldn't be retraced, so they set no par."
     else => "{pulls_text(play.pulls)}. Another tab has changed this draft, so play it again to set the par."
   }

@@ -36,7 +36,11 @@ pub fn Job.own(id: Str, entry: Entry) -> Job? {
 
 // A trial has its draft's present words, par and solution, for as long as it's of the same design.
 pub fn Job.following(self, draft: Blueprint?) -> Job {
-  if draft is some(blueprint) and blueprint.design == @blueprint.design { Job { ..self, blueprint } } else { self }
+  if draft is some(blueprint) and blueprint.design == @blueprint.design {
+    Job { ..self, blueprint }
+  } else {
+    self
+  }
 }
 
 const trial_mark = "/trial"

@@ -14,8 +14,8 @@ import ./street { puzzles }
 import ./timeline { Timeline }
 import ./trail { retrace }
 
-// The house as it was opened, with this tab's own finishes. A trial is left with that once its draft
-// has another plan.
+// The house as it was opened, with this tab's own finishes. A trial is left with that once its
+// draft has another plan.
 var opened = last_job()
 pub live job = @opened.following(my_houses.draft(@opened.id))
 
@@ -56,7 +56,9 @@ pub live marked_strip = @notice.marked_strip(@considered)
 pub live culprits = @notice.culprits(@house, @considered)
 
 // A trial of a draft's present plan has the par, the solution and the words that My houses has.
-tested claim if my_houses.draft(@job.id) is some(draft) and draft.design == @job.blueprint.design { @job.blueprint == draft }
+tested claim if my_houses.draft(@job.id) is some(draft) and draft.design == @job.blueprint.design {
+  @job.blueprint == draft
+}
 
 fn last_job() -> Job {
   last = progress.last_opened()

@@ -28,7 +28,9 @@ fn spot_on(tab: BrowserTab, target: Str, along: F64 = 0.5) -> (F64, F64) {
   (box.x + along * box.width, box.y + box.height / 2.0)
 }
 
-pub fn middle_of(box: BoundingBox) -> (F64, F64) { (box.x + box.width / 2.0, box.y + box.height / 2.0) }
+pub fn middle_of(box: BoundingBox) -> (F64, F64) {
+  (box.x + box.width / 2.0, box.y + box.height / 2.0)
+}
 
 // A step has to name something that isn't behind a dialog.
 fn front_of(tab: BrowserTab) -> Text {

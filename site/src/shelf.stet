@@ -115,7 +115,10 @@ pub fn Shelf.note_trial(edit self, id: Str, tried: Blueprint) {
   claim @entries.get(id)?.blueprint.design == (old @entries).get(id)?.blueprint.design
 
   // A draft of that design ends with the lower par, and with the trial's if it had none.
-  claim if (old @entries).get(id) is some(was) and not was.is_sent and was.blueprint.design == tried.design and tried.par() is some(pulls) {
+  claim if (old @entries).get(id) is some(was)
+      and not was.is_sent
+      and was.blueprint.design == tried.design
+      and tried.par() is some(pulls) {
     @entries.get(id)?.blueprint.par() == min(pulls, was.blueprint.par() else pulls)
   }
 
