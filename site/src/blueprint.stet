@@ -29,7 +29,12 @@ pub fn Blueprint.new(take title: Title, take hint: Hint, take design: Design) ->
 
 pub fn Blueprint.par(self) -> Int? { par_of(try @solution) }
 
-pub fn Blueprint.unsolved(self) -> Blueprint { Blueprint(@title, @hint, @design) }
+pub fn Blueprint.unsolved(self) -> Blueprint {
+  claim (result.title, result.hint, result.design) == (@title, @hint, @design)
+  claim result.solution is none
+
+  Blueprint(@title, @hint, @design)
+}
 
 pub fn Blueprint.redesign(edit self, take design: Design) {
   claim (@title, @hint, @design) == old (@title, @hint, design)
