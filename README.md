@@ -108,10 +108,10 @@ These are only tested:
 - Everything else that's drawn or said, and the mouse, touch, keys, Undo and hints. After every event in a page test, a showing that's under way has to be marked as one.
 - That Undo and Redo lead to the right games, which is compared with Stet's own undo over random play, and that a house keeps its history while another is open.
 - That games and scores outlast a reload, and all that's said above about several tabs, damaged scores and a browser that refuses to save.
-- That the par a tab shows, announces or sends for a draft's present plan is the one that My houses lists. After every event in a page test, the draft that's being built or tried has to be the one that My houses has. Two tabs that build and try at random are also compared with a plain model.
+- That the par a tab shows, announces or sends for a draft's present plan is the one that My houses lists. After every event in a page test, a draft that's being built has to be the one that My houses has, except during a use of a tool, and so does a trial of its present plan. Two tabs that build and try at random are also compared with a plain model.
 - That a laptop's window, from 580 pixels tall, shows both plans, every tassel, the sentence and the buttons, and that a phone shows the ringed pieces or else the mover.
 - Building by mouse, touch and keys, its Undo and Redo, and that it fits a small laptop and a phone. That two fingers change nothing, and scroll the page. That they zoom was only tried by hand, in Chromium's imitation of a phone.
-- That a double click or tap leaves the screen, the focus and what's saved as a single one does, on each button of the dialogs and the card, and each kind that opens a house.
+- That a double click or tap leaves the screen, the focus and what's saved as a single one does, on each kind of button that closes a dialog or the card, or opens a house.
 - That copying a game leaves it, its Undo and Redo, and its house's par and score as they were, and that My houses fits a small laptop and a phone.
 - That each of the nine, copied and finished, has a link of under 1,000 characters.
 - That the finishing card is off the piano, and the dashed outline off the labels.
