@@ -59,6 +59,13 @@ On the building plan, one finger uses the tool. Two zoom and scroll the page and
 
 It's all in the browser's local storage, so a browser that's killed outright can lose its last minute of saves.
 
+## Known limits
+
+- A reload opens the house that any tab opened last.
+- A drag of paint that's partly refused clears the par, and says only why it was refused.
+- Of two edits in the same few milliseconds, one can be lost.
+- On a touch screen 320 pixels wide, "Hint" and "Try it" are cut off.
+
 ## The rules, and what's proved
 
 The rules below are proved for every house and every sequence of moves, except where one says otherwise. The proofs stop at the edge of the page. For all of them, it's only tested that a key, a click or a tool asks for the right move or edit, that the page draws and says the result, that Undo and Redo lead to the right place, and that the page saves each change under the right house and loads it again.
