@@ -94,3 +94,15 @@ test "the sound stays off after a reload, and the game goes on without it" {
   play(tab, "ee G ee G")
   expect tab.is_visible("The piano is home")
 }
+
+test "the cat won't be pushed, and is ringed, with nothing to undo" {
+  tab = open_tab("/")
+  play(tab, "sss eeeeeeeee nnn n")
+  expect tab.texts(role(:status)) == ["The cat will not be moved."]
+  expect tab.texts(css(".culprit")) == ["cat", "cat"] and tab.is_disabled("Undo")
+  for side in ["inside", "outside"] {
+    expect ["x", "y"].map(it => tab.attribute(css(".plan-{side} .culprit .ring"), it) else "")
+      == ["400", "40"]
+    expect piece_on(tab, side, "cat") == "K2" and mover_on(tab, side) == "K3"
+  }
+}

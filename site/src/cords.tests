@@ -1,5 +1,6 @@
 import test_tabs { css, open_tab, role }
 import ./reading { drag, mover_on, paces_to, piece_on, play }
+import ./workshop { open_mine }
 
 with test_tabs
 
@@ -160,4 +161,15 @@ test "Y with nothing to redo leaves a refusal and its rings" {
   expect tab.texts(role(:status))
     == ["You can't restore column G. It would cut the piano at F3 in two."]
   expect tab.texts(css(".culprit")) == ["piano", "piano"]
+}
+
+test "a row takes the bench and the mover with it, and the mover walks on in it" {
+  tab = open_mine()
+  for button in ["Cord on row 7", "Try it"] { tab.click(button) }
+  play(tab, "sss e s 7")
+  expect tab.texts(role(:status)) == ["You tuck row 7 away, with the bench and you in it."]
+  play(tab, "e")
+  expect tab.texts(role(:status))
+    == ["You're in a tucked strip, at D7. It shows only from the garden."]
+  expect mover_on(tab, "outside") == "D7" and mover_on(tab, "inside") == "hidden"
 }

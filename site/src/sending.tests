@@ -196,3 +196,16 @@ test "case 8: a house is built and tried on a small laptop, by keys alone" {
   press_all(tab, "enter right right")
   expect par_on(tab) == "par 0"
 }
+
+test "a finish that beats a sent house's par is a score, and its link keeps the sender's par" {
+  set_time_limit(2m)
+  tab = open_mine()
+  tab.click("Try it")
+  play(tab, "ee G G G ee G")
+  other = open_tab(address_in(copy_link(tab)), browser: "other")
+  play(other, "ee G ee G")
+  expect other.is_visible("2 pulls, which beats the par of 4!")
+  expect listed(other) == ["Mine", "Sent to me, par 4, finished in 2 pulls"]
+  third = open_tab(address_in(copy_link(other)), browser: "third")
+  expect heading(third) == ["Mine", "0 pulls", "par 4"]
+}

@@ -109,3 +109,14 @@ test "a link for a 51st house is refused with the reason, and one that I have st
   tab.visit(link_for(mine("ee G ee G")))
   expect heading(tab) == ["Mine", "0 pulls", "par 2"] and tab.count(role(:alert)) == 0
 }
+
+test "with 50 houses, Edit a copy is refused, and the sent house stays open with its game" {
+  tab = open_tab("/")
+  store_drafts(tab, 49)
+  tab.visit(link_for(mine("ee G ee G")))
+  play(tab, "ee G")
+  tab.click("Edit a copy")
+  expect tab.has_text(role(:alert), "My houses is full, at 50. Remove one to make a new draft.")
+  expect heading(tab) == ["Mine", "1 pull", "par 2"] and tab.is_visible("Restore column G")
+  expect house_keys(tab).size == 50
+}

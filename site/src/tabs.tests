@@ -5,7 +5,7 @@ import ./blueprint { Blueprint, mine }
 import ./reading { point_at, press }
 import ./sending { address_in, copy_link, par_on }
 import ./shelf { Entry, wide_open }
-import ./shelf_dialog { listed, open_row }
+import ./shelf_dialog { listed, open_row, remove_row }
 import ./visits { heading, house_keys }
 import ./workshop { open_mine, said, tiles_on, use }
 import ./parcel
@@ -377,4 +377,33 @@ test "no link is copied, or left on the screen, with a par that's no longer the 
   tab.click("Copy link")
   expect tab.count(role(:dialog)) == 0 and tab.copied() == copied
   expect_par(tab, none)
+}
+
+test "a trial of a plan that another tab has changed keeps its own par, and sends its own plan" {
+  set_time_limit(2m)
+  tab = open_mine()
+  tab.click("Try it")
+  elsewhere(second => {
+    second.click("Edit")
+    use(second, "Wall", "B6")
+  })
+
+  press(tab, "ee G ee G")
+  expect tab.texts(role(:alert))
+    == ["This draft has been changed in another tab, so this trial isn't saved."]
+  expect par_on(tab) == "par 2" and listed(tab) == ["Mine", "Draft, no par yet"]
+  other = open_tab(address_in(copy_link(tab)), browser: "other")
+  expect par_on(other) == "par 2" and tiles_on(other, "B6") == "music"
+}
+
+test "a draft that another tab removes while it's being built gives way to the first house" {
+  set_time_limit(2m)
+  tab = open_mine()
+  use(tab, "Wall", "B6")
+  remove_row(open_tab("/"), 1)
+  expect heading(tab) == ["The Narrow Door", "0 pulls", "par 2"]
+  expect tab.has_text(role(:alert), "The house that was open has been removed.")
+  press(tab, "e")
+  tab.reload()
+  expect listed(tab) == []
 }

@@ -159,3 +159,16 @@ test "each of the nine, copied and finished as Show me does, fits in 1,000 chara
     expect par_on(tab) == "par {puzzle.par()}" and copy_link(tab).size <= 1000
   }
 }
+
+test "Try it lists a second piano, and all that bare hall lacks" {
+  tab = open_mine()
+  use(tab, "Piano", "C5")
+  tab.click("Try it")
+  expect tab.texts(css("dialog li")) == ["There's more than one piano."]
+  for button in ["Keep building", "My houses", "Begin with bare hall", "Try it"] {
+    tab.click(button)
+  }
+
+  expect tab.texts(css("dialog li"))
+    == ["There's no piano.", "The parlor has no four squares that could hold the piano."]
+}

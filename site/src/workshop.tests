@@ -1,6 +1,7 @@
 // Building with a mouse.
 import test_tabs { BrowserTab, css, open_tab, role }
 import ./reading { mover_on, piece_on, play, point_at }
+import ./sending { finished_mine, par_on }
 import ./shelf_dialog { listed, open_row, store_drafts }
 import ./visits { all_saved, heading, house_keys }
 
@@ -202,4 +203,33 @@ test "a title that's refused saves nothing over another tab's edit" {
   before = all_saved(first)
   first.type("Title", "")
   expect said(first) == "A title has 1 to 40 characters." and all_saved(first) == before
+}
+
+test "a wall or a fern on the mover is refused, with the reason" {
+  tab = open_mine()
+  use(tab, "Wall", "B3")
+  expect said(tab) == "That would leave the mover in a wall."
+  use(tab, "Fern", "B3")
+  expect said(tab) == "That would leave the fern on the mover."
+}
+
+test "a drag of paint that's partly refused clears the par, and one Undo brings it back" {
+  tab = finished_mine()
+  tab.click("Keep building")
+  use(tab, "Wall", "D1 D3")
+  expect tiles_on(tab, "D1 D2 D3") == "wall wall music" and par_on(tab) == "no par yet"
+  expect said(tab) == "That would leave the piano in a wall."
+  tab.click("Undo")
+  expect tiles_on(tab, "D1 D2 D3") == "music music music" and par_on(tab) == "par 2"
+}
+
+test "a title of only spaces is refused, and the old one is back once the field is left" {
+  tab = finished_mine()
+  tab.click("Keep building")
+  tab.type("Title", "   ")
+  expect said(tab) == "A title has 1 to 40 characters." and tab.value("Title") == "   "
+  tab.focus("Hint")
+  expect tab.value("Title") == "Mine" and par_on(tab) == "par 2"
+  tab.reload()
+  expect tab.value("Title") == "Mine" and par_on(tab) == "par 2"
 }
