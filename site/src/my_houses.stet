@@ -1,9 +1,9 @@
-// Keeps the shelf in the browser. Each house is under its own key, so that saving one never writes
-// over another, even from another tab.
+// Keeps the shelf in the browser, with each house under its own key.
 import page
 import storage
 import ./blueprint { Blueprint }
 import ./job { Job }
+import ./locker { Locker }
 import ./progress
 import ./shelf { Entry, Shelf }
 
@@ -11,35 +11,20 @@ import ./shelf { Entry, Shelf }
 const id_start = "own-"
 const key_start = "missing-rooms-"
 
-// What each house had saved when this tab last read or wrote it. Anything else is another tab's.
-var seen = saved_texts()
-pub var shelf = shelf_of(@seen)
-
-// The houses whose latest change the browser refused to save.
-var unsaved = Set<Text>()
-pub live is_refused = not @unsaved.is_empty()
+var houses = Locker.open(key_start, id_start: id_start)
+pub var shelf = shelf_of(@houses.seen)
+pub live is_refused = not @houses.unsaved.is_empty()
 
 live other_tabs = storage.watch(key_start + id_start, on.outside_change: catch_up())
 
 task drop_unreadable {
-  for id in @seen.keys() {
-    if @seen.has(id) and not @shelf.entries.has(id) { drop(id) }
+  for id in @houses.seen.keys() {
+    if @houses.seen.has(id) and not @shelf.entries.has(id) { drop(id) }
 
     // Fifty long games take a while to check, and the page goes on meanwhile.
     if job_of(id) is some(job) { progress.check_game(job) }
     await sleep(1ms)
   }
-}
-
-fn saved_texts() -> Map<Text, Text> {
-  var texts = Map<Text, Text>()
-  for key in Storage.keys(:local) {
-    if key.starts_with(key_start + id_start) and Storage.get(:local, key) is some(text) {
-      texts[key[key_start.size..]] = text
-    }
-  }
-
-  texts
 }
 
 fn shelf_of(texts: Map<Text, Text>) -> Shelf {
@@ -48,26 +33,19 @@ fn shelf_of(texts: Map<Text, Text>) -> Shelf {
   found
 }
 
-// Notes what's saved for a house now, and says whether that's news.
-fn look_at(id: Str) -> Bool {
-  text = Storage.get(:local, key_start + id)
-  if text == @seen.get(id) { return false }
-  if text is some(found) { @seen[id] = found } else { _ = @seen.swap_remove(id) }
-  true
-}
-
 // Takes in what other tabs have saved. Every change begins with this, since they may not have been
 // heard yet.
 fn catch_up() {
-  for id in @seen.keys() + saved_texts().keys() { catch_up_on(id) }
+  for id in @houses.seen.keys() + @houses.saved_ids() { catch_up_on(id) }
 }
 
 pub fn catch_up_on(id: Str) {
-  if not look_at(id) { return }
-  _ = @unsaved.swap_remove(id)
-  @shelf.set(id, Entry.parse(@seen.get(id) else ""))
+  if not @houses.is_changed_elsewhere(id) { return }
+  @houses.mark_seen(id)
+  @houses.forget_refusal(id)
+  @shelf.set(id, Entry.parse(@houses.seen.get(id) else ""))
   if @shelf.entries.has(id) { return }
-  if @seen.has(id) { drop(id) } else { progress.forget_game(id) }
+  if @houses.seen.has(id) { drop(id) } else { progress.forget_game(id) }
 }
 
 fn drop(id: Str) {
@@ -85,15 +63,7 @@ fn erase(id: Str) {
 }
 
 // Saves a house as the shelf has it, which may be not at all.
-fn save(id: Str) {
-  if Storage.set(:local, key_start + id, @shelf.entries.get(id)?.encode()) {
-    _ = @unsaved.swap_remove(id)
-  } else {
-    @unsaved.add(id)
-  }
-
-  _ = look_at(id)
-}
+fn save(id: Str) { @houses.save(id, @shelf.entries.get(id)?.encode()) }
 
 pub fn job_of(id: Str) -> Job? { Job.own(id, try @shelf.entries.get(id)) }
 
@@ -145,6 +115,6 @@ pub fn still_has(job: Job) -> Bool {
 // house, this tries again.
 pub fn has_saved(job: Job) -> Bool {
   if not still_has(job) { return false }
-  if @unsaved.has(job.id) { save(job.id) }
-  not @unsaved.has(job.id)
+  if @houses.unsaved.has(job.id) { save(job.id) }
+  not @houses.unsaved.has(job.id)
 }

@@ -4,21 +4,17 @@ import storage
 import ./game { Game }
 import ./house { House }
 import ./job { Job }
+import ./locker { Locker }
 import ./scores { Progress }
 import ./street { puzzles }
 import ./timeline { Timeline }
 
 const scores_key = "missing-rooms"
-const game_key_start = "missing-rooms-game-"
 
 live saved = storage.slot(scores_key, Progress(), from_text: Progress.salvage, shows_notice: false)
 
-// What each house had saved when this tab last read or wrote it. Anything else is another tab's.
-var seen = saved_texts()
-
-// The houses whose latest game the browser refused to save.
-var unsaved = Set<Text>()
-pub live is_refused = @saved.has_failed or not @unsaved.is_empty()
+var games = Locker.open("missing-rooms-game-")
+pub live is_refused = @saved.has_failed or not @games.unsaved.is_empty()
 
 // Whether something that was saved has had to be dropped, until the player has read that.
 pub var has_dropped = false
@@ -55,30 +51,29 @@ pub fn note_opened(id: Str) { change_scores(it => it.note_opened(id)) }
 
 pub fn note_game(id: Str, game: Game) { change_scores(it => it.note_game(id, game)) }
 
-fn saved_text(id: Str) -> Text? { Storage.get(:local, game_key_start + id) }
-
-fn saved_texts() -> Map<Text, Text?> {
-  ids = Storage.keys(:local).filter_map(key => key.strip_prefix(game_key_start).map(id => "{id}"))
-  Map.of(ids, id => (id, saved_text(id)))
+pub fn saved_game(id: Str, start: House) -> Timeline? {
+  Timeline.parse(try @games.saved_text(id), start)
 }
-
-pub fn saved_game(id: Str, start: House) -> Timeline? { Timeline.parse(try saved_text(id), start) }
 
 fn read_or_drop(id: Str, start: House) -> Timeline? {
   found = saved_game(id, start)
-  if found is none and saved_text(id) is not none {
+  if found is none and @games.saved_text(id) is not none {
     @has_dropped = true
-    _ = write_game(id, none)
+    write_game(id, none)
   }
 
   found
 }
 
+fn write_game(id: Str, text: Str?) {
+  if text is some(game) { @games.save(id, game) } else { @games.clear(id) }
+}
+
 pub fn check_game(job: Job) { _ = read_or_drop(job.id, job.start) }
 
 pub fn forget_game(id: Str) {
-  _ = write_game(id, none)
-  _ = @unsaved.swap_remove(id)
+  write_game(id, none)
+  @games.forget_refusal(id)
 }
 
 pub fn forget(id: Str) {
@@ -86,26 +81,18 @@ pub fn forget(id: Str) {
   if best(id) is not none { change_scores(it => it.forget(id)) }
 }
 
-fn write_game(id: Str, text: Str?) -> Bool {
-  is_saved = Storage.set(:local, game_key_start + id, text)
-  @seen[id] = saved_text(id)
-  is_saved
-}
-
-fn is_played_elsewhere(id: Str) -> Bool { (@seen.get(id) else none) != saved_text(id) }
-
 // The game to go on with in this house, where `left` is the one that this tab left there. That has
 // more steps than are saved, so it stands unless another tab has played there since.
 pub fn resume(job: Job, take left: Timeline?) -> Timeline {
   // Another tab may have cleared a trial, by changing its draft.
-  if job.origin == :trial and is_played_elsewhere(job.id) { left = none }
-  newer = if left is none or is_played_elsewhere(job.id) {
+  if job.origin == :trial and @games.is_changed_elsewhere(job.id) { left = none }
+  newer = if left is none or @games.is_changed_elsewhere(job.id) {
     read_or_drop(job.id, job.start)
   } else {
     none
   }
 
-  @seen[job.id] = saved_text(job.id)
+  @games.mark_seen(job.id)
   newer else left else job.new_timeline()
 }
 
@@ -118,10 +105,10 @@ pub fn retry_scores() {
 pub fn note_play(id: Str, timeline: Timeline) {
   // A game mustn't come back finished without the score that the browser refused earlier.
   retry_scores()
-  if write_game(id, timeline.encode()) { _ = @unsaved.swap_remove(id) } else { @unsaved.add(id) }
+  write_game(id, timeline.encode())
 }
 
 // A showing is saved for Redo to reach. But to watch isn't to play, so another tab's game stays.
 pub fn note_showing(id: Str, timeline: Timeline) {
-  if not is_played_elsewhere(id) { note_play(id, timeline) }
+  if not @games.is_changed_elsewhere(id) { note_play(id, timeline) }
 }
