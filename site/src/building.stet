@@ -60,15 +60,15 @@ fn last_draft_id() -> Text? {
 task follow_other_tabs {
   restart on my_houses.shelf
 
-  catch_up()
+  load_draft()
 }
 
 // Takes up the draft as it's now saved, and says whether another tab has edited it. Whatever may
 // save begins with this, since that tab may not have been heard yet.
-pub fn catch_up() -> ignorable Bool {
+pub fn load_draft() -> ignorable Bool {
   open_id = @id else return false
-  my_houses.catch_up_on(open_id)
-  if not @bench.resume(my_houses.draft(open_id) else return false) { return false }
+  saved = my_houses.load(open_id)?.draft() else return false
+  if not @bench.resume(saved) { return false }
   @stroke = none
   @remark = :changed_elsewhere
   true
@@ -76,7 +76,7 @@ pub fn catch_up() -> ignorable Bool {
 
 // This ends a drag, but lets typing go on.
 fn begin_edit() {
-  if catch_up() { return }
+  if load_draft() { return }
   if @stroke is not none { finish() }
   @remark = :instructions
 }
@@ -107,7 +107,7 @@ pub fn place_turned(is_turned: Bool) {
 
 // Ends the drag or the typing that's under way, as one step.
 pub fn finish() {
-  catch_up()
+  load_draft()
   @stroke = none
   if @draft != @bench.settled { take_step(it => it.settle()) }
 }
@@ -132,14 +132,14 @@ fn take_step(step: fn(edit Workbench)) {
 fn save(from: Blueprint) { my_houses.revise(@id else return, from, @draft) }
 
 pub fn undo() {
-  if catch_up() or not @can_undo { return }
+  if load_draft() or not @can_undo { return }
   finish()
   take_step(it => it.undo())
   @remark = :instructions
 }
 
 pub fn redo() {
-  if catch_up() or not @can_redo { return }
+  if load_draft() or not @can_redo { return }
   finish()
   @remark = :instructions
   take_step(it => it.redo())

@@ -1,11 +1,17 @@
 // Keeps the shelf in the browser, with each house under its own key.
+//
+// A tab may not have heard what another has saved, so keeping up is done here, and nowhere else.
+// Each function that loads or changes a house reads the browser's storage first. `shelf` is what
+// was last read, which is enough for drawing.
 import page
 import storage
 import ./blueprint { Blueprint }
+import ./game { Game }
 import ./job { Job }
 import ./locker { Locker }
 import ./progress
 import ./shelf { Entry, Shelf }
+import ./timeline { Timeline }
 
 // An id begins as none of the nine does, since their games and scores are kept alongside.
 const id_start = "own-"
@@ -33,13 +39,11 @@ fn shelf_of(texts: Map<Text, Text>) -> Shelf {
   found
 }
 
-// Takes in what other tabs have saved. Every change begins with this, since they may not have been
-// heard yet.
 fn catch_up() {
   for id in @houses.seen.keys() + @houses.saved_ids() { catch_up_on(id) }
 }
 
-pub fn catch_up_on(id: Str) {
+fn catch_up_on(id: Str) {
   if not @houses.is_changed_elsewhere(id) { return }
   @houses.mark_seen(id)
   @houses.forget_refusal(id)
@@ -67,9 +71,18 @@ fn save(id: Str) { @houses.save(id, @shelf.entries.get(id)?.encode()) }
 
 pub fn job_of(id: Str) -> Job? { Job.own(id, try @shelf.entries.get(id)) }
 
-pub fn draft(id: Str) -> Blueprint? {
-  entry = try @shelf.entries.get(id)
-  if entry.is_sent { none } else { entry.blueprint }
+pub fn draft(id: Str) -> Blueprint? { (try @shelf.entries.get(id)).draft() }
+
+// The house as it's saved now. It's none if it has been removed.
+pub fn load(id: Str) -> Entry? {
+  catch_up_on(id)
+  @shelf.entries.get(id)
+}
+
+// The words, par and solution that the job has now.
+pub fn load_blueprint(job: Job) -> Blueprint {
+  catch_up_on(job.id)
+  job.following(draft(job.id)).blueprint
 }
 
 // Returns the draft's id. It fails if the shelf is full.
@@ -91,12 +104,6 @@ pub fn revise(id: Str, from: Blueprint, blueprint: Blueprint) {
   progress.retry_scores()
 }
 
-pub fn note_trial(job: Job, solved: Blueprint) {
-  if not still_has(job) { return }
-  @shelf.note_trial(job.id, solved)
-  save(job.id)
-}
-
 // Returns the house's id. It fails if the shelf is full.
 pub fn receive(sent: Blueprint) -> Text {
   catch_up()
@@ -106,15 +113,33 @@ pub fn receive(sent: Blueprint) -> Text {
 }
 
 // Whether the shelf has the job's house, with the design that's being played.
-pub fn still_has(job: Job) -> Bool {
-  catch_up_on(job.id)
+fn has(job: Job) -> Bool {
   @shelf.entries.get(job.id)?.blueprint.design == job.blueprint.design
 }
 
-// Whether the job's house is saved too, so that its game can be. If the browser refused to save the
-// house, this tries again.
-pub fn has_saved(job: Job) -> Bool {
-  if not still_has(job) { return false }
+// Scores a finish in a sent house, unless that has been removed.
+pub fn note_score(job: Job, game: Game) {
+  catch_up_on(job.id)
+  if has(job) { progress.note_game(job.id, game) }
+}
+
+// Gives a draft the solution of its finished trial, if that has fewer pulls than its par, and
+// returns that solution's blueprint.
+pub fn note_trial(job: Job, pulls: Int, solve: fn() -> Blueprint?) -> Blueprint? {
+  if load_blueprint(job).par() is some(par) and par <= pulls { return none }
+  solved = try solve()
+  if has(job) {
+    @shelf.note_trial(job.id, solved)
+    save(job.id)
+  }
+
+  solved
+}
+
+// A game is saved only with its house. If the browser refused to save the house, this tries again.
+pub fn save_game(job: Job, timeline: Timeline, is_watching: Bool) {
+  catch_up_on(job.id)
+  if not has(job) { return }
   if @houses.unsaved.has(job.id) { save(job.id) }
-  not @houses.unsaved.has(job.id)
+  if not @houses.unsaved.has(job.id) { progress.save_game(job.id, timeline, is_watching) }
 }

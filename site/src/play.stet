@@ -106,18 +106,13 @@ pub fn solved_by_game() -> Blueprint? {
   if solved.solution is none { none } else { solved }
 }
 
-fn note_trial() {
-  my_houses.catch_up_on(@job.id)
-  if @job.blueprint.par() is some(par) and par <= @pulls { return }
-  solved = solved_by_game() else return
-  @opened.blueprint.learn_from(solved)
-  my_houses.note_trial(@job, solved)
-}
-
 fn note_finish() {
-  if @job.origin == :trial { return note_trial() }
-  if @job.origin is :street(_) or my_houses.still_has(@job) {
-    progress.note_game(@job.id, @current)
+  match @job.origin {
+    :street(_) => progress.note_game(@job.id, @current)
+    :sent => my_houses.note_score(@job, @current)
+    :trial => if my_houses.note_trial(@opened, @pulls, () => solved_by_game()) is some(solved) {
+      @opened.blueprint.learn_from(solved)
+    }
   }
 }
 
@@ -132,13 +127,15 @@ fn perform(move: Move, is_own: Bool) -> Outcome {
 }
 
 fn save(was_showing: Bool = false) {
-  if @job.origin is not :street(_) and not my_houses.has_saved(@job) { return }
-  if was_showing or @current.is_showing {
-    progress.note_showing(@job.id, @timeline)
+  is_watching = was_showing or @current.is_showing
+  if @job.origin is :street(_) {
+    progress.save_game(@job.id, @timeline, is_watching)
   } else {
-    progress.note_play(@job.id, @timeline)
+    my_houses.save_game(@job, @timeline, is_watching)
   }
 }
+
+pub fn load_blueprint() -> Blueprint { my_houses.load_blueprint(@opened) }
 
 pub fn leave() {
   clear_for_jump()

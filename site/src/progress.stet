@@ -102,13 +102,11 @@ pub fn retry_scores() {
   }
 }
 
-pub fn note_play(id: Str, timeline: Timeline) {
+// A showing is saved for Redo to reach. But to watch isn't to play, so another tab's game stays.
+pub fn save_game(id: Str, timeline: Timeline, is_watching: Bool) {
+  if is_watching and @games.is_changed_elsewhere(id) { return }
+
   // A game mustn't come back finished without the score that the browser refused earlier.
   retry_scores()
   write_game(id, timeline.encode())
-}
-
-// A showing is saved for Redo to reach. But to watch isn't to play, so another tab's game stays.
-pub fn note_showing(id: Str, timeline: Timeline) {
-  if not @games.is_changed_elsewhere(id) { note_play(id, timeline) }
 }

@@ -14,7 +14,7 @@ pub view CopyLink() {
   action copy_link() {
     restart if running
 
-    text = visits.link_to_open_house() else return
+    text = visits.link_to(visits.load_open_blueprint()) else return
     @link = text
     @is_copied = none
     @is_copied = await Clipboard.write(text)
@@ -24,7 +24,7 @@ pub view CopyLink() {
   task close_old_link {
     restart on visits.open_blueprint
 
-    if @link is not none and @link != visits.link_to_open_house() { @link = none }
+    if @link is not none and @link != visits.link_to(visits.open_blueprint) { @link = none }
   }
 
   <button class="ghost" disabled={visits.open_blueprint.solution is none} on.click={copy_link()}>

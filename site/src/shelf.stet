@@ -9,6 +9,11 @@ pub const most_houses = 50
 pub data Entry { number: Int, is_sent: Bool, blueprint: Blueprint }
   where not is_sent or blueprint.solution is not none
 
+// It's none for a house that was sent.
+pub fn Entry.draft(self) -> Blueprint? {
+  if @is_sent { none } else { @blueprint }
+}
+
 pub data Full {}
 
 pub type Shelf { pub readonly entries: Map<Text, Entry> = Map() }

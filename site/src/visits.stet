@@ -35,12 +35,11 @@ pub fn Mishap.sentence(self) -> Text {
   }
 }
 
-// The house goes after the "#", which a browser doesn't send to the server.
-// It's none while the open house, as it's now saved, has no par.
-pub fn link_to_open_house() -> Text? {
-  if building.id is none { my_houses.catch_up_on(play.job.id) } else { building.catch_up() }
-  if @open_blueprint.solution is none { return none }
-  "{window.origin}{window.location.pathname}#{link_mark}{parcel.pack(@open_blueprint)}"
+// The house goes after the "#", which a browser doesn't send to the server. It's none while the
+// house has no par.
+pub fn link_to(blueprint: Blueprint) -> Text? {
+  if blueprint.solution is none { return none }
+  "{window.origin}{window.location.pathname}#{link_mark}{parcel.pack(blueprint)}"
 }
 
 // A link is taken off the address once it's read, or a reload would open it again.
@@ -79,15 +78,15 @@ pub fn open_street(index: Size) {
 }
 
 pub fn open_own(id: Str) {
-  if id != @open_id { open_afresh(id) }
+  if id != @open_id { load_and_open(id) }
 }
 
-// A draft opens to be built.
-fn open_afresh(id: Str) {
-  my_houses.catch_up_on(id)
-  if my_houses.draft(id) is some(draft) {
+// Opens one of My houses as it's now saved. A draft opens to be built.
+fn load_and_open(id: Str) {
+  entry = my_houses.load(id) else return
+  if entry.draft() is some(draft) {
     build(id, draft)
-  } else if my_houses.job_of(id) is some(job) {
+  } else if Job.own(id, entry) is some(job) {
     enter(job)
   }
 }
@@ -103,22 +102,32 @@ fn build(id: Str, draft: Blueprint) {
 pub fn try_draft() -> List<Flaw> {
   id = copy (building.id else return [])
   building.finish()
-  my_houses.catch_up_on(id)
   if my_houses.job_of(id) is some(job) {
     enter(job)
     return []
   }
 
-  open_afresh(id)
+  if my_houses.draft(id) is some(draft) { build(id, draft) }
   flaws_of(building.draft.design)
 }
 
 // A trial goes back to its draft, and a house that was sent is never changed.
 pub fn edit_open_house() {
-  if play.job.origin == :trial { open_afresh(play.job.id) } else { begin_draft(play.job.blueprint) }
+  if play.job.origin == :trial {
+    load_and_open(play.job.id)
+  } else {
+    begin_draft(play.job.blueprint)
+  }
 }
 
 pub live open_blueprint = if building.id is none { play.job.blueprint } else { building.draft }
+
+// The open house as it's now saved, which this tab may not have heard of yet.
+pub fn load_open_blueprint() -> Blueprint {
+  if building.id is none { return play.load_blueprint() }
+  building.load_draft()
+  building.draft
+}
 
 // The game on the screen, as a draft would have it. It's none if no draft could match it.
 pub fn game_as_it_stands() -> Blueprint? {
