@@ -8,6 +8,7 @@ import ./help { HintDialog, RulesDialog }
 import ./houses { Finish, Street }
 import ./keys
 import ./my_houses
+import ./notice { pulls_text }
 import ./plan { Plan }
 import ./play
 import ./presses { DoublePressGuard }
@@ -15,7 +16,7 @@ import ./progress
 import ./sending { CopyLink }
 import ./shelf_dialog { ShelfDialog }
 import ./sound
-import ./status { Par, Warning, pulls_text }
+import ./status { Par, Warning }
 import ./visits
 import ./workshop { Workshop }
 
@@ -50,7 +51,7 @@ view Playing() {
   <main>
     <div class="bar">
       <hgroup class="brief">
-        <h2>{play.job.blueprint.title}</h2>
+        <h2>{play.blueprint.title}</h2>
         <p>{play.job.brief}</p>
       </hgroup>
       if play.job.origin is not :street(_) { <OwnTools/> }
@@ -74,10 +75,16 @@ view Playing() {
   <Follow/>
 }
 
+// A house that was sent is never changed.
 view OwnTools() {
+  live is_trial = play.job.origin == :trial
+
   <div class="tools own-tools">
-    <button class="ghost" on.click={visits.edit_open_house()}>
-      <Icon name={icons.pencil}/>if play.job.origin == :trial { "Edit" } else { "Edit a copy" }
+    <button
+      class="ghost"
+      on.click={if @is_trial { visits.keep_building() } else { visits.begin_draft(play.blueprint) }}
+    >
+      <Icon name={icons.pencil}/>if @is_trial { "Edit" } else { "Edit a copy" }
     </button>
     <CopyLink/>
   </div>
@@ -91,7 +98,7 @@ view Tally() {
     </ul>
     <p class="pulls">
       <strong>{pulls_text(play.pulls)}</strong>
-      <Par par={play.job.blueprint.par()}/>
+      <Par par={play.blueprint.par()}/>
     </p>
   </div>
 }

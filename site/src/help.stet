@@ -5,8 +5,8 @@ import ./keys
 import ./play
 
 pub view HintDialog(on.close) {
-  live hint = play.job.blueprint.hint
-  live has_solution = play.job.blueprint.solution is not none
+  live hint = play.blueprint.hint
+  live has_solution = play.blueprint.solution is not none
 
   <Dialog class="advice" aria-label="A hint" on.close={on.close()}>
     <h2>"A hint"</h2>

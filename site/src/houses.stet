@@ -1,12 +1,11 @@
 // Going from house to house: the row of them along the top, and the card that a finished one shows.
 import icons { Icon }
 import ./layout { Layout, percent }
+import ./notice { pulls_text }
 import ./play
 import ./pointer
 import ./progress
 import ./puzzle { Puzzle }
-import ./solution { most_deeds }
-import ./status { pulls_text }
 import ./street { puzzles }
 import ./visits
 
@@ -41,7 +40,7 @@ view Cottage(index: Size, puzzle: Puzzle) {
   </button>
 }
 
-fn verdict(pulls: Int, par: Int) -> Text {
+fn against_par(pulls: Int, par: Int) -> Text {
   if pulls < par {
     return "{pulls_text(pulls)}, which beats the par of {par.with_commas()}!"
   }
@@ -50,21 +49,6 @@ fn verdict(pulls: Int, par: Int) -> Text {
     "{pulls_text(pulls)}, which is par."
   } else {
     "{pulls_text(pulls)}. It can be done in {par.with_commas()}."
-  }
-}
-
-fn trial_verdict() -> Text {
-  if play.was_shown { return "That was with help, so it sets no par." }
-  if play.is_too_long {
-    return "That took over {most_deeds} pushes and pulls, so it sets no par."
-  }
-
-  match play.job.blueprint.par() {
-    some(par) if par == play.pulls => "{pulls_text(par)}. That's the par."
-    some(par) if par < play.pulls =>
-      "{pulls_text(play.pulls)}. The par stays at {par.with_commas()}."
-    _ if play.solved_by_game() is none => "Those moves couldn't be retraced, so they set no par."
-    else => "{pulls_text(play.pulls)}. Another tab has changed this draft, so play it again to set the par."
   }
 }
 
@@ -84,8 +68,6 @@ pub view Finish() {
 }
 
 view Card() {
-  live is_street_finished = puzzles.all(puzzle => progress.best(puzzle.id) is not none)
-
   // The focus scrolls the page to the card, so it waits for the end of a drag.
   var is_let_go = not pointer.is_pressed
   task wait_for_release {
@@ -95,29 +77,49 @@ view Card() {
 
   <section class="finish" aria-label="Finished">
     <h3>"The piano is home"</h3>
-    <p>
-      if play.job.origin == :trial {
-        {trial_verdict()}
-      } else if play.was_shown {
-        "That was with help, so it isn't scored."
-      } else if play.job.blueprint.par() is some(par) {
-        {verdict(play.pulls, par)}
-      }
-    </p>
-    if @is_street_finished and play.job.origin is :street(_) {
-      <p>"Every house on the street has its music."</p>
+    match play.job.origin {
+      :street(index) => <ScoredEnding place={index} takes_focus={@is_let_go}/>
+      :sent => <ScoredEnding place={none} takes_focus={@is_let_go}/>
+      :trial => <TrialEnding takes_focus={@is_let_go}/>
     }
-    <div class="row">
-      <button on.click={play.start_over()}>"Play it again"</button>
-      if play.job.origin == :trial {
-        <button class="primary" autofocus={@is_let_go} on.click={visits.edit_open_house()}>
-          "Keep building"
-        </button>
-      } else if progress.next_house(play.job.street_index()) is some(index) {
-        <button class="primary" autofocus={@is_let_go} on.click={visits.open_street(index)}>
-          "Next house"<Icon name={icons.arrow_right}/>
-        </button>
-      }
-    </div>
   </section>
+}
+
+// `place` is none for a house that isn't on the street.
+view ScoredEnding(place: Size?, takes_focus: Bool) {
+  live is_street_finished = puzzles.all(puzzle => progress.best(puzzle.id) is not none)
+
+  <p>
+    if play.was_shown {
+      "That was with help, so it isn't scored."
+    } else if play.blueprint.par() is some(par) {
+      {against_par(play.pulls, par)}
+    }
+  </p>
+  if @is_street_finished and place is not none {
+    <p>"Every house on the street has its music."</p>
+  }
+  <Choices>
+    if progress.next_house(place) is some(index) {
+      <button class="primary" autofocus={takes_focus} on.click={visits.open_street(index)}>
+        "Next house"<Icon name={icons.arrow_right}/>
+      </button>
+    }
+  </Choices>
+}
+
+view TrialEnding(takes_focus: Bool) {
+  <p>{play.trial_verdict().sentence(play.pulls)}</p>
+  <Choices>
+    <button class="primary" autofocus={takes_focus} on.click={visits.keep_building()}>
+      "Keep building"
+    </button>
+  </Choices>
+}
+
+view Choices(children: view()) {
+  <div class="row">
+    <button on.click={play.start_over()}>"Play it again"</button>
+    children()
+  </div>
 }

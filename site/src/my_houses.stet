@@ -1,7 +1,7 @@
 // Keeps the shelf in the browser, with each house under its own key.
 //
 // A tab may not have heard what another has saved, so keeping up is done here, and nowhere else.
-// Each function that loads or changes a house reads the browser's storage first. `shelf` is what
+// Each function that loads or saves something reads the browser's storage first. `shelf` is what
 // was last read, which is enough for drawing.
 import page
 import storage
@@ -12,6 +12,7 @@ import ./locker { Locker }
 import ./progress
 import ./shelf { Entry, Shelf }
 import ./timeline { Timeline }
+import ./verdict
 
 // An id begins as none of the nine does, since their games and scores are kept alongside.
 const id_start = "own-"
@@ -71,7 +72,7 @@ fn save(id: Str) { @houses.save(id, @shelf.entries.get(id)?.encode()) }
 
 pub fn job_of(id: Str) -> Job? { Job.own(id, try @shelf.entries.get(id)) }
 
-pub fn draft(id: Str) -> Blueprint? { (try @shelf.entries.get(id)).draft() }
+pub fn draft(id: Str) -> Blueprint? { @shelf.draft(id) }
 
 // The house as it's saved now. It's none if it has been removed.
 pub fn load(id: Str) -> Entry? {
@@ -82,7 +83,7 @@ pub fn load(id: Str) -> Entry? {
 // The words, par and solution that the job has now.
 pub fn load_blueprint(job: Job) -> Blueprint {
   catch_up_on(job.id)
-  job.following(draft(job.id)).blueprint
+  job.blueprint(@shelf)
 }
 
 // Returns the draft's id. It fails if the shelf is full.
@@ -112,23 +113,17 @@ pub fn receive(sent: Blueprint) -> Text {
   id
 }
 
-// Whether the shelf has the job's house, with the design that's being played.
-fn has(job: Job) -> Bool {
-  @shelf.entries.get(job.id)?.blueprint.design == job.blueprint.design
-}
-
 // Scores a finish in a sent house, unless that has been removed.
 pub fn note_score(job: Job, game: Game) {
   catch_up_on(job.id)
-  if has(job) { progress.note_game(job.id, game) }
+  if job.standing(@shelf) == :current { progress.note_game(job.id, game) }
 }
 
-// Gives a draft the solution of its finished trial, if that has fewer pulls than its par, and
-// returns that solution's blueprint.
-pub fn note_trial(job: Job, pulls: Int, solve: fn() -> Blueprint?) -> Blueprint? {
-  if load_blueprint(job).par() is some(par) and par <= pulls { return none }
-  solved = try solve()
-  if has(job) {
+// Judges a finished trial, and returns its house with the new par if it has set one. The draft
+// takes that par too, unless it has another plan by now.
+pub fn note_trial(job: Job, timeline: Timeline) -> Blueprint? {
+  :new_par(solved) = verdict.judge(timeline, load_blueprint(job)) else return none
+  if job.standing(@shelf) == :current {
     @shelf.note_trial(job.id, solved)
     save(job.id)
   }
@@ -139,7 +134,7 @@ pub fn note_trial(job: Job, pulls: Int, solve: fn() -> Blueprint?) -> Blueprint?
 // A game is saved only with its house. If the browser refused to save the house, this tries again.
 pub fn save_game(job: Job, timeline: Timeline, is_watching: Bool) {
   catch_up_on(job.id)
-  if not has(job) { return }
+  if job.standing(@shelf) != :current { return }
   if @houses.unsaved.has(job.id) { save(job.id) }
   if not @houses.unsaved.has(job.id) { progress.save_game(job.id, timeline, is_watching) }
 }

@@ -117,6 +117,12 @@ pub fn why_not_copied(house: House) -> Text {
 
 fn identify(piece: Piece) -> Text { "the {piece.kind.noun()} at {piece.parts[0].cell.name()}" }
 
+pub fn pulls_text(pulls: Int) -> Text { pulls.with_noun("pull") }
+
+pub fn par_text(par: Int?) -> Text {
+  if par is some(pulls) { "par {pulls.with_commas()}" } else { "no par yet" }
+}
+
 pub fn listed(names: [Text]) -> Text {
   match names {
     [] => ""

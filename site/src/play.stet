@@ -1,5 +1,4 @@
 // The game that's being played.
-import ./blueprint { Blueprint }
 import ./errands { Errand }
 import ./game { Outcome }
 import ./grid { Strip }
@@ -12,12 +11,13 @@ import ./progress
 import ./sound
 import ./street { puzzles }
 import ./timeline { Timeline }
-import ./trail { retrace }
+import ./verdict { Verdict }
 
-// The house as it was opened, with this tab's own finishes. A trial is left with that once its
-// draft has another plan.
-var opened = last_job()
-pub live job = @opened.following(my_houses.draft(@opened.id))
+pub var job = last_job()
+
+// A trial follows its draft, so its words and its par can change while it's open.
+pub live blueprint = @job.blueprint(my_houses.shelf)
+pub live is_outdated = @job.standing(my_houses.shelf) == :outdated
 
 var timeline = progress.saved_game(@job.id, @job.start) else @job.new_timeline()
 
@@ -47,7 +47,6 @@ pub live house = @current.house
 pub live facing = @current.facing
 pub live pulls = @current.pulls
 pub live was_shown = @current.was_shown
-pub live is_too_long = @timeline.trail is some(trail) and trail.deeds() is none
 pub live can_undo = @timeline.can_undo()
 pub live can_redo = @timeline.can_redo()
 pub live can_start_over = @house != @start or @pulls > 0 or @was_shown
@@ -56,8 +55,8 @@ pub live marked_strip = @notice.marked_strip(@considered)
 pub live culprits = @notice.culprits(@house, @considered)
 
 // A trial of a draft's present plan has the par, the solution and the words that My houses has.
-tested claim if my_houses.draft(@job.id) is some(draft) and draft.design == @job.blueprint.design {
-  @job.blueprint == draft
+tested claim if my_houses.draft(@job.id) is some(draft) and draft.design == @blueprint.design {
+  @blueprint == draft
 }
 
 fn last_job() -> Job {
@@ -97,24 +96,15 @@ fn attempt(move: Move) -> Outcome? {
   outcome
 }
 
-// The trial's house with the game on the screen as its solution. It's none if that makes no
-// solution, as when it had help or is too long.
-pub fn solved_by_game() -> Blueprint? {
-  if @was_shown { return none }
-  var solved = @job.blueprint.unsolved()
-  solved.offer(try retrace(@start, try @timeline.trail?.deeds()))
-  if solved.solution is none { none } else { solved }
-}
-
 fn note_finish() {
   match @job.origin {
     :street(_) => progress.note_game(@job.id, @current)
     :sent => my_houses.note_score(@job, @current)
-    :trial => if my_houses.note_trial(@opened, @pulls, () => solved_by_game()) is some(solved) {
-      @opened.blueprint.learn_from(solved)
-    }
+    :trial => if my_houses.note_trial(@job, @timeline) is some(solved) { @job.learn_from(solved) }
   }
 }
+
+pub fn trial_verdict() -> Verdict { verdict.judge(@timeline, @blueprint) }
 
 fn perform(move: Move, is_own: Bool) -> Outcome {
   @turns += 1
@@ -135,8 +125,6 @@ fn save(was_showing: Bool = false) {
   }
 }
 
-pub fn load_blueprint() -> Blueprint { my_houses.load_blueprint(@opened) }
-
 pub fn leave() {
   clear_for_jump()
   @timeline.leave_showing()
@@ -152,7 +140,7 @@ pub fn open(take chosen: Job) {
   leave()
   @waiting[@job.id] = @timeline
 
-  @opened = chosen
+  @job = chosen
   left = @waiting.swap_remove(@job.id)
   @timeline = progress.resume(@job, if left?.start == @start { left } else { none })
   @considered = none
@@ -230,7 +218,7 @@ action run_errand() {
 }
 
 pub fn show_solution() {
-  solution = @job.blueprint.solution else return
+  solution = @blueprint.solution else return
   clear_for_jump()
   @timeline.begin_showing()
   save()

@@ -84,16 +84,10 @@ pub fn forget(id: Str) {
 // The game to go on with in this house, where `left` is the one that this tab left there. That has
 // more steps than are saved, so it stands unless another tab has played there since.
 pub fn resume(job: Job, take left: Timeline?) -> Timeline {
-  // Another tab may have cleared a trial, by changing its draft.
-  if job.origin == :trial and @games.is_changed_elsewhere(job.id) { left = none }
-  newer = if left is none or @games.is_changed_elsewhere(job.id) {
-    read_or_drop(job.id, job.start)
-  } else {
-    none
-  }
-
+  if not @games.is_changed_elsewhere(job.id) and left is some(own) { return own }
+  found = read_or_drop(job.id, job.start)
   @games.mark_seen(job.id)
-  newer else left else job.new_timeline()
+  found else job.unsaved_timeline(left)
 }
 
 pub fn retry_scores() {

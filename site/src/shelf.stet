@@ -26,6 +26,8 @@ spec fn Shelf.differs_only_at(self, before: Shelf, id: Str) -> Bool {
   }
 }
 
+pub fn Shelf.draft(self, id: Str) -> Blueprint? { @entries.get(id)?.draft() }
+
 pub fn Shelf.ids(self) -> List<Text> {
   @entries.keys().sorted_by(id => (@entries.get(id)?.number else 0, id[..]))
 }

@@ -4,11 +4,10 @@ import widgets/dialog { Dialog }
 import ./building
 import ./draw/thumbnail { Thumbnail }
 import ./my_houses
-import ./notice { why_not_copied }
+import ./notice { par_text, pulls_text, why_not_copied }
 import ./play
 import ./progress
 import ./shelf { Entry, most_houses }
-import ./status { par_text, pulls_text }
 import ./visits
 
 pub view ShelfDialog(on.close) {

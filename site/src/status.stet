@@ -1,15 +1,14 @@
 // What's said the same way whether a house is being played or built.
 import ./building
 import ./my_houses
+import ./notice { par_text }
 import ./play
 import ./progress
 import ./visits
 
 pub view Warning() {
   live is_refused = progress.is_refused or my_houses.is_refused
-  live is_outdated = building.id is none
-    and my_houses.draft(play.job.id) is some(draft)
-    and draft.design != play.job.blueprint.design
+  live is_outdated = building.id is none and play.is_outdated
 
   if @is_refused or @is_outdated or progress.has_dropped or visits.mishap is not none {
     <p class="saving" role="alert">
@@ -34,12 +33,6 @@ pub view Warning() {
       }
     </p>
   }
-}
-
-pub fn pulls_text(pulls: Int) -> Text { pulls.with_noun("pull") }
-
-pub fn par_text(par: Int?) -> Text {
-  if par is some(pulls) { "par {pulls.with_commas()}" } else { "no par yet" }
 }
 
 pub view Par(par: Int?) {

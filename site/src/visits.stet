@@ -111,27 +111,21 @@ pub fn try_draft() -> List<Flaw> {
   flaws_of(building.draft.design)
 }
 
-// A trial goes back to its draft, and a house that was sent is never changed.
-pub fn edit_open_house() {
-  if play.job.origin == :trial {
-    load_and_open(play.job.id)
-  } else {
-    begin_draft(play.job.blueprint)
-  }
-}
+// Goes back from a trial to its draft.
+pub fn keep_building() { load_and_open(play.job.id) }
 
-pub live open_blueprint = if building.id is none { play.job.blueprint } else { building.draft }
+pub live open_blueprint = if building.id is none { play.blueprint } else { building.draft }
 
 // The open house as it's now saved, which this tab may not have heard of yet.
 pub fn load_open_blueprint() -> Blueprint {
-  if building.id is none { return play.load_blueprint() }
+  if building.id is none { return my_houses.load_blueprint(play.job) }
   building.load_draft()
   building.draft
 }
 
 // The game on the screen, as a draft would have it. It's none if no draft could match it.
 pub fn game_as_it_stands() -> Blueprint? {
-  Blueprint(play.job.blueprint.title, play.job.blueprint.hint, try Design.copy_of(play.house))
+  Blueprint(play.blueprint.title, play.blueprint.hint, try Design.copy_of(play.house))
 }
 
 // Returns false if there's no room for it.
