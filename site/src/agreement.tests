@@ -1,13 +1,13 @@
 // Plays on the page, and compares what both plans draw with a House that's kept here.
 import random
-import test_tabs { BrowserTab, css, open_tab }
+import test_tabs { BrowserTab, open_tab }
 import ./grid { Cell, Direction }
 import ./house { House }
 import ./moves { Move }
-import ./reading { mover_on, piece_on }
 import ./street { puzzles }
 import ./survey
-import ./workshop { open_mine }
+import ./testing/drafting { open_mine }
+import ./testing/reading { mover_on, piece_on }
 
 with test_tabs
 

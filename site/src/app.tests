@@ -1,5 +1,7 @@
 import test_tabs { css, open_tab, role, wait }
-import ./reading { mover_on, paces_to, piece_on, play, point_at }
+import ./testing/hands { point_at }
+import ./testing/playing { play_with_tassels }
+import ./testing/reading { mover_on, paces_to, piece_on }
 
 with test_tabs
 
@@ -14,14 +16,14 @@ test "the first house is drawn twice, at its full size" {
 
 test "the arrow keys walk and push, on both plans" {
   tab = open_tab("/")
-  play(tab, "ee")
+  play_with_tassels(tab, "ee")
   for side in ["inside", "outside"] {
     expect mover_on(tab, side) == "D3"
     expect paces_to(tab, side, ".mover") == (3.0, 2.0)
     expect piece_on(tab, side, "piano") == "E3 F3 E4 F4"
   }
 
-  play(tab, "enwws")
+  play_with_tassels(tab, "enwws")
   expect mover_on(tab, "inside") == "B3"
 }
 
@@ -29,16 +31,16 @@ test "the tally counts pulls that work, and ticks each goal only while it's met"
   tab = open_tab("/")
   expect tab.texts(css(".pulls > *")) == ["0 pulls", "par 2"]
   expect tab.texts(css(".goals .met")) == ["Every strip restored (done)"]
-  play(tab, "ee G e G")
+  play_with_tassels(tab, "ee G e G")
   expect tab.texts(css(".pulls strong")) == ["1 pull"] and tab.count(css(".goals .met")) == 0
-  play(tab, "e")
+  play_with_tassels(tab, "e")
   expect tab.texts(css(".goals .met")) == ["Piano in the parlor (done)"]
 }
 
 test "Undo takes back one push or pull at a time, and Redo makes it again" {
   tab = open_tab("/")
   expect tab.is_disabled("Undo") and tab.is_disabled("Redo") and tab.is_disabled("Start over")
-  play(tab, "ee G e G ww")
+  play_with_tassels(tab, "ee G e G ww")
   tab.click("Undo")
   expect piece_on(tab, "inside", "piano") == "E3 F3 E4 F4" and mover_on(tab, "inside") == "D3"
   tab.press("z")
@@ -50,7 +52,7 @@ test "Undo takes back one push or pull at a time, and Redo makes it again" {
 
 test "starting over can be undone, even if it's done twice" {
   tab = open_tab("/")
-  play(tab, "ee G")
+  play_with_tassels(tab, "ee G")
   tab.click("Start over")
   tab.press("r")
   expect piece_on(tab, "inside", "piano") == "D3 E3 D4 E4" and tab.is_visible("0 pulls")
@@ -60,7 +62,7 @@ test "starting over can be undone, even if it's done twice" {
 
 test "Undo stops a drag that's still playing out" {
   tab = open_tab("/")
-  play(tab, "e G")
+  play_with_tassels(tab, "e G")
   point_at(tab, "outside", "D3")
   tab.pointer_down()
   point_at(tab, "outside", "J3")
@@ -91,13 +93,13 @@ test "the sound stays off after a reload, and the game goes on without it" {
   tab.click("Sound")
   tab.reload()
   expect tab.attribute("Sound", "aria-pressed") == "false"
-  play(tab, "ee G ee G")
+  play_with_tassels(tab, "ee G ee G")
   expect tab.is_visible("The piano is home")
 }
 
 test "the cat won't be pushed, and is ringed, with nothing to undo" {
   tab = open_tab("/")
-  play(tab, "sss eeeeeeeee nnn n")
+  play_with_tassels(tab, "sss eeeeeeeee nnn n")
   expect tab.texts(role(:status)) == ["The cat will not be moved."]
   expect tab.texts(css(".culprit")) == ["cat", "cat"] and tab.is_disabled("Undo")
   for side in ["inside", "outside"] {

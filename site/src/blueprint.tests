@@ -1,13 +1,4 @@
-import ./design { narrow_door }
-import ./samples { cell }
-import ./solution { moves_of }
-
-// A copy of the first house, with this solution if it's one.
-pub fn mine(list: Str) -> Blueprint {
-  var blueprint = Blueprint("Mine", "", narrow_door())
-  blueprint.offer(moves_of(list))
-  blueprint
-}
+import ./testing/samples { cell, mine, moves_of, narrow_door }
 
 test "a solution is replaced only by one that finishes in fewer pulls" {
   var blueprint = mine("ee G ee")

@@ -1,51 +1,10 @@
 // Building with keys, and with a finger.
-import test_tabs { BrowserTab, css, open_blank_tab, role }
-import ./reading { mover_on, piece_on, point_at, point_of }
-import ./workshop { open_mine, said, tiles_on }
+import test_tabs { css, role }
+import ./testing/drafting { choose_by_keys, open_mine }
+import ./testing/hands { open_phone, point_at, press_all, tab_to, touch }
+import ./testing/reading { mover_on, piece_on, point_of, said, tiles_on }
 
 with test_tabs
-
-pub fn press_all(tab: BrowserTab, keys: Str) {
-  for key in keys.words() { tab.press(key) }
-}
-
-pub fn tab_to(tab: BrowserTab, target: Str, key: Str = "tab") {
-  for _ in 0..50 {
-    if tab.is_focused(target) { return }
-    tab.press(key)
-  }
-
-  panic("{key} never reaches {target}")
-}
-
-// Goes back to the tools, chooses one with the arrows, and goes on to the plan.
-pub fn choose_by_keys(tab: BrowserTab, tool: Str) {
-  tab_to(tab, css(".choice :checked"), key: "shift+tab")
-  for _ in 0..26 {
-    if not tab.is_checked(role(:radio, tool)) { tab.press("right") }
-  }
-
-  tab.press("enter")
-  expect tab.is_focused("The plan")
-}
-
-pub fn open_phone() -> BrowserTab {
-  tab = open_blank_tab()
-  tab.add_touch_screen()
-  tab.resize(390, 700)
-  tab.visit("/")
-  tab
-}
-
-pub fn touch(tab: BrowserTab, squares: Str) {
-  sheet = css(".plan-inside .contents")
-  for i, square in squares.words().list() {
-    (x, y) = point_of(tab, "inside", square)
-    if i == 0 { tab.finger_down(sheet, x, y) } else { tab.finger_move(sheet, x, y) }
-  }
-
-  tab.finger_up()
-}
 
 test "Shift with the arrows is a drag, and one step, and the page says where the cursor is" {
   tab = open_mine()

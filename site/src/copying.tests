@@ -1,12 +1,12 @@
 // Copying a game as it stands, with the cases of the ticket that asked for it.
 import test_tabs { BrowserTab, css, open_tab, role, wait }
-import ./blueprint { mine }
-import ./board { open_phone, press_all, tab_to, touch }
-import ./reading { mover_on, piece_on, play }
-import ./sending { address_in, copy_link, par_on }
-import ./shelf_dialog { listed, open_row, store_drafts }
-import ./visits { all_saved, heading, house_keys, link_for, show }
-import ./workshop { open_mine, tiles_on, use }
+import ./testing/drafting { open_mine, use }
+import ./testing/hands { open_phone, press_all, tab_to, touch }
+import ./testing/own_houses { address_in, copy_link, link_for, listed, open_row }
+import ./testing/playing { play_with_tassels, show }
+import ./testing/reading { heading, mover_on, par_on, piece_on, tiles_on }
+import ./testing/samples { mine }
+import ./testing/stored { all_saved, house_keys, store_drafts }
 
 with test_tabs
 
@@ -19,7 +19,7 @@ fn copy_it(tab: BrowserTab) {
 fn played(title: Str, list: Str) -> BrowserTab {
   tab = open_tab("/")
   tab.click(title)
-  play(tab, list)
+  play_with_tassels(tab, list)
   tab
 }
 
@@ -40,7 +40,7 @@ test "case 1: a copy outlasts a reload, and is tried and sent" {
 
   tab.click("Try it")
   expect heading(tab) == ["The Narrow Door", "0 pulls", "no par yet"] and tab.is_disabled("Undo")
-  play(tab, "G ee G")
+  play_with_tassels(tab, "G ee G")
   expect par_on(tab) == "par 2"
   expect places(open_tab(address_in(copy_link(tab)), browser: "other")) == ["E3 F3 E4 F4", "D3"]
 }
@@ -54,7 +54,7 @@ test "case 2: a copy has every strip restored, and the game that it came from go
   for it in ["Keep building", "The Narrow Door"] { tab.click(it) }
   expect heading(tab) == ["The Narrow Door", "1 pull", "par 2"]
   expect tab.is_visible("Restore column G")
-  play(tab, "G")
+  play_with_tassels(tab, "G")
   expect tab.is_visible("2 pulls, which is par.") and tab.count(css(".cottage.lit")) == 1
 }
 
@@ -64,7 +64,7 @@ test "case 3: a sofa that's tucked away is copied on its true squares" {
   expect piece_on(tab, "inside", "sofa") == "A7 B7 C7" and places(tab) == ["B5 C5 B6 C6", "B4"]
   tab.click("Try it")
   expect tab.has_text(css(".plan-inside"), "12 × 12 paces") and heading(tab)[1] == "0 pulls"
-  play(tab, "7 sssswseeee H ee H 7")
+  play_with_tassels(tab, "7 sssswseeee H ee H 7")
   expect par_on(tab) == "par 4"
 }
 
@@ -81,9 +81,9 @@ test "case 4: a piece stays turned, and Copy the open house still copies the sta
 test "case 5: a trial is copied, and keeps its par and its Redo" {
   tab = open_mine()
   tab.click("Try it")
-  play(tab, "ee G ee G")
+  play_with_tassels(tab, "ee G ee G")
   tab.click("Start over")
-  play(tab, "ee G")
+  play_with_tassels(tab, "ee G")
   tab.click("Undo")
   copy_it(tab)
   expect listed(tab) == ["Mine", "Draft, par 2", "Mine", "Draft, no par yet"]
@@ -101,7 +101,7 @@ test "case 5: a trial is copied, and keeps its par and its Redo" {
 test "case 6: with 50 houses, the page says that My houses is full, and nothing changes" {
   tab = open_tab("/")
   store_drafts(tab, 50)
-  play(tab, "ee")
+  play_with_tassels(tab, "ee")
   before = all_saved(tab)
   copy_it(tab)
   expect tab.has_text(role(:dialog), "My houses is full, at 50.") and tab.is_visible("50 of 50")
@@ -132,7 +132,7 @@ test "a piece across a seam, or a mover in the garden, makes no draft, and the l
 
 test "the reason goes when the house that it was about is removed" {
   tab = open_tab(link_for(mine("ee G ee G")))
-  play(tab, "ee G e")
+  play_with_tassels(tab, "ee G e")
   copy_it(tab)
   expect tab.has_text(role(:alert), "the piano at F3")
   for it in ["Remove Mine", "Remove"] { tab.click(it) }
@@ -141,7 +141,7 @@ test "the reason goes when the house that it was about is removed" {
 
 test "a sent house is copied finished, and keeps its game, Undo, par and score through an edit" {
   tab = open_tab(link_for(mine("ee G ee G")))
-  play(tab, "G G ee G ee G")
+  play_with_tassels(tab, "G G ee G ee G")
   before = all_saved(tab)
   copy_it(tab)
   expect tab.value("Title") == "Mine" and places(tab) == ["H3 I3 H4 I4", "F3"]
@@ -174,7 +174,7 @@ test "a showing is copied as far as it has got, and leaves my own game and no sc
 
 test "the copy is of the game on my screen, and another tab's stays saved" {
   tab = played("The Narrow Door", "ee")
-  play(open_tab("/"), "G ee")
+  play_with_tassels(open_tab("/"), "G ee")
   game = tab.stored(:local, "missing-rooms-game-narrow-door")
   copy_it(tab)
   expect places(tab) == ["E3 F3 E4 F4", "D3"]

@@ -1,16 +1,7 @@
 import random
 import ./flaws { sketch_of }
-import ./model
-import ./samples { bare_house, cell, cells_of, play, strip }
 import ./street { puzzles }
-
-pub fn narrow_door() -> Design {
-  Design.copy_of(puzzles[0].house()) else panic("the first house can't be copied")
-}
-
-pub fn at(kind: Kind, corner: Str, is_turned: Bool = false) -> Placing {
-  Placing { kind, column: cell(corner).column, row: cell(corner).row, is_turned }
-}
+import ./testing/samples { at, bare_house, cell, cells_of, narrow_door, play, random_move, strip }
 
 fn objection(subject: Kind?, obstacle: Obstacle, in_the_way: List<Placing>) -> Objection {
   Objection { subject, obstacle, in_the_way }
@@ -115,7 +106,7 @@ test "after any play, a copy has everything just where it stands, or else none c
   var house = bare_house("piano@G9 bench@D11 sofa@E7| armchair@G12 trunk@H11", mover: "F10")
   var rng = random.new(seed)
   for _ in 0..120 {
-    _ = samples.make(edit house, model.random_move(edit rng)) catch _ { continue }
+    _ = samples.make(edit house, random_move(edit rng)) catch _ { continue }
     copied = Design.copy_of(house)
     expect (copied is none) == (not house.mover.is_in_house() or house.pieces.any(has_a_gap))
     drawn = sketch_of(copied else continue)

@@ -1,5 +1,5 @@
 import ./grid { Line }
-import ./samples { bare_house, cell, cells_of, play }
+import ./testing/samples { bare_house, cell, cells_of, play }
 
 // Returns the number of steps that it took.
 fn run(edit house: House, errand: Errand) -> Int {

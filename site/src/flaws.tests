@@ -1,8 +1,8 @@
-import ./design { at, narrow_door }
+import ./design
 import ./furniture { Kind }
 import ./grid { Line }
-import ./samples { cell, strip }
 import ./street { puzzles }
+import ./testing/samples { at, cell, narrow_door, strip }
 
 test "none of the nine has a flaw, and each starts as it was copied" {
   for puzzle in puzzles {

@@ -1,4 +1,4 @@
-import ./samples { cell }
+import ./testing/samples { cell }
 
 fn tucking(labels: Str) -> Folds? {
   var folds = Folds {}

@@ -1,5 +1,5 @@
-import ./samples { cells_of }
 import ./street { puzzles }
+import ./testing/samples { cells_of }
 
 test "every game on the way through each house comes back from its snapshot" {
   for puzzle in puzzles {

@@ -1,5 +1,6 @@
 import test_tabs { css, open_tab, role, wait }
-import ./reading { piece_on, play }
+import ./testing/playing { play_with_tassels }
+import ./testing/reading { piece_on }
 
 with test_tabs
 
@@ -15,7 +16,7 @@ test "the keys do nothing to the game while the rules are open" {
 
 test "a solution that's shown isn't scored, and one Undo brings the player's game back" {
   tab = open_tab("/")
-  play(tab, "ee G")
+  play_with_tassels(tab, "ee G")
   tab.click("Hint")
   expect tab.has_text(role(:dialog), "Pull cord G")
   tab.click("Show me")
@@ -28,7 +29,7 @@ test "a solution that's shown isn't scored, and one Undo brings the player's gam
 
 test "one Undo brings the player's game back after the solution has been watched twice" {
   tab = open_tab("/")
-  play(tab, "ee G")
+  play_with_tassels(tab, "ee G")
   for _ in 0..2 {
     tab.click("Hint")
     tab.click("Show me")
@@ -44,19 +45,19 @@ test "a move takes over from a showing, and only starting over scores again" {
   tab.click("Hint")
   tab.click("Show me")
   expect tab.texts(role(:status)) == ["Here's one way to do it. Make any move to take over."]
-  play(tab, "e")
+  play_with_tassels(tab, "e")
   wait(5s)
   expect tab.is_visible("0 pulls")
-  play(tab, "e G ee G")
+  play_with_tassels(tab, "e G ee G")
   expect tab.is_visible("The piano is home") and tab.count(css(".cottage.lit")) == 0
   tab.click("Play it again")
-  play(tab, "ee G ee G")
+  play_with_tassels(tab, "ee G ee G")
   expect tab.count(css(".cottage.lit")) == 1
 }
 
 test "a showing never betters a score, even if it's taken over by way of Undo and Redo" {
   tab = open_tab("/")
-  play(tab, "G G G G ee G ee G")
+  play_with_tassels(tab, "G G G G ee G ee G")
   saved = tab.stored(:local, "missing-rooms")
   expect tab.attribute(css(".cottage.lit"), "aria-label") == "The Narrow Door, finished in 6 pulls"
 
@@ -64,7 +65,7 @@ test "a showing never betters a score, even if it's taken over by way of Undo an
   tab.click("Show me")
   wait(5s)
   for key in ["z", "y", "r", "z"] { tab.press(key) }
-  play(tab, "G G")
+  play_with_tassels(tab, "G G")
   expect tab.is_visible("4 pulls") and tab.is_visible("That was with help, so it isn't scored.")
   expect tab.stored(:local, "missing-rooms") == saved
 }

@@ -1,4 +1,4 @@
-import ./samples { bare_house, cell, cells_of, play, strip }
+import ./testing/samples { bare_house, cell, cells_of, play, strip }
 
 test "a strip takes what's in it, and gives it back in the same place" {
   var house = bare_house("piano@A1 bench@D5", mover: "H5")

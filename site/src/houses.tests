@@ -1,13 +1,15 @@
 import test_tabs { BrowserTab, css, open_tab, wait }
-import ./reading { encloses, piece_on, play, point_at }
+import ./testing/hands { point_at }
+import ./testing/playing { play_with_tassels }
+import ./testing/reading { encloses, piece_on }
 
 with test_tabs
 
 test "a house is finished only once its strips are restored, and Enter goes on to the next" {
   tab = open_tab("/")
-  play(tab, "ee G ee")
+  play_with_tassels(tab, "ee G ee")
   expect not tab.is_visible("The piano is home") and tab.count(css(".music")) == 0
-  play(tab, "G")
+  play_with_tassels(tab, "G")
   expect tab.is_visible("The piano is home") and tab.is_visible("2 pulls, which is par.")
   expect tab.count(css(".music")) == 2
   tab.press("enter")
@@ -17,12 +19,12 @@ test "a house is finished only once its strips are restored, and Enter goes on t
 
 test "the best score is kept over a worse one, and over a reload" {
   tab = open_tab("/")
-  play(tab, "G G ee G ee G")
+  play_with_tassels(tab, "G G ee G ee G")
   expect tab.is_visible("4 pulls. It can be done in 2.")
   expect tab.count(css(".cottage.lit")) == 1 and tab.count(css(".cottage.gilded")) == 0
   tab.click("Play it again")
-  play(tab, "ee G ee G")
-  play(tab, "G G")
+  play_with_tassels(tab, "ee G ee G")
+  play_with_tassels(tab, "G G")
   tab.click("Two Doors Make One")
 
   tab.reload()
@@ -33,7 +35,7 @@ test "the best score is kept over a worse one, and over a reload" {
 
 test "choosing the house that's open loses nothing, and nor does another tab's choice" {
   tab = open_tab("/")
-  play(tab, "ee G")
+  play_with_tassels(tab, "ee G")
   tab.click("The Narrow Door")
   open_tab("/").click("The Garden Window")
   expect tab.texts(css("h2")) == ["The Narrow Door"] and tab.is_visible("1 pull")
@@ -41,23 +43,23 @@ test "choosing the house that's open loses nothing, and nor does another tab's c
 
 test "a look at another house doesn't lose the game in this one" {
   tab = open_tab("/")
-  play(tab, "ee G")
+  play_with_tassels(tab, "ee G")
   tab.click("Six Paces")
   tab.click("The Narrow Door")
   expect piece_on(tab, "inside", "piano") == "E3 F3 E4 F4" and tab.is_visible("1 pull")
-  play(tab, "ee G")
+  play_with_tassels(tab, "ee G")
   expect tab.is_visible("The Narrow Door, finished in 2 pulls")
 }
 
 test "two tabs that play at once keep each other's scores, and the better of two for one house" {
   (first, second, third) = (open_tab("/"), open_tab("/"), open_tab("/"))
   third.click("The Missing Library")
-  play(first, "ee G ee")
-  play(second, "G G ee G ee")
-  play(third, "wss 5 8 ss 6 nnnnwssss 8 6")
-  play(first, "G")
-  play(third, "5")
-  play(second, "G")
+  play_with_tassels(first, "ee G ee")
+  play_with_tassels(second, "G G ee G ee")
+  play_with_tassels(third, "wss 5 8 ss 6 nnnnwssss 8 6")
+  play_with_tassels(first, "G")
+  play_with_tassels(third, "5")
+  play_with_tassels(second, "G")
   for tab in [first, second, third] {
     expect tab.count(css(".cottage.lit")) == 2
     expect tab.is_visible("The Narrow Door, finished in 2 pulls")
@@ -74,7 +76,7 @@ test "scores that were saved on an earlier visit are read, and bettered one at a
   )
   tab.reload()
   tab.click("The Narrow Door, finished in 8 pulls")
-  play(tab, "ee G ee G")
+  play_with_tassels(tab, "ee G ee G")
   expect tab.stored(:local, "missing-rooms")
     == `{"last_opened":"narrow-door","fewest_pulls":{"narrow-door":2,"sofa":4}}`
 }
@@ -88,7 +90,7 @@ test "a saved house that no longer exists gives way to the first" {
 
 test "a piece that's held when the house changes is let go" {
   tab = open_tab("/")
-  play(tab, "ee G ee G")
+  play_with_tassels(tab, "ee G ee G")
   point_at(tab, "inside", "H3")
   tab.pointer_down()
   tab.focus("Next house")
@@ -103,7 +105,7 @@ test "every house can be finished in par, and the last one says so" {
   tab = open_tab("/")
   for index, puzzle in puzzles {
     expect not tab.is_visible("Every house on the street has its music.")
-    play(tab, puzzle.solution)
+    play_with_tassels(tab, puzzle.solution)
     expect tab.count(css(".cottage.gilded")) == index + 1
     expect not tab.bounding_box(css(".finish")).overlaps(tab.bounding_box(css(".plan-inside")))
     wait(1s)
@@ -126,7 +128,7 @@ test "the last house leads to one that's unfinished, but not to itself after a s
   tab.click("Next house")
   expect tab.texts(css("h2")) == ["The Narrow Door"]
 
-  play(tab, "ee G ee G")
+  play_with_tassels(tab, "ee G ee G")
   tab.click("Six Paces")
   tab.click("Hint")
   tab.click("Show me")
@@ -144,7 +146,7 @@ fn expect_piano_uncovered(tab: BrowserTab) {
 test "the first house's card leaves the piano to be seen on both plans" {
   tab = open_tab("/")
   tab.set_reduced_motion(true)
-  play(tab, "ee G ee G")
+  play_with_tassels(tab, "ee G ee G")
   expect_piano_uncovered(tab)
 }
 
@@ -163,7 +165,7 @@ test "wherever the piano ends up, in any window, the card is on a plan and off t
   // second.
   for list in ["ee G ee G", "ssseeeennnnw s", "s", "s", puzzles[1].solution] {
     if list == puzzles[1].solution { tab.click("Next house") }
-    play(tab, list)
+    play_with_tassels(tab, list)
     expect_piano_uncovered(tab)
     card = tab.bounding_box(css(".finish"))
     expect tab.bounding_boxes(css(".sheet")).any(sheet => encloses(sheet, card))

@@ -1,5 +1,5 @@
-import ./blueprint { mine }
-import ./shelf { wide_open }
+import ./shelf
+import ./testing/samples { mine, wide_open }
 
 test "each of the nine keeps its solution" {
   for index, puzzle in puzzles {

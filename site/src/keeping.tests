@@ -1,7 +1,8 @@
 // Whatever a player has done, they can look at something else and come back to it.
 import random
 import test_tabs { BrowserTab, css, open_tab, wait }
-import ./reading { mover_on, piece_on }
+import ./testing/playing { show }
+import ./testing/reading { mover_on, piece_on }
 
 with test_tabs
 
@@ -20,12 +21,6 @@ fn perform(tab: BrowserTab, doing: Doing) {
     :start_over => tab.press("r")
     :show => show(tab, 1s)
   }
-}
-
-fn show(tab: BrowserTab, time: Duration) {
-  tab.click("Hint")
-  tab.click("Show me")
-  wait(time)
 }
 
 // It ends with a move of the player's own, so the game is theirs even if it began as a showing.

@@ -1,5 +1,7 @@
 import test_tabs { BrowserTab, css, open_tab, wait }
-import ./reading { piece_on, play, point_at }
+import ./testing/hands { point_at }
+import ./testing/playing { play_with_tassels }
+import ./testing/reading { piece_on }
 
 with test_tabs
 
@@ -11,7 +13,7 @@ fn set_up(scene: Scene, browser: Str) -> BrowserTab {
   match scene {
     :welcome => {}
     :refused_at_start => tab.press("a")
-    :refused_in_play => play(tab, "ee G e G")
+    :refused_in_play => play_with_tassels(tab, "ee G e G")
     :undone => for key in ["g", "z", "a"] { tab.press(key) }
     :showing => for button in ["Hint", "Show me"] { tab.click(button) }
     :walking | :holding => {

@@ -3,8 +3,7 @@
 import random
 import ./grid { Direction }
 import ./house { House }
-import ./moves { Move }
-import ./samples { bare_house, strip }
+import ./testing/samples { bare_house, random_move }
 
 type Square = (Int, Int)
 
@@ -73,16 +72,6 @@ fn Model.pulled(self, is_column: Bool, line: Int) -> Model? {
   }
 
   after
-}
-
-// These few cords are all near the furniture, so that random moves run into the rules.
-pub fn random_move(edit rng: random.Rng) -> Move {
-  cords = ["C", "D", "E", "F", "G", "H", "I", "8", "9", "10", "11", "12"]
-  if rng.below(4) == 0 {
-    :pull(strip(cords[rng.below(cords.size)]))
-  } else {
-    :step(Direction.all[rng.below(4)])
-  }
 }
 
 test "the house agrees with the plain model, move after move" (seed: u32) {

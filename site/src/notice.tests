@@ -1,4 +1,4 @@
-import ./samples { bare_house, play, strip }
+import ./testing/samples { bare_house, play, strip }
 
 fn refusal(house: House, label: Str) -> Text {
   snag = house.snag(strip(label)) else panic("{label} can be pulled")

@@ -1,8 +1,7 @@
 import random
-import ./blueprint { mine }
-import ./design { at }
-import ./samples { strip }
+import ./blueprint
 import ./street { puzzles }
+import ./testing/samples { at, mine, strip }
 
 fn text_of(parcel: Parcel) -> Text { codec.base64_url(bytes.encode(parcel)) }
 

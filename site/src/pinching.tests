@@ -1,11 +1,10 @@
 // Two fingers on the plan that a house is built on.
 import test_tabs { BrowserTab, css, role, wait }
-import ./board { open_phone, touch }
-import ./presses { aim_at, middle_of }
-import ./reading { mover_on, piece_on, point_at, point_of, press }
-import ./sending { par_on }
-import ./visits { all_saved, heading }
-import ./workshop { begin_mine, tiles_on }
+import ./testing/drafting { begin_mine }
+import ./testing/hands { aim_at, middle_of, open_phone, point_at, touch }
+import ./testing/playing { play_with_keys }
+import ./testing/reading { heading, mover_on, par_on, piece_on, point_of, tiles_on }
+import ./testing/stored { all_saved }
 
 with test_tabs
 
@@ -16,9 +15,9 @@ fn open_tried() -> BrowserTab {
   tab = open_phone()
   begin_mine(tab)
   tab.click("Try it")
-  press(tab, "ee G ee G")
+  play_with_keys(tab, "ee G ee G")
   tab.click("Start over")
-  press(tab, "ee G")
+  play_with_keys(tab, "ee G")
   tab.click("Edit")
   wait(1s)
   tab

@@ -1,14 +1,15 @@
 // Reads back the parts of the drawings that a player steers by. A pace is 40 units.
 import test_tabs { BoundingBox, BrowserTab, css, open_tab }
-import ./reading { paces_to, play }
 import ./street { puzzles }
+import ./testing/playing { play_with_tassels }
+import ./testing/reading { paces_to }
 
 with test_tabs
 
 test "the rulers, the door and the strings follow the inside plan as it shrinks" {
   tab = open_tab("/")
   tab.click("The Trunk in the Wall")
-  play(tab, "I 9")
+  play_with_tassels(tab, "I 9")
   expect tab.texts(css(".plan-inside .ruler.gone")) == ["I", "9"]
   expect tab.count(css(".plan-outside .ruler.gone")) == 0
   expect paces_to(tab, "inside", ".front-door") == (7.5, 11.5)
@@ -32,7 +33,7 @@ test "a tassel is in line with its strip, and is marked if it won't move" {
 test "the roof is lifted, and the windows are open, on just the strip that's tucked" {
   tab = open_tab("/")
   tab.click("The Trunk in the Wall")
-  play(tab, "9")
+  play_with_tassels(tab, "9")
   lifted = css("#roof-mask .fading:not(.gone)")
   expect ["x", "y", "width", "height"].map(name => tab.attribute(lifted, name) else "")
     == ["0", "320", "480", "40"]
@@ -142,7 +143,7 @@ fn expect_labels_clear(tab: BrowserTab) {
 test "the dashed outline doesn't run through the numbers while one column is tucked" {
   tab = open_tab("/")
   tab.set_reduced_motion(true)
-  play(tab, "G")
+  play_with_tassels(tab, "G")
   expect_labels_clear(tab)
 }
 
@@ -152,7 +153,7 @@ test "at every size, each label is clear of the outline and the house, and in li
   tab.set_reduced_motion(true)
   tab.click("Six Paces")
   for cord in "D E F G H I 4 5 6 7 8 9 D E F G H I 4 5 6 7 8 9".words() {
-    play(tab, cord)
+    play_with_tassels(tab, cord)
     expect_labels_clear(tab)
     walls = tab.bounding_box(css(".plan-inside .outer-wall"))
     labels = tab.bounding_boxes(css(".plan-inside .ruler:not(.gone)"))

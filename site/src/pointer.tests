@@ -1,5 +1,7 @@
 import test_tabs { css, open_blank_tab, open_tab, role, wait }
-import ./reading { click, drag, mover_on, paces_to, piece_on, play, point_at, point_of }
+import ./testing/hands { click, drag, point_at }
+import ./testing/playing { play_with_tassels }
+import ./testing/reading { mover_on, paces_to, piece_on, point_of }
 
 with test_tabs
 
@@ -36,7 +38,7 @@ test "a click on a piece pushes it only if the mover is beside it" {
 
 test "a drag through the outer wall isn't taken for a click" {
   tab = open_tab("/")
-  play(tab, "ssee nn een")
+  play_with_tassels(tab, "ssee nn een")
   point_at(tab, "inside", "D1")
   tab.pointer_down()
   tab.point_at(css(".plan-inside .contents"), 140.0, -20.0)
@@ -49,7 +51,7 @@ test "a drag never pushes a piece any way but toward the pointer, wherever that 
   set_time_limit(3m)
   side = each("inside", "outside")
   tab = open_tab("/")
-  play(tab, "e")
+  play_with_tassels(tab, "e")
   (x, y) = point_of(tab, side, "D3")
 
   // In paces. To the north, these end in the house, just beyond its wall, and off the sheet.
@@ -75,7 +77,7 @@ test "a drag never pushes a piece any way but toward the pointer, wherever that 
 
 test "a piece that's held when the game starts over is let go" {
   tab = open_tab("/")
-  play(tab, "ee G")
+  play_with_tassels(tab, "ee G")
   point_at(tab, "inside", "E3")
   tab.pointer_down()
   tab.press("r")
@@ -92,7 +94,7 @@ test "a press that began before the game was replaced does nothing to the new on
   // A click on the piano, a drag of it, and a click on the floor.
   for (from, to) in [("E3", "E3"), ("E3", "E5"), ("B6", "B6")] {
     tab = open_tab("/", browser: "{from} to {to}")
-    play(tab, "ee G e")
+    play_with_tassels(tab, "ee G e")
     tab.press("z")
     point_at(tab, "outside", from)
     tab.pointer_down()

@@ -1,13 +1,13 @@
 // Double clicks and double taps.
-import test_tabs { BoundingBox, BrowserTab, css, open_tab, role, wait }
-import ./blueprint { mine }
-import ./board { open_phone }
-import ./reading { mover_on, piece_on, play, press }
-import ./sending { address_in, copy_link, par_on }
+import test_tabs { BrowserTab, css, open_tab, role, wait }
 import ./shelf { Entry }
-import ./shelf_dialog { listed }
-import ./visits { all_saved, heading }
-import ./workshop { begin_mine, tiles_on, use }
+import ./testing/drafting { begin_mine, use }
+import ./testing/hands { aim_at, middle_of, open_phone }
+import ./testing/own_houses { address_in, copy_link, listed }
+import ./testing/playing { play_with_keys, play_with_tassels }
+import ./testing/reading { heading, mover_on, par_on, piece_on, tiles_on }
+import ./testing/samples { mine }
+import ./testing/stored { all_saved }
 
 with test_tabs
 
@@ -26,23 +26,6 @@ fn spot_on(tab: BrowserTab, target: Str, along: F64 = 0.5) -> (F64, F64) {
   tab.hover(target)
   box = tab.bounding_box(target)
   (box.x + along * box.width, box.y + box.height / 2.0)
-}
-
-pub fn middle_of(box: BoundingBox) -> (F64, F64) {
-  (box.x + box.width / 2.0, box.y + box.height / 2.0)
-}
-
-// A step has to name something that isn't behind a dialog.
-fn front_of(tab: BrowserTab) -> Text {
-  [".page > dialog[open]", "dialog[open]"].map(it => css(it)).first_where(it => tab.count(it) > 0)
-    else css("html")
-}
-
-// What's in front, and where a point of the window is in it.
-pub fn aim_at(tab: BrowserTab, spot: (F64, F64)) -> (Text, F64, F64) {
-  front = front_of(tab)
-  box = tab.bounding_box(front)
-  (front, spot.0 - box.x, spot.1 - box.y)
 }
 
 // Presses whatever is at a point of the window, 130 ms apart.
@@ -70,7 +53,7 @@ fn press_twice(tab: BrowserTab, hand: Hand, target: Str, along: F64 = 0.5) {
 fn finish_mine(tab: BrowserTab) {
   begin_mine(tab)
   tab.click("Try it")
-  play(tab, "ee G ee G")
+  play_with_tassels(tab, "ee G ee G")
 }
 
 test "case 1: a double click on Keep building or Done paints nothing" {
@@ -95,7 +78,7 @@ test "case 2: a double click or tap on a draft's row keeps its plan, its par and
   tab = open_for(hand)
   finish_mine(tab)
   tab.click("Start over")
-  play(tab, "ee G")
+  play_with_tassels(tab, "ee G")
   for button in ["The Missing Library", "My houses"] { tab.click(button) }
   press_twice(tab, hand, "Open Mine", along: 0.75)
   expect tiles_on(tab, "C6") == "music" and par_on(tab) == "par 2"
@@ -105,7 +88,7 @@ test "case 2: a double click or tap on a draft's row keeps its plan, its par and
 
 test "case 3: a double click on Copy it as it stands makes one draft, with nothing to undo" {
   tab = open_for(:mouse)
-  play(tab, "ee")
+  play_with_tassels(tab, "ee")
   tab.click("My houses")
   press_twice(tab, :mouse, "Copy it as it stands")
   expect tiles_on(tab, "D5") == "music" and tab.is_disabled("Undo")
@@ -114,7 +97,7 @@ test "case 3: a double click on Copy it as it stands makes one draft, with nothi
 
 test "case 3: a double click on Show me lets the showing run to its end" {
   tab = open_for(:mouse)
-  play(tab, "ee")
+  play_with_tassels(tab, "ee")
   tab.click("Hint")
   press_twice(tab, :mouse, "Show me")
   wait(5s)
@@ -129,7 +112,11 @@ fn set_scene(tab: BrowserTab, steps: [Text]) {
   tab.store(:local, "missing-rooms-own-1", entry.encode(), is_heard: false)
   tab.reload()
   for step in steps {
-    if step.strip_prefix("play ") is some(list) { press(tab, list) } else { tab.click(step) }
+    if step.strip_prefix("play ") is some(list) {
+      play_with_keys(tab, list)
+    } else {
+      tab.click(step)
+    }
   }
 
   wait(1s)
@@ -221,7 +208,7 @@ test "quick presses on a tassel, on Undo and on the plan count each time" {
   expect heading(tab)[1] == "0 pulls"
 
   // The first of these takes the card away.
-  play(tab, "ee G ee G")
+  play_with_tassels(tab, "ee G ee G")
   press_at(tab, hand, spot_on(tab, "Undo"), 2)
   expect mover_on(tab, "outside") == "E3"
 

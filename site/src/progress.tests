@@ -1,6 +1,6 @@
 import random
 import test_tabs { BrowserTab, css, open_blank_tab }
-import ./reading { play }
+import ./testing/playing { play_with_tassels }
 
 with test_tabs
 
@@ -59,7 +59,7 @@ test "a record that has no scores to be read is reported, and new ones are kept"
   set_time_limit(3m)
   tab = open_with_scores(each("", "[]", `{"fewest_pulls":{"sofa":4`, `{"fewest_pulls":[4]}`))
   expect tab.is_visible(unreadable) and tab.count(css(".cottage.lit")) == 0
-  play(tab, "ee G ee G")
+  play_with_tassels(tab, "ee G ee G")
   tab.reload()
   expect tab.is_visible("The Narrow Door, finished in 2 pulls") and not tab.is_visible(unreadable)
 }

@@ -1,19 +1,13 @@
 // Games outlast a reload.
-import test_tabs { BrowserTab, css, open_tab, role, wait }
-import ./reading { mover_on, piece_on, play }
+import test_tabs { css, open_tab, role }
+import ./testing/playing { play_with_tassels, show }
+import ./testing/reading { mover_on, piece_on, pulls_on }
 
 with test_tabs
 
-fn pulls_on(tab: BrowserTab) -> Text { tab.texts(css(".pulls strong")).join(" ") }
-
-fn show(tab: BrowserTab, time: Duration) {
-  for button in ["Hint", "Show me"] { tab.click(button) }
-  wait(time)
-}
-
 test "a game comes back, with its Undo and its Redo, and is scored when it's finished" {
   tab = open_tab("/")
-  play(tab, "ee G e")
+  play_with_tassels(tab, "ee G e")
   tab.reload()
   expect tab.is_visible("Restore column G") and pulls_on(tab) == "1 pull"
   expect piece_on(tab, "inside", "piano") == "F3 H3 F4 H4" and mover_on(tab, "inside") == "E3"
@@ -22,7 +16,7 @@ test "a game comes back, with its Undo and its Redo, and is scored when it's fin
 
   tab.reload()
   tab.click("Redo")
-  play(tab, "e G")
+  play_with_tassels(tab, "e G")
   expect tab.is_visible("The Narrow Door, finished in 2 pulls") and tab.count(role(:alert)) == 0
 }
 
@@ -30,7 +24,7 @@ test "a house that isn't open comes back, with a plain walk in a tucked strip" {
   set_time_limit(2m)
   tab = open_tab("/")
   tab.click("The Trunk in the Wall")
-  play(tab, "ssssss eeeeeee s 9 ssss wwwwwwww nnnn eeee w")
+  play_with_tassels(tab, "ssssss eeeeeee s 9 ssss wwwwwwww nnnn eeee w")
   tab.click("The Narrow Door")
   tab.reload()
   tab.click("The Trunk in the Wall")
@@ -41,16 +35,16 @@ test "a house that isn't open comes back, with a plain walk in a tucked strip" {
 
 test "a reload in a showing gives the player's own game, and one that's taken over isn't scored" {
   tab = open_tab("/")
-  play(tab, "ee G")
+  play_with_tassels(tab, "ee G")
   show(tab, 1s)
   tab.reload()
   expect piece_on(tab, "inside", "piano") == "E3 F3 E4 F4"
   expect tab.is_visible("Restore column G") and pulls_on(tab) == "1 pull"
 
   show(tab, 5s)
-  play(tab, "G")
+  play_with_tassels(tab, "G")
   tab.reload()
-  play(tab, "G")
+  play_with_tassels(tab, "G")
   expect tab.is_visible("That was with help, so it isn't scored.")
   expect tab.count(css(".cottage.lit")) == 0
 }
@@ -64,22 +58,22 @@ test "a showing that Redo or Undo reaches after a reload isn't scored" {
   tab.click("Start over")
   tab.reload()
   tab.click("Undo")
-  play(tab, "G G")
+  play_with_tassels(tab, "G G")
   expect pulls_on(tab) == "4 pulls" and tab.count(css(".cottage.lit")) == 0
 }
 
 test "a browser that refuses to save says so, and the game goes on in every house" {
   tab = open_tab("/")
   tab.set_storage_full(true)
-  play(tab, "ee G")
+  play_with_tassels(tab, "ee G")
   expect tab.texts(role(:alert)) == ["Your progress couldn't be saved. You can play on."]
   for title in ["Six Paces", "The Narrow Door"] { tab.click(title) }
-  play(tab, "ee G")
+  play_with_tassels(tab, "ee G")
   expect tab.is_visible("The Narrow Door, finished in 2 pulls") and tab.count(role(:alert)) == 1
 
   // Once there's room again, the next move saves the game, and the score that was refused.
   tab.set_storage_full(false)
-  play(tab, "w")
+  play_with_tassels(tab, "w")
   expect tab.count(role(:alert)) == 0
   tab.reload()
   expect tab.is_visible("The Narrow Door, finished in 2 pulls") and mover_on(tab, "inside") == "E3"
@@ -87,9 +81,9 @@ test "a browser that refuses to save says so, and the game goes on in every hous
 
 test "two tabs keep a game each, in different houses" {
   (first, second) = (open_tab("/"), open_tab("/"))
-  play(first, "ee G")
+  play_with_tassels(first, "ee G")
   second.click("The Missing Library")
-  play(second, "wss 5")
+  play_with_tassels(second, "wss 5")
 
   third = open_tab("/")
   expect third.is_visible("Restore row 5") and pulls_on(third) == "1 pull"
@@ -99,12 +93,12 @@ test "two tabs keep a game each, in different houses" {
 
 test "a house comes back as the last tab to play left it, and no other screen changes" {
   (first, second) = (open_tab("/"), open_tab("/"))
-  play(first, "ee G")
-  play(second, "ss")
+  play_with_tassels(first, "ee G")
+  play_with_tassels(second, "ss")
   expect mover_on(first, "inside") == "D3" and pulls_on(first) == "1 pull"
   expect mover_on(open_tab("/"), "inside") == "B5"
 
-  play(first, "e")
+  play_with_tassels(first, "e")
   expect mover_on(second, "inside") == "B5" and pulls_on(second) == "0 pulls"
   for title in ["Six Paces", "The Narrow Door"] { second.click(title) }
   expect mover_on(second, "inside") == "E3" and pulls_on(second) == "1 pull"
@@ -112,7 +106,7 @@ test "a house comes back as the last tab to play left it, and no other screen ch
 
 test "a tab that only looks, watches or is refused saves nothing over another's game" {
   (player, onlooker) = (open_tab("/"), open_tab("/"))
-  play(player, "ee G e")
+  play_with_tassels(player, "ee G e")
   saved = player.stored(:local, "missing-rooms-game-narrow-door")
   expect saved is not none
 
@@ -131,7 +125,7 @@ test "a move leaves the saved scores alone, even ones that this tab hasn't heard
   tab = open_tab("/")
   scores = `{ "fewest_pulls": { "sofa": 4 } }`
   tab.store(:local, "missing-rooms", scores, is_heard: false)
-  play(tab, "ee G e")
+  play_with_tassels(tab, "ee G e")
   for key in ["z", "y", "r"] { tab.press(key) }
   expect tab.stored(:local, "missing-rooms") == scores
 }
@@ -149,9 +143,9 @@ test "a saved game that's unreadable or breaks a rule is dropped, and all else s
 
   tab = open_tab("/")
   tab.click("Six Paces")
-  play(tab, "D")
+  play_with_tassels(tab, "D")
   tab.click("The Narrow Door")
-  play(tab, "ee G ee G")
+  play_with_tassels(tab, "ee G ee G")
   saved = tab.stored(:local, "missing-rooms-game-narrow-door") else panic("nothing was saved")
   tab.store(:local, "missing-rooms-game-narrow-door", saved.replace(from, to))
 

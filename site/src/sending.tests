@@ -1,36 +1,12 @@
 // Trying a draft and sending it, with the cases of the ticket that asked for them.
 import test_tabs { BrowserTab, css, open_tab, role, wait }
-import ./board { choose_by_keys, open_phone, press_all, tab_to, touch }
-import ./reading { mover_on, piece_on, play, press }
-import ./shelf_dialog { listed, remove_row }
-import ./visits { heading, show }
-import ./workshop { open_mine, said, tiles_on, use }
+import ./testing/drafting { choose_by_keys, finished_mine, open_mine, use }
+import ./testing/hands { open_phone, press_all, tab_to, touch }
+import ./testing/own_houses { address_in, copy_link, listed, remove_row }
+import ./testing/playing { play_with_keys, play_with_tassels, show }
+import ./testing/reading { heading, mover_on, par_on, piece_on, said, tiles_on }
 
 with test_tabs
-
-// The whole link, which has to be both copied and shown.
-pub fn copy_link(tab: BrowserTab) -> Text {
-  tab.click("Copy link")
-  link = tab.value("Link")
-  expect tab.copied() == link and tab.has_text(role(:dialog), "It's copied.")
-  tab.click("Done")
-  link
-}
-
-pub fn address_in(link: Str) -> Text {
-  (page, some(house)) = link.cut('#') else panic("the link holds no house")
-  expect page.starts_with("http") and page.ends_with("/")
-  "/#{house}"
-}
-
-pub fn par_on(tab: BrowserTab) -> Text { tab.texts(css(".pulls small")).join(" ") }
-
-pub fn finished_mine() -> BrowserTab {
-  tab = open_mine()
-  tab.click("Try it")
-  play(tab, "ee G ee G")
-  tab
-}
 
 test "cases 1 to 3: a draft is tried, sent, bettered, changed and sent again" {
   set_time_limit(3m)
@@ -38,15 +14,15 @@ test "cases 1 to 3: a draft is tried, sent, bettered, changed and sent again" {
   expect tab.is_disabled("Copy link")
   tab.click("Try it")
   expect tab.is_disabled("Copy link")
-  play(tab, "ee G G G ee G")
+  play_with_tassels(tab, "ee G G G ee G")
   expect par_on(tab) == "par 4" and tab.is_visible("4 pulls. That's the par.")
   of_four = address_in(copy_link(tab))
   tab.click("Start over")
-  play(tab, "ee G G")
+  play_with_tassels(tab, "ee G G")
   tab.click("Undo")
-  play(tab, "ee")
+  play_with_tassels(tab, "ee")
   tab.reload()
-  play(tab, "G")
+  play_with_tassels(tab, "G")
   expect par_on(tab) == "par 2"
 
   other = open_tab(address_in(copy_link(tab)), browser: "other")
@@ -58,14 +34,14 @@ test "cases 1 to 3: a draft is tried, sent, bettered, changed and sent again" {
 
   // Case 2.
   other.click("Start over")
-  play(other, "ee G")
+  play_with_tassels(other, "ee G")
   other.click("The Narrow Door")
   expect heading(other) == ["The Narrow Door", "0 pulls", "par 2"]
   other.reload()
   expect heading(other) == ["The Narrow Door", "0 pulls", "par 2"]
   other.visit(of_four)
   expect heading(other) == ["Mine", "1 pull", "par 2"] and other.is_visible("Restore column G")
-  play(other, "ee G")
+  play_with_tassels(other, "ee G")
   expect listed(other) == ["Mine", "Sent to me, par 2, finished in 2 pulls"]
   expect other.count(css(".cottage.lit")) == 0
 
@@ -78,7 +54,7 @@ test "cases 1 to 3: a draft is tried, sent, bettered, changed and sent again" {
   tab.click("Undo")
   expect tiles_on(tab, "G3 G4") == "wall wall" and par_on(tab) == "par 2"
   for button in ["Redo", "Try it"] { tab.click(button) }
-  play(tab, "eeeee")
+  play_with_tassels(tab, "eeeee")
   expect par_on(tab) == "par 0"
   other.visit(address_in(copy_link(tab)))
   expect listed(other)
@@ -105,9 +81,9 @@ test "case 5: a solution goes back further than Undo does after a reload" {
   tab = open_mine()
   tab.set_reduced_motion(true)
   tab.click("Try it")
-  press(tab, "G ".repeat(150))
+  play_with_keys(tab, "G ".repeat(150))
   tab.reload()
-  press(tab, "ee G ee G")
+  play_with_keys(tab, "ee G ee G")
   expect par_on(tab) == "par 152"
 
   other = open_tab("/", browser: "other")
@@ -123,7 +99,7 @@ test "case 5: a solution has no idle walking" {
   tab = open_mine()
   tab.set_reduced_motion(true)
   tab.click("Try it")
-  press(tab, "ns".repeat(300) + " ee G ee G")
+  play_with_keys(tab, "ns".repeat(300) + " ee G ee G")
   expect par_on(tab) == "par 2" and copy_link(tab).size < 1000
   show(tab, 0s)
   for _ in 0..35 {
@@ -201,9 +177,9 @@ test "a finish that beats a sent house's par is a score, and its link keeps the 
   set_time_limit(2m)
   tab = open_mine()
   tab.click("Try it")
-  play(tab, "ee G G G ee G")
+  play_with_tassels(tab, "ee G G G ee G")
   other = open_tab(address_in(copy_link(tab)), browser: "other")
-  play(other, "ee G ee G")
+  play_with_tassels(other, "ee G ee G")
   expect other.is_visible("2 pulls, which beats the par of 4!")
   expect listed(other) == ["Mine", "Sent to me, par 4, finished in 2 pulls"]
   third = open_tab(address_in(copy_link(other)), browser: "third")

@@ -1,19 +1,4 @@
-import ./blueprint { mine }
-import ./design { narrow_door }
-import ./samples { cell }
-import ./solution { moves_of }
-
-// Mine, with a doorway at G3 and G4 that the piano goes straight through.
-pub fn wide_open() -> Blueprint {
-  var design = narrow_door()
-  for square in ["G3", "G4"] {
-    design.paint(cell(square), :floor(:hall)) catch _ {}
-  }
-
-  var blueprint = Blueprint("Mine", "", design)
-  blueprint.offer(moves_of("eeeee"))
-  blueprint
-}
+import ./testing/samples { mine, moves_of, wide_open }
 
 fn Shelf.blueprint(self, id: Str) -> Blueprint? { @entries.get(id)?.blueprint }
 

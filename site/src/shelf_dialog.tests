@@ -1,37 +1,11 @@
-import test_tabs { BrowserTab, css, open_tab, role, wait }
-import ./blueprint { Blueprint, mine }
-import ./reading { play }
-import ./shelf { Entry, wide_open }
-import ./visits { all_saved, heading, house_keys, link_for }
+import test_tabs { open_tab, role }
+import ./testing/own_houses { link_for, listed, open_row, remove_row }
+import ./testing/playing { play_with_tassels }
+import ./testing/reading { heading }
+import ./testing/samples { mine, wide_open }
+import ./testing/stored { all_saved, house_keys, store_drafts }
 
 with test_tabs
-
-// Each house's title and summary. It leaves the list closed.
-pub fn listed(tab: BrowserTab) -> List<Text> {
-  tab.click("My houses")
-  rows = tab.texts(css(".shelf li b, .shelf li small"))
-  tab.click("Close")
-  rows
-}
-
-pub fn open_row(tab: BrowserTab, number: Int) {
-  tab.click("My houses")
-  tab.click(css(".shelf li:nth-child({number}) .plain"))
-}
-
-pub fn remove_row(tab: BrowserTab, number: Int, answer: Str = "Remove") {
-  tab.click("My houses")
-  tab.click(css(".shelf li:nth-child({number}) .icon"))
-  tab.click(answer)
-  tab.click("Close")
-}
-
-pub fn store_drafts(tab: BrowserTab, count: Int) {
-  for number in 0..count {
-    entry = Entry { number, is_sent: false, blueprint: mine("") }
-    tab.store(:local, "missing-rooms-own-{number}", entry.encode(), is_heard: false)
-  }
-}
 
 test "My houses begins empty, and lists sent houses in the order that they came" {
   tab = open_tab("/")
@@ -40,7 +14,7 @@ test "My houses begins empty, and lists sent houses in the order that they came"
   tab.click("Close")
 
   tab.visit(link_for(mine("ee G ee G")))
-  play(tab, "G G ee G ee G")
+  play_with_tassels(tab, "G G ee G ee G")
   tab.visit(link_for(wide_open()))
   expect listed(tab)
     == ["Mine", "Sent to me, par 2, finished in 4 pulls", "Mine", "Sent to me, par 0"]
@@ -50,12 +24,12 @@ test "My houses begins empty, and lists sent houses in the order that they came"
 
 test "removing a house asks first, takes its game and score, and leaves all else as it was" {
   tab = open_tab("/")
-  play(tab, "ee G ee G")
+  play_with_tassels(tab, "ee G ee G")
   tab.visit(link_for(mine("ee G ee G")))
-  play(tab, "ee G ee G")
+  play_with_tassels(tab, "ee G ee G")
   before = all_saved(tab)
   tab.visit(link_for(wide_open()))
-  play(tab, "eeeee")
+  play_with_tassels(tab, "eeeee")
   open_row(tab, 1)
 
   remove_row(tab, 2, answer: "Keep it")
@@ -70,7 +44,7 @@ test "removing a house asks first, takes its game and score, and leaves all else
 test "a house that's removed while it's open gives way to the first, in every tab, for good" {
   tab = open_tab(link_for(mine("ee G ee G")))
   other = open_tab("/")
-  play(other, "ee G ee")
+  play_with_tassels(other, "ee G ee")
   remove_row(tab, 1)
   expect tab.count(role(:alert)) == 0
   expect other.has_text(role(:alert), "The house that was open has been removed.")
@@ -83,9 +57,9 @@ test "a house that's removed while it's open gives way to the first, in every ta
 
 test "a move doesn't bring back a house whose removal this tab hasn't heard of" {
   tab = open_tab(link_for(mine("ee G ee G")))
-  play(tab, "ee G ee")
+  play_with_tassels(tab, "ee G ee")
   for key in tab.stored_keys(:local) { tab.store(:local, key, none, is_heard: false) }
-  play(tab, "G")
+  play_with_tassels(tab, "G")
   expect tab.stored_keys(:local) == [] and listed(tab) == []
 }
 
@@ -114,7 +88,7 @@ test "with 50 houses, Edit a copy is refused, and the sent house stays open with
   tab = open_tab("/")
   store_drafts(tab, 49)
   tab.visit(link_for(mine("ee G ee G")))
-  play(tab, "ee G")
+  play_with_tassels(tab, "ee G")
   tab.click("Edit a copy")
   expect tab.has_text(role(:alert), "My houses is full, at 50. Remove one to make a new draft.")
   expect heading(tab) == ["Mine", "1 pull", "par 2"] and tab.is_visible("Restore column G")

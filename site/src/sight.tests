@@ -2,12 +2,14 @@
 // test's click scrolls to its target.
 import random
 import test_tabs { BoundingBox, BrowserTab, css, open_tab, role, wait }
-import ./blueprint { mine }
-import ./reading { encloses, point_at, press, press_key }
-import ./shelf_dialog { store_drafts }
 import ./street { puzzles }
-import ./visits { link_for }
-import ./workshop { use }
+import ./testing/drafting { use }
+import ./testing/hands { point_at }
+import ./testing/own_houses { link_for }
+import ./testing/playing { move_with_keys, play_with_keys }
+import ./testing/reading { encloses }
+import ./testing/samples { mine }
+import ./testing/stored { store_drafts }
 
 with test_tabs
 
@@ -43,7 +45,7 @@ fn Screen.shows_controls(self) -> Bool {
 
 test "a small laptop shows both plans, the tassels, a refusal and Undo" {
   screen = open_screen(1280, 580, "The Narrow Door")
-  press(screen.tab, "ee G e G")
+  play_with_keys(screen.tab, "ee G e G")
   expect screen.tab.texts(role(:status))
     == ["You can't restore column G. It would cut the piano at F3 in two."]
   expect screen.shows(".sheet, .cord") and screen.shows_controls()
@@ -62,7 +64,7 @@ test "a phone shows the ringed trunk while it's tucked away, and why" {
 
 test "a phone shows the mover on the garden path" {
   screen = open_screen(390, 700, "The Garden Window")
-  press(screen.tab, "sssw")
+  play_with_keys(screen.tab, "sssw")
   expect screen.tab.texts(role(:status)) == ["You're in the garden."]
   expect screen.shows(".plan-outside .mover") and screen.shows_controls()
 }
@@ -77,7 +79,7 @@ test "a laptop shows the whole game in every house, and a long sentence moves no
   }
 
   sheets = screen.tab.bounding_boxes(css(".sheet"))
-  press(screen.tab, "n 1 wn eeeeeeeeeeeee sw 1 I D wwwwww B")
+  play_with_keys(screen.tab, "n 1 wn eeeeeeeeeeeee sw 1 I D wwwwww B")
   expect screen.tab.count(css(".plan-outside .culprit")) == 3
   expect screen.shows(".sheet, .cord") and screen.shows_controls()
   expect screen.tab.bounding_boxes(css(".sheet")) == sheets
@@ -99,7 +101,7 @@ test "a phone shows the ringed pieces, or else the mover, after every move" {
   screen = open_screen(width, height, puzzle.title)
   var rng = random.new(u64(index))
   for move in puzzle.moves() {
-    press_key(screen.tab, move)
+    move_with_keys(screen.tab, move)
     expect screen.shows_what_matters()
   }
 
@@ -122,7 +124,7 @@ test "a phone follows the mover through a showing, and a return to the house" {
   }
 
   screen.tab.press("r")
-  press(screen.tab, "sssw")
+  play_with_keys(screen.tab, "sssw")
   for title in ["Six Paces", "The Garden Window"] {
     screen.tab.click(title)
     expect screen.shows_what_matters()
@@ -134,7 +136,7 @@ test "a phone stays where the player has scrolled it, for as long as the mover s
   for distance in [0.0, 1000.0] {
     screen.tab.scroll_by(css(".notice"), 0.0, distance)
     before = screen.tab.bounding_box(css(".plans"))
-    press(screen.tab, "e G s G")
+    play_with_keys(screen.tab, "e G s G")
     expect screen.tab.bounding_box(css(".plans")) == before
   }
 }
@@ -145,7 +147,7 @@ test "a phone doesn't scroll under a piece that's held, and catches up once it's
   before = screen.tab.bounding_box(css(".plans"))
   screen.tab.pointer_down()
   point_at(screen.tab, "inside", "D4")
-  press(screen.tab, "ssssssss")
+  play_with_keys(screen.tab, "ssssssss")
   expect screen.tab.texts(role(:status)) == ["You're in the garden."]
   expect screen.tab.bounding_box(css(".plans")) == before
   screen.tab.pointer_up()
@@ -154,12 +156,12 @@ test "a phone doesn't scroll under a piece that's held, and catches up once it's
 
 test "nor does the finishing card scroll a phone until the piece is let go" {
   screen = open_screen(390, 700, "The Missing Library")
-  press(screen.tab, "wss 5 8 ss 6 nnnnwssss 8 6")
+  play_with_keys(screen.tab, "wss 5 8 ss 6 nnnnwssss 8 6")
   screen.tab.scroll_by(css(".notice"), 0.0, 1000.0)
   point_at(screen.tab, "outside", "B10")
   before = screen.tab.bounding_box(css(".plans"))
   screen.tab.pointer_down()
-  press(screen.tab, "5")
+  play_with_keys(screen.tab, "5")
   expect screen.tab.bounding_box(css(".plans")) == before
   screen.tab.point_at(css(".plan-outside .contents"), -60.0, 380.0)
   screen.tab.pointer_up()
@@ -179,7 +181,7 @@ test "a warning about saved progress is in view, and pushes nothing out of it" {
 
 test "a phone shows the mover after a reload, wherever the page had been scrolled to" {
   screen = open_screen(390, 700, "The Garden Window")
-  press(screen.tab, "sssw")
+  play_with_keys(screen.tab, "sssw")
   for distance in [-300.0, -1000.0] {
     screen.tab.scroll_by(css(".notice"), 0.0, distance)
     expect not screen.shows(".plan-outside .mover")
@@ -215,7 +217,7 @@ test "a full list shows its buttons, and why a game can't be copied, on a laptop
   tab = screen.tab
   store_drafts(tab, 50)
   tab.reload()
-  press(tab, "ee G e ssssss e ssss")
+  play_with_keys(tab, "ee G e ssssss e ssss")
   for button in ["My houses", "Copy the open house", "Copy it as it stands"] { tab.click(button) }
 
   list = tab.bounding_box(role(:dialog))

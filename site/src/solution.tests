@@ -1,6 +1,5 @@
 import ./street { puzzles }
-
-pub fn moves_of(list: Str) -> List<Move> { moves.parse(list) else panic("can't read {list}") }
+import ./testing/samples { moves_of }
 
 fn solves_first(list: Str) -> Bool { solves(puzzles[0].house(), moves_of(list)) }
 

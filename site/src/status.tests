@@ -1,14 +1,13 @@
 // How a count of pulls is written.
 import test_tabs { css, open_tab }
-import ./blueprint { mine }
 import ./flaws { start_of }
-import ./reading { play }
 import ./shelf { Entry }
-import ./shelf_dialog { listed, open_row }
-import ./solution { moves_of }
 import ./street { puzzles }
+import ./testing/own_houses { listed, open_row }
+import ./testing/playing { play_with_tassels }
+import ./testing/reading { heading }
+import ./testing/samples { mine, moves_of }
 import ./timeline { Timeline }
-import ./visits { heading }
 
 with test_tabs
 
@@ -25,7 +24,7 @@ test "case 8: the heading, the card and the house's button all say 1,102 pulls" 
   tab = open_tab("/")
   tab.store(:local, "missing-rooms-game-narrow-door", long_game(Timeline(puzzles[0].house())))
   tab.reload()
-  play(tab, "ee G ee G")
+  play_with_tassels(tab, "ee G ee G")
   expect heading(tab) == ["The Narrow Door", "1,102 pulls", "par 2"]
   expect tab.texts(css(".finish p")) == ["1,102 pulls. It can be done in 2."]
   expect tab.name_of(css(".cottage.lit")) == "The Narrow Door, finished in 1,102 pulls"
@@ -38,6 +37,6 @@ test "My houses writes a score as the heading does" {
   tab.store(:local, "missing-rooms-own-1", entry.encode())
   tab.store(:local, "missing-rooms-game-own-1", long_game(Timeline(start)))
   open_row(tab, 1)
-  play(tab, "ee G ee G")
+  play_with_tassels(tab, "ee G ee G")
   expect listed(tab) == ["Mine", "Sent to me, par 2, finished in 1,102 pulls"]
 }

@@ -1,4 +1,4 @@
-import ./samples
+import ./testing/samples
 
 test "every house is finished by its solution's last move, and not before" {
   for puzzle in puzzles {

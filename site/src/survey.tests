@@ -6,8 +6,8 @@ import ./furniture { Piece }
 import ./grid { Axis, Cell, Strip }
 import ./house { Bump, House, Snag }
 import ./moves { Move }
-import ./reading
-import ./samples
+import ./testing/playing { move_with_tassel }
+import ./testing/samples
 
 // These are in a plan's units, of which a pace has 40, from the corner of the full house.
 data Edges { west: Int, north: Int, east: Int, south: Int }
@@ -135,7 +135,7 @@ pub fn begin(tab: BrowserTab, title: Str, house: House) {
 // Makes a move on the page and in `house`, and compares them. Returns the pieces that stopped it.
 pub fn make(tab: BrowserTab, edit house: House, move: Move) -> ignorable List<Int> {
   var culprits = List<Int>(), is_refused = false
-  reading.make(tab, move)
+  move_with_tassel(tab, move)
   samples.make(edit house, move) catch refusal {
     is_refused = true
     match refusal {

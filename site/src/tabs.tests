@@ -1,14 +1,16 @@
 // One draft in several tabs.
 import random
-import test_tabs { BrowserTab, css, open_tab, role }
-import ./blueprint { Blueprint, mine }
-import ./reading { point_at, press }
-import ./sending { address_in, copy_link, par_on }
-import ./shelf { Entry, wide_open }
-import ./shelf_dialog { listed, open_row, remove_row }
-import ./visits { heading, house_keys }
-import ./workshop { open_mine, said, tiles_on, use }
+import test_tabs { BrowserTab, open_tab, role }
+import ./blueprint { Blueprint }
 import ./parcel
+import ./shelf { Entry }
+import ./testing/drafting { open_mine, use }
+import ./testing/hands { point_at }
+import ./testing/own_houses { address_in, copy_link, listed, open_row, remove_row }
+import ./testing/playing { play_with_keys }
+import ./testing/reading { card_on, heading, par_on, said, tiles_on }
+import ./testing/samples { mine, wide_open }
+import ./testing/stored { house_keys }
 
 with test_tabs
 
@@ -25,7 +27,7 @@ fn elsewhere(steps: fn(BrowserTab)) {
 fn finish_it(tab: BrowserTab, list: Str = "ee G ee G") {
   tab.click("Try it")
   if tab.is_enabled("Start over") { tab.click("Start over") }
-  press(tab, list)
+  play_with_keys(tab, list)
 }
 
 // The title and the par that this tab's link has in another browser.
@@ -84,7 +86,7 @@ test "case 6: a finish sets a par that another tab has cleared" {
   })
 
   tab.click("Play it again")
-  press(tab, "ee G ee G")
+  play_with_keys(tab, "ee G ee G")
   expect tab.is_visible("2 pulls. That's the par.") and listed(tab) == ["Mine", "Draft, par 2"]
   tab.reload()
   expect sent_by(tab) == ["Mine", "par 2"]
@@ -95,12 +97,12 @@ test "a longer finish neither replaces nor sends in place of another tab's par" 
   tab = open_mine()
   tab.click("Try it")
   elsewhere(second => {
-    press(second, "ee G ee G")
+    play_with_keys(second, "ee G ee G")
     second.click("Edit")
     second.type("Title", "Yours")
   })
 
-  press(tab, "ee G G G ee G")
+  play_with_keys(tab, "ee G G G ee G")
   expect tab.is_visible("4 pulls. The par stays at 2.") and sent_by(tab) == ["Yours", "par 2"]
 }
 
@@ -298,8 +300,6 @@ fn par_text(par: Int?) -> Text {
   if par is some(pulls) { "par {pulls}" } else { "no par yet" }
 }
 
-fn card_on(tab: BrowserTab) -> Text { tab.texts(css(".finish p")).join(" ") }
-
 fn link_from(tab: BrowserTab) -> Blueprint? {
   parcel.unpack(try address_in(copy_link(tab)).strip_prefix("/#house="))
 }
@@ -325,7 +325,7 @@ test "whatever par a trial began with, its finish is judged by the one that's sa
       finish_it(tab, list: "G ".repeat(pulls - 2) + "ee G ee")
       save_elsewhere(tab, mine(later), is_heard)
       if is_heard { expect_par(tab, mine(later).par()) }
-      press(tab, "G")
+      play_with_keys(tab, "G")
       par = min(pulls, mine(later).par() else pulls)
       expect card_on(tab)
         == if par == pulls {
@@ -388,7 +388,7 @@ test "a trial of a plan that another tab has changed keeps its own par, and send
     use(second, "Wall", "B6")
   })
 
-  press(tab, "ee G ee G")
+  play_with_keys(tab, "ee G ee G")
   expect tab.texts(role(:alert))
     == ["This draft has been changed in another tab, so this trial isn't saved."]
   expect par_on(tab) == "par 2" and listed(tab) == ["Mine", "Draft, no par yet"]
@@ -403,7 +403,7 @@ test "a draft that another tab removes while it's being built gives way to the f
   remove_row(open_tab("/"), 1)
   expect heading(tab) == ["The Narrow Door", "0 pulls", "par 2"]
   expect tab.has_text(role(:alert), "The house that was open has been removed.")
-  press(tab, "e")
+  play_with_keys(tab, "e")
   tab.reload()
   expect listed(tab) == []
 }

@@ -1,31 +1,6 @@
 import extra/undo { History }
-import ./samples { strip }
 import ./street { puzzles }
-
-// These are done in the first house, where the mover starts due west of the piano.
-pub type Doing = east | west | pull | undo | redo | start_over | begin_showing | show | leave
-
-pub fn perform(edit timeline: Timeline, doing: Doing) {
-  match doing {
-    :east | :west | :pull => _ = timeline.make(move_for(doing)) catch _ {}
-    :undo => if timeline.can_undo() { timeline.undo() }
-    :redo => if timeline.can_redo() { timeline.redo() }
-    :start_over => timeline.start_over()
-    :begin_showing => timeline.begin_showing()
-    :show => if timeline.current().is_showing {
-      _ = timeline.show(move_for(:east)) catch _ {}
-    }
-    :leave => timeline.leave_showing()
-  }
-}
-
-fn move_for(doing: Doing) -> Move {
-  match doing {
-    :pull => :pull(strip("G"))
-    :west => :step(:west)
-    else => :step(:east)
-  }
-}
+import ./testing/timelines { Doing, move_for, perform, reloaded }
 
 test "a timeline goes where a game with Stet's own undo history does" (doings: List<Doing>) {
   start = puzzles[0].house()
@@ -64,10 +39,6 @@ test "the oldest steps are forgotten, and a showing goes with the game before it
   expect timeline.at == 999 and timeline.games[0].pulls == 1
   for _ in 0..5 { perform(edit timeline, :pull) }
   expect timeline.at == 1000 and timeline.current().pulls == 1005
-}
-
-fn reloaded(timeline: Timeline) -> Timeline {
-  Timeline.parse(timeline.encode(), timeline.start) else panic("what was saved can't be read")
 }
 
 test "a reload does just what leaving the house does, for 100 steps each way" (

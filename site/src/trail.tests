@@ -1,7 +1,9 @@
 import random
-import ./solution { moves_of, par_of, solves }
+import ./solution { par_of, solves }
 import ./street { puzzles }
-import ./timeline { Doing, Timeline, perform }
+import ./testing/samples { moves_of }
+import ./testing/timelines { Doing, perform, reloaded }
+import ./timeline { Timeline }
 
 fn trial_of(start: House, moves: [Move]) -> Timeline {
   var timeline = Timeline.trial(start)
@@ -12,10 +14,6 @@ fn trial_of(start: House, moves: [Move]) -> Timeline {
 fn deeds_of(timeline: Timeline) -> List<Deed>? { (try timeline.trail).deeds() }
 
 fn retraced(timeline: Timeline) -> List<Move>? { retrace(timeline.start, try deeds_of(timeline)) }
-
-fn reloaded(timeline: Timeline) -> Timeline {
-  Timeline.parse(timeline.encode(), timeline.start) else panic("what was saved can't be read")
-}
 
 test "idle walking is left out, before a push, around a pull and before the end" {
   for list in ["ns".repeat(300) + " ee G ee G", "sen e nn G ss ee G", "ee G ee wwwssse G"] {

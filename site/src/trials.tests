@@ -1,15 +1,14 @@
 // What a trial sets and keeps, with help, edits, damage and other tabs.
 import test_tabs { BrowserTab, css, open_tab, role }
-import ./blueprint { mine }
 import ./flaws { start_of }
-import ./reading { piece_on, play }
-import ./sending { address_in, copy_link, finished_mine, par_on }
-import ./shelf_dialog { listed, open_row, remove_row }
-import ./solution { moves_of }
 import ./street { puzzles }
+import ./testing/drafting { begin_mine, finished_mine, open_mine, use }
+import ./testing/own_houses { address_in, copy_link, link_for, listed, open_row, remove_row }
+import ./testing/playing { play_with_tassels, show }
+import ./testing/reading { heading, par_on, piece_on, tiles_on }
+import ./testing/samples { mine, moves_of }
+import ./testing/stored { all_saved, house_keys }
 import ./timeline { Timeline }
-import ./visits { all_saved, heading, house_keys, link_for, show }
-import ./workshop { begin_mine, open_mine, tiles_on, use }
 
 with test_tabs
 
@@ -26,11 +25,11 @@ test "a trial is never scored, and neither help nor a longer finish changes its 
   tab.click("Hint")
   expect tab.is_disabled("Show me")
   tab.click("I'll try")
-  play(tab, "G G ee G ee G G G")
+  play_with_tassels(tab, "G G ee G ee G G G")
   expect tab.is_visible("6 pulls. The par stays at 4.")
 
   show(tab, 0s)
-  play(tab, "ee G ee G")
+  play_with_tassels(tab, "ee G ee G")
   expect tab.is_visible("That was with help, so it sets no par.")
   expect listed(tab) == ["Mine", "Draft, par 4"] and tab.count(css(".cottage.lit")) == 0
 }
@@ -51,7 +50,7 @@ test "a trial of 500 pushes and pulls sets a par, and one of 501 says why it doe
   tab = open_trial()
   tab.store(:local, trial_key(tab), timeline.encode())
   tab.reload()
-  play(tab, "G")
+  play_with_tassels(tab, "G")
   expect tab.is_visible(verdict) and par_on(tab) == par
 }
 
@@ -66,7 +65,7 @@ test "a trial outlasts a look at its draft, and any change but to the words clea
 
   for button in ["Edit", "Cord on row 2", "Undo", "Try it"] { tab.click(button) }
   expect heading(tab) == ["Mine", "0 pulls", "par 2"] and tab.is_disabled("Undo")
-  play(tab, "ee G")
+  play_with_tassels(tab, "ee G")
   for button in ["Edit", "Cord on row 2"] { tab.click(button) }
   tab.reload()
   tab.click("Try it")
@@ -75,14 +74,14 @@ test "a trial outlasts a look at its draft, and any change but to the words clea
 
 test "a trial in one tab never undoes an edit in another, or gives it a par" {
   trying = open_trial()
-  play(trying, "ee G ee")
+  play_with_tassels(trying, "ee G ee")
   editing = open_tab("/")
   editing.click("Edit")
   use(editing, "Bath", "A2")
   before = all_saved(editing)
 
   expect trying.has_text(role(:alert), "This draft has been changed in another tab")
-  play(trying, "G")
+  play_with_tassels(trying, "G")
   expect all_saved(trying) == before and listed(trying) == ["Mine", "Draft, no par yet"]
   trying.click("Keep building")
   expect tiles_on(trying, "A2") == "bath" and par_on(trying) == "no par yet"
@@ -95,7 +94,7 @@ test "a par from one tab and a title from another are both kept, in either order
   editing = open_tab("/")
   editing.click("Edit")
   editing.type("Title", "First")
-  play(trying, "ee G ee G")
+  play_with_tassels(trying, "ee G ee G")
   expect listed(trying) == ["First", "Draft, par 2"]
   editing.type("Title", "Second")
   expect listed(trying) == ["Second", "Draft, par 2"]
@@ -111,11 +110,11 @@ test "a trial that can't be read is dropped, and its draft and par stay" {
 
 test "a trail that doesn't lead to its finish sets no par" {
   tab = open_trial()
-  play(tab, "ee G ee")
+  play_with_tassels(tab, "ee G ee")
   saved = tab.stored(:local, trial_key(tab)) else panic("the trial isn't saved")
   tab.store(:local, trial_key(tab), saved.replace(`"line":6`, `"line":5`))
   tab.reload()
-  play(tab, "G")
+  play_with_tassels(tab, "G")
   expect tab.is_visible("Those moves couldn't be retraced, so they set no par.")
   expect tab.is_disabled("Copy link")
 }
@@ -123,10 +122,10 @@ test "a trail that doesn't lead to its finish sets no par" {
 test "a par that the browser refused is saved by the next move" {
   tab = open_trial()
   tab.set_storage_full(true)
-  play(tab, "ee G ee G")
+  play_with_tassels(tab, "ee G ee G")
   expect par_on(tab) == "par 2" and tab.count(role(:alert)) == 1
   tab.set_storage_full(false)
-  play(tab, "w")
+  play_with_tassels(tab, "w")
   expect tab.count(role(:alert)) == 0
   tab.reload()
   expect heading(tab) == ["Mine", "2 pulls", "par 2"]
@@ -135,7 +134,7 @@ test "a par that the browser refused is saved by the next move" {
 test "editing a sent house makes a new draft, and removing that leaves the sent one as it was" {
   tab = open_tab(link_for(mine("ee G ee G")))
   expect address_in(copy_link(tab)) == link_for(mine("ee G ee G"))
-  play(tab, "ee G ee G")
+  play_with_tassels(tab, "ee G ee G")
   before = all_saved(tab)
   tab.click("Edit a copy")
   expect piece_on(tab, "inside", "piano") == "D3 E3 D4 E4" and par_on(tab) == "no par yet"
@@ -155,7 +154,7 @@ test "each of the nine, copied and finished as Show me does, fits in 1,000 chara
     tab.click(css(".cottage:nth-child({index + 1})"))
     begin_mine(tab, title: puzzle.title)
     tab.click("Try it")
-    play(tab, puzzle.solution)
+    play_with_tassels(tab, puzzle.solution)
     expect par_on(tab) == "par {puzzle.par()}" and copy_link(tab).size <= 1000
   }
 }

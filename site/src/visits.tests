@@ -1,29 +1,14 @@
 // Opening links.
-import test_tabs { BrowserTab, css, open_tab, role, wait }
-import ./blueprint { Blueprint, mine }
-import ./reading { mover_on, piece_on, play }
-import ./shelf { wide_open }
+import test_tabs { css, open_tab, role, wait }
+import ./testing/own_houses { link_for }
+import ./testing/playing { play_with_tassels, show }
+import ./testing/reading { heading, mover_on, piece_on }
+import ./testing/samples { mine, wide_open }
+import ./testing/stored { all_saved, house_keys }
 
 with test_tabs
 
 const refusal = "That link doesn't hold a house that can be finished."
-
-pub fn link_for(blueprint: Blueprint) -> Text { "/#house={parcel.pack(blueprint)}" }
-
-pub fn heading(tab: BrowserTab) -> List<Text> { tab.texts(css(".brief h2, .pulls > *")) }
-
-pub fn all_saved(tab: BrowserTab) -> List<(Text, Text?)> {
-  tab.stored_keys(:local).map(key => (key, tab.stored(:local, key)))
-}
-
-pub fn house_keys(tab: BrowserTab) -> List<Text> {
-  tab.stored_keys(:local).filter(key => key.starts_with("missing-rooms-own-"))
-}
-
-pub fn show(tab: BrowserTab, time: Duration) {
-  for button in ["Hint", "Show me"] { tab.click(button) }
-  wait(time)
-}
 
 test "a link opens its house, which Show me finishes in its par, unscored" {
   tab = open_tab(link_for(mine("ee G ee G")))
@@ -40,7 +25,7 @@ test "a link opens its house, which Show me finishes in its par, unscored" {
 
 test "a sent house has its own game and score, which outlast a reload and a second link" {
   tab = open_tab(link_for(mine("ee G ee G")))
-  play(tab, "ee G")
+  play_with_tassels(tab, "ee G")
   tab.reload()
   expect heading(tab) == ["Mine", "1 pull", "par 2"]
   tab.click("The Narrow Door")
@@ -49,7 +34,7 @@ test "a sent house has its own game and score, which outlast a reload and a seco
 
   tab.visit(link_for(mine("ee G G G ee G")))
   expect heading(tab) == ["Mine", "1 pull", "par 2"] and tab.is_visible("Restore column G")
-  play(tab, "ee G")
+  play_with_tassels(tab, "ee G")
   expect tab.is_visible("2 pulls, which is par.") and tab.count(css(".cottage.lit")) == 0
   expect house_keys(tab).size == 1
 }
@@ -59,7 +44,7 @@ test "the link of the house that's open changes its words and par, and not its g
   better.title = "Yours"
   better.hint = "Pull G."
   tab = open_tab(link_for(mine("ee G G G ee G")))
-  play(tab, "ee G")
+  play_with_tassels(tab, "ee G")
   show(tab, 1s)
   tab.visit(link_for(better))
   wait(5s)
@@ -71,9 +56,9 @@ test "the link of the house that's open changes its words and par, and not its g
 test "a bad link changes nothing, and the page says so" {
   set_time_limit(2m)
   tab = open_tab(link_for(wide_open()))
-  play(tab, "eeeee")
+  play_with_tassels(tab, "eeeee")
   tab.click("The Narrow Door")
-  play(tab, "ee G")
+  play_with_tassels(tab, "ee G")
   before = all_saved(tab)
   for text in [
     parcel.half_of_a_good_one(),
@@ -99,10 +84,10 @@ test "a bad link changes nothing, and the page says so" {
 
 test "a sent house that can't be read is dropped with its game and score, and the rest stays" {
   tab = open_tab(link_for(wide_open()))
-  play(tab, "eeeee")
+  play_with_tassels(tab, "eeeee")
   [key] = house_keys(tab) else panic("one house is saved")
   tab.visit(link_for(mine("ee G ee G")))
-  play(tab, "ee G")
+  play_with_tassels(tab, "ee G")
   tab.store(:local, key, "\{}", is_heard: false)
   tab.reload()
   wait(1s)
@@ -126,10 +111,10 @@ test "a link opens in a browser that refuses to save, and the next move tries ag
   tab = open_tab("/")
   tab.set_storage_full(true)
   tab.visit(link_for(mine("ee G ee G")))
-  play(tab, "ee G")
+  play_with_tassels(tab, "ee G")
   expect tab.texts(role(:alert)) == ["Your progress couldn't be saved. You can play on."]
   tab.set_storage_full(false)
-  play(tab, "e")
+  play_with_tassels(tab, "e")
   expect tab.count(role(:alert)) == 0
   tab.reload()
   expect heading(tab) == ["Mine", "1 pull", "par 2"]

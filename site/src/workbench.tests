@@ -1,8 +1,5 @@
-import ./blueprint { mine }
-import ./design { at }
 import ./flaws { sketch_of }
-import ./samples { cell }
-import ./shelf
+import ./testing/samples { at, cell, mine, wide_open }
 
 fn drag(edit bench: Workbench, tool: Tool, squares: Str) {
   cells = squares.words().list().map(name => cell(name))
@@ -17,7 +14,7 @@ test "a drag is one step, which clears the par until it's undone" {
   var bench = Workbench(mine("ee G ee G"))
   drag(edit bench, :paint(:floor(:hall)), "G3 G4")
   painted = copy bench.draft
-  expect painted.par() is none and painted.design == shelf.wide_open().design
+  expect painted.par() is none and painted.design == wide_open().design
   bench.undo()
   expect bench.draft == mine("ee G ee G") and not bench.can_undo()
   bench.redo()
@@ -60,7 +57,7 @@ test "undoing a change of title keeps a par that was set since" {
   bench.undo()
   expect bench.draft == mine("ee G ee G")
 
-  bench.resume(shelf.wide_open())
+  bench.resume(wide_open())
   expect not bench.can_undo() and not bench.can_redo()
 }
 

@@ -1,51 +1,17 @@
 // Building with a mouse.
-import test_tabs { BrowserTab, css, open_tab, role }
-import ./reading { mover_on, piece_on, play, point_at }
-import ./sending { finished_mine, par_on }
-import ./shelf_dialog { listed, open_row, store_drafts }
-import ./visits { all_saved, heading, house_keys }
+import test_tabs { css, open_tab, role }
+import ./testing/drafting { begin_mine, finished_mine, open_mine, use }
+import ./testing/hands { point_at }
+import ./testing/own_houses { listed, open_row }
+import ./testing/playing { play_with_tassels }
+import ./testing/reading { heading, mover_on, par_on, piece_on, said, tiles_on }
+import ./testing/stored { all_saved, house_keys, store_drafts }
 
 with test_tabs
 
-// A draft that's copied from the house that's open.
-pub fn begin_mine(tab: BrowserTab, title: Str = "Mine") {
-  for button in ["My houses", "Copy the open house"] { tab.click(button) }
-  tab.type("Title", title)
-}
-
-pub fn open_mine(browser: Str = "tab") -> BrowserTab {
-  tab = open_tab("/", browser: browser)
-  begin_mine(tab)
-  tab
-}
-
-// Chooses a tool, and drags it through these squares.
-pub fn use(tab: BrowserTab, tool: Str, squares: Str) {
-  tab.click(role(:radio, tool))
-  for i, square in squares.words().list() {
-    point_at(tab, "inside", square)
-    if i == 0 { tab.pointer_down() }
-  }
-
-  tab.pointer_up()
-}
-
-// What these squares are drawn as, such as "wall hall".
-pub fn tiles_on(tab: BrowserTab, squares: Str) -> Text {
-  squares.words()
-    .list()
-    .map(square => {
-      fill = tab.attribute(css(".plan-inside [data-cell={square}] rect"), "fill") else "nothing"
-      fill.replace("url(#texture-", "").replace(")", "")
-    })
-    .join(" ")
-}
-
-pub fn said(tab: BrowserTab) -> Text { tab.texts(css(".controls .notice")).join(" ") }
-
 test "a copy is the open house at its start, and building in it changes no other house" {
   tab = open_tab("/")
-  play(tab, "ee G")
+  play_with_tassels(tab, "ee G")
   game = tab.stored(:local, "missing-rooms-game-narrow-door")
   begin_mine(tab)
   expect piece_on(tab, "inside", "piano") == "D3 E3 D4 E4" and mover_on(tab, "inside") == "B3"

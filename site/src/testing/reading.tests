@@ -1,37 +1,25 @@
-// Plays on the page, and reads back from its drawings where things are.
-import test_tabs { BoundingBox, BrowserTab, css, wait }
-import ./grid { Direction, Strip }
-import ./moves { Move }
+// Reads back what the page says, and from its drawings where things are.
+import test_tabs { BoundingBox, BrowserTab, css }
 
-table key_for(direction: Direction) -> Str {
-  :north => "up"
-  :south => "down"
-  :west  => "left"
-  :east  => "right"
-}
+pub fn heading(tab: BrowserTab) -> List<Text> { tab.texts(css(".brief h2, .pulls > *")) }
 
-pub fn make(tab: BrowserTab, move: Move) {
-  match move {
-    :step(direction) => tab.press(key_for(direction))
-    :pull(strip) => tab.click(css(".cord[aria-label$=' {strip.name()}']"))
-  }
-}
+pub fn pulls_on(tab: BrowserTab) -> Text { tab.texts(css(".pulls strong")).join(" ") }
 
-pub fn play(tab: BrowserTab, list: Str) {
-  for move in moves.parse(list) else panic("can't read {list}") { make(tab, move) }
-}
+pub fn par_on(tab: BrowserTab) -> Text { tab.texts(css(".pulls small")).join(" ") }
 
-pub fn press_key(tab: BrowserTab, move: Move) {
-  match move {
-    :step(direction) => tab.press(key_for(direction))
-    :pull(Strip { axis: :column, line }) => tab.press("abcdefghijkl"[line..line + 1])
-    :pull(Strip { axis: :row, line }) => tab.press("1234567890-="[line..line + 1])
-  }
-}
+pub fn said(tab: BrowserTab) -> Text { tab.texts(css(".controls .notice")).join(" ") }
 
-// Plays with the keys alone.
-pub fn press(tab: BrowserTab, list: Str) {
-  for move in moves.parse(list) else panic("can't read {list}") { press_key(tab, move) }
+pub fn card_on(tab: BrowserTab) -> Text { tab.texts(css(".finish p")).join(" ") }
+
+// What these squares are drawn as, such as "wall hall".
+pub fn tiles_on(tab: BrowserTab, squares: Str) -> Text {
+  squares.words()
+    .list()
+    .map(square => {
+      fill = tab.attribute(css(".plan-inside [data-cell={square}] rect"), "fill") else "nothing"
+      fill.replace("url(#texture-", "").replace(")", "")
+    })
+    .join(" ")
 }
 
 // The style's transform is "translate(Xpx, Ypx) scale(W, H)".
@@ -76,22 +64,6 @@ pub fn point_of(tab: BrowserTab, side: Str, cell: Str) -> (F64, F64) {
   (across, down) = paces_to(tab, side, "[data-cell={cell}]")
   (across * 40.0 + 20.0, down * 40.0 + 20.0)
 }
-
-pub fn point_at(tab: BrowserTab, side: Str, cell: Str) {
-  (x, y) = point_of(tab, side, cell)
-  tab.point_at(css(".plan-{side} .contents"), x, y)
-}
-
-// Presses on one square and lets go on another, and then gives the mover time to get there.
-pub fn drag(tab: BrowserTab, side: Str, from: Str, to: Str) {
-  point_at(tab, side, from)
-  tab.pointer_down()
-  point_at(tab, side, to)
-  tab.pointer_up()
-  wait(5s)
-}
-
-pub fn click(tab: BrowserTab, side: Str, cell: Str) { drag(tab, side, cell, cell) }
 
 // It allows half a pixel for rounding.
 pub fn encloses(outer: BoundingBox, inner: BoundingBox) -> Bool {
