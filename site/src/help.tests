@@ -1,5 +1,5 @@
 import test_tabs { css, open_tab, role, wait }
-import ./testing/playing { play_with_tassels }
+import ./testing/playing { play_with_tassels, show }
 import ./testing/reading { piece_on }
 
 with test_tabs
@@ -30,11 +30,7 @@ test "a solution that's shown isn't scored, and one Undo brings the player's gam
 test "one Undo brings the player's game back after the solution has been watched twice" {
   tab = open_tab("/")
   play_with_tassels(tab, "ee G")
-  for _ in 0..2 {
-    tab.click("Hint")
-    tab.click("Show me")
-    wait(5s)
-  }
+  for _ in 0..2 { show(tab, 5s) }
 
   tab.click("Undo")
   expect piece_on(tab, "inside", "piano") == "E3 F3 E4 F4" and tab.is_visible("1 pull")
@@ -61,9 +57,7 @@ test "a showing never betters a score, even if it's taken over by way of Undo an
   saved = tab.stored(:local, "missing-rooms")
   expect tab.attribute(css(".cottage.lit"), "aria-label") == "The Narrow Door, finished in 6 pulls"
 
-  tab.click("Hint")
-  tab.click("Show me")
-  wait(5s)
+  show(tab, 5s)
   for key in ["z", "y", "r", "z"] { tab.press(key) }
   play_with_tassels(tab, "G G")
   expect tab.is_visible("4 pulls") and tab.is_visible("That was with help, so it isn't scored.")
@@ -90,9 +84,7 @@ test "a showing stops when another house is opened" {
 
 test "Y with nothing to redo lets a showing go on to its end" {
   tab = open_tab("/")
-  tab.click("Hint")
-  tab.click("Show me")
-  wait(1s)
+  show(tab, 1s)
   tab.press("y")
   wait(5s)
   expect tab.is_visible("The piano is home")

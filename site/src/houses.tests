@@ -1,6 +1,6 @@
 import test_tabs { BrowserTab, css, open_tab, wait }
 import ./testing/hands { point_at }
-import ./testing/playing { play_with_tassels }
+import ./testing/playing { play_with_tassels, show }
 import ./testing/reading { encloses, piece_on }
 
 with test_tabs
@@ -122,17 +122,13 @@ test "the last house leads to one that's unfinished, but not to itself after a s
   scores = puzzles[1..8].map(puzzle => "\"{puzzle.id}\":20").join(",")
   tab.store(:local, "missing-rooms", "\{\"fewest_pulls\":\{{scores}}}")
   tab.click("Six Paces")
-  tab.click("Hint")
-  tab.click("Show me")
-  wait(30s)
+  show(tab, 30s)
   tab.click("Next house")
   expect tab.texts(css("h2")) == ["The Narrow Door"]
 
   play_with_tassels(tab, "ee G ee G")
   tab.click("Six Paces")
-  tab.click("Hint")
-  tab.click("Show me")
-  wait(30s)
+  show(tab, 30s)
   expect tab.is_visible("Play it again") and not tab.is_visible("Next house")
   expect not tab.is_visible("Every house on the street has its music.")
 }

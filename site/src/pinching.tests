@@ -1,6 +1,6 @@
 // Two fingers on the plan that a house is built on.
 import test_tabs { BrowserTab, css, role, wait }
-import ./testing/drafting { begin_mine }
+import ./testing/drafting { begin_mine, try_it }
 import ./testing/hands { aim_at, middle_of, open_phone, point_at, touch }
 import ./testing/playing { play_with_keys }
 import ./testing/reading { heading, mover_on, par_on, piece_on, point_of, tiles_on }
@@ -10,12 +10,11 @@ with test_tabs
 
 const sheet = css(".board .contents")
 
-// Mine is open for building, with par 2 and a trial of 1 pull.
-fn open_tried() -> BrowserTab {
+// Mine is open for building on a phone, with par 2 and a trial of 1 pull.
+fn open_scene() -> BrowserTab {
   tab = open_phone()
   begin_mine(tab)
-  tab.click("Try it")
-  play_with_keys(tab, "ee G ee G")
+  try_it(tab)
   tab.click("Start over")
   play_with_keys(tab, "ee G")
   tab.click("Edit")
@@ -39,7 +38,7 @@ fn lift_both(tab: BrowserTab) {
 
 test "case 7: a pinch changes no square, and keeps the par and the trial" {
   set_time_limit(2m)
-  tab = open_tried()
+  tab = open_scene()
   before = all_saved(tab)
   land(tab, 1, "E6")
   wait(100ms)
@@ -55,7 +54,7 @@ test "case 7: a pinch changes no square, and keeps the par and the trial" {
 
 test "case 7: two fingers scroll a phone that's on its side, and paint nothing" {
   set_time_limit(2m)
-  tab = open_tried()
+  tab = open_scene()
   tab.resize(667, 375)
   point_at(tab, "inside", "C5")
   (before, top) = (all_saved(tab), tab.bounding_box(sheet).y)
@@ -73,7 +72,7 @@ test "case 7: two fingers scroll a phone that's on its side, and paint nothing" 
 
 test "case 7: one finger paints, and one Undo takes that away" {
   set_time_limit(2m)
-  tab = open_tried()
+  tab = open_scene()
   touch(tab, "B6 E6")
   expect tiles_on(tab, "A6 B6 C6 D6 E6 F6") == "music wall wall wall wall music"
   tab.tap("Undo")
@@ -101,7 +100,7 @@ fn land_on(tab: BrowserTab, finger: Int, place: Str) {
 
 test "two fingers change nothing, whatever the tool and wherever and however they land" {
   set_time_limit(10m)
-  tab = open_tried()
+  tab = open_scene()
   tools = ["Wall", "Fern", "Move", "Turn", "Take away", "Mover", "Front door"]
   others = ["H7", "Cord on column G", css(".controls .notice")]
   for i, tool in tools {
@@ -132,7 +131,7 @@ test "two fingers change nothing, whatever the tool and wherever and however the
 test "two fingers scroll even if the first has begun to paint, or is on a piece" {
   set_time_limit(2m)
   (from, to) = each(("C6", "B6"), ("D4", "D4"))
-  tab = open_tried()
+  tab = open_scene()
   tab.resize(667, 375)
   tab.hover(sheet)
   tab.scroll_by(sheet, 0.0, tab.bounding_box(css("[data-cell={from}]")).y - 180.0)
@@ -154,7 +153,7 @@ test "two fingers scroll even if the first has begun to paint, or is on a piece"
 
 test "a piece that's been picked up is still in hand after a pinch" {
   set_time_limit(2m)
-  tab = open_tried()
+  tab = open_scene()
   tab.click(role(:radio, "Move"))
   touch(tab, "D3")
   before = state_of(tab)

@@ -1,13 +1,12 @@
 // Double clicks and double taps.
 import test_tabs { BrowserTab, css, open_tab, role, wait }
-import ./shelf { Entry }
-import ./testing/drafting { begin_mine, use }
+import ./testing/drafting { begin_mine, try_it, use }
 import ./testing/hands { aim_at, middle_of, open_phone }
 import ./testing/own_houses { address_in, copy_link, listed }
 import ./testing/playing { play_with_keys, play_with_tassels }
 import ./testing/reading { heading, mover_on, par_on, piece_on, tiles_on }
 import ./testing/samples { mine }
-import ./testing/stored { all_saved }
+import ./testing/stored { all_saved, store_house }
 
 with test_tabs
 
@@ -50,16 +49,11 @@ fn press_twice(tab: BrowserTab, hand: Hand, target: Str, along: F64 = 0.5) {
   wait(1s)
 }
 
-fn finish_mine(tab: BrowserTab) {
-  begin_mine(tab)
-  tab.click("Try it")
-  play_with_tassels(tab, "ee G ee G")
-}
-
 test "case 1: a double click on Keep building or Done paints nothing" {
   set_time_limit(2m)
   tab = open_for(:mouse)
-  finish_mine(tab)
+  begin_mine(tab)
+  try_it(tab)
   press_twice(tab, :mouse, "Keep building")
   expect tiles_on(tab, "I10") == "hall" and par_on(tab) == "par 2"
   tab.reload()
@@ -76,7 +70,8 @@ test "case 2: a double click or tap on a draft's row keeps its plan, its par and
   set_time_limit(2m)
   hand = each(Hand.mouse, :finger)
   tab = open_for(hand)
-  finish_mine(tab)
+  begin_mine(tab)
+  try_it(tab)
   tab.click("Start over")
   play_with_tassels(tab, "ee G")
   for button in ["The Missing Library", "My houses"] { tab.click(button) }
@@ -108,8 +103,7 @@ test "case 3: a double click on Show me lets the showing run to its end" {
 // begins with "play" is a list of moves.
 fn set_scene(tab: BrowserTab, steps: [Text]) {
   for key in tab.stored_keys(:local) { tab.store(:local, key, none, is_heard: false) }
-  entry = Entry { number: 1, is_sent: false, blueprint: mine("ee G ee G") }
-  tab.store(:local, "missing-rooms-own-1", entry.encode(), is_heard: false)
+  store_house(tab, "missing-rooms-own-1", mine("ee G ee G"), is_heard: false)
   tab.reload()
   for step in steps {
     if step.strip_prefix("play ") is some(list) {

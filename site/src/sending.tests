@@ -1,6 +1,6 @@
 // Trying a draft and sending it, with the cases of the ticket that asked for them.
 import test_tabs { BrowserTab, css, open_tab, role, wait }
-import ./testing/drafting { choose_by_keys, finished_mine, open_mine, use }
+import ./testing/drafting { choose_by_keys, open_mine, try_it, use }
 import ./testing/hands { open_phone, press_all, tab_to, touch }
 import ./testing/own_houses { address_in, copy_link, listed, remove_row }
 import ./testing/playing { play_with_keys, play_with_tassels, show }
@@ -112,7 +112,8 @@ test "case 5: a solution has no idle walking" {
 
 test "case 7: any title keeps the par, and is shown as it was typed" {
   title = `<b>Zoë's & "Co"</b> 🎹 #1?`
-  tab = finished_mine()
+  tab = open_mine()
+  try_it(tab)
   tab.click("Edit")
   tab.type("Title", title)
   expect par_on(tab) == "par 2"

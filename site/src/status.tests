@@ -1,12 +1,12 @@
 // How a count of pulls is written.
 import test_tabs { css, open_tab }
 import ./flaws { start_of }
-import ./shelf { Entry }
 import ./street { puzzles }
 import ./testing/own_houses { listed, open_row }
 import ./testing/playing { play_with_tassels }
 import ./testing/reading { heading }
 import ./testing/samples { mine, moves_of }
+import ./testing/stored { store_house }
 import ./timeline { Timeline }
 
 with test_tabs
@@ -32,9 +32,9 @@ test "case 8: the heading, the card and the house's button all say 1,102 pulls" 
 
 test "My houses writes a score as the heading does" {
   tab = open_tab("/")
-  entry = Entry { number: 1, is_sent: true, blueprint: mine("ee G ee G") }
-  start = start_of(entry.blueprint.design) else panic("Mine has a flaw")
-  tab.store(:local, "missing-rooms-own-1", entry.encode())
+  sent = mine("ee G ee G")
+  start = start_of(sent.design) else panic("Mine has a flaw")
+  store_house(tab, "missing-rooms-own-1", sent, is_sent: true)
   tab.store(:local, "missing-rooms-game-own-1", long_game(Timeline(start)))
   open_row(tab, 1)
   play_with_tassels(tab, "ee G ee G")

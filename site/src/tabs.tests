@@ -4,13 +4,13 @@ import test_tabs { BrowserTab, open_tab, role }
 import ./blueprint { Blueprint }
 import ./parcel
 import ./shelf { Entry }
-import ./testing/drafting { open_mine, use }
+import ./testing/drafting { open_mine, try_it, use }
 import ./testing/hands { point_at }
 import ./testing/own_houses { address_in, copy_link, listed, open_row, remove_row }
 import ./testing/playing { play_with_keys }
 import ./testing/reading { card_on, heading, par_on, said, tiles_on }
 import ./testing/samples { mine, wide_open }
-import ./testing/stored { house_keys }
+import ./testing/stored { house_keys, store_house }
 
 with test_tabs
 
@@ -22,12 +22,6 @@ fn elsewhere(steps: fn(BrowserTab)) {
   tab = open_tab("/")
   steps(tab)
   tab.close()
-}
-
-fn finish_it(tab: BrowserTab, list: Str = "ee G ee G") {
-  tab.click("Try it")
-  if tab.is_enabled("Start over") { tab.click("Start over") }
-  play_with_keys(tab, list)
 }
 
 // The title and the par that this tab's link has in another browser.
@@ -43,7 +37,7 @@ test "case 4: a tab that's building shows another's walls and par, and a title l
   tab = open_mine()
   elsewhere(second => {
     for square in ["A5", "B5", "A6"] { use(second, "Wall", square) }
-    finish_it(second)
+    try_it(second)
   })
 
   expect tiles_on(tab, "A5 B5 A6") == "wall wall wall" and par_on(tab) == "par 2"
@@ -62,11 +56,11 @@ test "case 5: Undo brings back the par that another tab set" {
   set_time_limit(2m)
   tab = open_mine()
   if each(true, false) {
-    finish_it(tab, list: "ee G G G ee G")
+    try_it(tab, list: "ee G G G ee G")
     tab.click("Keep building")
   }
 
-  elsewhere(second => finish_it(second))
+  elsewhere(second => try_it(second))
   shown = par_on(tab)
   use(tab, "Wall", "B6")
   warning = said(tab)
@@ -79,7 +73,7 @@ test "case 5: Undo brings back the par that another tab set" {
 test "case 6: a finish sets a par that another tab has cleared" {
   set_time_limit(2m)
   tab = open_mine()
-  finish_it(tab)
+  try_it(tab)
   elsewhere(second => {
     second.click("Edit")
     for tool in ["Wall", "Music room"] { use(second, tool, "B6") }
@@ -167,7 +161,7 @@ test "two tabs that build and try at random always show one draft, and lose none
       }
       :finish => {
         pulls = 2 + 2 * rng.below(2)
-        finish_it(tab, list: "G ".repeat(pulls - 2) + "ee G ee G")
+        try_it(tab, list: "G ".repeat(pulls - 2) + "ee G ee G")
         tab.click("Edit")
         draft.par = min(pulls, draft.par else pulls)
       }
@@ -192,10 +186,8 @@ test "two tabs that build and try at random always show one draft, and lose none
   expect_shown(first, draft, Steps {})
 }
 
-// Saves Mine as another tab would. A tab that's frozen doesn't hear of that.
 fn save_elsewhere(tab: BrowserTab, blueprint: Blueprint, is_heard: Bool) {
-  entry = Entry { number: 1, is_sent: false, blueprint }
-  tab.store(:local, house_keys(tab)[0], entry.encode(), is_heard: is_heard)
+  store_house(tab, house_keys(tab)[0], blueprint, is_heard: is_heard)
 }
 
 fn saved_draft(tab: BrowserTab) -> Blueprint? {
@@ -271,7 +263,7 @@ test "a drag that's under way goes on past another tab's par, and ends at its ed
 test "typing that's under way can still be undone after another tab's par" {
   set_time_limit(2m)
   tab = open_mine()
-  elsewhere(second => finish_it(second))
+  elsewhere(second => try_it(second))
   tab.click("Undo")
   expect tab.value("Title") == "The Narrow Door" and par_on(tab) == "par 2"
 }
@@ -322,7 +314,7 @@ test "whatever par a trial began with, its finish is judged by the one that's sa
   for first in lists {
     for later in lists {
       save_elsewhere(tab, mine(first), true)
-      finish_it(tab, list: "G ".repeat(pulls - 2) + "ee G ee")
+      try_it(tab, list: "G ".repeat(pulls - 2) + "ee G ee")
       save_elsewhere(tab, mine(later), is_heard)
       if is_heard { expect_par(tab, mine(later).par()) }
       play_with_keys(tab, "G")
@@ -343,7 +335,7 @@ test "whatever par a trial began with, its finish is judged by the one that's sa
 test "a card that's showing follows the par as another tab lowers, clears and sets it" {
   set_time_limit(2m)
   tab = open_mine()
-  finish_it(tab, list: "ee G G G ee G")
+  try_it(tab, list: "ee G G G ee G")
   for (list, verdict) in [
     ("ee G ee G", "4 pulls. The par stays at 2."),
     ("", "4 pulls. Another tab has changed this draft, so play it again to set the par."),

@@ -1,27 +1,20 @@
 // What a trial sets and keeps, with help, edits, damage and other tabs.
-import test_tabs { BrowserTab, css, open_tab, role }
+import test_tabs { css, open_tab, role }
 import ./flaws { start_of }
 import ./street { puzzles }
-import ./testing/drafting { begin_mine, finished_mine, open_mine, use }
+import ./testing/drafting { begin_mine, open_mine, try_it, use }
 import ./testing/own_houses { address_in, copy_link, link_for, listed, open_row, remove_row }
 import ./testing/playing { play_with_tassels, show }
 import ./testing/reading { heading, par_on, piece_on, tiles_on }
 import ./testing/samples { mine, moves_of }
-import ./testing/stored { all_saved, house_keys }
+import ./testing/stored { all_saved, game_key, house_keys }
 import ./timeline { Timeline }
 
 with test_tabs
 
-fn trial_key(tab: BrowserTab) -> Text { house_keys(tab)[0].replace("rooms-", "rooms-game-") }
-
-fn open_trial() -> BrowserTab {
+test "a trial is never scored, and neither help nor a longer finish changes its par" {
   tab = open_mine()
   tab.click("Try it")
-  tab
-}
-
-test "a trial is never scored, and neither help nor a longer finish changes its par" {
-  tab = open_trial()
   tab.click("Hint")
   expect tab.is_disabled("Show me")
   tab.click("I'll try")
@@ -47,15 +40,17 @@ test "a trial of 500 pushes and pulls sets a par, and one of 501 says why it doe
 
   var timeline = Timeline.trial(start_of(mine("").design) else panic("Mine has a flaw"))
   for move in moves_of(list) { _ = timeline.make(move) }
-  tab = open_trial()
-  tab.store(:local, trial_key(tab), timeline.encode())
+  tab = open_mine()
+  tab.click("Try it")
+  tab.store(:local, game_key(house_keys(tab)[0]), timeline.encode())
   tab.reload()
   play_with_tassels(tab, "G")
   expect tab.is_visible(verdict) and par_on(tab) == par
 }
 
 test "a trial outlasts a look at its draft, and any change but to the words clears it" {
-  tab = finished_mine()
+  tab = open_mine()
+  try_it(tab)
   tab.click("Edit")
   tab.type("Hint", "Go east.")
   use(tab, "Wall", "G1")
@@ -73,7 +68,8 @@ test "a trial outlasts a look at its draft, and any change but to the words clea
 }
 
 test "a trial in one tab never undoes an edit in another, or gives it a par" {
-  trying = open_trial()
+  trying = open_mine()
+  trying.click("Try it")
   play_with_tassels(trying, "ee G ee")
   editing = open_tab("/")
   editing.click("Edit")
@@ -90,7 +86,8 @@ test "a trial in one tab never undoes an edit in another, or gives it a par" {
 }
 
 test "a par from one tab and a title from another are both kept, in either order" {
-  trying = open_trial()
+  trying = open_mine()
+  trying.click("Try it")
   editing = open_tab("/")
   editing.click("Edit")
   editing.type("Title", "First")
@@ -101,18 +98,20 @@ test "a par from one tab and a title from another are both kept, in either order
 }
 
 test "a trial that can't be read is dropped, and its draft and par stay" {
-  tab = finished_mine()
-  tab.store(:local, trial_key(tab), "\{")
+  tab = open_mine()
+  try_it(tab)
+  tab.store(:local, game_key(house_keys(tab)[0]), "\{")
   tab.reload()
   expect tab.is_visible("Some saved progress couldn't be read.")
   expect heading(tab) == ["Mine", "0 pulls", "par 2"]
 }
 
 test "a trail that doesn't lead to its finish sets no par" {
-  tab = open_trial()
+  tab = open_mine()
+  tab.click("Try it")
   play_with_tassels(tab, "ee G ee")
-  saved = tab.stored(:local, trial_key(tab)) else panic("the trial isn't saved")
-  tab.store(:local, trial_key(tab), saved.replace(`"line":6`, `"line":5`))
+  saved = tab.stored(:local, game_key(house_keys(tab)[0])) else panic("the trial isn't saved")
+  tab.store(:local, game_key(house_keys(tab)[0]), saved.replace(`"line":6`, `"line":5`))
   tab.reload()
   play_with_tassels(tab, "G")
   expect tab.is_visible("Those moves couldn't be retraced, so they set no par.")
@@ -120,7 +119,8 @@ test "a trail that doesn't lead to its finish sets no par" {
 }
 
 test "a par that the browser refused is saved by the next move" {
-  tab = open_trial()
+  tab = open_mine()
+  tab.click("Try it")
   tab.set_storage_full(true)
   play_with_tassels(tab, "ee G ee G")
   expect par_on(tab) == "par 2" and tab.count(role(:alert)) == 1

@@ -4,7 +4,7 @@ import ./testing/own_houses { link_for }
 import ./testing/playing { play_with_tassels, show }
 import ./testing/reading { heading, mover_on, piece_on }
 import ./testing/samples { mine, wide_open }
-import ./testing/stored { all_saved, house_keys }
+import ./testing/stored { all_saved, game_key, house_keys }
 
 with test_tabs
 
@@ -101,7 +101,7 @@ test "a sent house's bad game is dropped, even while another house is open" {
   tab = open_tab(link_for(mine("ee G ee G")))
   [key] = house_keys(tab) else panic("one house is saved")
   tab.click("Six Paces")
-  tab.store(:local, key.replace("rooms-", "rooms-game-"), "[]")
+  tab.store(:local, game_key(key), "[]")
   tab.reload()
   wait(1s)
   expect tab.is_visible("Some saved progress couldn't be read.") and house_keys(tab) == [key]

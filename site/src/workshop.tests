@@ -1,6 +1,6 @@
 // Building with a mouse.
 import test_tabs { css, open_tab, role }
-import ./testing/drafting { begin_mine, finished_mine, open_mine, use }
+import ./testing/drafting { begin_mine, open_mine, try_it, use }
 import ./testing/hands { point_at }
 import ./testing/own_houses { listed, open_row }
 import ./testing/playing { play_with_tassels }
@@ -180,7 +180,8 @@ test "a wall or a fern on the mover is refused, with the reason" {
 }
 
 test "a drag of paint that's partly refused clears the par, and one Undo brings it back" {
-  tab = finished_mine()
+  tab = open_mine()
+  try_it(tab)
   tab.click("Keep building")
   use(tab, "Wall", "D1 D3")
   expect tiles_on(tab, "D1 D2 D3") == "wall wall music" and par_on(tab) == "no par yet"
@@ -190,7 +191,8 @@ test "a drag of paint that's partly refused clears the par, and one Undo brings 
 }
 
 test "a title of only spaces is refused, and the old one is back once the field is left" {
-  tab = finished_mine()
+  tab = open_mine()
+  try_it(tab)
   tab.click("Keep building")
   tab.type("Title", "   ")
   expect said(tab) == "A title has 1 to 40 characters." and tab.value("Title") == "   "

@@ -1,7 +1,7 @@
 // Builds and tries a draft on the page.
 import test_tabs { BrowserTab, css, open_tab, role }
 import ./hands { point_at, tab_to }
-import ./playing { play_with_tassels }
+import ./playing { play_with_keys }
 
 // A draft that's copied from the house that's open.
 pub fn begin_mine(tab: BrowserTab, title: Str = "Mine") {
@@ -13,6 +13,14 @@ pub fn open_mine(browser: Str = "tab") -> BrowserTab {
   tab = open_tab("/", browser: browser)
   begin_mine(tab)
   tab
+}
+
+// Tries the draft that's being built, from its start. Unless they're given, the moves finish Mine
+// in 2 pulls.
+pub fn try_it(tab: BrowserTab, list: Str = "ee G ee G") {
+  tab.click("Try it")
+  if tab.is_enabled("Start over") { tab.click("Start over") }
+  play_with_keys(tab, list)
 }
 
 // Chooses a tool, and drags it through these squares.
@@ -35,11 +43,4 @@ pub fn choose_by_keys(tab: BrowserTab, tool: Str) {
 
   tab.press("enter")
   expect tab.is_focused("The plan")
-}
-
-pub fn finished_mine() -> BrowserTab {
-  tab = open_mine()
-  tab.click("Try it")
-  play_with_tassels(tab, "ee G ee G")
-  tab
 }
