@@ -1,8 +1,8 @@
 // Building with keys, and with a finger.
-import test_tabs { css, role }
+import test_tabs { BrowserTab, css, open_tab, role, wait }
 import ./testing/drafting { choose_by_keys, open_mine }
 import ./testing/hands { open_phone, point_at, press_all, tab_to, touch }
-import ./testing/reading { mover_on, piece_on, point_of, said, tiles_on }
+import ./testing/reading { mover_on, par_on, piece_on, point_of, said, tiles_on }
 
 with test_tabs
 
@@ -71,4 +71,53 @@ test "a finger paints and drags without scrolling the page, and a canceled drag 
   expect piece_on(tab, "inside", "piano") == "D3 E3 D4 E4"
   tab.cancel_touch()
   expect piece_on(tab, "inside", "piano") == "D1 E1 D2 E2"
+}
+
+fn expect_small_house(tab: BrowserTab) {
+  expect tiles_on(tab, "G3 H3 G4 H4 F3 G2") == "parlor parlor parlor parlor hall hall"
+  expect piece_on(tab, "inside", "piano") == "E3 F3 E4 F4" and mover_on(tab, "inside") == "D3"
+}
+
+test "a house is built and tried on a phone, by touch alone" {
+  set_time_limit(3m)
+  tab = open_phone()
+  for button in ["My houses", "Begin with bare hall"] { tab.tap(button) }
+  for (tool, squares) in [("Parlor", "G3 H3 H4 G4"), ("Mover", "D3"), ("Piano", "E3")] {
+    tab.tap(role(:radio, tool))
+    touch(tab, squares)
+  }
+
+  tab.reload()
+  expect_small_house(tab)
+  tab.tap("Try it")
+  touch(tab, "E3 G3")
+  wait(2s)
+  expect par_on(tab) == "par 0" and not tab.overflows_horizontally(css("html"))
+}
+
+test "a house is built and tried on a small laptop, by keys alone" {
+  set_time_limit(3m)
+  tab = open_tab("/")
+  tab.resize(1280, 580)
+  for button in ["My houses", "Begin with bare hall"] {
+    tab_to(tab, button)
+    tab.press("enter")
+  }
+
+  tab_to(tab, "Title")
+  press_all(tab, "ctrl+a g a z e")
+  tab_to(tab, "The plan")
+  choose_by_keys(tab, "Parlor")
+  press_all(tab, "down down " + "right ".repeat(6) + "enter right enter down enter left enter")
+  choose_by_keys(tab, "Mover")
+  press_all(tab, "up left left left enter")
+  choose_by_keys(tab, "Piano")
+  press_all(tab, "right enter")
+
+  tab.reload()
+  expect_small_house(tab)
+  expect tab.value("Title") == "gaze" and tab.count(css(".cord[aria-pressed=true]")) == 0
+  tab_to(tab, "Try it")
+  press_all(tab, "enter right right")
+  expect par_on(tab) == "par 0"
 }

@@ -1,4 +1,4 @@
-// Copying a game as it stands, with the cases of the ticket that asked for it.
+// Copying a game as it stands.
 import test_tabs { BrowserTab, css, open_tab, role, wait }
 import ./testing/drafting { open_mine, use }
 import ./testing/hands { open_phone, press_all, tab_to, touch }
@@ -28,7 +28,7 @@ fn places(tab: BrowserTab, side: Str = "inside") -> List<Text> {
   [piece_on(tab, side, "piano"), mover_on(tab, side)]
 }
 
-test "case 1: a copy outlasts a reload, and is tried and sent" {
+test "a copy outlasts a reload, and is tried and sent" {
   tab = played("The Narrow Door", "ee")
   copy_it(tab)
   for _ in 0..2 {
@@ -45,7 +45,7 @@ test "case 1: a copy outlasts a reload, and is tried and sent" {
   expect places(open_tab(address_in(copy_link(tab)), browser: "other")) == ["E3 F3 E4 F4", "D3"]
 }
 
-test "case 2: a copy has every strip restored, and the game that it came from goes on" {
+test "a copy has every strip restored, and the game that it came from goes on" {
   tab = played("The Narrow Door", "ee G ee")
   copy_it(tab)
   expect tiles_on(tab, "G3 G4") == "wall wall" and places(tab) == ["H3 I3 H4 I4", "F3"]
@@ -58,7 +58,7 @@ test "case 2: a copy has every strip restored, and the game that it came from go
   expect tab.is_visible("2 pulls, which is par.") and tab.count(css(".cottage.lit")) == 1
 }
 
-test "case 3: a sofa that's tucked away is copied on its true squares" {
+test "a sofa that's tucked away is copied on its true squares" {
   tab = played("Nowhere to Put the Sofa", "wwsswsssnnnes 7")
   copy_it(tab)
   expect piece_on(tab, "inside", "sofa") == "A7 B7 C7" and places(tab) == ["B5 C5 B6 C6", "B4"]
@@ -68,7 +68,7 @@ test "case 3: a sofa that's tucked away is copied on its true squares" {
   expect par_on(tab) == "par 4"
 }
 
-test "case 4: a piece stays turned, and Copy the open house still copies the start" {
+test "a piece stays turned, and Copy the open house still copies the start" {
   tab = played("The Missing Library", "wss 5 8 ss 6")
   copy_it(tab)
   expect piece_on(tab, "inside", "bench") == "D9 D10" and piece_on(tab, "inside", "cat") == "G6"
@@ -78,7 +78,7 @@ test "case 4: a piece stays turned, and Copy the open house still copies the sta
   expect piece_on(tab, "inside", "bench") == "D6 D7" and mover_on(tab, "inside") == "E2"
 }
 
-test "case 5: a trial is copied, and keeps its par and its Redo" {
+test "a trial is copied, and keeps its par and its Redo" {
   tab = open_mine()
   tab.click("Try it")
   play_with_tassels(tab, "ee G ee G")
@@ -98,7 +98,7 @@ test "case 5: a trial is copied, and keeps its par and its Redo" {
   expect tab.is_visible("Restore column G") and heading(tab) == ["Mine", "1 pull", "par 2"]
 }
 
-test "case 6: with 50 houses, the page says that My houses is full, and nothing changes" {
+test "with 50 houses, the page says that My houses is full, and nothing changes" {
   tab = open_tab("/")
   store_drafts(tab, 50)
   play_with_tassels(tab, "ee")

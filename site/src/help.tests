@@ -1,3 +1,4 @@
+// The dialogs of help, and showings of a solution.
 import test_tabs { css, open_tab, role, wait }
 import ./testing/playing { play_with_tassels, show }
 import ./testing/reading { piece_on }

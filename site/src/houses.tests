@@ -17,22 +17,6 @@ test "a house is finished only once its strips are restored, and Enter goes on t
   expect tab.texts(css(".pulls > *")) == ["0 pulls", "par 6"] and tab.is_disabled("Undo")
 }
 
-test "the best score is kept over a worse one, and over a reload" {
-  tab = open_tab("/")
-  play_with_tassels(tab, "G G ee G ee G")
-  expect tab.is_visible("4 pulls. It can be done in 2.")
-  expect tab.count(css(".cottage.lit")) == 1 and tab.count(css(".cottage.gilded")) == 0
-  tab.click("Play it again")
-  play_with_tassels(tab, "ee G ee G")
-  play_with_tassels(tab, "G G")
-  tab.click("Two Doors Make One")
-
-  tab.reload()
-  expect tab.texts(css("h2")) == ["Two Doors Make One"]
-  expect tab.attribute(css(".cottage.gilded"), "aria-label")
-    == "The Narrow Door, finished in 2 pulls"
-}
-
 test "choosing the house that's open loses nothing, and nor does another tab's choice" {
   tab = open_tab("/")
   play_with_tassels(tab, "ee G")
@@ -65,27 +49,6 @@ test "two tabs that play at once keep each other's scores, and the better of two
     expect tab.is_visible("The Narrow Door, finished in 2 pulls")
     expect tab.is_visible("The Missing Library, finished in 6 pulls")
   }
-}
-
-test "scores that were saved on an earlier visit are read, and bettered one at a time" {
-  tab = open_tab("/")
-  tab.store(
-    :local,
-    "missing-rooms",
-    `{"last_opened":"sofa","fewest_pulls":{"narrow-door":8,"sofa":4}}`,
-  )
-  tab.reload()
-  tab.click("The Narrow Door, finished in 8 pulls")
-  play_with_tassels(tab, "ee G ee G")
-  expect tab.stored(:local, "missing-rooms")
-    == `{"last_opened":"narrow-door","fewest_pulls":{"narrow-door":2,"sofa":4}}`
-}
-
-test "a saved house that no longer exists gives way to the first" {
-  tab = open_tab("/")
-  tab.store(:local, "missing-rooms", `{"last_opened":"gone","fewest_pulls":{"gone":3}}`)
-  tab.reload()
-  expect tab.texts(css("h2")) == ["The Narrow Door"] and tab.count(css(".cottage.lit")) == 0
 }
 
 test "a piece that's held when the house changes is let go" {

@@ -36,7 +36,7 @@ fn lift_both(tab: BrowserTab) {
   for finger in [1, 2] { tab.finger_up(finger: finger) }
 }
 
-test "case 7: a pinch changes no square, and keeps the par and the trial" {
+test "a pinch changes no square, and keeps the par and the trial" {
   set_time_limit(2m)
   tab = open_scene()
   before = all_saved(tab)
@@ -52,7 +52,7 @@ test "case 7: a pinch changes no square, and keeps the par and the trial" {
   expect heading(tab) == ["Mine", "1 pull", "par 2"]
 }
 
-test "case 7: two fingers scroll a phone that's on its side, and paint nothing" {
+test "two fingers scroll a phone that's on its side, and paint nothing" {
   set_time_limit(2m)
   tab = open_scene()
   tab.resize(667, 375)
@@ -70,7 +70,7 @@ test "case 7: two fingers scroll a phone that's on its side, and paint nothing" 
   expect tab.bounding_box(sheet).y < top - 40.0
 }
 
-test "case 7: one finger paints, and one Undo takes that away" {
+test "one finger paints, and one Undo takes that away" {
   set_time_limit(2m)
   tab = open_scene()
   touch(tab, "B6 E6")

@@ -49,7 +49,7 @@ fn press_twice(tab: BrowserTab, hand: Hand, target: Str, along: F64 = 0.5) {
   wait(1s)
 }
 
-test "case 1: a double click on Keep building or Done paints nothing" {
+test "a double click on Keep building or Done paints nothing" {
   set_time_limit(2m)
   tab = open_for(:mouse)
   begin_mine(tab)
@@ -66,7 +66,7 @@ test "case 1: a double click on Keep building or Done paints nothing" {
   expect tiles_on(tab, "B6") == "wall"
 }
 
-test "case 2: a double click or tap on a draft's row keeps its plan, its par and its trial" {
+test "a double click or tap on a draft's row keeps its plan, its par and its trial" {
   set_time_limit(2m)
   hand = each(Hand.mouse, :finger)
   tab = open_for(hand)
@@ -81,7 +81,7 @@ test "case 2: a double click or tap on a draft's row keeps its plan, its par and
   expect heading(tab) == ["Mine", "1 pull", "par 2"] and tab.is_visible("Restore column G")
 }
 
-test "case 3: a double click on Copy it as it stands makes one draft, with nothing to undo" {
+test "a double click on Copy it as it stands makes one draft, with nothing to undo" {
   tab = open_for(:mouse)
   play_with_tassels(tab, "ee")
   tab.click("My houses")
@@ -90,7 +90,7 @@ test "case 3: a double click on Copy it as it stands makes one draft, with nothi
   expect listed(tab) == ["The Narrow Door", "Draft, no par yet"]
 }
 
-test "case 3: a double click on Show me lets the showing run to its end" {
+test "a double click on Show me lets the showing run to its end" {
   tab = open_for(:mouse)
   play_with_tassels(tab, "ee")
   tab.click("Hint")

@@ -1,5 +1,6 @@
+// Saved scores.
 import random
-import test_tabs { BrowserTab, css, open_blank_tab }
+import test_tabs { BrowserTab, css, open_blank_tab, open_tab }
 import ./testing/playing { play_with_tassels }
 
 with test_tabs
@@ -11,6 +12,44 @@ fn open_with_scores(text: Str) -> BrowserTab {
   tab.store(:local, "missing-rooms", text)
   tab.visit("/")
   tab
+}
+
+test "the best score is kept over a worse one, and over a reload" {
+  set_time_limit(2m)
+  tab = open_tab("/")
+  play_with_tassels(tab, "G G ee G ee G")
+  expect tab.is_visible("4 pulls. It can be done in 2.")
+  expect tab.count(css(".cottage.lit")) == 1 and tab.count(css(".cottage.gilded")) == 0
+  tab.click("Play it again")
+  play_with_tassels(tab, "ee G ee G")
+  play_with_tassels(tab, "G G")
+  tab.click("Two Doors Make One")
+
+  tab.reload()
+  expect tab.texts(css("h2")) == ["Two Doors Make One"]
+  expect tab.attribute(css(".cottage.gilded"), "aria-label")
+    == "The Narrow Door, finished in 2 pulls"
+}
+
+test "scores that were saved on an earlier visit are read, and bettered one at a time" {
+  tab = open_tab("/")
+  tab.store(
+    :local,
+    "missing-rooms",
+    `{"last_opened":"sofa","fewest_pulls":{"narrow-door":8,"sofa":4}}`,
+  )
+  tab.reload()
+  tab.click("The Narrow Door, finished in 8 pulls")
+  play_with_tassels(tab, "ee G ee G")
+  expect tab.stored(:local, "missing-rooms")
+    == `{"last_opened":"narrow-door","fewest_pulls":{"narrow-door":2,"sofa":4}}`
+}
+
+test "a saved house that no longer exists gives way to the first" {
+  tab = open_tab("/")
+  tab.store(:local, "missing-rooms", `{"last_opened":"gone","fewest_pulls":{"gone":3}}`)
+  tab.reload()
+  expect tab.texts(css("h2")) == ["The Narrow Door"] and tab.count(css(".cottage.lit")) == 0
 }
 
 test "one score that can't be read costs no other, and the page says so" {

@@ -1,7 +1,8 @@
-import test_tabs { open_tab, role }
+// The list of My houses, and its limit.
+import test_tabs { css, open_tab, role }
 import ./testing/own_houses { link_for, listed, open_row, remove_row }
 import ./testing/playing { play_with_tassels }
-import ./testing/reading { heading }
+import ./testing/reading { heading, tiles_on }
 import ./testing/samples { mine, wide_open }
 import ./testing/stored { all_saved, house_keys, store_drafts }
 
@@ -23,6 +24,7 @@ test "My houses begins empty, and lists sent houses in the order that they came"
 }
 
 test "removing a house asks first, takes its game and score, and leaves all else as it was" {
+  set_time_limit(2m)
   tab = open_tab("/")
   play_with_tassels(tab, "ee G ee G")
   tab.visit(link_for(mine("ee G ee G")))
@@ -72,6 +74,17 @@ test "two tabs open a link each, and a third lists both" {
   }
 
   expect heading(first)[2] == "par 2" and heading(second)[2] == "par 0"
+}
+
+test "a 51st draft is refused with the reason, until one is removed" {
+  tab = open_tab("/")
+  store_drafts(tab, 50)
+  for button in ["My houses", "Begin with bare hall"] { tab.click(button) }
+  expect tab.has_text(role(:dialog), "My houses is full, at 50.") and house_keys(tab).size == 50
+  tab.click(css(".shelf li:first-child .icon"))
+  for button in ["Remove", "Begin with bare hall"] { tab.click(button) }
+  expect tab.value("Title") == "My house" and tiles_on(tab, "A1 L12") == "hall hall"
+  expect house_keys(tab).size == 50 and tab.count(role(:alert)) == 0
 }
 
 test "a link for a 51st house is refused with the reason, and one that I have still opens" {

@@ -20,7 +20,7 @@ fn long_game(take timeline: Timeline) -> Text {
   timeline.encode()
 }
 
-test "case 8: the heading, the card and the house's button all say 1,102 pulls" {
+test "the heading, the card and the house's button all say 1,102 pulls" {
   tab = open_tab("/")
   tab.store(:local, "missing-rooms-game-narrow-door", long_game(Timeline(puzzles[0].house())))
   tab.reload()

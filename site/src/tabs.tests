@@ -32,7 +32,7 @@ fn sent_by(tab: BrowserTab) -> List<Text> {
   [found[0], found[2]]
 }
 
-test "case 4: a tab that's building shows another's walls and par, and a title leaves them" {
+test "a tab that's building shows another's walls and par, and a title leaves them" {
   set_time_limit(2m)
   tab = open_mine()
   elsewhere(second => {
@@ -52,7 +52,7 @@ test "case 4: a tab that's building shows another's walls and par, and a title l
   expect tiles_on(tab, "A5 B5 A6") == "wall wall wall" and par_on(tab) == "par 2"
 }
 
-test "case 5: Undo brings back the par that another tab set" {
+test "Undo brings back the par that another tab set" {
   set_time_limit(2m)
   tab = open_mine()
   if each(true, false) {
@@ -70,7 +70,7 @@ test "case 5: Undo brings back the par that another tab set" {
   expect par_on(tab) == "par 2" and sent_by(tab) == ["Mine", "par 2"]
 }
 
-test "case 6: a finish sets a par that another tab has cleared" {
+test "a finish sets a par that another tab has cleared" {
   set_time_limit(2m)
   tab = open_mine()
   try_it(tab)

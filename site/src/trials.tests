@@ -1,16 +1,41 @@
-// What a trial sets and keeps, with help, edits, damage and other tabs.
-import test_tabs { css, open_tab, role }
+// What a draft needs to be tried, and what its trial sets and keeps.
+import test_tabs { css, open_tab, role, wait }
 import ./flaws { start_of }
-import ./street { puzzles }
-import ./testing/drafting { begin_mine, open_mine, try_it, use }
-import ./testing/own_houses { address_in, copy_link, link_for, listed, open_row, remove_row }
-import ./testing/playing { play_with_tassels, show }
-import ./testing/reading { heading, par_on, piece_on, tiles_on }
+import ./testing/drafting { open_mine, try_it, use }
+import ./testing/own_houses { address_in, copy_link, listed }
+import ./testing/playing { play_with_keys, play_with_tassels, show }
+import ./testing/reading { heading, mover_on, par_on, tiles_on }
 import ./testing/samples { mine, moves_of }
 import ./testing/stored { all_saved, game_key, house_keys }
 import ./timeline { Timeline }
 
 with test_tabs
+
+test "Try it lists all that's wrong" {
+  tab = open_mine()
+  tab.click("Cord on row 8")
+  use(tab, "Wall", "F12")
+  use(tab, "Take away", "D3")
+  tab.click("Try it")
+  expect tab.texts(css("dialog li"))
+    == ["There's no piano.", "The front door opens on a wall.", "Row 8 has no window."]
+  tab.click("Keep building")
+  tab.reload()
+  expect tiles_on(tab, "F12") == "wall" and tab.texts(css(".cord[aria-pressed=true]")) == ["G", "8"]
+}
+
+test "Try it lists a second piano, and all that bare hall lacks" {
+  tab = open_mine()
+  use(tab, "Piano", "C5")
+  tab.click("Try it")
+  expect tab.texts(css("dialog li")) == ["There's more than one piano."]
+  for button in ["Keep building", "My houses", "Begin with bare hall", "Try it"] {
+    tab.click(button)
+  }
+
+  expect tab.texts(css("dialog li"))
+    == ["There's no piano.", "The parlor has no four squares that could hold the piano."]
+}
 
 test "a trial is never scored, and neither help nor a longer finish changes its par" {
   tab = open_mine()
@@ -46,6 +71,40 @@ test "a trial of 500 pushes and pulls sets a par, and one of 501 says why it doe
   tab.reload()
   play_with_tassels(tab, "G")
   expect tab.is_visible(verdict) and par_on(tab) == par
+}
+
+test "a solution goes back further than Undo does after a reload" {
+  set_time_limit(5m)
+  tab = open_mine()
+  tab.set_reduced_motion(true)
+  tab.click("Try it")
+  play_with_keys(tab, "G ".repeat(150))
+  tab.reload()
+  play_with_keys(tab, "ee G ee G")
+  expect par_on(tab) == "par 152"
+
+  other = open_tab("/", browser: "other")
+  other.set_reduced_motion(true)
+  other.visit(address_in(copy_link(tab)))
+  show(other, 2m)
+  expect other.is_visible("The piano is home")
+    and heading(other) == ["Mine", "152 pulls", "par 152"]
+}
+
+test "a solution has no idle walking" {
+  set_time_limit(5m)
+  tab = open_mine()
+  tab.set_reduced_motion(true)
+  tab.click("Try it")
+  play_with_keys(tab, "ns".repeat(300) + " ee G ee G")
+  expect par_on(tab) == "par 2" and copy_link(tab).size < 1000
+  show(tab, 0s)
+  for _ in 0..35 {
+    wait(100ms)
+    expect mover_on(tab, "outside").ends_with("3")
+  }
+
+  expect tab.is_visible("That was with help, so it sets no par.")
 }
 
 test "a trial outlasts a look at its draft, and any change but to the words clears it" {
@@ -129,45 +188,4 @@ test "a par that the browser refused is saved by the next move" {
   expect tab.count(role(:alert)) == 0
   tab.reload()
   expect heading(tab) == ["Mine", "2 pulls", "par 2"]
-}
-
-test "editing a sent house makes a new draft, and removing that leaves the sent one as it was" {
-  tab = open_tab(link_for(mine("ee G ee G")))
-  expect address_in(copy_link(tab)) == link_for(mine("ee G ee G"))
-  play_with_tassels(tab, "ee G ee G")
-  before = all_saved(tab)
-  tab.click("Edit a copy")
-  expect piece_on(tab, "inside", "piano") == "D3 E3 D4 E4" and par_on(tab) == "no par yet"
-  use(tab, "Bath", "A2")
-  expect listed(tab)
-    == ["Mine", "Sent to me, par 2, finished in 2 pulls", "Mine", "Draft, no par yet"]
-  remove_row(tab, 2)
-  open_row(tab, 1)
-  expect tiles_on(tab, "A2") == "music" and all_saved(tab) == before
-}
-
-test "each of the nine, copied and finished as Show me does, fits in 1,000 characters" {
-  set_time_limit(5m)
-  tab = open_tab("/")
-  tab.set_reduced_motion(true)
-  for index, puzzle in puzzles {
-    tab.click(css(".cottage:nth-child({index + 1})"))
-    begin_mine(tab, title: puzzle.title)
-    tab.click("Try it")
-    play_with_tassels(tab, puzzle.solution)
-    expect par_on(tab) == "par {puzzle.par()}" and copy_link(tab).size <= 1000
-  }
-}
-
-test "Try it lists a second piano, and all that bare hall lacks" {
-  tab = open_mine()
-  use(tab, "Piano", "C5")
-  tab.click("Try it")
-  expect tab.texts(css("dialog li")) == ["There's more than one piano."]
-  for button in ["Keep building", "My houses", "Begin with bare hall", "Try it"] {
-    tab.click(button)
-  }
-
-  expect tab.texts(css("dialog li"))
-    == ["There's no piano.", "The parlor has no four squares that could hold the piano."]
 }

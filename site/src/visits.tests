@@ -1,8 +1,9 @@
-// Opening links.
+// Opening links, and the houses that they bring.
 import test_tabs { css, open_tab, role, wait }
-import ./testing/own_houses { link_for }
+import ./testing/drafting { use }
+import ./testing/own_houses { address_in, copy_link, link_for, listed, open_row, remove_row }
 import ./testing/playing { play_with_tassels, show }
-import ./testing/reading { heading, mover_on, piece_on }
+import ./testing/reading { heading, mover_on, par_on, piece_on, tiles_on }
 import ./testing/samples { mine, wide_open }
 import ./testing/stored { all_saved, game_key, house_keys }
 
@@ -51,6 +52,21 @@ test "the link of the house that's open changes its words and par, and not its g
   expect heading(tab) == ["Yours", "1 pull", "par 2"]
   tab.click("Hint")
   expect tab.has_text(role(:dialog), "Pull G.")
+}
+
+test "editing a sent house makes a new draft, and removing that leaves the sent one as it was" {
+  tab = open_tab(link_for(mine("ee G ee G")))
+  expect address_in(copy_link(tab)) == link_for(mine("ee G ee G"))
+  play_with_tassels(tab, "ee G ee G")
+  before = all_saved(tab)
+  tab.click("Edit a copy")
+  expect piece_on(tab, "inside", "piano") == "D3 E3 D4 E4" and par_on(tab) == "no par yet"
+  use(tab, "Bath", "A2")
+  expect listed(tab)
+    == ["Mine", "Sent to me, par 2, finished in 2 pulls", "Mine", "Draft, no par yet"]
+  remove_row(tab, 2)
+  open_row(tab, 1)
+  expect tiles_on(tab, "A2") == "music" and all_saved(tab) == before
 }
 
 test "a bad link changes nothing, and the page says so" {

@@ -5,7 +5,7 @@ import ./testing/hands { point_at }
 import ./testing/own_houses { listed, open_row }
 import ./testing/playing { play_with_tassels }
 import ./testing/reading { heading, mover_on, par_on, piece_on, said, tiles_on }
-import ./testing/stored { all_saved, house_keys, store_drafts }
+import ./testing/stored { all_saved }
 
 with test_tabs
 
@@ -111,17 +111,6 @@ test "a title or a hint that's too long or missing is refused, with the reason" 
   expect said(tab) == "A title has 1 to 40 characters." and tab.value("Title") == ""
   tab.focus("Hint")
   expect tab.value("Title") == "🎹".repeat(40)
-}
-
-test "a 51st draft is refused with the reason, until one is removed" {
-  tab = open_tab("/")
-  store_drafts(tab, 50)
-  for button in ["My houses", "Begin with bare hall"] { tab.click(button) }
-  expect tab.has_text(role(:dialog), "My houses is full, at 50.") and house_keys(tab).size == 50
-  tab.click(css(".shelf li:first-child .icon"))
-  for button in ["Remove", "Begin with bare hall"] { tab.click(button) }
-  expect tab.value("Title") == "My house" and tiles_on(tab, "A1 L12") == "hall hall"
-  expect house_keys(tab).size == 50 and tab.count(role(:alert)) == 0
 }
 
 test "a draft has the edits of every tab, and no Undo reaches back past another tab's" {
