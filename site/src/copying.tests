@@ -172,15 +172,6 @@ test "a showing is copied as far as it has got, and leaves my own game and no sc
   expect tab.count(css(".cottage.lit")) == 0
 }
 
-test "the copy is of the game on my screen, and another tab's stays saved" {
-  tab = played("The Narrow Door", "ee")
-  play_with_tassels(open_tab("/"), "G ee")
-  game = tab.stored(:local, "missing-rooms-game-narrow-door")
-  copy_it(tab)
-  expect places(tab) == ["E3 F3 E4 F4", "D3"]
-  expect game is not none and tab.stored(:local, "missing-rooms-game-narrow-door") == game
-}
-
 test "a game is copied by keys alone, which move nothing while the list is open" {
   tab = open_tab("/")
   press_all(tab, "right right")

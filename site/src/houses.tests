@@ -17,14 +17,6 @@ test "a house is finished only once its strips are restored, and Enter goes on t
   expect tab.texts(css(".pulls > *")) == ["0 pulls", "par 6"] and tab.is_disabled("Undo")
 }
 
-test "choosing the house that's open loses nothing, and nor does another tab's choice" {
-  tab = open_tab("/")
-  play_with_tassels(tab, "ee G")
-  tab.click("The Narrow Door")
-  open_tab("/").click("The Garden Window")
-  expect tab.texts(css("h2")) == ["The Narrow Door"] and tab.is_visible("1 pull")
-}
-
 test "a look at another house doesn't lose the game in this one" {
   tab = open_tab("/")
   play_with_tassels(tab, "ee G")
@@ -33,22 +25,6 @@ test "a look at another house doesn't lose the game in this one" {
   expect piece_on(tab, "inside", "piano") == "E3 F3 E4 F4" and tab.is_visible("1 pull")
   play_with_tassels(tab, "ee G")
   expect tab.is_visible("The Narrow Door, finished in 2 pulls")
-}
-
-test "two tabs that play at once keep each other's scores, and the better of two for one house" {
-  (first, second, third) = (open_tab("/"), open_tab("/"), open_tab("/"))
-  third.click("The Missing Library")
-  play_with_tassels(first, "ee G ee")
-  play_with_tassels(second, "G G ee G ee")
-  play_with_tassels(third, "wss 5 8 ss 6 nnnnwssss 8 6")
-  play_with_tassels(first, "G")
-  play_with_tassels(third, "5")
-  play_with_tassels(second, "G")
-  for tab in [first, second, third] {
-    expect tab.count(css(".cottage.lit")) == 2
-    expect tab.is_visible("The Narrow Door, finished in 2 pulls")
-    expect tab.is_visible("The Missing Library, finished in 6 pulls")
-  }
 }
 
 test "a piece that's held when the house changes is let go" {

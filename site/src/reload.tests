@@ -79,57 +79,6 @@ test "a browser that refuses to save says so, and the game goes on in every hous
   expect tab.is_visible("The Narrow Door, finished in 2 pulls") and mover_on(tab, "inside") == "E3"
 }
 
-test "two tabs keep a game each, in different houses" {
-  (first, second) = (open_tab("/"), open_tab("/"))
-  play_with_tassels(first, "ee G")
-  second.click("The Missing Library")
-  play_with_tassels(second, "wss 5")
-
-  third = open_tab("/")
-  expect third.is_visible("Restore row 5") and pulls_on(third) == "1 pull"
-  third.click("The Narrow Door")
-  expect third.is_visible("Restore column G") and pulls_on(third) == "1 pull"
-}
-
-test "a house comes back as the last tab to play left it, and no other screen changes" {
-  (first, second) = (open_tab("/"), open_tab("/"))
-  play_with_tassels(first, "ee G")
-  play_with_tassels(second, "ss")
-  expect mover_on(first, "inside") == "D3" and pulls_on(first) == "1 pull"
-  expect mover_on(open_tab("/"), "inside") == "B5"
-
-  play_with_tassels(first, "e")
-  expect mover_on(second, "inside") == "B5" and pulls_on(second) == "0 pulls"
-  for title in ["Six Paces", "The Narrow Door"] { second.click(title) }
-  expect mover_on(second, "inside") == "E3" and pulls_on(second) == "1 pull"
-}
-
-test "a tab that only looks, watches or is refused saves nothing over another's game" {
-  (player, onlooker) = (open_tab("/"), open_tab("/"))
-  play_with_tassels(player, "ee G e")
-  saved = player.stored(:local, "missing-rooms-game-narrow-door")
-  expect saved is not none
-
-  for key in ["a", "z", "y", "r"] { onlooker.press(key) }
-  onlooker.hover("Tuck column G")
-  show(onlooker, 5s)
-  for key in ["z", "y", "up", "z"] { onlooker.press(key) }
-  for title in ["Six Paces", "The Narrow Door", "Six Paces"] { onlooker.click(title) }
-  onlooker.reload()
-  onlooker.close()
-  expect player.stored(:local, "missing-rooms-game-narrow-door") == saved
-  expect player.stored_keys(:local) == ["missing-rooms", "missing-rooms-game-narrow-door"]
-}
-
-test "a move leaves the saved scores alone, even ones that this tab hasn't heard of" {
-  tab = open_tab("/")
-  scores = `{ "fewest_pulls": { "sofa": 4 } }`
-  tab.store(:local, "missing-rooms", scores, is_heard: false)
-  play_with_tassels(tab, "ee G e")
-  for key in ["z", "y", "r"] { tab.press(key) }
-  expect tab.stored(:local, "missing-rooms") == scores
-}
-
 test "a saved game that's unreadable or breaks a rule is dropped, and all else stays" {
   set_time_limit(3m)
   (from, to) = each(

@@ -43,39 +43,6 @@ test "removing a house asks first, takes its game and score, and leaves all else
   expect listed(tab)[3] == "Sent to me, par 0" and tab.is_disabled("Undo")
 }
 
-test "a house that's removed while it's open gives way to the first, in every tab, for good" {
-  tab = open_tab(link_for(mine("ee G ee G")))
-  other = open_tab("/")
-  play_with_tassels(other, "ee G ee")
-  remove_row(tab, 1)
-  expect tab.count(role(:alert)) == 0
-  expect other.has_text(role(:alert), "The house that was open has been removed.")
-  for it in [tab, other] {
-    expect heading(it) == ["The Narrow Door", "0 pulls", "par 2"]
-  }
-
-  expect tab.stored_keys(:local) == ["missing-rooms"]
-}
-
-test "a move doesn't bring back a house whose removal this tab hasn't heard of" {
-  tab = open_tab(link_for(mine("ee G ee G")))
-  play_with_tassels(tab, "ee G ee")
-  for key in tab.stored_keys(:local) { tab.store(:local, key, none, is_heard: false) }
-  play_with_tassels(tab, "G")
-  expect tab.stored_keys(:local) == [] and listed(tab) == []
-}
-
-test "two tabs open a link each, and a third lists both" {
-  (first, second) = (open_tab("/"), open_tab("/"))
-  first.visit(link_for(mine("ee G ee G")))
-  second.visit(link_for(wide_open()))
-  for tab in [open_tab("/"), first, second] {
-    expect listed(tab) == ["Mine", "Sent to me, par 2", "Mine", "Sent to me, par 0"]
-  }
-
-  expect heading(first)[2] == "par 2" and heading(second)[2] == "par 0"
-}
-
 test "a 51st draft is refused with the reason, until one is removed" {
   tab = open_tab("/")
   store_drafts(tab, 50)

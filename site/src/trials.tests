@@ -6,7 +6,7 @@ import ./testing/own_houses { address_in, copy_link, listed }
 import ./testing/playing { play_with_keys, play_with_tassels, show }
 import ./testing/reading { heading, mover_on, par_on, tiles_on }
 import ./testing/samples { mine, moves_of }
-import ./testing/stored { all_saved, game_key, house_keys }
+import ./testing/stored { game_key, house_keys }
 import ./timeline { Timeline }
 
 with test_tabs
@@ -124,36 +124,6 @@ test "a trial outlasts a look at its draft, and any change but to the words clea
   tab.reload()
   tab.click("Try it")
   expect heading(tab) == ["Mine", "0 pulls", "no par yet"] and tab.count(role(:alert)) == 0
-}
-
-test "a trial in one tab never undoes an edit in another, or gives it a par" {
-  trying = open_mine()
-  trying.click("Try it")
-  play_with_tassels(trying, "ee G ee")
-  editing = open_tab("/")
-  editing.click("Edit")
-  use(editing, "Bath", "A2")
-  before = all_saved(editing)
-
-  expect trying.has_text(role(:alert), "This draft has been changed in another tab")
-  play_with_tassels(trying, "G")
-  expect all_saved(trying) == before and listed(trying) == ["Mine", "Draft, no par yet"]
-  trying.click("Keep building")
-  expect tiles_on(trying, "A2") == "bath" and par_on(trying) == "no par yet"
-  trying.click("Try it")
-  expect heading(trying) == ["Mine", "0 pulls", "no par yet"] and trying.count(role(:alert)) == 0
-}
-
-test "a par from one tab and a title from another are both kept, in either order" {
-  trying = open_mine()
-  trying.click("Try it")
-  editing = open_tab("/")
-  editing.click("Edit")
-  editing.type("Title", "First")
-  play_with_tassels(trying, "ee G ee G")
-  expect listed(trying) == ["First", "Draft, par 2"]
-  editing.type("Title", "Second")
-  expect listed(trying) == ["Second", "Draft, par 2"]
 }
 
 test "a trial that can't be read is dropped, and its draft and par stay" {

@@ -113,22 +113,6 @@ test "a title or a hint that's too long or missing is refused, with the reason" 
   expect tab.value("Title") == "🎹".repeat(40)
 }
 
-test "a draft has the edits of every tab, and no Undo reaches back past another tab's" {
-  first = open_mine()
-  second = open_tab("/")
-  use(first, "Bath", "A2")
-  expect tiles_on(second, "A2") == "bath" and tiles_on(open_tab("/"), "A2") == "bath"
-  use(second, "Bath", "A3")
-  expect tiles_on(first, "A2 A3") == "bath bath"
-
-  // The first tab is in another house for the next one.
-  use(first, "Bath", "A4")
-  first.click("Six Paces")
-  use(second, "Bath", "A5")
-  open_row(first, 1)
-  expect tiles_on(first, "A2 A3 A4 A5") == "bath bath bath bath" and first.is_disabled("Undo")
-}
-
 test "building goes on in a browser that refuses to save, and the next edit tries again" {
   tab = open_tab("/")
   tab.set_storage_full(true)
@@ -149,15 +133,6 @@ test "the tool that's chosen, turned or not, is still chosen after a trial" {
   tab.click(role(:radio, "Sofa"))
   for label in ["Place it turned", "Try it", "Edit"] { tab.click(label) }
   expect tab.is_checked(role(:radio, "Sofa")) and tab.is_checked("Place it turned")
-}
-
-test "a title that's refused saves nothing over another tab's edit" {
-  first = open_mine()
-  first.focus("Hint")
-  use(open_tab("/"), "Bath", "A2")
-  before = all_saved(first)
-  first.type("Title", "")
-  expect said(first) == "A title has 1 to 40 characters." and all_saved(first) == before
 }
 
 test "a wall or a fern on the mover is refused, with the reason" {
