@@ -72,8 +72,8 @@ pub view Board() {
         on.keydown.enter.prevent={use_at_cursor(event)}
         on.keydown.space.prevent={use_at_cursor(event)}
         on.keydown.escape={building.cancel()}
-        on.keyup={if event.key == "Shift" and @held is none { building.stop_dragging() }}
-        on.blur={if @held is none { building.stop_dragging() }}
+        on.keyup={if event.key == "Shift" and @held is none { building.finish_drag() }}
+        on.blur={if @held is none { building.finish_drag() }}
         on.pointerdown={
           if event.button != 0 or @is_second_finger or (@held is some(id) and id != event.id) {
             return

@@ -1,4 +1,5 @@
 // The draft that's being built.
+import ./activity { Activity, Stroke }
 import ./blueprint { Blueprint, Hint, Title }
 import ./design { Design }
 import ./furniture { Placing }
@@ -18,23 +19,23 @@ var waiting = Map<Text, Workbench>()
 
 pub var tool = Tool.paint(:wall)
 pub var places_turned = false
-pub var remark = Remark.instructions
 
 // The square that the pointer or the arrow keys have come to.
 pub var cursor = Cell { column: 0, row: 0 }
 
-// One use of the tool, which is under way. What's carried stays in hand between two presses.
-data Stroke {
-  from: Cell,
-  has_moved: Bool = false,
-  is_carrying: Bool = false,
-  was_carrying: Bool = false,
-}
-
-var stroke: Stroke? = none
+var activity = Activity.resting(:instructions)
 
 pub live draft = @bench.draft
-pub live is_carrying = @stroke is some(held) and held.is_carrying
+pub live remark = @activity.remark()
+
+pub live title_in_field: Text = if @activity is :blank_title(spaces) {
+  spaces
+} else {
+  @draft.title
+}
+
+pub live is_carrying = @activity is :carrying(_)
+live is_tool_in_hand = @activity.from() is not none
 pub live can_undo = @bench.can_undo()
 pub live can_redo = @bench.can_redo()
 
@@ -42,11 +43,13 @@ pub live can_redo = @bench.can_redo()
 pub live target: Placing? = if @tool == :turn {
   none
 } else {
-  @tool.target(@bench.settled.design, @stroke?.from else @cursor, @cursor)
+  @tool.target(@bench.settled.design, @activity.from() else @cursor, @cursor)
 }
 
 // Between two uses of a tool, what's on the screen is the draft that My houses has.
-tested claim if @stroke is none and @id is some(open) and my_houses.draft(open) is some(saved) {
+tested claim if not @is_tool_in_hand
+    and @id is some(open)
+    and my_houses.draft(open) is some(saved) {
   @draft == saved
 }
 
@@ -63,30 +66,25 @@ task follow_other_tabs {
   load_draft()
 }
 
-// Takes up the draft as it's now saved, and says whether another tab has edited it. Whatever may
-// save begins with this, since that tab may not have been heard yet.
+// Takes up the draft as it's now saved. If another tab has edited it, that drops whatever is under
+// way, and this returns true.
 pub fn load_draft() -> ignorable Bool {
-  open_id = @id else return false
-  saved = my_houses.load(open_id)?.draft() else return false
+  saved = my_houses.load(@id else return false)?.draft() else return false
   if not @bench.resume(saved) { return false }
-  @stroke = none
-  @remark = :changed_elsewhere
+  rest(:changed_elsewhere)
   true
 }
 
-// This ends a drag, but lets typing go on.
-fn begin_edit() {
-  if load_draft() { return }
-  if @stroke is not none { finish() }
-  @remark = :instructions
-}
+fn save(from: Blueprint) { my_houses.revise(@id else return, from, @draft) }
+
+fn rest(remark: Remark) { @activity = :resting(remark) }
 
 pub fn open(chosen: Str, saved: Blueprint) {
   close()
   @id = chosen
   @bench = @waiting.swap_remove(chosen) else Workbench(saved)
   @bench.resume(saved)
-  @remark = :instructions
+  rest(:instructions)
 }
 
 pub fn close() {
@@ -94,10 +92,83 @@ pub fn close() {
   if @id.take() is some(left) { @waiting[left] = @bench }
 }
 
+// What's under way ends in one of two ways. `finish` keeps it, as one step of Undo, and `cancel`
+// takes back what the tool in hand has done.
+
+pub fn finish() {
+  load_draft()
+  end_step()
+}
+
+// What's carried stays in hand.
+pub fn finish_drag() {
+  if not @is_carrying { finish() }
+}
+
+// A field loses the focus just after a press on the plan, and that press has to go on.
+pub fn finish_typing() {
+  if @activity is :blank_title(_) { rest(:bad_title) }
+  if not @is_tool_in_hand { finish() }
+}
+
+pub fn cancel() {
+  if not @is_tool_in_hand { return }
+  @bench.abandon()
+  rest(:instructions)
+}
+
+// Steps, and Undo and Redo. The draft is loaded before any of them, so that each is made to the
+// newest one.
+
+fn end_step() {
+  has_cleared_par = @draft != @bench.settled and take_step(it => it.settle())
+  @activity = @activity.ended(has_cleared_par)
+}
+
+// Saves the step, and returns whether it has cleared the par.
+fn take_step(step: fn(edit Workbench)) -> ignorable Bool {
+  before = @bench.kept()
+  step(edit @bench)
+  if @draft.design != before.design and @id is some(open) { play.forget_trial(open) }
+  save(before)
+  before.solution is not none and @draft.solution is none
+}
+
+// An edit of the plan is a step of its own, so it ends the one before. This returns true if another
+// tab's edit has done that already.
+fn begin_step() -> ignorable Bool {
+  if load_draft() { return true }
+  end_step()
+  rest(:instructions)
+  false
+}
+
+pub fn undo() {
+  if load_draft() or not @can_undo { return }
+  end_step()
+  take_step(it => it.undo())
+  rest(:instructions)
+}
+
+pub fn redo() {
+  if load_draft() or not @can_redo { return }
+  end_step()
+  has_cleared_par = take_step(it => it.redo())
+  rest(if has_cleared_par { :par_cleared } else { :instructions })
+}
+
+pub fn toggle_cord(strip: Strip) {
+  begin_step()
+  @bench.toggle_cord(strip)
+  end_step()
+}
+
+// The tools.
+
 pub fn choose(chosen: Tool) {
   cancel()
   @tool = chosen
-  @remark = :instructions
+  rest(:instructions)
 }
 
 pub fn place_turned(is_turned: Bool) {
@@ -105,159 +176,111 @@ pub fn place_turned(is_turned: Bool) {
   if @tool is :place(kind, _) { choose(:place(kind, is_turned)) }
 }
 
-// Ends the drag or the typing that's under way, as one step.
-pub fn finish() {
-  load_draft()
-  @stroke = none
-  if @draft != @bench.settled { take_step(it => it.settle()) }
-}
-
-pub fn cancel() {
-  if @stroke.take() is none { return }
-  @bench.abandon()
-  @remark = :instructions
-}
-
-fn take_step(step: fn(edit Workbench)) {
-  before = @bench.kept()
-  step(edit @bench)
-  if @draft.design != before.design { play.forget_trial(@id else return) }
-  if before.solution is not none and @draft.solution is none and not @remark.is_refusal() {
-    @remark = :par_cleared
-  }
-
-  save(before)
-}
-
-fn save(from: Blueprint) { my_houses.revise(@id else return, from, @draft) }
-
-pub fn undo() {
-  if load_draft() or not @can_undo { return }
-  finish()
-  take_step(it => it.undo())
-  @remark = :instructions
-}
-
-pub fn redo() {
-  if load_draft() or not @can_redo { return }
-  finish()
-  @remark = :instructions
-  take_step(it => it.redo())
-}
-
-pub fn toggle_cord(strip: Strip) {
-  begin_edit()
-  finish()
-  @bench.toggle_cord(strip)
-  finish()
-}
-
-// Puts the tool down at the cursor, unless it's carrying something there.
+// Uses the tool at the cursor, or puts down there what's carried.
 pub fn press() {
-  if @stroke is some(held) and held.is_carrying {
-    @stroke = Stroke { from: held.from, has_moved: true, was_carrying: true }
-    use_tool(held.from, @cursor)
-    return
+  if @activity is :carrying(from) {
+    return use_tool(Stroke { from, phase: :putting_down }, [@cursor])
   }
 
-  begin_edit()
-  finish()
-  if not @tool.has_use_at(@draft.design, @cursor) {
-    @remark = :no_piece
-    return
+  var stroke = Stroke { from: @cursor, phase: :pressed }
+  if begin_step() { stroke.trouble = :changed_elsewhere }
+  if @tool.has_use_at(@draft.design, @cursor) {
+    use_tool(stroke, [@cursor])
+  } else {
+    @activity = :missed
+  }
+}
+
+// Goes on with a stroke, through these squares. Paint goes on past one that's refused, and the
+// reason stays. Any other tool starts afresh on the last.
+fn use_tool(take stroke: Stroke, path: [Cell]) {
+  is_paint = @tool is :paint(_)
+  if not is_paint and stroke.trouble is some(:refused(_)) { stroke.trouble = none }
+  for cell in if is_paint { path } else { path[path.size - 1..] } {
+    @bench.use_tool(@tool, stroke.from, cell) catch objection {
+      stroke.trouble = :refused(objection)
+    }
   }
 
-  @stroke = Stroke { from: @cursor }
-  use_tool(@cursor, @cursor)
+  @activity = :stroke(stroke)
 }
 
 // Undoes the press that's under way. What it was putting down is in hand again.
 pub fn take_back_press() {
-  held = copy @stroke
+  was = copy @activity
   cancel()
-  if held is some(Stroke { from, was_carrying: true, .. }) {
-    @stroke = Stroke { from, is_carrying: true }
-    @remark = :carrying
-  } else if @remark == :no_piece {
-    @remark = :instructions
+  match was {
+    :stroke(Stroke { from, phase: :putting_down, .. }) => @activity = :carrying(from)
+    :missed => rest(:instructions)
+    else => {}
   }
 }
 
+// A click with the Move tool picks something up.
 pub fn release() {
-  if edit @stroke is some(held) and @tool == :move and not held.has_moved {
-    held.is_carrying = true
-    @remark = :carrying
+  if @tool == :move and @activity is :stroke(Stroke { from, phase: :pressed, .. }) {
+    @activity = :carrying(from)
   } else {
-    finish()
+    finish_drag()
   }
 }
 
 pub fn move_cursor(cell: Cell) {
   path = cells_between(replace(edit @cursor, cell), cell)
   if path.is_empty() { return }
-  held = copy (@stroke else return)
-  if held.is_carrying { return }
-  @stroke = Stroke { ..held, has_moved: true }
-  if @tool is :paint(_) {
-    for square in path { use_tool(held.from, square) }
-  } else {
-    use_tool(held.from, cell)
-  }
+  :stroke(stroke) = copy @activity else return
+  use_tool(
+    if stroke.phase == :pressed { Stroke { ..stroke, phase: :dragged } } else { stroke },
+    path,
+  )
 }
 
 // A mouse that's only passing over mustn't steer a drag by keys.
 pub fn hover(cell: Cell) {
-  if @stroke is none or @is_carrying { move_cursor(cell) }
+  if @activity is not :stroke(_) { move_cursor(cell) }
 }
 
 // An arrow key moves the cursor within the house, and drags the tool if Shift is held.
 pub fn step_cursor(direction: Direction, is_dragging: Bool) {
-  if not is_dragging { stop_dragging() }
+  if not is_dragging { finish_drag() }
   from = Cell { column: @cursor.column.clamp(0, paces - 1), row: @cursor.row.clamp(0, paces - 1) }
   move_cursor(from)
-  if is_dragging and @stroke is none { press() }
+  if is_dragging and not @is_tool_in_hand { press() }
   next = Cell { column: from.column + direction.across, row: from.row + direction.down }
   if next.is_in_house() { move_cursor(next) }
-  if @stroke is none { @remark = :square(@cursor) }
+  if not @is_tool_in_hand { rest(:square(@cursor)) }
 }
 
-pub fn stop_dragging() {
-  if not @is_carrying { finish() }
-}
-
-// Paint goes on past a square that's refused, and the reason stays.
-fn use_tool(from: Cell, to: Cell) {
-  if @tool is not :paint(_) and @remark != :changed_elsewhere { @remark = :instructions }
-  @bench.use_tool(@tool, from, to) catch objection { @remark = :refused(objection) }
-}
+// The title and the hint. Each key is saved, and a run of keys is one step.
 
 // The draft that a key goes into. It's none if the field held words that another tab has replaced.
 fn begin_typing(field: fn(Blueprint) -> Text) -> Blueprint? {
   shown = field(@draft)
-  begin_edit()
+  if not load_draft() {
+    if @is_tool_in_hand { end_step() }
+    rest(:instructions)
+  }
+
   if field(@draft) == shown { @draft } else { none }
 }
 
 // A title that's been cleared on the way to a new one is what it was before the typing began.
 pub fn type_title(text: Str) {
   before = begin_typing(it => it.title) else return
-  title = Title.of(text)
-  if title is none { @remark = :bad_title }
-  kept = title else if text.is_blank() { @bench.settled.title } else { @draft.title }
-  if kept == @draft.title { return }
-  @bench.set_title(kept)
+  title = if text.is_blank() {
+    @activity = :blank_title(text)
+    copy @bench.settled.title
+  } else {
+    Title.of(text) else return rest(:bad_title)
+  }
+
+  if title == @draft.title { return }
+  @bench.set_title(title)
   save(before)
 }
 
 pub fn type_hint(text: Str) {
   before = begin_typing(it => it.hint) else return
-  hint = Hint.of(text)
-  if hint is none { @remark = :bad_hint }
-  @bench.set_hint(hint else return)
+  @bench.set_hint(Hint.of(text) else return rest(:bad_hint))
   save(before)
-}
-
-// A press on the plan takes the focus from a field, and has already ended the typing.
-pub fn stop_typing() {
-  if @stroke is none { finish() }
 }

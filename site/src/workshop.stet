@@ -42,16 +42,7 @@ pub view Workshop() {
 }
 
 view Words() {
-  // The title's field may be blank while it's being typed in, though the title never is.
-  var blank: Text? = none
-
-  // These are plain text, so that the handlers hear what's too long, and can say so.
-  live title: Text = if building.remark == :bad_title and @blank is some(spaces) {
-    spaces
-  } else {
-    building.draft.title
-  }
-
+  // This is plain text, as the title is, so that its handler hears what's too long, and can say so.
   live hint: Text = building.draft.hint
 
   <div class="words">
@@ -60,15 +51,9 @@ view Words() {
       "Title"
       <input
         autocomplete="off"
-        value={@title}
-        on.input={
-          @blank = if value.is_blank() { value } else { none }
-          building.type_title(value)
-        }
-        on.blur={
-          @blank = none
-          building.stop_typing()
-        }
+        value={building.title_in_field}
+        on.input={building.type_title(value)}
+        on.blur={building.finish_typing()}
       />
     </label>
     <label>
@@ -78,7 +63,7 @@ view Words() {
         placeholder="Optional"
         value={@hint}
         on.input={building.type_hint(value)}
-        on.blur={building.stop_typing()}
+        on.blur={building.finish_typing()}
       />
     </label>
   </div>
