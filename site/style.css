@@ -3,7 +3,8 @@
 @import "./styles/plans.css";
 @import "./styles/cords.css";
 @import "./styles/garden.css";
-@import "./styles/houses.css";
+@import "./styles/cottages.css";
+@import "./styles/finish_card.css";
 @import "./styles/shelf.css";
 @import "./styles/workshop.css";
 @import "./styles/phone.css";

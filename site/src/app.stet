@@ -2,10 +2,11 @@ import icons { Icon }
 import widgets/dialog
 import widgets/tooltips { Tooltips }
 import ./building
+import ./cottages { Cottages }
 import ./draw/textures { Textures }
+import ./finish_card { FinishCard }
 import ./follow { Follow }
 import ./help { HintDialog, RulesDialog }
-import ./houses { Finish, Street }
 import ./keys
 import ./my_houses
 import ./notice { pulls_text }
@@ -37,7 +38,7 @@ view Page() {
     <Textures/>
     <header class="masthead">
       <h1>"The House With Missing Rooms"</h1>
-      <Street/>
+      <Cottages/>
       <Options/>
     </header>
     if building.id is none { <Playing/> } else { <Workshop/> }
@@ -60,7 +61,7 @@ view Playing() {
     <div class="plans" key={play.job.id}>
       <Plan side={:inside}/>
       <Plan side={:outside}/>
-      if play.house.is_finished() { <Finish/> }
+      if play.house.is_finished() { <FinishCard/> }
     </div>
     <div class="controls">
       <Warning/>

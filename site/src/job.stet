@@ -61,11 +61,11 @@ pub fn Job.learn_from(edit self, solved: Blueprint) { @opened_as.learn_from(solv
 const trial_mark = "/trial"
 
 // What's saved as the house that was last opened. A draft's own id means that it was being built.
-pub fn Job.address(self) -> Text {
+pub fn Job.bookmark(self) -> Text {
   if @origin == :trial { @id + trial_mark } else { @id }
 }
 
-pub fn id_in(address: Str) -> Str { address.strip_suffix(trial_mark) else address }
+pub fn id_in_bookmark(bookmark: Str) -> Str { bookmark.strip_suffix(trial_mark) else bookmark }
 
 pub fn Job.new_timeline(self) -> Timeline {
   if @origin == :trial { Timeline.trial(@start) } else { Timeline(@start) }

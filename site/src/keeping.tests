@@ -1,7 +1,7 @@
 // Whatever a player has done, they can look at something else and come back to it.
 import random
 import test_tabs { BrowserTab, css, open_tab, wait }
-import ./testing/playing { show }
+import ./testing/playing { play_with_tassels, show }
 import ./testing/reading { mover_on, piece_on }
 
 with test_tabs
@@ -74,6 +74,16 @@ fn trail_on(tab: BrowserTab) -> List<List<Text>> {
 }
 
 fn open_house(tab: BrowserTab, number: Int) { tab.click(css(".cottage:nth-child({number})")) }
+
+test "a look at another house doesn't lose the game in this one" {
+  tab = open_tab("/")
+  play_with_tassels(tab, "ee G")
+  tab.click("Six Paces")
+  tab.click("The Narrow Door")
+  expect piece_on(tab, "inside", "piano") == "E3 F3 E4 F4" and tab.is_visible("1 pull")
+  play_with_tassels(tab, "ee G")
+  expect tab.is_visible("The Narrow Door, finished in 2 pulls")
+}
 
 test "each house keeps the player's game, and all that can be undone, while others are open" {
   set_time_limit(5m)

@@ -95,7 +95,8 @@ pub fn add_draft(blueprint: Blueprint) -> Text {
   id
 }
 
-// The trial goes before the design that it was of, so it's never saved with another.
+// Saves `blueprint`, which is an edit of `from`, unless the draft has changed since. A new plan
+// clears the trial's game. That's done first, so that no tab finds the new plan with the old game.
 pub fn revise(id: Str, from: Blueprint, blueprint: Blueprint) {
   catch_up_on(id)
   before = (draft(id) else return).design
@@ -116,7 +117,7 @@ pub fn receive(sent: Blueprint) -> Text {
 // Scores a finish in a sent house, unless that has been removed.
 pub fn note_score(job: Job, game: Game) {
   catch_up_on(job.id)
-  if job.standing(@shelf) == :current { progress.note_game(job.id, game) }
+  if job.standing(@shelf) == :current { progress.note_score(job.id, game) }
 }
 
 // Judges a finished trial, and returns its house with the new par if it has set one. The draft

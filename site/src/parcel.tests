@@ -1,5 +1,6 @@
 import random
 import ./blueprint
+import ./solution { par_of }
 import ./street { puzzles }
 import ./testing/samples { at, mine, strip }
 
@@ -32,7 +33,7 @@ test "each of the nine comes back, and leaves room in 1,000 characters for the l
     design = Design.copy_of(puzzle.house()) else panic("{puzzle.id} can't be copied")
     var blueprint = Blueprint("t".repeat(40), "h".repeat(200), design)
     blueprint.offer(puzzle.moves())
-    expect blueprint.par() == puzzle.par() and unpack(pack(blueprint)) == blueprint
+    expect blueprint.par() == par_of(puzzle.moves()) and unpack(pack(blueprint)) == blueprint
     expect pack(blueprint).size <= 900
   }
 }

@@ -3,7 +3,7 @@ import ./errands { Errand }
 import ./game { Outcome }
 import ./grid { Strip }
 import ./house { Bump, Snag }
-import ./job { Job, id_in }
+import ./job { Job, id_in_bookmark }
 import ./moves { Move }
 import ./my_houses
 import ./notice { Notice }
@@ -61,7 +61,7 @@ tested claim if my_houses.draft(@job.id) is some(draft) and draft.design == @blu
 
 fn last_job() -> Job {
   last = progress.last_opened()
-  id = id_in(last)
+  id = id_in_bookmark(last)
   my_houses.job_of(id) else Job.on_street(puzzles.find_where(puzzle => puzzle.id == id) else 0)
 }
 
@@ -98,7 +98,7 @@ fn attempt(move: Move) -> Outcome? {
 
 fn note_finish() {
   match @job.origin {
-    :street(_) => progress.note_game(@job.id, @current)
+    :street(_) => progress.note_score(@job.id, @current)
     :sent => my_houses.note_score(@job, @current)
     :trial => if my_houses.note_trial(@job, @timeline) is some(solved) { @job.learn_from(solved) }
   }

@@ -87,6 +87,18 @@ test "a piece that's held when the game starts over is let go" {
   expect piece_on(tab, "inside", "piano") == "D3 E3 D4 E4"
 }
 
+test "a piece that's held when the house changes is let go" {
+  tab = open_tab("/")
+  play_with_tassels(tab, "ee G ee G")
+  point_at(tab, "inside", "H3")
+  tab.pointer_down()
+  tab.focus("Next house")
+  tab.press("enter")
+  point_at(tab, "inside", "D2")
+  wait(3s)
+  expect piece_on(tab, "inside", "piano") == "B2 C2 B3 C3"
+}
+
 test "a press that began before the game was replaced does nothing to the new one" {
   set_time_limit(3m)
   key = each("z", "y", "r")

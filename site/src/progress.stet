@@ -5,13 +5,13 @@ import ./game { Game }
 import ./house { House }
 import ./job { Job }
 import ./locker { Locker }
-import ./scores { Progress }
+import ./scores { Scores }
 import ./street { puzzles }
 import ./timeline { Timeline }
 
 const scores_key = "missing-rooms"
 
-live saved = storage.slot(scores_key, Progress(), from_text: Progress.salvage, shows_notice: false)
+live saved = storage.slot(scores_key, Scores(), from_text: Scores.salvage, shows_notice: false)
 
 var games = Locker.open("missing-rooms-game-")
 pub live is_refused = @saved.has_failed or not @games.unsaved.is_empty()
@@ -32,11 +32,11 @@ task drop_unreadable {
 }
 
 fn are_scores_damaged() -> Bool {
-  Storage.get(:local, scores_key) is some(text) and Progress.parse(text) is none
+  Storage.get(:local, scores_key) is some(text) and Scores.parse(text) is none
 }
 
 // Any save drops what can't be read, so every save goes through here.
-fn change_scores(change: pure fn(edit Progress)) {
+fn change_scores(change: pure fn(edit Scores)) {
   if are_scores_damaged() { @has_dropped = true }
   @saved.change(change)
 }
@@ -49,7 +49,7 @@ pub fn next_house(current: Size?) -> Size? { @saved.value.next_house(puzzles, cu
 
 pub fn note_opened(id: Str) { change_scores(it => it.note_opened(id)) }
 
-pub fn note_game(id: Str, game: Game) { change_scores(it => it.note_game(id, game)) }
+pub fn note_score(id: Str, game: Game) { change_scores(it => it.note_game(id, game)) }
 
 pub fn saved_game(id: Str, start: House) -> Timeline? {
   Timeline.parse(try @games.saved_text(id), start)

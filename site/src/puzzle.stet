@@ -30,6 +30,3 @@ pub fn Puzzle.house(self) -> House {
 pub fn Puzzle.moves(self) -> List<Move> {
   moves.parse(@solution) else panic("{@id} has a bad solution")
 }
-
-// The number of pulls to aim for.
-pub fn Puzzle.par(self) -> Int { @moves().count(move => move is :pull(_)) }

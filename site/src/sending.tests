@@ -1,5 +1,6 @@
 // Copying a link, and what it holds when it's opened in another browser.
 import test_tabs { css, open_tab }
+import ./solution { par_of }
 import ./street { puzzles }
 import ./testing/drafting { begin_mine, open_mine, try_it, use }
 import ./testing/own_houses { address_in, copy_link, listed, remove_row }
@@ -116,6 +117,6 @@ test "each of the nine, copied and finished as Show me does, fits in 1,000 chara
     begin_mine(tab, title: puzzle.title)
     tab.click("Try it")
     play_with_tassels(tab, puzzle.solution)
-    expect par_on(tab) == "par {puzzle.par()}" and copy_link(tab).size <= 1000
+    expect par_on(tab) == "par {par_of(puzzle.moves())}" and copy_link(tab).size <= 1000
   }
 }

@@ -1,3 +1,4 @@
+import ./solution { par_of }
 import ./testing/samples
 
 test "every house is finished by its solution's last move, and not before" {
@@ -17,4 +18,8 @@ test "every house has one piano, and an id of its own" {
     expect puzzle.house().pieces.count(piece => piece.kind == :piano) == 1
     expect puzzles.count(other => other.id == puzzle.id) == 1
   }
+}
+
+test "each house's par is the number of pulls in its solution" {
+  expect puzzles.map(puzzle => par_of(puzzle.moves())) == [2, 6, 4, 4, 4, 6, 8, 10, 8]
 }

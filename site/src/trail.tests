@@ -25,7 +25,7 @@ test "each of the nine is retraced in its par, in no more moves, however the mov
   set_time_limit(2m)
   puzzle = puzzles[each(0..puzzles.size)]
   plain = retraced(trial_of(puzzle.house(), puzzle.moves())) else panic("it can't be retraced")
-  expect solves(puzzle.house(), plain) and par_of(plain) == puzzle.par()
+  expect solves(puzzle.house(), plain) and par_of(plain) == par_of(puzzle.moves())
   expect plain.size <= puzzle.moves().size
 
   // Before each move, the mover takes a step and comes back.

@@ -69,7 +69,7 @@ fn open_link(fragment: Str) {
 fn enter(take job: Job) {
   @mishap = none
   building.close()
-  progress.note_opened(job.address())
+  progress.note_opened(job.bookmark())
   play.open(job)
 }
 

@@ -1,44 +1,12 @@
-// Going from house to house: the row of them along the top, and the card that a finished one shows.
+// The card that a finished house shows.
 import icons { Icon }
 import ./layout { Layout, percent }
 import ./notice { pulls_text }
 import ./play
 import ./pointer
 import ./progress
-import ./puzzle { Puzzle }
 import ./street { puzzles }
 import ./visits
-
-pub view Street() {
-  <nav class="street" aria-label="Houses">
-    for index, puzzle in puzzles key puzzle.id { <Cottage index={index} puzzle={puzzle}/> }
-  </nav>
-}
-
-// A finished house has its lights on, and one that was finished in par has a gilded roof.
-view Cottage(index: Size, puzzle: Puzzle) {
-  live best = progress.best(puzzle.id)
-  live label = match @best {
-    some(pulls) => "{puzzle.title}, finished in {pulls_text(pulls)}"
-    none => puzzle.title
-  }
-
-  <button
-    class="cottage plain"
-    class.lit={@best is not none}
-    class.gilded={@best is some(pulls) and pulls <= puzzle.par()}
-    aria-label={@label}
-    aria-current={if visits.open_id == puzzle.id { "true" } else { "false" }}
-    data-tip={@label}
-    on.click={visits.open_street(index)}
-  >
-    <svg viewBox="0 0 32 34" aria-hidden="true">
-      <path class="front" d="M5 14h22v18H5Z"/>
-      <path class="gable" d="M1.5 14 16 2l6 5V3h4v7.3l4.5 3.7Z"/>
-      <text x="16" y="28">{index + 1}</text>
-    </svg>
-  </button>
-}
 
 fn against_par(pulls: Int, par: Int) -> Text {
   if pulls < par {
@@ -54,7 +22,7 @@ fn against_par(pulls: Int, par: Int) -> Text {
 
 // The card goes north or south of the piano, whichever has more room. Nothing is tucked by now, so
 // the piano is in the same place on both plans.
-pub view Finish() {
+pub view FinishCard() {
   piano = play.house.pieces.first_where(it => it.kind == :piano) else return
   frame = Layout { folds: play.house.folds, side: :outside }.piece_frame(piano)
   (to_north, to_south) = (percent(frame.y), 100.0 - percent(frame.y + frame.height))

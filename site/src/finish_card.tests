@@ -1,7 +1,6 @@
 import test_tabs { BrowserTab, css, open_tab, wait }
-import ./testing/hands { point_at }
 import ./testing/playing { play_with_tassels, show }
-import ./testing/reading { encloses, piece_on }
+import ./testing/reading { encloses }
 
 with test_tabs
 
@@ -15,28 +14,6 @@ test "a house is finished only once its strips are restored, and Enter goes on t
   tab.press("enter")
   expect tab.texts(css("h2")) == ["The Missing Library"]
   expect tab.texts(css(".pulls > *")) == ["0 pulls", "par 6"] and tab.is_disabled("Undo")
-}
-
-test "a look at another house doesn't lose the game in this one" {
-  tab = open_tab("/")
-  play_with_tassels(tab, "ee G")
-  tab.click("Six Paces")
-  tab.click("The Narrow Door")
-  expect piece_on(tab, "inside", "piano") == "E3 F3 E4 F4" and tab.is_visible("1 pull")
-  play_with_tassels(tab, "ee G")
-  expect tab.is_visible("The Narrow Door, finished in 2 pulls")
-}
-
-test "a piece that's held when the house changes is let go" {
-  tab = open_tab("/")
-  play_with_tassels(tab, "ee G ee G")
-  point_at(tab, "inside", "H3")
-  tab.pointer_down()
-  tab.focus("Next house")
-  tab.press("enter")
-  point_at(tab, "inside", "D2")
-  wait(3s)
-  expect piece_on(tab, "inside", "piano") == "B2 C2 B3 C3"
 }
 
 test "every house can be finished in par, and the last one says so" {
