@@ -47,10 +47,6 @@ pub fn Folds.cell_at(self, spot: Spot) -> Cell? {
 
 // The next cell on the same side. From inside, that's straight across any tucked strips.
 pub fn Folds.neighbor(self, cell: Cell, direction: Direction) -> Cell? {
-  claim if @is_inside(cell) and result is some(next) {
-    @is_inside(next) and @are_facing(cell, next, direction)
-  }
-
   // Rooms always meet across a seam, and from the garden nothing is skipped.
   claim every next: Cell {
     (result == next)

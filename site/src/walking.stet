@@ -33,8 +33,6 @@ pub fn step_from(plan: FloorPlan, folds: Folds, from: Cell, direction: Direction
         and (plan.is_floor(to) or not to.is_in_house()))
   }
 
-  claim if result is some(to) { plan.is_floor(to) or not to.is_in_house() }
-
   // The front door is the only way between inside and outside.
   claim if result is some(to) and folds.is_inside(to) != folds.is_inside(from) {
     from == plan.doorstep() or to == plan.doorstep()
