@@ -107,6 +107,7 @@ pub fn try_draft() -> List<Flaw> {
     return []
   }
 
+  // Opening it again clears what the page was saying, which the flaws now replace.
   if my_houses.draft(id) is some(draft) { build(id, draft) }
   flaws_of(building.draft.design)
 }
