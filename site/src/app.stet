@@ -99,7 +99,7 @@ view Tally() {
     </ul>
     <p class="pulls">
       <strong>{pulls_text(play.pulls)}</strong>
-      <Par par={play.blueprint.par()}/>
+      <Par par={play.par}/>
     </p>
   </div>
 }

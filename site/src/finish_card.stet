@@ -60,7 +60,7 @@ view ScoredEnding(place: Size?, takes_focus: Bool) {
   <p>
     if play.was_shown {
       "That was with help, so it isn't scored."
-    } else if play.blueprint.par() is some(par) {
+    } else if play.par is some(par) {
       {against_par(play.pulls, par)}
     }
   </p>

@@ -123,7 +123,8 @@ pub fn note_score(job: Job, game: Game) {
 // Judges a finished trial, and returns its house with the new par if it has set one. The draft
 // takes that par too, unless it has another plan by now.
 pub fn note_trial(job: Job, timeline: Timeline) -> Blueprint? {
-  :new_par(solved) = verdict.judge(timeline, load_blueprint(job)) else return none
+  tried = load_blueprint(job)
+  :new_par(solved) = verdict.judge(timeline, tried, tried.par()) else return none
   if job.standing(@shelf) == :current {
     @shelf.note_trial(job.id, solved)
     save(job.id)

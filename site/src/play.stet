@@ -17,6 +17,7 @@ pub var job = last_job()
 
 // A trial follows its draft, so its words and its par can change while it's open.
 pub live blueprint = @job.blueprint(my_houses.shelf)
+pub live par = @blueprint.par()
 pub live is_outdated = @job.standing(my_houses.shelf) == :outdated
 
 var timeline = progress.saved_game(@job.id, @job.start) else @job.new_timeline()
@@ -104,7 +105,7 @@ fn note_finish() {
   }
 }
 
-pub fn trial_verdict() -> Verdict { verdict.judge(@timeline, @blueprint) }
+pub fn trial_verdict() -> Verdict { verdict.judge(@timeline, @blueprint, @par) }
 
 fn perform(move: Move, is_own: Bool) -> Outcome {
   @turns += 1

@@ -15,14 +15,15 @@ pub type Verdict =
   // The house, with this game as its solution.
   | new_par(Blueprint)
 
-// `blueprint` is the house that's being tried, with the par that it has now.
-pub fn judge(timeline: Timeline, blueprint: Blueprint) -> Verdict {
+// `blueprint` is the house that's being tried, and `par` is the one that it has now. That's passed
+// in, since a long solution would otherwise be counted again at every step under the card.
+pub fn judge(timeline: Timeline, blueprint: Blueprint, par: Int?) -> Verdict {
   game = timeline.current()
   if game.was_shown { return :with_help }
   deeds = timeline.trail?.deeds()
   if timeline.trail is not none and deeds is none { return :too_long }
-  if blueprint.par() is some(par) and par <= game.pulls {
-    return if par == game.pulls { :at_par } else { :over_par(par) }
+  if par is some(fewest) and fewest <= game.pulls {
+    return if fewest == game.pulls { :at_par } else { :over_par(fewest) }
   }
 
   var solved = blueprint.unsolved()
